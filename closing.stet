@@ -1,0 +1,86 @@
+// Finds where a comment or a string ends, given where its body begins.
+//
+// These read bytes and not characters. A delimiter is valid UTF-8, so it can only match at the
+// start of a character.
+
+import ./position { is_continuation, is_line_break }
+import ./rules { Block, Delimiter, Quoting }
+
+const line_breaks = ascii_set("\r\n")
+
+pub fn has_at(text: [u8], at: Size, part: [u8]) -> Bool {
+  require at <= text.size
+
+  part.size <= text.size - at and text[at..at + part.size] == part
+}
+
+// Passes over one character, if there is one. CR LF counts as one.
+pub fn after_character(text: [u8], at: Size) -> Size {
+  require at <= text.size
+
+  if at == text.size { return at }
+  if has_at(text, at, "\r\n") { return at + 2 }
+
+  var end = at + 1
+  while end < text.size and is_continuation(text[end]) { end += 1 }
+  end
+}
+
+// Where the line break that ends a line comment is, or else the end of the text.
+pub fn line_comment_end(text: [u8], from: Size, continuation: Delimiter?) -> Size {
+  require from <= text.size
+
+  var at = from
+  loop {
+    end = at + text[at..].find_in_or_end(line_breaks)
+    is_continued = continuation is some(mark) and text[at..end].ends_with(mark)
+    if end == text.size or not is_continued { return end }
+    at = after_character(text, end)
+  }
+}
+
+// Where a block comment's closer begins.
+pub fn block_closer(text: [u8], from: Size, open: [u8], block: Block) -> Size? {
+  require from <= text.size, open.size > 0
+
+  if not block.nests { return from + try text[from..].find_bytes(block.close) }
+
+  var at = from, depth = 0
+  while at < text.size {
+    if has_at(text, at, block.close) {
+      if depth == 0 { return at }
+      depth -= 1
+      at += block.close.size
+    } else if has_at(text, at, open) {
+      depth += 1
+      at += open.size
+    } else {
+      at += 1
+    }
+  }
+
+  none
+}
+
+// Where a string's closer begins.
+pub fn string_closer(text: [u8], from: Size, quoting: Quoting) -> Size? {
+  require from <= text.size
+
+  var at = from
+  while at < text.size {
+    if has_at(text, at, quoting.close) {
+      after = at + quoting.close.size
+      is_doubled = quoting.escapes.has(quoting.close) and has_at(text, after, quoting.close)
+      if not is_doubled { return at }
+      at = after + quoting.close.size
+    } else if quoting.escapes.first_where(each => has_at(text, at, each)) is some(escape) {
+      at = after_character(text, at + escape.size)
+    } else if is_line_break(text[at]) and not quoting.is_multiline {
+      return none
+    } else {
+      at += 1
+    }
+  }
+
+  none
+}

@@ -1,0 +1,41 @@
+// The rows of a table of delimiters.
+
+pub type Delimiter = Text where it.size > 0
+
+// Whitespace always separates tokens, so it can't be what begins a comment or a string.
+pub type Opener = Text where it.size > 0 and not it[0].is_space()
+
+pub type Rule { internal readonly open: Opener, internal readonly form: Form }
+
+// What follows an opener, and how it ends.
+pub type Form = line_comment(Delimiter?) | block_comment(Block) | string(Quoting)
+
+pub data Block { close: Delimiter, nests: Bool }
+pub data Quoting { close: Delimiter, escapes: List<Delimiter>, is_multiline: Bool }
+
+// A comment that runs to the end of its line. If the line ends with the continuation, as with a
+// backslash in C, the comment takes in the next line too.
+pub fn Rule.line_comment(take open: Opener, take continuation: Delimiter? = none) -> Rule {
+  Rule { open, form: :line_comment(continuation) }
+}
+
+// A comment that runs to its closer. If it nests, each further `open` in it needs its own `close`.
+pub fn Rule.block_comment(take open: Opener, take close: Delimiter, nests: Bool = false) -> Rule {
+  Rule { open, form: :block_comment(Block { close, nests }) }
+}
+
+// A string. Each escape hides the character after it, which may be a line break. To say that a
+// doubled closer doesn't end the string, as in SQL, list the closer as an escape.
+pub fn Rule.string(
+  take open: Opener,
+  take close: Delimiter,
+  take escapes: List<Delimiter>,
+  is_multiline: Bool = false,
+) -> Rule {
+  Rule { open, form: :string(Quoting { close, escapes, is_multiline }) }
+}
+
+// A string that has no escapes, and may have many lines.
+pub fn Rule.raw_string(take open: Opener, take close: Delimiter) -> Rule {
+  Rule.string(open, close, escapes: [], is_multiline: true)
+}

@@ -1,0 +1,91 @@
+// Finds the comments and literals of a text, in one pass from left to right.
+
+import ./closing { block_closer, has_at, line_comment_end, string_closer }
+import ./position { Position, first_offset }
+import ./rules { Rule }
+
+pub type Kind = line_comment | block_comment | literal
+
+// A comment or a literal, by its offsets. Its body is what lies between its delimiters.
+pub data Region { kind: Kind, start: Size, body_start: Size, body_end: Size, end: Size }
+  where start < body_start <= body_end <= end
+
+pub type Construct = comment | string
+
+// A comment or a string that never ends. The position is that of its opener.
+pub data Unclosed { construct: Construct, opener: Text, position: Position }
+
+Unclosed is Shown {
+  fn text(self) -> Text {
+    place = "line {@position.line}, column {@position.column}"
+    "{place}: the {@construct.name} that begins with {@opener} isn't closed"
+  }
+}
+
+// `may_open` says which bytes begin an opener, so that most code is passed over without trying any
+// rule.
+pub type Scanner { rules: List<Rule>, may_open: [Bool; 256] }
+
+pub fn Scanner.new(take rules: List<Rule>) -> Scanner {
+  var may_open = [false; 256]
+  for rule in rules { may_open[rule.open[0]] = true }
+  Scanner { rules, may_open }
+}
+
+// Returns the regions in order. Whatever lies between them is code.
+pub fn Scanner.scan(self, text: Str) -> List<Region> fails Unclosed {
+  var regions = List<Region>(), at = first_offset(text)
+  while at < text.size {
+    if @may_open[text[at]] and opening_rule(@rules, text, at) is some(index) {
+      region = read_region(@rules[index], text, at)
+      regions.push(region)
+      at = region.end
+    } else {
+      at += 1
+    }
+  }
+
+  regions
+}
+
+// Of the rules that open here, the one with the longest opener, and the first of them in a tie.
+fn opening_rule(rules: [Rule], text: [u8], at: Size) -> Size? {
+  require at <= text.size
+
+  var best: Size? = none, longest = 0
+  for index, rule in rules {
+    if rule.open.size > longest and has_at(text, at, rule.open) {
+      best = index
+      longest = rule.open.size
+    }
+  }
+
+  best
+}
+
+fn read_region(rule: Rule, text: Str, start: Size) -> Region fails Unclosed {
+  body_start = start + rule.open.size
+  match rule.form {
+    :line_comment(continuation) => {
+      end = line_comment_end(text, body_start, continuation)
+      Region { kind: :line_comment, start, body_start, body_end: end, end }
+    }
+    :block_comment(block) => {
+      body_end = block_closer(text, body_start, rule.open, block)
+        else fail unclosed(:comment, text, start, body_start)
+
+      Region { kind: :block_comment, start, body_start, body_end, end: body_end + block.close.size }
+    }
+    :string(quoting) => {
+      body_end = string_closer(text, body_start, quoting)
+        else fail unclosed(:string, text, start, body_start)
+
+      Region { kind: :literal, start, body_start, body_end, end: body_end + quoting.close.size }
+    }
+  }
+}
+
+fn unclosed(construct: Construct, text: Str, start: Size, body_start: Size) -> Unclosed {
+  position = Position.start_of(text).moved_to(text, start)
+  Unclosed { construct, opener: text[start..body_start], position }
+}

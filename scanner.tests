@@ -1,0 +1,82 @@
+import ./position { Position }
+import ./rules { Rule }
+
+// Shows each comment in ‹ › and each literal in « ».
+fn marked(take rules: List<Rule>, text: Str) -> Text {
+  var out = "", at = 0
+  for region in Scanner(rules).scan(text) {
+    source = text[region.start..region.end]
+    out.add(text[at..region.start])
+    out.add(if region.kind is :literal { "«{source}»" } else { "‹{source}›" })
+    at = region.end
+  }
+
+  out + text[at..]
+}
+
+fn c_rules() -> List<Rule> {
+  [
+    Rule.line_comment("//", continuation: `\`),
+    Rule.block_comment("/*", "*/"),
+    Rule.string(`"`, `"`, escapes: [`\`]),
+  ]
+}
+
+fn in_c(text: Str) -> Text { marked(c_rules(), text) }
+
+test in_c {
+  ""                   => ""
+  "a / b // c\nd"      => "a / b ‹// c›\nd"
+  "// a\r\nb // c\rd"  => "‹// a›\r\nb ‹// c›\rd"
+  "// a \\\r\nb\nc"    => "‹// a \\\r\nb›\nc"
+  "// a \\\n\nb"       => "‹// a \\\n›\nb"
+  `// a \`             => `‹// a \›`
+  "/*/ a */ b */"      => "‹/*/ a */› b */"
+  "/* /* */ a /**/"    => "‹/* /* */› a ‹/**/›"
+  `/* " */ a // "`     => `‹/* " */› a ‹// "›`
+  `"//" "/*" // a`     => `«"//"» «"/*"» ‹// a›`
+  `"\"//" "\\" // a`   => `«"\"//"» «"\\"» ‹// a›`
+  "\"a\\\r\n//\" // b" => "«\"a\\\r\n//\"» ‹// b›"
+}
+
+test "a nested comment ends at its own closer" {
+  rules: List<Rule> = [Rule.block_comment("(*", "*)", nests: true)]
+  expect marked(rules, "a (* (* (**) *) b *) c *)") == "a ‹(* (* (**) *) b *)› c *)"
+  expect marked(rules, "a (* (* *)") fails Unclosed { position: Position { offset: 2, .. }, .. }
+}
+
+test "the longest opener wins, wherever it is in the table" {
+  rules: List<Rule> = [Rule.line_comment("#"), Rule.block_comment("#=", "=#")]
+  expect marked(each(rules, rules.reversed()), "#= a =# b # c") == "‹#= a =#› b ‹# c›"
+}
+
+test "of two rules with one opener, the first wins" {
+  expect marked([Rule.line_comment("'"), Rule.raw_string("'", "'")], "'a' b") == "‹'a' b›"
+}
+
+test "a closer that's listed as an escape only escapes itself" {
+  rules: List<Rule> = [Rule.line_comment("--"), Rule.string("E'", "'", escapes: [`\`, "'"])]
+  expect marked(rules, `E'a''--\'--' -- b`) == `«E'a''--\'--'» ‹-- b›`
+}
+
+test "a raw string has no escapes, and may have many lines" {
+  rules: List<Rule> = [Rule.line_comment("#"), Rule.raw_string("<<", ">>")]
+  expect marked(rules, "<<\n#\\>> # a") == "«<<\n#\\>>» ‹# a›"
+}
+
+test "delimiters needn't be ASCII" {
+  rules: List<Rule> = [Rule.line_comment("⍝"), Rule.string("“", "”", escapes: ["¬"])]
+  expect marked(rules, "⍴ “¬”⍝” ⍝ é") == "⍴ «“¬”⍝”» ‹⍝ é›"
+}
+
+fn report(text: Str) -> Text {
+  in_c(text) catch e { "{e}" }
+}
+
+test report {
+  "a\n é /* b\n c" => "line 2, column 4: the comment that begins with /* isn't closed"
+  "\"a\" \"b\n\""  => `line 1, column 5: the string that begins with " isn't closed`
+  `"a\"`           => `line 1, column 1: the string that begins with " isn't closed`
+  `"a\`            => `line 1, column 1: the string that begins with " isn't closed`
+  "\u{feff}/*"     => "line 1, column 1: the comment that begins with /* isn't closed"
+}
