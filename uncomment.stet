@@ -3,6 +3,7 @@
 pub module
 
 import ./blanking
+import ./deleting
 import ./position
 import ./rules
 import ./scanner { Scanner }
@@ -27,4 +28,10 @@ pub fn Syntax.new(take rows: List<Rule>) -> Syntax { Syntax { scanner: Scanner(r
 // Every other character keeps its line and column.
 pub fn Syntax.blank(self, text: Str) -> Text fails Unclosed {
   blanking.blank(text, @scanner.scan(text))
+}
+
+// Returns the text without its comments. One space is left where two tokens would otherwise touch.
+// A line comment's line break stays, and those inside a block comment go with it.
+pub fn Syntax.delete(self, text: Str) -> Text fails Unclosed {
+  deleting.delete(text, @scanner.scan(text))
 }

@@ -24,3 +24,25 @@ test "blanking reports where an unclosed comment began" {
     position: Position { offset: 5, line: 2, column: 3 },
   }
 }
+
+fn deleted(text: Str) -> Text { c_like().delete(text) }
+
+test deleted {
+  ""                        => ""
+  "/* a */"                 => ""
+  "a;// b\r\nc // d"        => "a;\r\nc "
+  "int/**/x"                => "int x"
+  "a-/**/-b"                => "a- -b"
+  "a/* b\nc */d"            => "a d"
+  "a/**//**//**/b"          => "a b"
+  "a/**//**/ b/**/"         => "a b"
+  "  /* a */b(c, /* d */e)" => "  b(c, e)"
+  `"a"/**/"//"`             => `"a" "//"`
+  "é/**/é"                  => "é é"
+  "a\\// b\nc"              => "a\\ \nc"
+}
+
+test "a space that ends a string doesn't keep it apart from the next token" {
+  syntax = Syntax([Rule.block_comment(`{`, `}`), Rule.raw_string("@", " ")])
+  expect syntax.delete(`@word {a}next`) == "@word  next"
+}
