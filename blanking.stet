@@ -1,12 +1,13 @@
 // Overwrites comments with spaces.
 
+import ./keeping { is_removed }
 import ./scanner { Region }
 
-pub fn blank(text: Str, regions: [Region]) -> Text {
+pub fn blank(text: Str, regions: [Region], keep: [Text]) -> Text {
   var out = "", at = 0
   out.reserve(text.size)
   for region in regions {
-    if region.kind is :literal { continue }
+    if not is_removed(region, text, keep) { continue }
     out.add(text[at..region.start])
     add_blanks(edit out, text[region.start..region.end])
     at = region.end

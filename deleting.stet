@@ -1,12 +1,13 @@
 // Cuts comments out, without letting the tokens on either side run together.
 
+import ./keeping { is_removed }
 import ./scanner { Region }
 
-pub fn delete(text: Str, regions: [Region]) -> Text {
+pub fn delete(text: Str, regions: [Region], keep: [Text]) -> Text {
   var out = "", at = 0, ends_in_token = false
   out.reserve(text.size)
   for index, region in regions {
-    if region.kind is :literal { continue }
+    if not is_removed(region, text, keep) { continue }
     if at < region.start {
       add_piece(edit out, text[at..region.start], ends_in_token)
 

@@ -25,13 +25,15 @@ pub type Syntax { scanner: Scanner }
 pub fn Syntax.new(take rows: List<Rule>) -> Syntax { Syntax { scanner: Scanner(rows) } }
 
 // Returns the text with a space for each character of a comment, apart from line breaks and tabs.
-// Every other character keeps its line and column.
-pub fn Syntax.blank(self, text: Str) -> Text fails Unclosed {
-  blanking.blank(text, @scanner.scan(text))
+// Every other character keeps its line and column. A comment that contains any of the markers in
+// `keep` is left as it is.
+pub fn Syntax.blank(self, text: Str, keep: [Text] = []) -> Text fails Unclosed {
+  blanking.blank(text, @scanner.scan(text), keep)
 }
 
 // Returns the text without its comments. One space is left where two tokens would otherwise touch.
-// A line comment's line break stays, and those inside a block comment go with it.
-pub fn Syntax.delete(self, text: Str) -> Text fails Unclosed {
-  deleting.delete(text, @scanner.scan(text))
+// A line comment's line break stays, and those inside a block comment go with it. A comment that
+// contains any of the markers in `keep` is left as it is.
+pub fn Syntax.delete(self, text: Str, keep: [Text] = []) -> Text fails Unclosed {
+  deleting.delete(text, @scanner.scan(text), keep)
 }

@@ -46,3 +46,18 @@ test "a space that ends a string doesn't keep it apart from the next token" {
   syntax = Syntax([Rule.block_comment(`{`, `}`), Rule.raw_string("@", " ")])
   expect syntax.delete(`@word {a}next`) == "@word  next"
 }
+
+test "a comment that bears a marker is kept as it was" {
+  text = "/*! MIT */a/* b */c // @license\n// d"
+  keep: List<Text> = ["/*!", "@license"]
+  expect c_like().delete(text, keep) == "/*! MIT */a c // @license\n"
+  expect c_like().blank(text, keep) == "/*! MIT */a       c // @license\n    "
+}
+
+test "a marker only counts if all of it is inside the comment" {
+  expect c_like().delete(`KEEP /* keep */ "KEEP" /**/x`, keep: ["KEEP", "*/x"]) == `KEEP  "KEEP" x`
+}
+
+test "a kept comment isn't joined to the token beyond a deleted one" {
+  expect c_like().delete("a//**/\nb/*x*//*!*//*y*/c", keep: ["!"]) == "a\nb /*!*/ c"
+}
