@@ -4,7 +4,7 @@
 // start of a character.
 
 import ./position { is_continuation, is_line_break }
-import ./rules { Block, Delimiter, Quoting }
+import ./rules { Block, Delimiter, Quoting, Tag }
 
 const line_breaks = ascii_set("\r\n")
 
@@ -83,4 +83,13 @@ pub fn string_closer(text: [u8], from: Size, quoting: Quoting) -> Size? {
   }
 
   none
+}
+
+// Where the closer that repeats this label begins and ends.
+pub fn tagged_closer(text: [u8], from: Size, tag: Tag, label: [u8]) -> (Size, Size)? {
+  require from <= text.size
+
+  closer = concat([tag.close, label, tag.close_end])
+  at = from + try text[from..].find_bytes(closer)
+  (at, at + closer.size)
 }

@@ -8,10 +8,20 @@ pub type Opener = Text where it.size > 0 and not it[0].is_space()
 pub type Rule { internal readonly open: Opener, internal readonly form: Form }
 
 // What follows an opener, and how it ends.
-pub type Form = line_comment(Delimiter?) | block_comment(Block) | string(Quoting)
+pub type Form =
+  | line_comment(Delimiter?)
+  | block_comment(Block)
+  | string(Quoting)
+  | tagged_comment(Tag)
+  | tagged_string(Tag)
 
 pub data Block { close: Delimiter, nests: Bool }
 pub data Quoting { close: Delimiter, escapes: List<Delimiter>, is_multiline: Bool }
+
+// Delimiters with a part that the writer chooses, and has to repeat at the end. The text opens with
+// the rule's opener, the tag and `open_end`, and closes with `close`, the same tag and `close_end`.
+// The tag is a run of `chars`, and may be empty.
+pub data Tag { chars: AsciiSet, open_end: Text = "", close: Delimiter, close_end: Text = "" }
 
 // A comment that runs to the end of its line. If the line ends with the continuation, as with a
 // backslash in C, the comment takes in the next line too.
@@ -38,4 +48,14 @@ pub fn Rule.string(
 // A string that has no escapes, and may have many lines.
 pub fn Rule.raw_string(take open: Opener, take close: Delimiter) -> Rule {
   Rule.string(open, close, escapes: [], is_multiline: true)
+}
+
+// A raw string with a tag, such as Rust's r##"…"## or C++'s R"end(…)end".
+pub fn Rule.tagged_string(take open: Opener, take tag: Tag) -> Rule {
+  Rule { open, form: :tagged_string(tag) }
+}
+
+// A block comment with a tag, such as Lua's --[==[…]==].
+pub fn Rule.tagged_comment(take open: Opener, take tag: Tag) -> Rule {
+  Rule { open, form: :tagged_comment(tag) }
 }

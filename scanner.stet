@@ -1,8 +1,9 @@
 // Finds the comments and literals of a text, in one pass from left to right.
 
-import ./closing { block_closer, has_at, line_comment_end, string_closer }
+import ./closing { block_closer, line_comment_end, string_closer, tagged_closer }
+import ./opening { opening_rule }
 import ./position { Position, first_offset }
-import ./rules { Rule }
+import ./rules { Rule, Tag }
 
 pub type Kind = line_comment | block_comment | literal
 
@@ -48,21 +49,6 @@ pub fn Scanner.scan(self, text: Str) -> List<Region> fails Unclosed {
   regions
 }
 
-// Of the rules that open here, the one with the longest opener, and the first of them in a tie.
-fn opening_rule(rules: [Rule], text: [u8], at: Size) -> Size? {
-  require at <= text.size
-
-  var best: Size? = none, longest = 0
-  for index, rule in rules {
-    if rule.open.size > longest and has_at(text, at, rule.open) {
-      best = index
-      longest = rule.open.size
-    }
-  }
-
-  best
-}
-
 fn read_region(rule: Rule, text: Str, start: Size) -> Region fails Unclosed {
   body_start = start + rule.open.size
   match rule.form {
@@ -82,7 +68,20 @@ fn read_region(rule: Rule, text: Str, start: Size) -> Region fails Unclosed {
 
       Region { kind: :literal, start, body_start, body_end, end: body_end + quoting.close.size }
     }
+    :tagged_comment(tag) => read_tagged(:comment, tag, text, start, body_start)
+    :tagged_string(tag) => read_tagged(:string, tag, text, start, body_start)
   }
+}
+
+fn read_tagged(construct: Construct, tag: Tag, text: Str, start: Size, label_start: Size) -> Region
+    fails Unclosed {
+  label_end = text.bytes.skip(label_start, tag.chars)
+  body_start = label_end + tag.open_end.size
+  (body_end, end) = tagged_closer(text, body_start, tag, text.bytes[label_start..label_end])
+    else fail unclosed(construct, text, start, body_start)
+
+  kind: Kind = if construct is :comment { :block_comment } else { :literal }
+  Region { kind, start, body_start, body_end, end }
 }
 
 fn unclosed(construct: Construct, text: Str, start: Size, body_start: Size) -> Unclosed {

@@ -1,5 +1,5 @@
 import ./position { Position }
-import ./rules { Rule }
+import ./rules { Rule, Tag }
 
 // Shows each comment in ‹ › and each literal in « ».
 fn marked(take rules: List<Rule>, text: Str) -> Text {
@@ -79,4 +79,36 @@ test report {
   `"a\"`           => `line 1, column 1: the string that begins with " isn't closed`
   `"a\`            => `line 1, column 1: the string that begins with " isn't closed`
   "\u{feff}/*"     => "line 1, column 1: the comment that begins with /* isn't closed"
+}
+
+fn with_tags(text: Str) -> Text {
+  brackets = Tag { chars: ascii_set("="), open_end: "[", close: "]", close_end: "]" }
+  hashes = Tag { chars: ascii_set("#"), open_end: `"`, close: `"` }
+  rules: List<Rule> = [
+    Rule.line_comment("--"),
+    Rule.tagged_comment("--[", brackets),
+    Rule.tagged_string("[", brackets),
+    Rule.tagged_string("r", hashes),
+    Rule.tagged_string("#", Tag { ..hashes, close: `"#` }),
+  ]
+
+  marked(rules, text) catch e { "{e}" }
+}
+
+test with_tags {
+  `r"\" -- a`             => `«r"\"» ‹-- a›`
+  `r##"a"# -- b"## -- c`  => `«r##"a"# -- b"##» ‹-- c›`
+  "r#type -- a"           => "r#type ‹-- a›"
+  `##"a"# --"## -- b`     => `«##"a"# --"##» ‹-- b›`
+  "a[b[1]] [=[ ]] -- ]=]" => "a[b[1]] «[=[ ]] -- ]=]»"
+  "--[==[ ]=]\n]==] a"    => "‹--[==[ ]=]\n]==]› a"
+  "--[[]]a"               => "‹--[[]]›a"
+  "--[= a ]=] b\nc"       => "‹--[= a ]=] b›\nc"
+  "a --[=[ ]]"            => "line 1, column 3: the comment that begins with --[=[ isn't closed"
+  `r##"a"#`               => `line 1, column 1: the string that begins with r##" isn't closed`
+}
+
+test "a long run of a tag's characters is read only once" {
+  run = "#".repeat(200_000)
+  expect with_tags(run) == run
 }

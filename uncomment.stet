@@ -12,6 +12,7 @@ import ./scanner { Scanner }
 // on.
 pub type Rule = rules.Rule
 
+pub type Tag = rules.Tag
 pub type Opener = rules.Opener
 pub type Delimiter = rules.Delimiter
 pub type Position = position.Position
