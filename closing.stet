@@ -93,3 +93,20 @@ pub fn tagged_closer(text: [u8], from: Size, tag: Tag, label: [u8]) -> (Size, Si
   at = from + try text[from..].find_bytes(closer)
   (at, at + closer.size)
 }
+
+// Where a character literal's closer begins.
+pub fn character_closer(text: [u8], from: Size, quoting: Quoting) -> Size? {
+  require from <= text.size
+
+  // An escape sequence may be of any length, as in '\u{e9}'.
+  if starts_escape(text, from, quoting) { return string_closer(text, from, quoting) }
+  if from == text.size or is_line_break(text[from]) { return none }
+  end = after_character(text, from)
+  if has_at(text, end, quoting.close) { end } else { none }
+}
+
+pub fn starts_escape(text: [u8], at: Size, quoting: Quoting) -> Bool {
+  require at <= text.size
+
+  quoting.escapes.any(escape => has_at(text, at, escape))
+}

@@ -1,6 +1,6 @@
 // Decides which rule, if any, opens at an offset.
 
-import ./closing { has_at }
+import ./closing { character_closer, has_at, starts_escape }
 import ./rules { Rule, Tag }
 
 // Of the rules that open here, the one with the longest opener, and the first of them in a tie.
@@ -22,8 +22,11 @@ fn opens(rule: Rule, text: [u8], at: Size) -> Bool {
   require at <= text.size
 
   if not has_at(text, at, rule.open) { return false }
+  after = at + rule.open.size
   match rule.form {
-    :line_comment(_) | :block_comment(_) | :string(_) => true
+    :line_comment(_) | :block_comment(_) | :string(_) | :escape => true
+    :character(quoting) =>
+      starts_escape(text, after, quoting) or character_closer(text, after, quoting) is not none
     :tagged_comment(tag) | :tagged_string(tag) => opens_tag(rule.open, tag, text, at)
   }
 }

@@ -14,6 +14,8 @@ pub type Form =
   | string(Quoting)
   | tagged_comment(Tag)
   | tagged_string(Tag)
+  | character(Quoting)
+  | escape
 
 pub data Block { close: Delimiter, nests: Bool }
 pub data Quoting { close: Delimiter, escapes: List<Delimiter>, is_multiline: Bool }
@@ -59,3 +61,12 @@ pub fn Rule.tagged_string(take open: Opener, take tag: Tag) -> Rule {
 pub fn Rule.tagged_comment(take open: Opener, take tag: Tag) -> Rule {
   Rule { open, form: :tagged_comment(tag) }
 }
+
+// One character or one escape sequence between quotes. Any other use of the quote is code, as it is
+// in Rust's lifetime 'a and C++'s 1'000.
+pub fn Rule.character(take quote: Opener, take escapes: List<Delimiter>) -> Rule {
+  Rule { open: quote, form: :character(Quoting { close: quote, escapes, is_multiline: false }) }
+}
+
+// An escape outside strings, which hides the character after it, as the backslash does in TeX's \%.
+pub fn Rule.escape(take open: Opener) -> Rule { Rule { open, form: :escape } }

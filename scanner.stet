@@ -1,6 +1,6 @@
 // Finds the comments and literals of a text, in one pass from left to right.
 
-import ./closing { block_closer, line_comment_end, string_closer, tagged_closer }
+import ./closing
 import ./opening { opening_rule }
 import ./position { Position, first_offset }
 import ./rules { Rule, Tag }
@@ -53,20 +53,30 @@ fn read_region(rule: Rule, text: Str, start: Size) -> Region fails Unclosed {
   body_start = start + rule.open.size
   match rule.form {
     :line_comment(continuation) => {
-      end = line_comment_end(text, body_start, continuation)
+      end = closing.line_comment_end(text, body_start, continuation)
       Region { kind: :line_comment, start, body_start, body_end: end, end }
     }
     :block_comment(block) => {
-      body_end = block_closer(text, body_start, rule.open, block)
+      body_end = closing.block_closer(text, body_start, rule.open, block)
         else fail unclosed(:comment, text, start, body_start)
 
       Region { kind: :block_comment, start, body_start, body_end, end: body_end + block.close.size }
     }
     :string(quoting) => {
-      body_end = string_closer(text, body_start, quoting)
+      body_end = closing.string_closer(text, body_start, quoting)
         else fail unclosed(:string, text, start, body_start)
 
       Region { kind: :literal, start, body_start, body_end, end: body_end + quoting.close.size }
+    }
+    :character(quoting) => {
+      body_end = closing.character_closer(text, body_start, quoting)
+        else fail unclosed(:string, text, start, body_start)
+
+      Region { kind: :literal, start, body_start, body_end, end: body_end + quoting.close.size }
+    }
+    :escape => {
+      end = closing.after_character(text, body_start)
+      Region { kind: :literal, start, body_start, body_end: end, end }
     }
     :tagged_comment(tag) => read_tagged(:comment, tag, text, start, body_start)
     :tagged_string(tag) => read_tagged(:string, tag, text, start, body_start)
@@ -77,7 +87,7 @@ fn read_tagged(construct: Construct, tag: Tag, text: Str, start: Size, label_sta
     fails Unclosed {
   label_end = text.bytes.skip(label_start, tag.chars)
   body_start = label_end + tag.open_end.size
-  (body_end, end) = tagged_closer(text, body_start, tag, text.bytes[label_start..label_end])
+  (body_end, end) = closing.tagged_closer(text, body_start, tag, text.bytes[label_start..label_end])
     else fail unclosed(construct, text, start, body_start)
 
   kind: Kind = if construct is :comment { :block_comment } else { :literal }

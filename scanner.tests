@@ -112,3 +112,23 @@ test "a long run of a tag's characters is read only once" {
   run = "#".repeat(200_000)
   expect with_tags(run) == run
 }
+
+fn with_characters(text: Str) -> Text {
+  marked(c_rules() + [Rule.character("'", escapes: [`\`])], text) catch e { "{e}" }
+}
+
+test with_characters {
+  `'"' // "`          => `«'"'» ‹// "›`
+  `'\'' '\\' 'é' '"'` => `«'\''» «'\\'» «'é'» «'"'»`
+  `['\u{e9}','"']`    => `[«'\u{e9}'»,«'"'»]`
+  `<'a, 'b> // it's`  => `<'a, 'b> ‹// it's›`
+  `1'000 /* ' */ '`   => `1'000 ‹/* ' */› '`
+  "'\n' // a"         => "'\n' ‹// a›"
+  `a '\n`             => "line 1, column 3: the string that begins with ' isn't closed"
+}
+
+test "an escape in code hides a marker or a quote" {
+  rules: List<Rule> = [Rule.line_comment("%"), Rule.raw_string("'", "'"), Rule.escape(`\`)]
+  expect marked(rules, `5\% \' \é \\% a`) == `5«\%» «\'» «\é» «\\»‹% a›`
+  expect marked(rules, `a\`) == `a«\»`
+}
