@@ -1,15 +1,19 @@
 // Decides which rule, if any, opens at an offset.
 
 import ./closing { character_closer, has_at, starts_escape }
-import ./rules { Rule, Tag }
+import ./position { first_offset, is_line_break }
+import ./rules { Placement, Rule, Tag }
+
+const indentation = ascii_set(" \t")
 
 // Of the rules that open here, the one with the longest opener, and the first of them in a tie.
-pub fn opening_rule(rules: [Rule], text: [u8], at: Size) -> Size? {
-  require at <= text.size
+// `code_start` is where the last comment or literal ended.
+pub fn opening_rule(rules: [Rule], text: [u8], code_start: Size, at: Size) -> Size? {
+  require code_start <= at <= text.size
 
   var best: Size? = none, longest = 0
   for index, rule in rules {
-    if rule.open.size > longest and opens(rule, text, at) {
+    if rule.open.size > longest and opens(rule, text, code_start, at) {
       best = index
       longest = rule.open.size
     }
@@ -18,10 +22,12 @@ pub fn opening_rule(rules: [Rule], text: [u8], at: Size) -> Size? {
   best
 }
 
-fn opens(rule: Rule, text: [u8], at: Size) -> Bool {
-  require at <= text.size
+fn opens(rule: Rule, text: [u8], code_start: Size, at: Size) -> Bool {
+  require code_start <= at <= text.size
 
   if not has_at(text, at, rule.open) { return false }
+  if not is_placed(rule.placement, text, code_start, at) { return false }
+
   after = at + rule.open.size
   match rule.form {
     :line_comment(_) | :block_comment(_) | :string(_) | :escape => true
@@ -41,4 +47,27 @@ fn opens_tag(open: [u8], tag: Tag, text: [u8], at: Size) -> Bool {
   }
 
   has_at(text, text.skip(at + open.size, tag.chars), tag.open_end)
+}
+
+fn is_placed(placement: Placement, text: [u8], code_start: Size, at: Size) -> Bool {
+  require code_start <= at <= text.size
+
+  match placement {
+    :anywhere => true
+    :word_start => at == code_start or not is_word_byte(text[at - 1])
+    // A space that's escaped is part of a word, so only one in the code counts.
+    :after_space => is_first_column(text, at) or (at > code_start and text[at - 1].is_space())
+    :line_start => is_first_column(text, text[..at].trim_end_chars(indentation).size)
+    :first_column => is_first_column(text, at)
+  }
+}
+
+fn is_first_column(text: [u8], at: Size) -> Bool {
+  require at <= text.size
+
+  at <= first_offset(text) or is_line_break(text[at - 1])
+}
+
+fn is_word_byte(byte: u8) -> Bool {
+  byte is 'a'..='z' | 'A'..='Z' | '0'..='9' | '_' | 0x80..=0xff
 }

@@ -5,7 +5,19 @@ pub type Delimiter = Text where it.size > 0
 // Whitespace always separates tokens, so it can't be what begins a comment or a string.
 pub type Opener = Text where it.size > 0 and not it[0].is_space()
 
-pub type Rule { internal readonly open: Opener, internal readonly form: Form }
+pub type Rule {
+  internal readonly open: Opener,
+  internal readonly form: Form,
+  internal readonly placement: Placement = :anywhere,
+}
+
+// Where an opener counts. Anywhere else it's ordinary code.
+pub type Placement =
+  | anywhere
+  | word_start   // Not after a letter, a digit, an underscore or a character beyond ASCII.
+  | after_space  // After whitespace or at the start of a line, like # in YAML.
+  | line_start   // With only spaces and tabs before it on its line, like ; in an INI file.
+  | first_column
 
 // What follows an opener, and how it ends.
 pub type Form =
@@ -70,3 +82,6 @@ pub fn Rule.character(take quote: Opener, take escapes: List<Delimiter>) -> Rule
 
 // An escape outside strings, which hides the character after it, as the backslash does in TeX's \%.
 pub fn Rule.escape(take open: Opener) -> Rule { Rule { open, form: :escape } }
+
+// The same rule, but with an opener that only counts in some places.
+pub fn Rule.only(take self, placement: Placement) -> Rule { Rule { ..self, placement } }

@@ -1,5 +1,5 @@
 import ./position { Position }
-import ./rules { Rule, Tag }
+import ./rules { Placement, Rule, Tag }
 
 // Shows each comment in ‹ › and each literal in « ».
 fn marked(take rules: List<Rule>, text: Str) -> Text {
@@ -131,4 +131,20 @@ test "an escape in code hides a marker or a quote" {
   rules: List<Rule> = [Rule.line_comment("%"), Rule.raw_string("'", "'"), Rule.escape(`\`)]
   expect marked(rules, `5\% \' \é \\% a`) == `5«\%» «\'» «\é» «\\»‹% a›`
   expect marked(rules, `a\`) == `a«\»`
+}
+
+fn placed(placement: Placement, text: Str) -> Text {
+  marked([Rule.line_comment("#").only(placement), Rule.escape(`\`)], text)
+}
+
+test placed {
+  :word_start, "a#b _#c é#d +#e"   => "a#b _#c é#d +‹#e›"
+  :after_space, "$# a#b\t#c\n#d"   => "$# a#b\t‹#c›\n‹#d›"
+  :after_space, `a\ #b #c`         => `a«\ »#b ‹#c›`
+  :line_start, "a #b\r\n \t#c\r#d" => "a #b\r\n \t‹#c›\r‹#d›"
+  :first_column, "#a\n #b\n#c"     => "‹#a›\n #b\n‹#c›"
+}
+
+test "a byte order mark doesn't hide a comment on the first line" {
+  expect placed(each(Placement.all), "\u{feff}#a") == "\u{feff}‹#a›"
 }

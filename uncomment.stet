@@ -13,6 +13,7 @@ import ./scanner { Scanner }
 pub type Rule = rules.Rule
 
 pub type Tag = rules.Tag
+pub type Placement = rules.Placement
 pub type Opener = rules.Opener
 pub type Delimiter = rules.Delimiter
 pub type Position = position.Position
