@@ -1,0 +1,66 @@
+fn of_block(comment: Str) -> Text { undecorated("/*", comment[2..comment.size - 2], "*/") }
+
+test of_block {
+  "/**/"                             => ""
+  "/*********/"                      => ""
+  "/* a */"                          => "a"
+  "/**a**/"                          => "a"
+  "/* *** Title *** */"              => "Title"
+  "/* **bold** */"                   => "**bold**"
+  "/* returns char * */"             => "returns char *"
+  "/**\n * a\n *\n *   b\n */"       => "a\n\n  b"
+  "/* a\r\n * b\r * c */"            => "a\nb\nc"
+  "/*\n** a\n** b\n*/"               => "a\nb"
+  "/**\n *a\n *b\n */"               => "a\nb"
+  "/**\n * * a\n * * **b**\n */"     => "* a\n* **b**"
+  "/*\n   List:\n   * a\n   * b\n*/" => "List:\n* a\n* b"
+  "/**\n * returns char *\n */"      => "returns char *"
+  "/*\n * a\n ******\n * b\n */"     => "a\n\nb"
+  "/*\n *   a\n * b\n */"            => "  a\nb"
+  "/*\n\n*/"                         => ""
+}
+
+test "a box loses all four sides" {
+  box = """
+    /**************
+     * Copyright  *
+     *            *
+     *   2 * 3    *
+     **************/
+    """
+
+  expect of_block(box) == "Copyright\n\n  2 * 3"
+}
+
+fn of_line(comment: Str) -> Text { undecorated("//", comment[2..], "") }
+
+test of_line {
+  "//"              => ""
+  "//  a  "         => "a"
+  "//********"      => ""
+  "//* a"           => "a"
+  "//*** Title ***" => "Title"
+  "// * bullet"     => "* bullet"
+  "//*p = 0"        => "*p = 0"
+  "// char **"      => "char **"
+}
+
+type Piece = star | space | tab | line_feed | carriage_return | letter | accent
+
+table piece_text(piece: Piece) -> Str {
+  :star            => "*"
+  :space           => " "
+  :tab             => "\t"
+  :line_feed       => "\n"
+  :carriage_return => "\r"
+  :letter          => "a"
+  :accent          => "é"
+}
+
+fn wording(text: Str) -> List<Char> { text.char_list().filter(c => c != '*' and not c.is_space()) }
+
+test "only stars and whitespace are ever dropped" (pieces: List<Piece>) {
+  body = pieces.map(piece_text).join("")
+  expect wording(undecorated("/*", body, "*/")) == wording(body)
+  expect wording(undecorated("#", body, "")) == wording(body)
+}
