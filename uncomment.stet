@@ -4,6 +4,7 @@ pub module
 
 import ./blanking
 import ./deleting
+import ./extracting
 import ./position
 import ./rules
 import ./scanner { Scanner }
@@ -16,6 +17,7 @@ pub type Tag = rules.Tag
 pub type Placement = rules.Placement
 pub type Opener = rules.Opener
 pub type Delimiter = rules.Delimiter
+pub type Comment = extracting.Comment
 pub type Position = position.Position
 pub type Unclosed = scanner.Unclosed
 pub type Construct = scanner.Construct
@@ -38,4 +40,9 @@ pub fn Syntax.blank(self, text: Str, keep: [Text] = []) -> Text fails Unclosed {
 // contains any of the markers in `keep` is left as it is.
 pub fn Syntax.delete(self, text: Str, keep: [Text] = []) -> Text fails Unclosed {
   deleting.delete(text, @scanner.scan(text), keep)
+}
+
+// Returns every comment, in order. Each line comment is one of its own.
+pub fn Syntax.extract(self, text: Str) -> List<Comment> fails Unclosed {
+  extracting.extract(text, @scanner.scan(text))
 }

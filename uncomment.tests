@@ -61,3 +61,27 @@ test "a marker only counts if all of it is inside the comment" {
 test "a kept comment isn't joined to the token beyond a deleted one" {
   expect c_like().delete("a//**/\nb/*x*//*!*//*y*/c", keep: ["!"]) == "a\nb /*!*/ c"
 }
+
+test "extracting gives each comment's wording, source and place" {
+  expect c_like().extract("é /**\n * a\n */ \"//\" // b\n") == [
+    Comment {
+      text: "a",
+      source: "/**\n * a\n */",
+      is_block: true,
+      start: Position { offset: 3, line: 1, column: 3 },
+      end: Position { offset: 15, line: 3, column: 4 },
+    },
+    Comment {
+      text: "b",
+      source: "// b",
+      is_block: false,
+      start: Position { offset: 21, line: 3, column: 10 },
+      end: Position { offset: 25, line: 3, column: 14 },
+    },
+  ]
+}
+
+test "a tag isn't part of a comment's wording" {
+  tag = Tag { chars: ascii_set("="), open_end: "[", close: "]", close_end: "]" }
+  expect Syntax([Rule.tagged_comment("--[", tag)]).extract("--[=[ a ]=]").map(c => c.text) == ["a"]
+}
