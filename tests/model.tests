@@ -1,0 +1,148 @@
+// A slow, plain scanner, written from README.md's words. It works on characters, has its own kind
+// of table, and calls nothing of the package's.
+
+pub type Shape =
+  | line
+  | block
+  | nested
+  | quoted
+  | multiline
+  | character
+  | escape
+  | tagged_comment
+  | tagged_string
+
+pub type Place = anywhere | word_start | after_space | line_start | first_column
+
+// A tag is a run of =, and has [ after it in the opener and ] after it in the closer.
+pub data Row { shape: Shape, open: Text, close: Text, escapes: List<Text>, place: Place }
+
+// These count characters.
+pub data Span { is_comment: Bool, start: Int, end: Int }
+pub data NeverEnds { is_comment: Bool, start: Int }
+
+pub fn spans(rows: [Row], text: [Char]) -> List<Span> fails NeverEnds {
+  var found = List<Span>(), at = 0
+  while at < text.size {
+    follows_span = found.last()?.end == at
+    candidates =
+      rows.filter(row => is_placed(row.place, text, at, follows_span) and opens(row, text, at))
+    row = candidates.sorted_by(each => -each.open.size).first() else {
+      at += 1
+      continue
+    }
+
+    is_comment = row.shape is :line | :block | :nested | :tagged_comment
+    end = end_of(row, text, at + row.open.char_count())
+      else fail NeverEnds { is_comment, start: at }
+    found.push(Span { is_comment, start: at, end })
+    at = end
+  }
+
+  found
+}
+
+fn sees(text: [Char], at: Int, word: Str) -> Bool {
+  at <= text.size and text[at..].starts_with(word.char_list())
+}
+
+fn is_break(c: Char) -> Bool { c == '\n' or c == '\r' }
+
+fn is_placed(place: Place, text: [Char], at: Int, follows_span: Bool) -> Bool {
+  line = text[(text[..at].find_last_where(is_break) else -1) + 1..at]
+  before = line.last() else return true
+  match place {
+    :anywhere => true
+    :word_start => follows_span or not (before is 'a'..='z' | '0'..='9' | '_' or Int(before) > 127)
+    :after_space => not follows_span and before.is_space()
+    :line_start => line.all(c => c == ' ' or c == '\t')
+    :first_column => false
+  }
+}
+
+fn tag_at(text: [Char], at: Int) -> Text {
+  if sees(text, at, "=") { "=" + tag_at(text, at + 1) } else { "" }
+}
+
+fn width_at(text: [Char], at: Int) -> Int {
+  if sees(text, at, "\r\n") { 2 } else if at < text.size { 1 } else { 0 }
+}
+
+fn opens(row: Row, text: [Char], at: Int) -> Bool {
+  if not sees(text, at, row.open) { return false }
+  after = at + row.open.char_count()
+  if row.shape is :tagged_comment | :tagged_string {
+    is_mid_run = at > 0 and text[at - 1] == '=' and row.open.trim_chars("=").is_empty()
+    return not is_mid_run and sees(text, after, tag_at(text, after) + "[")
+  }
+
+  row.shape is not :character
+    or row.escapes.any(escape => sees(text, after, escape))
+    or (sees(text, after + 1, row.open) and not is_break(text[after]))
+}
+
+fn end_of(row: Row, text: [Char], at: Int) -> Int? {
+  match row.shape {
+    :line => line_end(row, text, at)
+    :block | :nested => block_end(row, text, at)
+    :quoted | :multiline => string_end(row, text, at)
+    :escape => at + width_at(text, at)
+    :character => if row.escapes.any(escape => sees(text, at, escape)) {
+      string_end(Row { ..row, close: row.open }, text, at)
+    } else {
+      at + 1 + row.open.char_count()
+    }
+    :tagged_comment | :tagged_string => {
+      tag = tag_at(text, at)
+      block_end(Row { ..row, close: "{row.close}{tag}]" }, text, at + tag.size + 1)
+    }
+  }
+}
+
+// A line comment's first escape is its continuation.
+fn line_end(row: Row, text: [Char], at: Int) -> Int {
+  if at == text.size or is_break(text[at]) { return at }
+  if row.escapes.first() is some(mark)
+      and (sees(text, at, mark + "\n") or sees(text, at, mark + "\r")) {
+    line_break = at + mark.char_count()
+    return line_end(row, text, line_break + width_at(text, line_break))
+  }
+
+  line_end(row, text, at + 1)
+}
+
+fn block_end(row: Row, text: [Char], at: Int) -> Int? {
+  if at == text.size { return none }
+  if sees(text, at, row.close) { return at + row.close.char_count() }
+  if row.shape is :nested and sees(text, at, row.open) {
+    return block_end(row, text, try block_end(row, text, at + row.open.char_count()))
+  }
+
+  block_end(row, text, at + 1)
+}
+
+fn string_end(row: Row, text: [Char], at: Int) -> Int? {
+  if at == text.size { return none }
+  if row.escapes.has(row.close) and sees(text, at, row.close + row.close) {
+    return string_end(row, text, at + 2 * row.close.char_count())
+  }
+
+  if sees(text, at, row.close) { return at + row.close.char_count() }
+  if row.escapes.first_where(each => sees(text, at, each)) is some(escape) {
+    hidden = at + escape.char_count()
+    return string_end(row, text, hidden + width_at(text, hidden))
+  }
+
+  if is_break(text[at]) and row.shape is not :multiline { return none }
+  string_end(row, text, at + 1)
+}
+
+// The line and column of a character.
+pub fn place_of(text: [Char], at: Int) -> (Int, Int) {
+  lines = Text.from_chars(text[..at])
+    .replace("\r\n", "\n")
+    .replace("\r", "\n")
+    .split_text("\n")
+    .map(line => line.char_count())
+  (lines.size, lines[lines.size - 1] + 1)
+}
