@@ -2,18 +2,27 @@
 
 import ./closing { character_closer, has_at, starts_escape }
 import ./position { first_offset, is_line_break }
-import ./rules { Placement, Rule, Tag }
+import ./rules { Placement, Rule }
 
 const indentation = ascii_set(" \t")
 
 // Of the rules that open here, the one with the longest opener, and the first of them in a tie.
 // `code_start` is where the last comment or literal ended.
-pub fn opening_rule(rules: [Rule], text: [u8], code_start: Size, at: Size) -> Size? {
-  require code_start <= at <= text.size
+//
+// `tag_ends` remembers where each rule's last run of tag characters ended. Without it, a long run
+// of Swift's # with no quote after it would be read again from each of its bytes.
+pub fn opening_rule(
+  rules: [Rule],
+  text: [u8],
+  code_start: Size,
+  at: Size,
+  edit tag_ends: [Size],
+) -> Size? {
+  require code_start <= at <= text.size, tag_ends.size == rules.size
 
   var best: Size? = none, longest = 0
   for index, rule in rules {
-    if rule.open.size > longest and opens(rule, text, code_start, at) {
+    if rule.open.size > longest and opens(rule, text, code_start, at, edit tag_ends[index]) {
       best = index
       longest = rule.open.size
     }
@@ -22,7 +31,7 @@ pub fn opening_rule(rules: [Rule], text: [u8], code_start: Size, at: Size) -> Si
   best
 }
 
-fn opens(rule: Rule, text: [u8], code_start: Size, at: Size) -> Bool {
+fn opens(rule: Rule, text: [u8], code_start: Size, at: Size, edit tag_end: Size) -> Bool {
   require code_start <= at <= text.size
 
   if not has_at(text, at, rule.open) { return false }
@@ -33,20 +42,11 @@ fn opens(rule: Rule, text: [u8], code_start: Size, at: Size) -> Bool {
     :line_comment(_) | :block_comment(_) | :string(_) | :escape => true
     :character(quoting) =>
       starts_escape(text, after, quoting) or character_closer(text, after, quoting) is not none
-    :tagged_comment(tag) | :tagged_string(tag) => opens_tag(rule.open, tag, text, at)
+    :tagged_comment(tag) | :tagged_string(tag) => {
+      if tag_end < after { tag_end = text.skip(after, tag.chars) }
+      has_at(text, tag_end, tag.open_end)
+    }
   }
-}
-
-fn opens_tag(open: [u8], tag: Tag, text: [u8], at: Size) -> Bool {
-  require at + open.size <= text.size
-
-  // An opener that looks like its own tag, as in Swift's ##"…"##, only counts at the start of a
-  // run. Otherwise a long run with no quote after it would be read again from each of its bytes.
-  if at > 0 and tag.chars.has(text[at - 1]) and open.all(byte => tag.chars.has(byte)) {
-    return false
-  }
-
-  has_at(text, text.skip(at + open.size, tag.chars), tag.open_end)
 }
 
 fn is_placed(placement: Placement, text: [u8], code_start: Size, at: Size) -> Bool {

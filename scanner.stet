@@ -36,9 +36,10 @@ pub fn Scanner.new(take rules: List<Rule>) -> Scanner {
 // Returns the regions in order. Whatever lies between them is code.
 pub fn Scanner.scan(self, text: Str) -> List<Region> fails Unclosed {
   var regions = List<Region>(), code_start = first_offset(text)
-  var at = code_start
+  var at = code_start, tag_ends: List<Size> = List.filled(@rules.size, 0)
   while at < text.size {
-    if @may_open[text[at]] and opening_rule(@rules, text, code_start, at) is some(index) {
+    if @may_open[text[at]]
+        and opening_rule(@rules, text, code_start, at, edit tag_ends) is some(index) {
       region = read_region(@rules[index], text, at)
       regions.push(region)
       code_start = region.end

@@ -148,3 +148,9 @@ test placed {
 test "a byte order mark doesn't hide a comment on the first line" {
   expect placed(each(Placement.all), "\u{feff}#a") == "\u{feff}‹#a›"
 }
+
+test "an opener that's made of tag characters counts after one" {
+  tag = Tag { chars: ascii_set_where(c => c != '('), open_end: "(", close: ")", close_end: `"` }
+  rules: List<Rule> = [Rule.line_comment("//"), Rule.tagged_string(`R"`, tag)]
+  expect marked(rules, `x=R"(//)"`) == `x=«R"(//)"»`
+}

@@ -72,8 +72,7 @@ fn opens(row: Row, text: [Char], at: Int) -> Bool {
   if not sees(text, at, row.open) { return false }
   after = at + row.open.char_count()
   if row.shape is :tagged_comment | :tagged_string {
-    is_mid_run = at > 0 and text[at - 1] == '=' and row.open.trim_chars("=").is_empty()
-    return not is_mid_run and sees(text, after, tag_at(text, after) + "[")
+    return sees(text, after, tag_at(text, after) + "[")
   }
 
   row.shape is not :character
