@@ -1,0 +1,53 @@
+// Tables for a few languages, to use as they are or to copy from.
+
+pub module
+
+import ./uncomment { Opener, Rule, Syntax, Tag }
+
+// C and C++. A delimiter that's split over two lines by a backslash isn't recognized.
+pub fn c() -> Syntax {
+  tag = Tag {
+    chars: ascii_set_where(byte => byte is '!'..='~').without(`()\`),
+    open_end: "(",
+    close: ")",
+    close_end: `"`,
+  }
+
+  raw_openers: List<Opener> = [`R"`, `LR"`, `uR"`, `UR"`, `u8R"`]
+  rules: List<Rule> = [
+    Rule.line_comment("//", continuation: `\`),
+    Rule.block_comment("/*", "*/"),
+    Rule.string(`"`, `"`, escapes: [`\`]),
+    Rule.character("'", escapes: [`\`]),
+    // This is for constants of several characters, such as 'ab'. The quote in 1'000 follows a
+    // digit.
+    Rule.string("'", "'", escapes: [`\`]).only(:word_start),
+  ]
+
+  Syntax(rules + raw_openers.map(open => Rule.tagged_string(open, tag).only(:word_start)))
+}
+
+pub fn go() -> Syntax {
+  Syntax([
+    Rule.line_comment("//"),
+    Rule.block_comment("/*", "*/"),
+    Rule.string(`"`, `"`, escapes: [`\`]),
+    Rule.string("'", "'", escapes: [`\`]),
+    Rule.raw_string("`", "`"),
+  ])
+}
+
+pub fn rust() -> Syntax {
+  tag = Tag { chars: ascii_set("#"), open_end: `"`, close: `"` }
+  Syntax([
+    Rule.line_comment("//"),
+    Rule.line_comment("///"),
+    Rule.line_comment("//!"),
+    Rule.block_comment("/*", "*/", nests: true),
+    Rule.string(`"`, `"`, escapes: [`\`], is_multiline: true),
+    Rule.character("'", escapes: [`\`]),
+    Rule.tagged_string("r", tag).only(:word_start),
+    Rule.tagged_string("br", tag).only(:word_start),
+    Rule.tagged_string("cr", tag).only(:word_start),
+  ])
+}
