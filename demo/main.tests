@@ -1,0 +1,11 @@
+const settings = "# Servers\nhost = a;b ; primary\nname = \"x ; y\" ; TODO\n"
+
+fn on_settings(action: Action) -> Text {
+  filtered(Options { action, language: :ini, keep: ["TODO"] }, settings)
+}
+
+test on_settings {
+  :delete  => "\nhost = a;b \nname = \"x ; y\" ; TODO\n"
+  :blank   => "         \nhost = a;b          \nname = \"x ; y\" ; TODO\n"
+  :extract => "1:1: Servers\n2:12: primary\n3:16: TODO\n"
+}
