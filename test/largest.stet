@@ -1,0 +1,45 @@
+// Runs large and hostile texts through each call. One that took quadratic time would never finish.
+
+import uncomment { Rule, Syntax, Tag }
+import uncomment/languages
+
+const count = 2_000_000
+
+fn check(name: Str, syntax: Syntax, text: Str, deleted: Str, comments: Int) {
+  start = Clock.monotonic()
+  if syntax.delete(text, keep: ["@license"]) != deleted { panic("the wrong text was deleted") }
+  if syntax.blank(text).char_count() != text.char_count() { panic("blanking moved something") }
+  if syntax.extract(text).size != comments { panic("the wrong comments were extracted") }
+  Console.print("{name}: {text.size} bytes in {Clock.monotonic() - start}")
+}
+
+fn main() {
+  c = languages.c()
+  check(
+    "ordinary code",
+    c,
+    "f(\"//\",/* a */1); // é\n".repeat(count),
+    "f(\"//\", 1); \n".repeat(count),
+    2 * count,
+  )
+  check("one long line", c, "a/**/".repeat(count), "a ".repeat(count).trim_end(), count)
+  check("one long comment", c, "/*" + " * a\n".repeat(count) + "*/", "", 1)
+  check("continued lines", c, "//" + "\\\n".repeat(count), "", 1)
+  check("deep nesting", languages.rust(), "/* ".repeat(count) + "*/".repeat(count), "", 1)
+
+  hashes = "#".repeat(count)
+  near_misses = "r{hashes}\"" + "\"{hashes[1..]}".repeat(5) + "\"{hashes}"
+  check("a long tag", languages.rust(), near_misses, near_misses, 0)
+
+  swift = Rule.tagged_string("#", Tag { chars: ascii_set("#"), open_end: `"`, close: `"#` })
+  check("a tag that never opens", Syntax([swift]), hashes, hashes, 0)
+
+  indented = " ".repeat(count) + "a" + " ;".repeat(count)
+  check(
+    "misplaced openers",
+    Syntax([Rule.line_comment(";").only(:line_start)]),
+    indented,
+    indented,
+    0,
+  )
+}
