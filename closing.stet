@@ -10,6 +10,7 @@ const line_breaks = ascii_set("\r\n")
 
 pub fn has_at(text: [u8], at: Size, part: [u8]) -> Bool {
   require at <= text.size
+  claim result == appears_at(text, part, at)
 
   part.size <= text.size - at and text[at..at + part.size] == part
 }
@@ -17,6 +18,7 @@ pub fn has_at(text: [u8], at: Size, part: [u8]) -> Bool {
 // Passes over one character, if there is one. CR LF counts as one.
 pub fn after_character(text: [u8], at: Size) -> Size {
   require at <= text.size
+  claim if at == text.size { result == at } else { at < result <= text.size }
 
   if at == text.size { return at }
   if has_at(text, at, "\r\n") { return at + 2 }
@@ -29,6 +31,11 @@ pub fn after_character(text: [u8], at: Size) -> Size {
 // Where the line break that ends a line comment is, or else the end of the text.
 pub fn line_comment_end(text: [u8], from: Size, continuation: Delimiter?) -> Size {
   require from <= text.size
+  claim from <= result <= text.size
+  claim result == text.size or text[result] is '\n' | '\r'
+  claim if continuation is none {
+    every i in from..result { text[i] is not '\n' | '\r' }
+  }
 
   var at = from
   loop {
@@ -42,6 +49,10 @@ pub fn line_comment_end(text: [u8], from: Size, continuation: Delimiter?) -> Siz
 // Where a block comment's closer begins.
 pub fn block_closer(text: [u8], from: Size, open: [u8], block: Block) -> Size? {
   require from <= text.size, open.size > 0
+  claim if result is some(closer) { from <= closer and appears_at(text, block.close, closer) }
+  claim if not block.nests {
+    every i in from..(result else text.size) { not appears_at(text, block.close, i) }
+  }
 
   if not block.nests { return from + try text[from..].find_bytes(block.close) }
 
@@ -65,6 +76,7 @@ pub fn block_closer(text: [u8], from: Size, open: [u8], block: Block) -> Size? {
 // Where a string's closer begins.
 pub fn string_closer(text: [u8], from: Size, quoting: Quoting) -> Size? {
   require from <= text.size
+  claim if result is some(closer) { from <= closer and appears_at(text, quoting.close, closer) }
 
   var at = from
   while at < text.size {
@@ -88,6 +100,7 @@ pub fn string_closer(text: [u8], from: Size, quoting: Quoting) -> Size? {
 // Where the closer that repeats this label begins and ends.
 pub fn tagged_closer(text: [u8], from: Size, tag: Tag, label: [u8]) -> (Size, Size)? {
   require from <= text.size
+  claim if result is some((start, end)) { from <= start < end <= text.size }
 
   closer = concat([tag.close, label, tag.close_end])
   at = from + try text[from..].find_bytes(closer)
@@ -97,6 +110,7 @@ pub fn tagged_closer(text: [u8], from: Size, tag: Tag, label: [u8]) -> (Size, Si
 // Where a character literal's closer begins.
 pub fn character_closer(text: [u8], from: Size, quoting: Quoting) -> Size? {
   require from <= text.size
+  claim if result is some(closer) { from <= closer and appears_at(text, quoting.close, closer) }
 
   // An escape sequence may be of any length, as in '\u{e9}'.
   if starts_escape(text, from, quoting) { return string_closer(text, from, quoting) }

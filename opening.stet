@@ -19,9 +19,24 @@ pub fn opening_rule(
   edit tag_ends: [Size],
 ) -> Size? {
   require code_start <= at <= text.size, tag_ends.size == rules.size
+  claim if result is some(index) {
+    index < rules.size and appears_at(text, rules[index].open, at)
+  }
+
+  claim every rule in rules {
+    if surely_opens(rule, text, at) {
+      result is some(index) and rules[index].open.size >= rule.open.size
+    }
+  }
 
   var best: Size? = none, longest = 0
   for index, rule in rules {
+    invariant if best is some(i) { i < rules.size and appears_at(text, rules[i].open, at) }
+    invariant longest == if best is some(i) { rules[i].open.size } else { 0 }
+    invariant every i in 0..index {
+      if surely_opens(rules[i], text, at) { longest >= rules[i].open.size }
+    }
+
     if rule.open.size > longest and opens(rule, text, code_start, at, edit tag_ends[index]) {
       best = index
       longest = rule.open.size
@@ -70,4 +85,11 @@ fn is_first_column(text: [u8], at: Size) -> Bool {
 
 fn is_word_byte(byte: u8) -> Bool {
   byte is 'a'..='z' | 'A'..='Z' | '0'..='9' | '_' | 0x80..=0xff
+}
+
+// The rule's opener is here, and the rule asks for nothing more.
+pub spec fn surely_opens(rule: Rule, text: [u8], at: Int) -> Bool {
+  appears_at(text, rule.open, at)
+    and rule.placement is :anywhere
+    and rule.form is :line_comment(_) | :block_comment(_) | :string(_) | :escape
 }

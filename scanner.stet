@@ -1,7 +1,7 @@
 // Finds the comments and literals of a text, in one pass from left to right.
 
 import ./closing
-import ./opening { opening_rule }
+import ./opening { opening_rule, surely_opens }
 import ./position { Position, first_offset }
 import ./rules { Rule, Tag }
 
@@ -26,6 +26,7 @@ Unclosed is Shown {
 // `may_open` says which bytes begin an opener, so that most code is passed over without trying any
 // rule.
 pub type Scanner { rules: List<Rule>, may_open: [Bool; 256] }
+  claim every rule in @rules { @may_open[rule.open[0]] }
 
 pub fn Scanner.new(take rules: List<Rule>) -> Scanner {
   var may_open = [false; 256]
@@ -35,9 +36,27 @@ pub fn Scanner.new(take rules: List<Rule>) -> Scanner {
 
 // Returns the regions in order. Whatever lies between them is code.
 pub fn Scanner.scan(self, text: Str) -> List<Region> fails Unclosed {
+  // So no comment begins inside a string, or runs into one.
+  claim if succeeds { are_apart(result, text) }
+  claim if succeeds {
+    every region in result {
+      any rule in @rules { is_made_by(region, rule, text) }
+    }
+  }
+
+  claim if succeeds { misses_nothing(result, @rules, text, text.size) }
+  claim terminates
+
   var regions = List<Region>(), code_start = first_offset(text)
   var at = code_start, tag_ends: List<Size> = List.filled(@rules.size, 0)
   while at < text.size {
+    invariant code_start <= at and are_apart(regions, text)
+    invariant every region in regions { region.end <= at }
+    invariant misses_nothing(regions, @rules, text, at)
+    invariant every region in regions {
+      any rule in @rules { is_made_by(region, rule, text) }
+    }
+
     if @may_open[text[at]]
         and opening_rule(@rules, text, code_start, at, edit tag_ends) is some(index) {
       region = read_region(@rules[index], text, at)
@@ -53,6 +72,10 @@ pub fn Scanner.scan(self, text: Str) -> List<Region> fails Unclosed {
 }
 
 fn read_region(rule: Rule, text: Str, start: Size) -> Region fails Unclosed {
+  proved require appears_at(text, rule.open, start)
+  claim if succeeds { result.start == start and result.end <= text.size }
+  claim if succeeds { is_made_by(result, rule, text) }
+
   body_start = start + rule.open.size
   match rule.form {
     :line_comment(continuation) => {
@@ -100,4 +123,25 @@ fn read_tagged(construct: Construct, tag: Tag, text: Str, start: Size, label_sta
 fn unclosed(construct: Construct, text: Str, start: Size, body_start: Size) -> Unclosed {
   position = Position.start_of(text).moved_to(text, start)
   Unclosed { construct, opener: text[start..body_start], position }
+}
+
+// The regions are inside the text and in order, and no two of them share a byte.
+pub spec fn are_apart(regions: [Region], text: [u8]) -> Bool {
+  every i, region in regions {
+    region.end <= text.size and every j in 0..i { regions[j].end <= region.start }
+  }
+}
+
+// The region begins with the rule's opener, and is a comment only if the rule is for comments.
+spec fn is_made_by(region: Region, rule: Rule, text: [u8]) -> Bool {
+  is_comment = rule.form is :line_comment(_) | :block_comment(_) | :tagged_comment(_)
+  appears_at(text, rule.open, region.start) and is_comment == (region.kind is not :literal)
+}
+
+// Each opener before `end` either begins a region or is inside one.
+spec fn misses_nothing(regions: [Region], rules: [Rule], text: Str, end: Int) -> Bool {
+  every at in first_offset(text)..end {
+    (every rule in rules { not surely_opens(rule, text, at) })
+      or any region in regions { region.start <= at < region.end }
+  }
 }
