@@ -1,25 +1,113 @@
 // Overwrites comments with spaces.
 
-import ./keeping { is_removed }
-import ./scanner { Region }
+import ./keeping { goes, is_removed }
+import ./scanner { Region, are_apart }
 
 pub fn blank(text: Str, regions: [Region], keep: [Text]) -> Text {
+  proved require are_apart(regions, text)
+  claim keeps_places(utf8_chars(text), utf8_chars(result))
+  claim result.bytes == blanked(text, regions, keep)
+
   var out = "", at = 0
   out.reserve(text.size)
-  for region in regions {
-    if not is_removed(region, text, keep) { continue }
-    out.add(text[at..region.start])
-    add_blanks(edit out, text[region.start..region.end])
+  for index, region in regions {
+    invariant at == end_of(regions[..index]) and text.is_boundary(at)
+    invariant out.bytes == blanked_so_far(text, regions[..index], keep)
+    invariant keeps_places(utf8_chars(text.bytes[..at]), utf8_chars(out))
+
+    code = text[at..region.start]
+    source = text[region.start..region.end]
+    proof extend_places(text.bytes[..at], out, code, code)
+    out.add(code)
+    proof utf8_chars_cut(text, at)
+    proof utf8_chars_cut(text, region.start)
+    prove text.bytes[..at] + code.bytes == text.bytes[..region.start]
+    spec before = out.bytes
+    if is_removed(region, text, keep) {
+      add_blanks(edit out, source)
+      proof extend_places(text.bytes[..region.start], before, source, blanks_for(source))
+    } else {
+      out.add(source)
+      proof extend_places(text.bytes[..region.start], before, source, source)
+    }
+
+    prove text.bytes[..region.start] + source.bytes == text.bytes[..region.end]
     at = region.end
   }
 
-  out.add(text[at..])
+  rest = text[at..]
+  proof utf8_chars_cut(text, at)
+  proof extend_places(text.bytes[..at], out, rest, rest)
+  out.add(rest)
   out
 }
 
 // Tabs stay too, so that what follows keeps its column however wide a tab is drawn.
 fn add_blanks(edit out: Text, comment: Str) {
+  claim out.bytes == (old out).bytes + blanks_for(comment)
+
   for character in comment.chars {
-    out.push_char(if character is '\n' | '\r' | '\t' { character } else { ' ' })
+    invariant out.bytes + blanks_for(_rest) == (old out).bytes + blanks_for(comment)
+
+    out.push(if character is '\n' | '\r' | '\t' { u8(Int(character)) } else { ' ' })
   }
+}
+
+// Each character is where it was, or has become a space. No line break or tab has.
+pub spec fn keeps_places(before: [Int], after: [Int]) -> Bool {
+  after.size == before.size and every i in 0..before.size {
+    after[i] == before[i]
+      or (after[i] == ' ' and before[i] != '\n' and before[i] != '\r' and before[i] != '\t')
+  }
+}
+
+spec fn blanks_for(comment: [u8]) -> [u8] {
+  utf8_chars(comment).map(c => if c == '\n' {
+    u8('\n')
+  } else if c == '\r' {
+    u8('\r')
+  } else if c == '\t' {
+    u8('\t')
+  } else {
+    u8(' ')
+  })
+}
+
+spec fn end_of(regions: [Region]) -> Int { regions.last()?.end else 0 }
+
+// The text with blanks for each comment that goes.
+pub spec fn blanked(text: [u8], regions: [Region], keep: [Text]) -> [u8] {
+  require are_apart(regions, text)
+
+  blanked_so_far(text, regions, keep) + text[end_of(regions)..]
+}
+
+// The same, up to the end of the last region.
+spec fn blanked_so_far(text: [u8], regions: [Region], keep: [Text]) -> [u8] {
+  require are_apart(regions, text)
+
+  last = regions.last() else return []
+  earlier = regions[..regions.size - 1]
+  source = text[last.start..last.end]
+  blanked_so_far(text, earlier, keep)
+    + text[end_of(earlier)..last.start]
+    + if goes(last, text, keep) { blanks_for(source) } else { source }
+}
+
+proof fn extend_places(before: [u8], after: [u8], source: [u8], added: [u8]) {
+  require is_utf8(before), is_utf8(after), keeps_places(utf8_chars(before), utf8_chars(after))
+  require added == source or added == blanks_for(source)
+  claim keeps_places(utf8_chars(before + source), utf8_chars(after + added))
+
+  utf8_chars_join(before, source)
+  utf8_chars_join(after, added)
+  ascii_chars(blanks_for(source))
+}
+
+proof fn ascii_chars(bytes: [u8]) {
+  require every byte in bytes { byte < 128 }
+  claim utf8_chars(bytes).size == bytes.size
+  claim every i in 0..bytes.size { utf8_chars(bytes)[i] == bytes[i] }
+
+  if bytes.size > 0 { ascii_chars(bytes[1..]) }
 }

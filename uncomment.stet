@@ -32,6 +32,11 @@ pub fn Syntax.new(take rows: List<Rule>) -> Syntax { Syntax { scanner: Scanner(r
 // Every other character keeps its line and column. A comment that contains any of the markers in
 // `keep` is left as it is.
 pub fn Syntax.blank(self, text: Str, keep: [Text] = []) -> Text fails Unclosed {
+  claim if succeeds { blanking.keeps_places(utf8_chars(text), utf8_chars(result)) }
+  claim if succeeds {
+    result.bytes == blanking.blanked(text, @scanner.scan(text), keep)
+  }
+
   blanking.blank(text, @scanner.scan(text), keep)
 }
 
