@@ -1,13 +1,22 @@
 // Cuts comments out, without letting the tokens on either side run together.
 
-import ./keeping { is_removed }
-import ./scanner { Region }
+import ./keeping { goes, is_removed }
+import ./scanner { Region, are_apart }
 
 pub fn delete(text: Str, regions: [Region], keep: [Text]) -> Text {
+  proved require are_apart(regions, text)
+  claim words_of(result) == words_of(spaced(text, regions, keep))
+
   var out = "", at = 0, ends_in_token = false
   out.reserve(text.size)
   for index, region in regions {
+    invariant at == last_cut(text, regions[..index], keep)
+    invariant words_of(out) == words_of(spaced_so_far(text, regions[..index], keep))
+    invariant ends_in_token or not ends_in_word(out)
+
+    spec model = spaced_so_far(text, regions[..index], keep)
     if not is_removed(region, text, keep) { continue }
+    proof same_words(out.bytes + [' '], model, text.bytes[at..region.start])
     if at < region.start {
       add_piece(edit out, text[at..region.start], ends_in_token)
 
@@ -19,6 +28,7 @@ pub fn delete(text: Str, regions: [Region], keep: [Text]) -> Text {
     at = region.end
   }
 
+  proof same_words(out.bytes + [' '], spaced_so_far(text, regions, keep), text.bytes[at..])
   if at < text.size { add_piece(edit out, text[at..], ends_in_token) }
   out
 }
@@ -26,9 +36,73 @@ pub fn delete(text: Str, regions: [Region], keep: [Text]) -> Text {
 // Adds the text that follows a deleted comment, after a space if it needs one.
 fn add_piece(edit out: Text, piece: Str, follows_token: Bool) {
   require piece.size > 0
+  proved require follows_token or not ends_in_word(out)
+  claim out.bytes == (old out).bytes + piece.bytes
+    or out.bytes == (old out).bytes + [' '] + piece.bytes
+  claim words_of(out) == words_of((old out).bytes + [' '] + piece.bytes)
+
+  proof same_words(out, out.bytes + [' '], piece)
 
   // In many languages, a backslash would escape the whitespace and join the next token after all.
   is_apart = piece[0].is_space() and not out.ends_with(`\`)
   if follows_token and not is_apart { out.push(' ') }
   out.add(piece)
+}
+
+// The text's words, which are its runs of anything but whitespace, with one space between them.
+pub spec fn words_of(text: [u8]) -> [u8] {
+  last = text.last() else return []
+  earlier = text[..text.size - 1]
+  words = words_of(earlier)
+  if last.is_space() { return words }
+  if words.size == 0 or ends_in_word(earlier) { words + [last] } else { words + [' ', last] }
+}
+
+spec fn ends_in_word(text: [u8]) -> Bool { text.size > 0 and not text[text.size - 1].is_space() }
+
+// The text with a space in place of each comment that goes, so that no tokens can have been joined.
+pub spec fn spaced(text: [u8], regions: [Region], keep: [Text]) -> [u8] {
+  require are_apart(regions, text)
+
+  spaced_so_far(text, regions, keep) + text[last_cut(text, regions, keep)..]
+}
+
+// The same, up to the end of the last comment that goes.
+spec fn spaced_so_far(text: [u8], regions: [Region], keep: [Text]) -> [u8] {
+  require are_apart(regions, text)
+  claim not ends_in_word(result)
+
+  last = regions.last() else return []
+  earlier = regions[..regions.size - 1]
+  before = spaced_so_far(text, earlier, keep)
+  if not goes(last, text, keep) { return before }
+  before + text[last_cut(text, earlier, keep)..last.start] + [' ']
+}
+
+// Where the last comment that goes ends.
+spec fn last_cut(text: [u8], regions: [Region], keep: [Text]) -> Int {
+  require are_apart(regions, text)
+  claim 0 <= result <= (regions.last()?.end else 0)
+
+  last = regions.last() else return 0
+  if goes(last, text, keep) { last.end } else { last_cut(text, regions[..regions.size - 1], keep) }
+}
+
+// Two texts with the same words still have the same words after a piece is added to both, unless it
+// would join a word in just one of them.
+proof fn same_words(a: [u8], b: [u8], piece: [u8]) {
+  claim if words_of(a) == words_of(b)
+      and (ends_in_word(a) == ends_in_word(b) or piece.size == 0 or piece[0].is_space()) {
+    words_of(a + piece) == words_of(b + piece)
+  }
+
+  if piece.size > 0 { same_words(a, b, piece[..piece.size - 1]) }
+}
+
+// The claims above would say little if words_of couldn't tell that two words had been joined.
+pub proof fn joining_shows(a: u8, b: u8) {
+  require not a.is_space(), not b.is_space()
+  claim words_of([' ', a, '\n', ' ', b, '\t']) == [a, ' ', b] and words_of([a, b]) == [a, b] by {
+    unfold words_of([' ', a, '\n', ' ', b, '\t']) 7
+  }
 }

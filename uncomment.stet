@@ -44,6 +44,10 @@ pub fn Syntax.blank(self, text: Str, keep: [Text] = []) -> Text fails Unclosed {
 // A line comment's line break stays, and those inside a block comment go with it. A comment that
 // contains any of the markers in `keep` is left as it is.
 pub fn Syntax.delete(self, text: Str, keep: [Text] = []) -> Text fails Unclosed {
+  claim if succeeds {
+    deleting.words_of(result) == deleting.words_of(deleting.spaced(text, @scanner.scan(text), keep))
+  }
+
   deleting.delete(text, @scanner.scan(text), keep)
 }
 
