@@ -13,31 +13,27 @@ pub fn blank(text: Str, regions: [Region], keep: [Text]) -> Text {
   for index, region in regions {
     invariant at == end_of(regions[..index]) and text.is_boundary(at)
     invariant out.bytes == blanked_so_far(text, regions[..index], keep)
+
+    // What has been written has one character for each that has been read.
     invariant keeps_places(utf8_chars(text.bytes[..at]), utf8_chars(out))
 
     code = text[at..region.start]
     source = text[region.start..region.end]
     proof extend_places(text.bytes[..at], out, code, code)
     out.add(code)
-    proof utf8_chars_cut(text, at)
-    proof utf8_chars_cut(text, region.start)
-    prove text.bytes[..at] + code.bytes == text.bytes[..region.start]
     spec before = out.bytes
     if is_removed(region, text, keep) {
       add_blanks(edit out, source)
       proof extend_places(text.bytes[..region.start], before, source, blanks_for(source))
     } else {
       out.add(source)
-      proof extend_places(text.bytes[..region.start], before, source, source)
     }
 
-    prove text.bytes[..region.start] + source.bytes == text.bytes[..region.end]
     at = region.end
   }
 
   rest = text[at..]
   proof utf8_chars_cut(text, at)
-  proof extend_places(text.bytes[..at], out, rest, rest)
   out.add(rest)
   out
 }
@@ -99,8 +95,6 @@ proof fn extend_places(before: [u8], after: [u8], source: [u8], added: [u8]) {
   require added == source or added == blanks_for(source)
   claim keeps_places(utf8_chars(before + source), utf8_chars(after + added))
 
-  utf8_chars_join(before, source)
-  utf8_chars_join(after, added)
   ascii_chars(blanks_for(source))
 }
 

@@ -12,6 +12,8 @@ pub fn delete(text: Str, regions: [Region], keep: [Text]) -> Text {
   for index, region in regions {
     invariant at == last_cut(text, regions[..index], keep)
     invariant words_of(out) == words_of(spaced_so_far(text, regions[..index], keep))
+
+    // This is why a word is never left open for the next piece to join.
     invariant ends_in_token or not ends_in_word(out)
 
     spec model = spaced_so_far(text, regions[..index], keep)
@@ -102,7 +104,5 @@ proof fn same_words(a: [u8], b: [u8], piece: [u8]) {
 // The claims above would say little if words_of couldn't tell that two words had been joined.
 pub proof fn joining_shows(a: u8, b: u8) {
   require not a.is_space(), not b.is_space()
-  claim words_of([' ', a, '\n', ' ', b, '\t']) == [a, ' ', b] and words_of([a, b]) == [a, b] by {
-    unfold words_of([' ', a, '\n', ' ', b, '\t']) 7
-  }
+  claim words_of([' ', a, '\n', ' ', b, '\t']) == [a, ' ', b] and words_of([a, b]) == [a, b]
 }

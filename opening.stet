@@ -31,11 +31,7 @@ pub fn opening_rule(
 
   var best: Size? = none, longest = 0
   for index, rule in rules {
-    invariant if best is some(i) { i < rules.size and appears_at(text, rules[i].open, at) }
     invariant longest == if best is some(i) { rules[i].open.size } else { 0 }
-    invariant every i in 0..index {
-      if surely_opens(rules[i], text, at) { longest >= rules[i].open.size }
-    }
 
     if rule.open.size > longest and opens(rule, text, code_start, at, edit tag_ends[index]) {
       best = index

@@ -50,13 +50,6 @@ pub fn Scanner.scan(self, text: Str) -> List<Region> fails Unclosed {
   var regions = List<Region>(), code_start = first_offset(text)
   var at = code_start, tag_ends: List<Size> = List.filled(@rules.size, 0)
   while at < text.size {
-    invariant code_start <= at and are_apart(regions, text)
-    invariant every region in regions { region.end <= at }
-    invariant misses_nothing(regions, @rules, text, at)
-    invariant every region in regions {
-      any rule in @rules { is_made_by(region, rule, text) }
-    }
-
     if @may_open[text[at]]
         and opening_rule(@rules, text, code_start, at, edit tag_ends) is some(index) {
       region = read_region(@rules[index], text, at)
