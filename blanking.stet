@@ -1,10 +1,10 @@
 // Overwrites comments with spaces.
 
 import ./keeping { goes, is_removed }
-import ./scanner { Region, are_apart }
+import ./scanner { Region, are_apart, are_whole }
 
 pub fn blank(text: Str, regions: [Region], keep: [Text]) -> Text {
-  proved require are_apart(regions, text)
+  proved require are_apart(regions, text), are_whole(regions, text)
   claim keeps_places(utf8_chars(text), utf8_chars(result))
   claim result.bytes == blanked(text, regions, keep)
 

@@ -19,11 +19,11 @@ pub fn has_at(text: [u8], at: Size, part: [u8]) -> Bool {
 pub fn after_character(text: [u8], at: Size) -> Size {
   require at <= text.size
   claim if at == text.size { result == at } else { at < result <= text.size }
+  claim result == text.size or not is_continuation(text[result])
 
   if at == text.size { return at }
-  if has_at(text, at, "\r\n") { return at + 2 }
 
-  var end = at + 1
+  var end = at + if has_at(text, at, "\r\n") { 2 } else { 1 }
   while end < text.size and is_continuation(text[end]) { end += 1 }
   end
 }
@@ -100,7 +100,11 @@ pub fn string_closer(text: [u8], from: Size, quoting: Quoting) -> Size? {
 // Where the closer that repeats this label begins and ends.
 pub fn tagged_closer(text: [u8], from: Size, tag: Tag, label: [u8]) -> (Size, Size)? {
   require from <= text.size
-  claim if result is some((start, end)) { from <= start < end <= text.size }
+  claim if result is some((start, end)) {
+    from <= start < end <= text.size
+      and appears_at(text, tag.close.bytes + label + tag.close_end.bytes, start)
+      and end == start + tag.close.size + label.size + tag.close_end.size
+  }
 
   closer = concat([tag.close, label, tag.close_end])
   at = from + try text[from..].find_bytes(closer)

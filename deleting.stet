@@ -1,16 +1,16 @@
 // Cuts comments out, without letting the tokens on either side run together.
 
 import ./keeping { goes, is_removed }
-import ./scanner { Region, are_apart }
+import ./scanner { Region, are_apart, are_whole }
 
 pub fn delete(text: Str, regions: [Region], keep: [Text]) -> Text {
-  proved require are_apart(regions, text)
+  proved require are_apart(regions, text), are_whole(regions, text)
   claim words_of(result) == words_of(spaced(text, regions, keep))
 
   var out = "", at = 0, ends_in_token = false
   out.reserve(text.size)
   for index, region in regions {
-    invariant at == last_cut(text, regions[..index], keep)
+    invariant at == last_cut(text, regions[..index], keep) and text.is_boundary(at)
     invariant words_of(out) == words_of(spaced_so_far(text, regions[..index], keep))
 
     // This is why a word is never left open for the next piece to join.

@@ -1,7 +1,7 @@
 // Lists the comments, with their places and their wording.
 
 import ./position { Position }
-import ./scanner { Region }
+import ./scanner { Region, are_apart, are_whole }
 import ./stars { undecorated }
 
 pub data Comment {
@@ -13,6 +13,8 @@ pub data Comment {
 }
 
 pub fn extract(text: Str, regions: [Region]) -> List<Comment> {
+  proved require are_apart(regions, text), are_whole(regions, text)
+
   var comments = List<Comment>(), end = Position.start_of(text)
   for region in regions {
     if region.kind is :literal { continue }

@@ -2,7 +2,7 @@
 
 import ./closing { character_closer, has_at, starts_escape }
 import ./position { first_offset, is_line_break }
-import ./rules { Placement, Rule }
+import ./rules { Placement, Rule, Tag }
 
 const indentation = ascii_set(" \t")
 
@@ -19,9 +19,9 @@ pub fn opening_rule(
   edit tag_ends: [Size],
 ) -> Size? {
   require code_start <= at <= text.size, tag_ends.size == rules.size
-  claim if result is some(index) {
-    index < rules.size and appears_at(text, rules[index].open, at)
-  }
+  proved require every i, rule in rules { remembers(rule, text, at, tag_ends[i]) }
+  claim every i, rule in rules { remembers(rule, text, at, tag_ends[i]) }
+  claim if result is some(index) { index < rules.size and begins(rules[index], text, at) }
 
   claim every rule in rules {
     if surely_opens(rule, text, at) {
@@ -44,6 +44,9 @@ pub fn opening_rule(
 
 fn opens(rule: Rule, text: [u8], code_start: Size, at: Size, edit tag_end: Size) -> Bool {
   require code_start <= at <= text.size
+  proved require remembers(rule, text, at, tag_end)
+  claim remembers(rule, text, at, tag_end)
+  claim if result { begins(rule, text, at) } else { not surely_opens(rule, text, at) }
 
   if not has_at(text, at, rule.open) { return false }
   if not is_placed(rule.placement, text, code_start, at) { return false }
@@ -88,4 +91,25 @@ pub spec fn surely_opens(rule: Rule, text: [u8], at: Int) -> Bool {
   appears_at(text, rule.open, at)
     and rule.placement is :anywhere
     and rule.form is :line_comment(_) | :block_comment(_) | :string(_) | :escape
+}
+
+// The rule's opener is here, and so is its tag if it has one.
+pub spec fn begins(rule: Rule, text: [u8], at: Int) -> Bool {
+  appears_at(text, rule.open, at)
+    and if rule.form is :tagged_comment(tag) | :tagged_string(tag) {
+      has_tag(tag, text, at + rule.open.size)
+    }
+}
+
+pub spec fn has_tag(tag: Tag, text: [u8], at: Int) -> Bool {
+  0 <= at <= text.size and appears_at(text, tag.open_end, text.skip(at, tag.chars))
+}
+
+// If the rule's tag began here and reached as far as `tag_end`, it would end there.
+pub spec fn remembers(rule: Rule, text: [u8], at: Size, tag_end: Size) -> Bool {
+  tag_end <= text.size
+    and if rule.form is :tagged_comment(tag) | :tagged_string(tag) {
+      (tag_end == 0 or tag_end == text.size or not tag.chars.has(text[tag_end]))
+        and every i in at + rule.open.size..tag_end { tag.chars.has(text[i]) }
+    }
 }

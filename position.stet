@@ -22,6 +22,7 @@ pub fn Position.start_of(text: [u8]) -> Position {
 // Counts on from this position, so that finding many positions in order reads the text only once.
 pub fn Position.moved_to(self, text: [u8], offset: Size) -> Position {
   require @offset <= offset <= text.size
+  claim result.offset == offset
 
   var line = @line, column = @column
   for at in @offset..offset {

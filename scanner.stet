@@ -1,7 +1,7 @@
 // Finds the comments and literals of a text, in one pass from left to right.
 
 import ./closing
-import ./opening { opening_rule, surely_opens }
+import ./opening { begins, has_tag, opening_rule, remembers, surely_opens }
 import ./position { Position, first_offset }
 import ./rules { Rule, Tag }
 
@@ -37,7 +37,7 @@ pub fn Scanner.new(take rules: List<Rule>) -> Scanner {
 // Returns the regions in order. Whatever lies between them is code.
 pub fn Scanner.scan(self, text: Str) -> List<Region> fails Unclosed {
   // So no comment begins inside a string, or runs into one.
-  claim if succeeds { are_apart(result, text) }
+  claim if succeeds { are_apart(result, text) and are_whole(result, text) }
   claim if succeeds {
     every region in result {
       any rule in @rules { is_made_by(region, rule, text) }
@@ -50,6 +50,10 @@ pub fn Scanner.scan(self, text: Str) -> List<Region> fails Unclosed {
   var regions = List<Region>(), code_start = first_offset(text)
   var at = code_start, tag_ends: List<Size> = List.filled(@rules.size, 0)
   while at < text.size {
+    invariant tag_ends.size == @rules.size
+      and every i, rule in @rules { remembers(rule, text, at, tag_ends[i]) }
+    invariant first_offset(text) <= code_start <= at and are_whole(regions, text)
+
     if @may_open[text[at]]
         and opening_rule(@rules, text, code_start, at, edit tag_ends) is some(index) {
       region = read_region(@rules[index], text, at)
@@ -65,10 +69,11 @@ pub fn Scanner.scan(self, text: Str) -> List<Region> fails Unclosed {
 }
 
 fn read_region(rule: Rule, text: Str, start: Size) -> Region fails Unclosed {
-  proved require appears_at(text, rule.open, start)
+  proved require first_offset(text) <= start, begins(rule, text, start)
   claim if succeeds { result.start == start and result.end <= text.size }
-  claim if succeeds { is_made_by(result, rule, text) }
+  claim if succeeds { is_made_by(result, rule, text) and is_whole(result, text) }
 
+  proof utf8_match(text, rule.open, start)
   body_start = start + rule.open.size
   match rule.form {
     :line_comment(continuation) => {
@@ -104,16 +109,33 @@ fn read_region(rule: Rule, text: Str, start: Size) -> Region fails Unclosed {
 
 fn read_tagged(construct: Construct, tag: Tag, text: Str, start: Size, label_start: Size) -> Region
     fails Unclosed {
+  proved require first_offset(text) <= start < label_start <= text.size
+  proved require text.is_boundary(start),
+    text.is_boundary(label_start),
+    has_tag(tag, text, label_start)
+  claim if succeeds {
+    result.start == start and result.end <= text.size and is_whole(result, text)
+  }
+
+  claim if succeeds { (construct is :comment) == (result.kind is not :literal) }
+
   label_end = text.bytes.skip(label_start, tag.chars)
+  proof utf8_match(text, tag.open_end, label_end)
   body_start = label_end + tag.open_end.size
   (body_end, end) = closing.tagged_closer(text, body_start, tag, text.bytes[label_start..label_end])
     else fail unclosed(construct, text, start, body_start)
 
+  spec label = text.bytes[label_start..label_end]
+  proof utf8_ascii(label)
+  proof utf8_match(text, tag.close.bytes + label + tag.close_end.bytes, body_end)
   kind: Kind = if construct is :comment { :block_comment } else { :literal }
   Region { kind, start, body_start, body_end, end }
 }
 
 fn unclosed(construct: Construct, text: Str, start: Size, body_start: Size) -> Unclosed {
+  proved require first_offset(text) <= start <= body_start
+  proved require text.is_boundary(start), text.is_boundary(body_start)
+
   position = Position.start_of(text).moved_to(text, start)
   Unclosed { construct, opener: text[start..body_start], position }
 }
@@ -137,4 +159,17 @@ spec fn misses_nothing(regions: [Region], rules: [Rule], text: Str, end: Int) ->
     (every rule in rules { not surely_opens(rule, text, at) })
       or any region in regions { region.start <= at < region.end }
   }
+}
+
+// No region splits a character, or takes in the byte order mark.
+pub spec fn are_whole(regions: [Region], text: Str) -> Bool {
+  every region in regions { is_whole(region, text) }
+}
+
+spec fn is_whole(region: Region, text: Str) -> Bool {
+  first_offset(text) <= region.start
+    and text.is_boundary(region.start)
+    and text.is_boundary(region.body_start)
+    and text.is_boundary(region.body_end)
+    and text.is_boundary(region.end)
 }

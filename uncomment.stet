@@ -2,6 +2,8 @@
 
 pub module
 
+must only panic explicitly
+
 import ./blanking
 import ./deleting
 import ./extracting
