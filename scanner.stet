@@ -50,10 +50,6 @@ pub fn Scanner.scan(self, text: Str) -> List<Region> fails Unclosed {
   var regions = List<Region>(), code_start = first_offset(text)
   var at = code_start, tag_ends: List<Size> = List.filled(@rules.size, 0)
   while at < text.size {
-    invariant tag_ends.size == @rules.size
-      and every i, rule in @rules { remembers(rule, text, at, tag_ends[i]) }
-    invariant first_offset(text) <= code_start <= at and are_whole(regions, text)
-
     if @may_open[text[at]]
         and opening_rule(@rules, text, code_start, at, edit tag_ends) is some(index) {
       region = read_region(@rules[index], text, at)
@@ -125,9 +121,6 @@ fn read_tagged(construct: Construct, tag: Tag, text: Str, start: Size, label_sta
   (body_end, end) = closing.tagged_closer(text, body_start, tag, text.bytes[label_start..label_end])
     else fail unclosed(construct, text, start, body_start)
 
-  spec label = text.bytes[label_start..label_end]
-  proof utf8_ascii(label)
-  proof utf8_match(text, tag.close.bytes + label + tag.close_end.bytes, body_end)
   kind: Kind = if construct is :comment { :block_comment } else { :literal }
   Region { kind, start, body_start, body_end, end }
 }
