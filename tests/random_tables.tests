@@ -104,7 +104,9 @@ fn check_removed(syntax: Syntax, text: Str, comments: [Span]) {
 
 test "every call agrees with the model" (seed: u64) {
   var rng = random.new(seed), with_comments = 0
-  for _ in 0..200 {
+
+  // Many random texts are unclosed or have no comment, so go on until enough have had one.
+  while with_comments < 50 {
     rows = List.filled_by(1 + rng.below(5), _ => random_row(edit rng))
     syntax = Syntax(rows.map(rule_for))
     text = random_text(edit rng, rows)
@@ -118,6 +120,4 @@ test "every call agrees with the model" (seed: u64) {
     check_removed(syntax, text, comments)
     if not comments.is_empty() { with_comments += 1 }
   }
-
-  expect with_comments >= 20
 }
