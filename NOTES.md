@@ -3,6 +3,8 @@
 ## Open questions
 - SPEC.md doesn't say whether a text with an unclosed comment or string should still give a result.
   Here it doesn't: the call fails at the first one, since all that follows it would be a guess.
+- Should a table be able to describe interpolation, as in JavaScript's `${…}`? SPEC.md lists only
+  quotes and escapes, so a string ends at its first unescaped closer, even one inside such code.
 
 ## Rules that must always hold
 1. A comment marker inside a string is never treated as a comment.
@@ -11,3 +13,21 @@
 4. Nothing but comments is ever removed, and no comment is left behind unless I asked to keep it.
 5. A comment that bears my marker is kept exactly as it was.
 6. An unclosed comment or string is reported where it began.
+
+## Other rules
+- A line ends at LF, CR LF or a lone CR. A byte order mark is kept, and takes no column.
+- A line comment's line break isn't part of it. Deleting a block comment deletes the line breaks in
+  it, so blank it instead where they end a statement, as they may in Go.
+- Deleting trims no whitespace, and removes no line that it has emptied.
+- Deleting also leaves a space after a backslash, which could otherwise escape what follows.
+- Markers are case-sensitive, and each line comment is judged alone. An empty marker keeps every
+  comment. A `#!` line is a comment like any other, unless `#!` is a marker.
+- A string that may not span lines is unclosed at its first unescaped line break.
+- An unclosed nest of comments is reported at the outermost opener. Quotes mean nothing in a comment.
+- A closer is looked for before an escape or a nested opener, and a closer with no opener is code.
+- A tag is the longest run of its characters. If its `open_end` doesn't follow, the rule doesn't open.
+- Stars are decorative if they lengthen a delimiter, fill a line, surround a one-line title, or form
+  the right side of a box. So are those that begin a comment's later lines, if the first of those
+  lines with any text begins with one.
+- An extracted comment's lines are joined by LF, and lose their shared indentation and trailing
+  whitespace. Blank lines at either end are dropped.
