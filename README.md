@@ -76,7 +76,7 @@ For every table and text:
 - No opener of a line comment, a block comment or a string is overlooked in the code, and each
   comment begins at the opener of a comment rule. This leaves out rules that have a tag or a
   placement, and character literals: when those open is only tested.
-- Blanking keeps every character at its position and every line break as it was. It changes exactly
+- Blanking moves no character, and leaves every line break and tab as it was. It changes exactly
   the comments that were found and bear no marker.
 - Deleting leaves the same whitespace-separated words as putting a space in place of each of those
   comments would, so it never joins, splits or loses one.
