@@ -12,10 +12,14 @@ pub fn is_continuation(byte: u8) -> Bool { byte is 0x80..=0xbf }
 
 // Where the first line begins. Editors don't show a byte order mark, so it takes no column.
 pub fn first_offset(text: [u8]) -> Size {
+  claim result == if appears_at(text, [0xef, 0xbb, 0xbf], 0) { 3 } else { 0 }
+
   if text.starts_with(byte_order_mark) { byte_order_mark.size } else { 0 }
 }
 
 pub fn Position.start_of(text: [u8]) -> Position {
+  claim is_position_of(result, text, first_offset(text))
+
   Position { offset: first_offset(text), line: 1, column: 1 }
 }
 
@@ -23,9 +27,14 @@ pub fn Position.start_of(text: [u8]) -> Position {
 pub fn Position.moved_to(self, text: [u8], offset: Size) -> Position {
   require @offset <= offset <= text.size
   claim result.offset == offset
+  claim if is_position_of(self, text, @offset) { is_position_of(result, text, offset) }
 
   var line = @line, column = @column
   for at in @offset..offset {
+    invariant if is_position_of(self, text, @offset) {
+      line == line_at(text, at) and column == column_at(text, at)
+    }
+
     if text[at] == '\n' or (text[at] == '\r' and text.get(at + 1) != '\n') {
       line += 1
       column = 1
@@ -35,4 +44,37 @@ pub fn Position.moved_to(self, text: [u8], offset: Size) -> Position {
   }
 
   Position { offset, line, column }
+}
+
+// The position has this offset, and the line and the column that an editor would show for it.
+pub spec fn is_position_of(position: Position, text: [u8], offset: Int) -> Bool {
+  first_offset(text) <= offset <= text.size
+    and position.offset == offset
+    and position.line == line_at(text, offset)
+    and position.column == column_at(text, offset)
+}
+
+spec fn line_at(text: [u8], offset: Int) -> Int { 1 + breaks_before(text, offset) }
+
+spec fn breaks_before(text: [u8], offset: Int) -> Int {
+  range_list(0, offset).count(at => ends_line(text, at))
+}
+
+spec fn column_at(text: [u8], offset: Int) -> Int {
+  require first_offset(text) <= offset <= text.size
+
+  1 + text[line_start(text, offset)..offset].count(byte => byte < 0x80 or byte >= 0xc0)
+}
+
+spec fn line_start(text: [u8], offset: Int) -> Int {
+  require first_offset(text) <= offset <= text.size
+  claim 0 <= result <= offset
+
+  if offset == first_offset(text) or ends_line(text, offset - 1) { return offset }
+  line_start(text, offset - 1)
+}
+
+// This byte is the last of a line break.
+spec fn ends_line(text: [u8], at: Int) -> Bool {
+  appears_at(text, "\n", at) or (appears_at(text, "\r", at) and not appears_at(text, "\r\n", at))
 }
