@@ -3,6 +3,7 @@
 // These read bytes and not characters. A delimiter is valid UTF-8, so it can only match at the
 // start of a character.
 
+import ./meaning/endings
 import ./position { is_continuation, is_line_break }
 import ./rules { Block, Delimiter, Quoting, Tag }
 
@@ -20,11 +21,17 @@ pub fn after_character(text: [u8], at: Size) -> Size {
   require at <= text.size
   claim if at == text.size { result == at } else { at < result <= text.size }
   claim result == text.size or not is_continuation(text[result])
+  claim result == endings.character_end(text, at)
 
   if at == text.size { return at }
 
   var end = at + if has_at(text, at, "\r\n") { 2 } else { 1 }
-  while end < text.size and is_continuation(text[end]) { end += 1 }
+  while end < text.size and is_continuation(text[end]) {
+    invariant endings.next_boundary(text, end) == endings.character_end(text, at)
+
+    end += 1
+  }
+
   end
 }
 
@@ -37,9 +44,15 @@ pub fn line_comment_end(text: [u8], from: Size, continuation: Delimiter?) -> Siz
     every i in from..result { text[i] is not '\n' | '\r' }
   }
 
+  claim result == endings.line_comment_end(text, from, continuation)
+
   var at = from
   loop {
+    invariant endings.line_comment_end(text, at, continuation)
+      == endings.line_comment_end(text, from, continuation)
+
     end = at + text[at..].find_in_or_end(line_breaks)
+    prove end == endings.line_end(text, at)
     is_continued = continuation is some(mark) and text[at..end].ends_with(mark)
     if end == text.size or not is_continued { return end }
     at = after_character(text, end)
@@ -54,10 +67,21 @@ pub fn block_closer(text: [u8], from: Size, open: [u8], block: Block) -> Size? {
     every i in from..(result else text.size) { not appears_at(text, block.close, i) }
   }
 
+  claim result
+    == if block.nests {
+      endings.nested_closer(text, from, open, block.close)
+    } else {
+      endings.first_match(text, from, block.close)
+    }
+
   if not block.nests { return from + try text[from..].find_bytes(block.close) }
 
   var at = from, depth = 0
   while at < text.size {
+    invariant depth >= 0
+      and outer_closer(text, at, open, block.close, depth)
+        == endings.nested_closer(text, from, open, block.close)
+
     if has_at(text, at, block.close) {
       if depth == 0 { return at }
       depth -= 1
@@ -77,9 +101,12 @@ pub fn block_closer(text: [u8], from: Size, open: [u8], block: Block) -> Size? {
 pub fn string_closer(text: [u8], from: Size, quoting: Quoting) -> Size? {
   require from <= text.size
   claim if result is some(closer) { from <= closer and appears_at(text, quoting.close, closer) }
+  claim result == endings.string_closer(text, from, quoting)
 
   var at = from
   while at < text.size {
+    invariant endings.string_closer(text, at, quoting) == endings.string_closer(text, from, quoting)
+
     if has_at(text, at, quoting.close) {
       after = at + quoting.close.size
       is_doubled = quoting.escapes.has(quoting.close) and has_at(text, after, quoting.close)
@@ -106,6 +133,8 @@ pub fn tagged_closer(text: [u8], from: Size, tag: Tag, label: [u8]) -> (Size, Si
       and end == start + tag.close.size + label.size + tag.close_end.size
   }
 
+  claim result?.0 == endings.first_match(text, from, tag.close.bytes + label + tag.close_end.bytes)
+
   closer = concat([tag.close, label, tag.close_end])
   at = from + try text[from..].find_bytes(closer)
   (at, at + closer.size)
@@ -115,6 +144,7 @@ pub fn tagged_closer(text: [u8], from: Size, tag: Tag, label: [u8]) -> (Size, Si
 pub fn character_closer(text: [u8], from: Size, quoting: Quoting) -> Size? {
   require from <= text.size
   claim if result is some(closer) { from <= closer and appears_at(text, quoting.close, closer) }
+  claim result == endings.character_closer(text, from, quoting)
 
   // An escape sequence may be of any length, as in '\u{e9}'.
   if starts_escape(text, from, quoting) { return string_closer(text, from, quoting) }
@@ -125,6 +155,20 @@ pub fn character_closer(text: [u8], from: Size, quoting: Quoting) -> Size? {
 
 pub fn starts_escape(text: [u8], at: Size, quoting: Quoting) -> Bool {
   require at <= text.size
+  claim result == endings.starts_escape(text, at, quoting)
 
   quoting.escapes.any(escape => has_at(text, at, escape))
+}
+
+// Where the outermost comment's closer begins, if `depth` comments are open inside it.
+spec fn outer_closer(text: [u8], at: Int, open: [u8], close: [u8], depth: Int) -> Int? {
+  require 0 <= at <= text.size, open.size > 0, close.size > 0
+  decreases depth
+
+  closer = try endings.nested_closer(text, at, open, close)
+  if depth <= 0 {
+    closer
+  } else {
+    outer_closer(text, closer + close.size, open, close, depth - 1)
+  }
 }

@@ -1,0 +1,106 @@
+// Where each kind of comment and string ends, as NOTES.md says it. This is only for claims, and
+// calls none of the code that it judges.
+
+import /rules { Delimiter, Quoting }
+
+// Where the character at this offset ends, if there is one. CR LF counts as one.
+pub spec fn character_end(text: [u8], at: Int) -> Int {
+  require 0 <= at <= text.size
+  claim if at == text.size { result == at } else { at < result <= text.size }
+
+  if at == text.size { return at }
+  next_boundary(text, if appears_at(text, "\r\n", at) { at + 2 } else { at + 1 })
+}
+
+pub spec fn next_boundary(text: [u8], at: Int) -> Int {
+  require 0 <= at <= text.size
+  decreases text.size - at
+  claim at <= result <= text.size and text.is_boundary(result)
+
+  if text.is_boundary(at) { at } else { next_boundary(text, at + 1) }
+}
+
+// Where the next line break is, or else the end of the text.
+pub spec fn line_end(text: [u8], at: Int) -> Int {
+  require 0 <= at <= text.size
+  decreases text.size - at
+  claim at <= result <= text.size and (result == text.size or text[result] is '\n' | '\r')
+  claim every i in at..result { text[i] is not '\n' | '\r' }
+
+  if at == text.size or text[at] is '\n' | '\r' { at } else { line_end(text, at + 1) }
+}
+
+// A line comment ends with its first line that doesn't end with the continuation.
+pub spec fn line_comment_end(text: [u8], from: Int, continuation: Delimiter?) -> Int {
+  require 0 <= from <= text.size
+  decreases text.size - from
+  claim from <= result <= text.size and (result == text.size or text[result] is '\n' | '\r')
+
+  end = line_end(text, from)
+  if end < text.size and continuation is some(mark) and text[from..end].ends_with(mark) {
+    return line_comment_end(text, character_end(text, end), continuation)
+  }
+
+  end
+}
+
+// Where the closer first appears. That ends a comment that doesn't nest, or anything with a tag.
+pub spec fn first_match(text: [u8], from: Int, close: [u8]) -> Int? {
+  require 0 <= from <= text.size
+  decreases text.size - from
+  claim if result is some(at) { from <= at and appears_at(text, close, at) }
+  claim every at in from..(result else text.size + 1) { not appears_at(text, close, at) }
+
+  if appears_at(text, close, from) { return from }
+  if from == text.size { none } else { first_match(text, from + 1, close) }
+}
+
+// A comment that nests ends at its first closer that isn't part of a comment inside it.
+pub spec fn nested_closer(text: [u8], at: Int, open: [u8], close: [u8]) -> Int? {
+  require 0 <= at <= text.size, open.size > 0, close.size > 0
+  decreases text.size - at
+  claim if result is some(closer) { at <= closer and appears_at(text, close, closer) }
+
+  if at == text.size { return none }
+  if appears_at(text, close, at) { return at }
+  if not appears_at(text, open, at) { return nested_closer(text, at + 1, open, close) }
+  inner = try nested_closer(text, at + open.size, open, close)
+  nested_closer(text, inner + close.size, open, close)
+}
+
+// A string ends at its first closer that's neither doubled, where that's an escape, nor hidden.
+pub spec fn string_closer(text: [u8], at: Int, quoting: Quoting) -> Int? {
+  require 0 <= at <= text.size
+  decreases text.size - at
+  claim if result is some(closer) { at <= closer and appears_at(text, quoting.close, closer) }
+
+  if at == text.size { return none }
+  if appears_at(text, quoting.close, at) {
+    after = at + quoting.close.size
+    if not (quoting.escapes.has(quoting.close) and appears_at(text, quoting.close, after)) {
+      return at
+    }
+
+    return string_closer(text, after + quoting.close.size, quoting)
+  }
+
+  if quoting.escapes.find_where(escape => appears_at(text, escape, at)) is some(index) {
+    return string_closer(text, character_end(text, at + quoting.escapes[index].size), quoting)
+  }
+
+  if text[at] is '\n' | '\r' and not quoting.is_multiline { return none }
+  string_closer(text, at + 1, quoting)
+}
+
+// A character literal holds an escape sequence, or else one character that isn't a line break.
+pub spec fn character_closer(text: [u8], from: Int, quoting: Quoting) -> Int? {
+  require 0 <= from <= text.size
+
+  if starts_escape(text, from, quoting) { return string_closer(text, from, quoting) }
+  end = character_end(text, from)
+  if appears_at(text, quoting.close, end) and text[from] is not '\n' | '\r' { end } else { none }
+}
+
+pub spec fn starts_escape(text: [u8], at: Int, quoting: Quoting) -> Bool {
+  any escape in quoting.escapes { appears_at(text, escape, at) }
+}
