@@ -1,8 +1,9 @@
 // Decides which rule, if any, opens at an offset.
 
 import ./closing { character_closer, has_at, starts_escape }
+import ./meaning/openings { counts_at, has_tag, opens_at, winner }
 import ./position { first_offset, is_line_break }
-import ./rules { Placement, Rule, Tag }
+import ./rules { Placement, Rule }
 
 const indentation = ascii_set(" \t")
 
@@ -29,9 +30,12 @@ pub fn opening_rule(
     }
   }
 
+  claim result == winner(rules, text, code_start, at)
+
   var best: Size? = none, longest = 0
   for index, rule in rules {
     invariant longest == if best is some(i) { rules[i].open.size } else { 0 }
+    invariant best == winner(rules[..index], text, code_start, at)
 
     if rule.open.size > longest and opens(rule, text, code_start, at, edit tag_ends[index]) {
       best = index
@@ -47,6 +51,7 @@ fn opens(rule: Rule, text: [u8], code_start: Size, at: Size, edit tag_end: Size)
   proved require remembers(rule, text, at, tag_end)
   claim remembers(rule, text, at, tag_end)
   claim if result { begins(rule, text, at) } else { not surely_opens(rule, text, at) }
+  claim result == opens_at(rule, text, code_start, at)
 
   if not has_at(text, at, rule.open) { return false }
   if not is_placed(rule.placement, text, code_start, at) { return false }
@@ -65,6 +70,7 @@ fn opens(rule: Rule, text: [u8], code_start: Size, at: Size, edit tag_end: Size)
 
 fn is_placed(placement: Placement, text: [u8], code_start: Size, at: Size) -> Bool {
   require code_start <= at <= text.size
+  claim result == counts_at(placement, text, code_start, at)
 
   match placement {
     :anywhere => true
@@ -99,10 +105,6 @@ pub spec fn begins(rule: Rule, text: [u8], at: Int) -> Bool {
     and if rule.form is :tagged_comment(tag) | :tagged_string(tag) {
       has_tag(tag, text, at + rule.open.size)
     }
-}
-
-pub spec fn has_tag(tag: Tag, text: [u8], at: Int) -> Bool {
-  0 <= at <= text.size and appears_at(text, tag.open_end, text.skip(at, tag.chars))
 }
 
 // If the rule's tag began here and reached as far as `tag_end`, it would end there.

@@ -1,7 +1,8 @@
 // Finds the comments and literals of a text, in one pass from left to right.
 
 import ./closing
-import ./opening { begins, has_tag, opening_rule, remembers, surely_opens }
+import ./meaning/openings { has_tag }
+import ./opening { begins, opening_rule, remembers, surely_opens }
 import ./position { Position, first_offset }
 import ./rules { Rule, Tag }
 

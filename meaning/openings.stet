@@ -1,0 +1,73 @@
+// Which rule opens at an offset, as README.md says it. This is only for claims. Of the code that it
+// judges it calls just `first_offset`, whose own claim says what it returns.
+
+import /position { first_offset }
+import /rules { Placement, Rule, Tag }
+import ./endings { character_closer, starts_escape }
+
+// Of the rules that open here, the one with the longest opener, and the first of them in a tie.
+// `code_start` is where the last comment or literal ended.
+pub spec fn winner(rules: [Rule], text: [u8], code_start: Int, at: Int) -> Int? {
+  require 0 <= code_start <= at <= text.size
+  claim if result is some(index) {
+    0 <= index < rules.size and opens_at(rules[index], text, code_start, at)
+  }
+
+  claim every i, rule in rules {
+    if opens_at(rule, text, code_start, at) {
+      result is some(index) and rules[index].open.size >= rule.open.size + Int(i < index)
+    }
+  }
+
+  last = rules.last() else return none
+  earlier = winner(rules[..rules.size - 1], text, code_start, at)
+  is_longer = last.open.size > if earlier is some(index) { rules[index].open.size } else { 0 }
+  if is_longer and opens_at(last, text, code_start, at) { rules.size - 1 } else { earlier }
+}
+
+// The rule's opener is here, in a place where it counts, and with what the rule needs after it.
+pub spec fn opens_at(rule: Rule, text: [u8], code_start: Int, at: Int) -> Bool {
+  require 0 <= code_start <= at <= text.size
+
+  if not appears_at(text, rule.open, at) { return false }
+  after = at + rule.open.size
+  counts_at(rule.placement, text, code_start, at) and match rule.form {
+    :line_comment(_) | :block_comment(_) | :string(_) | :escape => true
+    :character(quoting) =>
+      starts_escape(text, after, quoting) or character_closer(text, after, quoting) is not none
+    :tagged_comment(tag) | :tagged_string(tag) => has_tag(tag, text, after)
+  }
+}
+
+pub spec fn has_tag(tag: Tag, text: [u8], at: Int) -> Bool {
+  0 <= at <= text.size and appears_at(text, tag.open_end, text.skip(at, tag.chars))
+}
+
+pub spec fn counts_at(placement: Placement, text: [u8], code_start: Int, at: Int) -> Bool {
+  require 0 <= code_start <= at <= text.size
+
+  match placement {
+    :anywhere => true
+    :word_start => at == code_start or not is_in_word(text[at - 1])
+    :after_space => begins_line(text, at) or (at > code_start and text[at - 1].is_space())
+    :line_start => begins_line(text, indentation_start(text, at))
+    :first_column => begins_line(text, at)
+  }
+}
+
+spec fn is_in_word(byte: u8) -> Bool {
+  byte.is_letter() or byte.is_digit() or byte == '_' or byte >= 128
+}
+
+spec fn begins_line(text: [u8], at: Int) -> Bool {
+  at <= first_offset(text) or appears_at(text, "\n", at - 1) or appears_at(text, "\r", at - 1)
+}
+
+// Where the spaces and tabs just before this offset begin.
+spec fn indentation_start(text: [u8], at: Int) -> Int {
+  require 0 <= at <= text.size
+  claim 0 <= result <= at and (result == 0 or text[result - 1] is not ' ' | '\t')
+  claim every i in result..at { text[i] is ' ' | '\t' }
+
+  if at > 0 and text[at - 1] is ' ' | '\t' { indentation_start(text, at - 1) } else { at }
+}
