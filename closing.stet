@@ -67,12 +67,7 @@ pub fn block_closer(text: [u8], from: Size, open: [u8], block: Block) -> Size? {
     every i in from..(result else text.size) { not appears_at(text, block.close, i) }
   }
 
-  claim result
-    == if block.nests {
-      endings.nested_closer(text, from, open, block.close)
-    } else {
-      endings.first_match(text, from, block.close)
-    }
+  claim result == endings.block_closer(text, from, open, block)
 
   if not block.nests { return from + try text[from..].find_bytes(block.close) }
 

@@ -1,7 +1,7 @@
 // Decides which rule, if any, opens at an offset.
 
 import ./closing { character_closer, has_at, starts_escape }
-import ./meaning/openings { counts_at, has_tag, opens_at, winner }
+import ./meaning/openings { begins, counts_at, opens_at, winner }
 import ./position { first_offset, is_line_break }
 import ./rules { Placement, Rule }
 
@@ -97,14 +97,6 @@ pub spec fn surely_opens(rule: Rule, text: [u8], at: Int) -> Bool {
   appears_at(text, rule.open, at)
     and rule.placement is :anywhere
     and rule.form is :line_comment(_) | :block_comment(_) | :string(_) | :escape
-}
-
-// The rule's opener is here, and so is its tag if it has one.
-pub spec fn begins(rule: Rule, text: [u8], at: Int) -> Bool {
-  appears_at(text, rule.open, at)
-    and if rule.form is :tagged_comment(tag) | :tagged_string(tag) {
-      has_tag(tag, text, at + rule.open.size)
-    }
 }
 
 // If the rule's tag began here and reached as far as `tag_end`, it would end there.

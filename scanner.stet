@@ -1,8 +1,9 @@
 // Finds the comments and literals of a text, in one pass from left to right.
 
 import ./closing
-import ./meaning/openings { has_tag }
-import ./opening { begins, opening_rule, remembers, surely_opens }
+import ./meaning/openings { begins, has_tag }
+import ./meaning/reading { NeverEnds, region_at, regions_from, regions_of, reports }
+import ./opening { opening_rule, remembers, surely_opens }
 import ./position { Position, first_offset }
 import ./rules { Rule, Tag }
 
@@ -26,10 +27,12 @@ Unclosed is Shown {
 
 // `may_open` says which bytes begin an opener, so that most code is passed over without trying any
 // rule.
-pub type Scanner { rules: List<Rule>, may_open: [Bool; 256] }
+pub type Scanner { pub readonly rules: List<Rule>, may_open: [Bool; 256] }
   claim every rule in @rules { @may_open[rule.open[0]] }
 
 pub fn Scanner.new(take rules: List<Rule>) -> Scanner {
+  claim identical(result.rules, old rules)
+
   var may_open = [false; 256]
   for rule in rules { may_open[rule.open[0]] = true }
   Scanner { rules, may_open }
@@ -37,6 +40,10 @@ pub fn Scanner.new(take rules: List<Rule>) -> Scanner {
 
 // Returns the regions in order. Whatever lies between them is code.
 pub fn Scanner.scan(self, text: Str) -> List<Region> fails Unclosed {
+  spec whole = regions_of(@rules, text)
+  claim if whole succeeds { succeeds and result == whole }
+  claim if whole fails problem { fails failure and reports(failure, problem, text) }
+
   // So no comment begins inside a string, or runs into one.
   claim if succeeds { are_apart(result, text) and are_whole(result, text) }
   claim if succeeds {
@@ -51,6 +58,11 @@ pub fn Scanner.scan(self, text: Str) -> List<Region> fails Unclosed {
   var regions = List<Region>(), code_start = first_offset(text)
   var at = code_start, tag_ends: List<Size> = List.filled(@rules.size, 0)
   while at < text.size {
+    spec rest = regions_from(@rules, text, code_start, at)
+
+    invariant if whole succeeds { rest succeeds and whole == regions + rest }
+    invariant if whole fails problem { rest fails problem }
+
     if @may_open[text[at]]
         and opening_rule(@rules, text, code_start, at, edit tag_ends) is some(index) {
       region = read_region(@rules[index], text, at)
@@ -69,6 +81,9 @@ fn read_region(rule: Rule, text: Str, start: Size) -> Region fails Unclosed {
   proved require first_offset(text) <= start, begins(rule, text, start)
   claim if succeeds { result.start == start and result.end <= text.size }
   claim if succeeds { is_made_by(result, rule, text) and is_whole(result, text) }
+  spec expected = region_at(rule, text, start)
+  claim if expected succeeds { succeeds and result == expected }
+  claim if expected fails problem { fails failure and reports(failure, problem, text) }
 
   proof utf8_match(text, rule.open, start)
   body_start = start + rule.open.size
@@ -115,6 +130,9 @@ fn read_tagged(construct: Construct, tag: Tag, text: Str, start: Size, label_sta
   }
 
   claim if succeeds { (construct is :comment) == (result.kind is not :literal) }
+  spec expected = reading.tagged(construct, tag, text, start, label_start)
+  claim if expected succeeds { succeeds and result == expected }
+  claim if expected fails problem { fails failure and reports(failure, problem, text) }
 
   label_end = text.bytes.skip(label_start, tag.chars)
   proof utf8_match(text, tag.open_end, label_end)
@@ -129,6 +147,7 @@ fn read_tagged(construct: Construct, tag: Tag, text: Str, start: Size, label_sta
 fn unclosed(construct: Construct, text: Str, start: Size, body_start: Size) -> Unclosed {
   proved require first_offset(text) <= start <= body_start
   proved require text.is_boundary(start), text.is_boundary(body_start)
+  claim reports(result, NeverEnds { construct, start, body_start }, text)
 
   position = Position.start_of(text).moved_to(text, start)
   Unclosed { construct, opener: text[start..body_start], position }

@@ -7,6 +7,7 @@ must only panic explicitly
 import ./blanking
 import ./deleting
 import ./extracting
+import ./meaning/reading { regions_of, reports }
 import ./position
 import ./rules
 import ./scanner { Scanner }
@@ -28,16 +29,21 @@ pub type Construct = scanner.Construct
 pub type Syntax { scanner: Scanner }
 
 // Where several rules could begin, the longest opener wins, and then the one that's listed first.
-pub fn Syntax.new(take rows: List<Rule>) -> Syntax { Syntax { scanner: Scanner(rows) } }
+pub fn Syntax.new(take rows: List<Rule>) -> Syntax {
+  claim identical(result.scanner.rules, old rows)
+
+  Syntax { scanner: Scanner(rows) }
+}
 
 // Returns the text with a space for each character of a comment, apart from line breaks and tabs.
 // Every other character keeps its line and column. A comment that contains any of the markers in
 // `keep` is left as it is.
 pub fn Syntax.blank(self, text: Str, keep: [Text] = []) -> Text fails Unclosed {
+  spec regions = regions_of(@scanner.rules, text)
+  claim succeeds == (regions succeeds)
+  claim if regions fails problem { fails failure and reports(failure, problem, text) }
   claim if succeeds { blanking.keeps_places(utf8_chars(text), utf8_chars(result)) }
-  claim if succeeds {
-    result.bytes == blanking.blanked(text, @scanner.scan(text), keep)
-  }
+  claim if succeeds { result.bytes == blanking.blanked(text, regions, keep) }
 
   blanking.blank(text, @scanner.scan(text), keep)
 }
@@ -46,8 +52,11 @@ pub fn Syntax.blank(self, text: Str, keep: [Text] = []) -> Text fails Unclosed {
 // A line comment's line break stays, and those inside a block comment go with it. A comment that
 // contains any of the markers in `keep` is left as it is.
 pub fn Syntax.delete(self, text: Str, keep: [Text] = []) -> Text fails Unclosed {
+  spec regions = regions_of(@scanner.rules, text)
+  claim succeeds == (regions succeeds)
+  claim if regions fails problem { fails failure and reports(failure, problem, text) }
   claim if succeeds {
-    deleting.words_of(result) == deleting.words_of(deleting.spaced(text, @scanner.scan(text), keep))
+    deleting.words_of(result) == deleting.words_of(deleting.spaced(text, regions, keep))
   }
 
   deleting.delete(text, @scanner.scan(text), keep)
@@ -55,5 +64,9 @@ pub fn Syntax.delete(self, text: Str, keep: [Text] = []) -> Text fails Unclosed 
 
 // Returns every comment, in order. Each line comment is one of its own.
 pub fn Syntax.extract(self, text: Str) -> List<Comment> fails Unclosed {
+  spec regions = regions_of(@scanner.rules, text)
+  claim succeeds == (regions succeeds)
+  claim if regions fails problem { fails failure and reports(failure, problem, text) }
+
   extracting.extract(text, @scanner.scan(text))
 }

@@ -1,7 +1,7 @@
 // Where each kind of comment and string ends, as NOTES.md says it. This is only for claims, and
 // calls none of the code that it judges.
 
-import /rules { Delimiter, Quoting }
+import /rules { Block, Delimiter, Quoting }
 
 // Where the character at this offset ends, if there is one. CR LF counts as one.
 pub spec fn character_end(text: [u8], at: Int) -> Int {
@@ -42,6 +42,16 @@ pub spec fn line_comment_end(text: [u8], from: Int, continuation: Delimiter?) ->
   }
 
   end
+}
+
+pub spec fn block_closer(text: [u8], from: Int, open: [u8], block: Block) -> Int? {
+  require 0 <= from <= text.size, open.size > 0
+
+  if block.nests {
+    nested_closer(text, from, open, block.close)
+  } else {
+    first_match(text, from, block.close)
+  }
 }
 
 // Where the closer first appears. That ends a comment that doesn't nest, or anything with a tag.

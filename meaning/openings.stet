@@ -39,6 +39,14 @@ pub spec fn opens_at(rule: Rule, text: [u8], code_start: Int, at: Int) -> Bool {
   }
 }
 
+// The rule's opener is here, and so is its tag if it has one.
+pub spec fn begins(rule: Rule, text: [u8], at: Int) -> Bool {
+  appears_at(text, rule.open, at)
+    and if rule.form is :tagged_comment(tag) | :tagged_string(tag) {
+      has_tag(tag, text, at + rule.open.size)
+    }
+}
+
 pub spec fn has_tag(tag: Tag, text: [u8], at: Int) -> Bool {
   0 <= at <= text.size and appears_at(text, tag.open_end, text.skip(at, tag.chars))
 }

@@ -1,0 +1,102 @@
+// What a table makes of a whole text: its comments and literals, or the first one that never ends.
+// This is only for claims, and the scan is proved to give exactly this.
+
+import /position { first_offset, is_position_of }
+import /rules { Rule, Tag }
+import /scanner { Construct, Kind, Region, Unclosed }
+import ./endings
+import ./openings { begins, has_tag, winner }
+
+// The opener, with any tag, lies between the two offsets.
+pub spec data NeverEnds { construct: Construct, start: Int, body_start: Int }
+
+pub spec fn regions_of(rules: [Rule], text: Str) -> List<Region> fails NeverEnds {
+  regions_from(rules, text, first_offset(text), first_offset(text))
+}
+
+// A region begins wherever a rule opens in the code, and the code goes on where it ends.
+pub spec fn regions_from(rules: [Rule], text: Str, code_start: Int, at: Int) -> List<Region>
+    fails NeverEnds {
+  require 0 <= code_start <= at <= text.size <= Size.max_items()
+  decreases text.size - at
+
+  if at == text.size { return [] }
+  index =
+    winner(rules, text, code_start, at) else return regions_from(rules, text, code_start, at + 1)
+  region = region_at(rules[index], text, at)
+  [region] + regions_from(rules, text, region.end, region.end)
+}
+
+// The comment or the literal that this rule opens here.
+pub spec fn region_at(rule: Rule, text: [u8], start: Int) -> Region fails NeverEnds {
+  require begins(rule, text, start), text.size <= Size.max_items()
+  claim if succeeds { result.start == start and result.end <= text.size }
+
+  after = start + rule.open.size
+  match rule.form {
+    :line_comment(continuation) => {
+      end = endings.line_comment_end(text, after, continuation)
+      Region { kind: :line_comment, start, body_start: after, body_end: end, end }
+    }
+    :escape => {
+      end = endings.character_end(text, after)
+      Region { kind: :literal, start, body_start: after, body_end: end, end }
+    }
+    :block_comment(block) => closed(
+      :comment,
+      start,
+      after,
+      endings.block_closer(text, after, rule.open, block),
+      block.close.size,
+    )
+    :string(quoting) =>
+      closed(:string, start, after, endings.string_closer(text, after, quoting), quoting.close.size)
+    :character(quoting) => closed(
+      :string,
+      start,
+      after,
+      endings.character_closer(text, after, quoting),
+      quoting.close.size,
+    )
+    :tagged_comment(tag) => tagged(:comment, tag, text, start, after)
+    :tagged_string(tag) => tagged(:string, tag, text, start, after)
+  }
+}
+
+pub spec fn tagged(
+  construct: Construct,
+  tag: Tag,
+  text: [u8],
+  start: Int,
+  label_start: Int,
+) -> Region fails NeverEnds {
+  require 0 <= start < label_start, has_tag(tag, text, label_start), text.size <= Size.max_items()
+
+  label_end = text.skip(label_start, tag.chars)
+  body_start = label_end + tag.open_end.size
+  close = tag.close.bytes + text[label_start..label_end] + tag.close_end.bytes
+  closed(construct, start, body_start, endings.first_match(text, body_start, close), close.size)
+}
+
+spec fn closed(
+  construct: Construct,
+  start: Int,
+  body_start: Int,
+  closer: Int?,
+  close_size: Int,
+) -> Region fails NeverEnds {
+  require 0 <= start < body_start, close_size > 0
+  require if closer is some(at) { body_start <= at and at + close_size <= Size.max_items() }
+
+  body_end = closer else fail NeverEnds { construct, start, body_start }
+  kind: Kind = if construct is :comment { :block_comment } else { :literal }
+  Region { kind, start, body_start, body_end, end: body_end + close_size }
+}
+
+// The failure says what never ends, quotes its opener, and gives the place where that begins.
+pub spec fn reports(failure: Unclosed, problem: NeverEnds, text: [u8]) -> Bool {
+  failure.construct == problem.construct
+    and is_position_of(failure.position, text, problem.start)
+    and problem.start <= problem.body_start <= text.size
+    and failure.opener.bytes == text[problem.start..problem.body_start]
+}
