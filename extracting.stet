@@ -1,7 +1,8 @@
 // Lists the comments, with their places and their wording.
 
-import ./position { Position }
-import ./scanner { Region, are_apart, are_whole }
+import ./keeping { goes }
+import ./position { Position, is_position_of }
+import ./scanner { Region, are_apart, are_whole, is_whole }
 import ./stars { undecorated }
 
 pub data Comment {
@@ -14,9 +15,12 @@ pub data Comment {
 
 pub fn extract(text: Str, regions: [Region]) -> List<Comment> {
   proved require are_apart(regions, text), are_whole(regions, text)
+  claim lists(result, regions, text)
 
   var comments = List<Comment>(), end = Position.start_of(text)
-  for region in regions {
+  for index, region in regions {
+    invariant lists(comments, regions[..index], text) and is_position_of(end, text, end.offset)
+
     if region.kind is :literal { continue }
     start = end.moved_to(text, region.start)
     end = start.moved_to(text, region.end)
@@ -34,4 +38,25 @@ pub fn extract(text: Str, regions: [Region]) -> List<Comment> {
   }
 
   comments
+}
+
+// There's one comment, in order, for each region that blanking and deleting remove if no marker
+// keeps it.
+pub spec fn lists(comments: [Comment], regions: [Region], text: Str) -> Bool {
+  removed = regions.filter(region => region.end <= text.size and goes(region, text, []))
+  comments.size == removed.size
+    and every i, comment in comments { describes(comment, removed[i], text) }
+}
+
+spec fn describes(comment: Comment, region: Region, text: Str) -> Bool {
+  is_position_of(comment.start, text, region.start)
+    and is_position_of(comment.end, text, region.end)
+    and comment.source.bytes == text.bytes[region.start..region.end]
+    and comment.is_block == (region.kind is :block_comment)
+    and is_whole(region, text)
+    and comment.text == undecorated(
+      text[region.start..region.body_start],
+      text[region.body_start..region.body_end],
+      text[region.body_end..region.end],
+    )
 }

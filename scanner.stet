@@ -179,7 +179,7 @@ pub spec fn are_whole(regions: [Region], text: Str) -> Bool {
   every region in regions { is_whole(region, text) }
 }
 
-spec fn is_whole(region: Region, text: Str) -> Bool {
+pub spec fn is_whole(region: Region, text: Str) -> Bool {
   first_offset(text) <= region.start
     and text.is_boundary(region.start)
     and text.is_boundary(region.body_start)

@@ -67,6 +67,7 @@ pub fn Syntax.extract(self, text: Str) -> List<Comment> fails Unclosed {
   spec regions = regions_of(@scanner.rules, text)
   claim succeeds == (regions succeeds)
   claim if regions fails problem { fails failure and reports(failure, problem, text) }
+  claim if succeeds { extracting.lists(result, regions, text) }
 
   extracting.extract(text, @scanner.scan(text))
 }
