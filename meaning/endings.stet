@@ -16,6 +16,7 @@ pub spec fn next_boundary(text: [u8], at: Int) -> Int {
   require 0 <= at <= text.size
   decreases text.size - at
   claim at <= result <= text.size and text.is_boundary(result)
+  claim every i in at..result { not text.is_boundary(i) }
 
   if text.is_boundary(at) { at } else { next_boundary(text, at + 1) }
 }

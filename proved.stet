@@ -1,0 +1,135 @@
+// Harm that must never happen, in words that don't follow the rules in meaning/. If one of those
+// rules were wrong in the same way as the code, the code would still be proved to match it, but
+// these would fail.
+
+import ./meaning/endings
+import ./meaning/openings { begins }
+import ./meaning/reading { region_at }
+import ./rules { Delimiter, Quoting, Rule }
+
+// In a string like C's, a quote is escaped if an odd number of backslashes comes before it. The
+// string never ends at one that is, or runs past one that isn't. If it may span lines, it's only
+// refused when every quote is escaped.
+pub proof fn string_ends_at_unescaped_quote(rule: Rule, text: Str, start: Size, quote: u8) {
+  require begins(rule, text, start)
+
+  spec from = start + rule.open.size
+  claim if rule.form is :string(quoting) and is_like_c(quoting, quote) {
+    if region_at(rule, text, start) returns region {
+      is_unescaped(text, from, region.body_end, quote)
+        and every at in from..region.body_end { not is_unescaped(text, from, at, quote) }
+    } else {
+      not quoting.is_multiline
+        or every at in from..text.size { not is_unescaped(text, from, at, quote) }
+    }
+  }
+
+  if rule.form is :string(quoting) and is_like_c(quoting, quote) {
+    quotes_from(text, from, from, quoting, quote)
+  }
+}
+
+spec fn is_like_c(quoting: Quoting, quote: u8) -> Bool {
+  quote is '"' | '\'' | '`'
+    and quoting.close.bytes == [quote]
+    and quoting.escapes.size == 1
+    and quoting.escapes[0] == `\`
+}
+
+spec fn is_unescaped(text: [u8], from: Int, at: Int, quote: u8) -> Bool {
+  appears_at(text, [quote], at) and backslashes_before(text, from, at) % 2 == 0
+}
+
+spec fn backslashes_before(text: [u8], from: Int, at: Int) -> Int {
+  decreases at
+  claim result >= 0
+
+  if 0 <= from < at <= text.size and text[at - 1] == '\\' {
+    1 + backslashes_before(text, from, at - 1)
+  } else {
+    0
+  }
+}
+
+proof fn quotes_from(text: [u8], from: Int, at: Int, quoting: Quoting, quote: u8) {
+  require 0 <= from <= at <= text.size, is_like_c(quoting, quote)
+  require at == text.size or backslashes_before(text, from, at) % 2 == 0
+  decreases text.size - at
+
+  spec closer = endings.string_closer(text, at, quoting)
+  claim if closer is some(end) { is_unescaped(text, from, end, quote) }
+  claim if closer is not none or quoting.is_multiline {
+    every i in at..(closer else text.size) { not is_unescaped(text, from, i, quote) }
+  }
+
+  if at < text.size and text[at] != quote {
+    next = if text[at] == '\\' { endings.character_end(text, at + 1) } else { at + 1 }
+    quotes_from(text, from, next, quoting, quote)
+  }
+}
+
+// A line comment never takes in the next line, unless its own ends with the continuation.
+pub proof fn line_comment_stays_on_its_line(rule: Rule, text: Str, start: Size) {
+  require begins(rule, text, start)
+  claim if rule.form is :line_comment(continuation) {
+    region_at(rule, text, start) returns region
+      and (region.end == text.size or text[region.end] is '\n' | '\r')
+      and every at in region.body_start..region.end {
+        if text[at] is '\n' | '\r' { is_continued(text, at, continuation) }
+      }
+  }
+
+  if rule.form is :line_comment(continuation) {
+    lines_from(text, start + rule.open.size, continuation)
+  }
+}
+
+// The line break that this byte is part of comes straight after the continuation.
+spec fn is_continued(text: [u8], at: Int, continuation: Delimiter?) -> Bool {
+  continuation is some(mark)
+    and (appears_at(text, mark, at - mark.size)
+      or (appears_at(text, "\r\n", at - 1) and appears_at(text, mark, at - 1 - mark.size)))
+}
+
+proof fn lines_from(text: [u8], from: Int, continuation: Delimiter?) {
+  require 0 <= from <= text.size
+  decreases text.size - from
+  claim every at in from..endings.line_comment_end(text, from, continuation) {
+    if text[at] is '\n' | '\r' { is_continued(text, at, continuation) }
+  }
+
+  end = endings.line_end(text, from)
+  if end < text.size {
+    lines_from(text, endings.character_end(text, end), continuation)
+  }
+}
+
+// A block comment never runs past a closer, and is never refused if there's one, unless the rule
+// nests and another opener comes first.
+pub proof fn block_comment_stops_at_its_closer(rule: Rule, text: Str, start: Size, closer: Size) {
+  require begins(rule, text, start)
+
+  spec from = start + rule.open.size
+  claim if rule.form is :block_comment(block)
+      and from <= closer
+      and appears_at(text, block.close, closer) {
+    (block.nests and any at in from..closer { appears_at(text, rule.open, at) })
+      or (region_at(rule, text, start) returns region and region.body_end <= closer)
+  }
+
+  if rule.form is :block_comment(block) {
+    unnested_from(text, from, closer, rule.open, block.close)
+  }
+}
+
+proof fn unnested_from(text: [u8], from: Int, closer: Int, open: [u8], close: [u8]) {
+  require 0 <= from <= text.size, open.size > 0, close.size > 0
+  decreases text.size - from
+  claim if from <= closer
+      and appears_at(text, close, closer)
+      and every at in from..closer { not appears_at(text, open, at) } {
+    endings.nested_closer(text, from, open, close) is some(end) and end <= closer
+  }
+
+  if from < text.size { unnested_from(text, from + 1, closer, open, close) }
+}
