@@ -14,15 +14,25 @@ pub type Shape =
 
 pub type Place = anywhere | word_start | after_space | line_start | first_column
 
-// A tag is a run of =, and has [ after it in the opener and ] after it in the closer.
-pub data Row { shape: Shape, open: Text, close: Text, escapes: List<Text>, place: Place }
+// A tag is a run of `tag_chars`, and has `open_end` after it in the opener and `close_end` after it
+// in the closer.
+pub data Row {
+  shape: Shape,
+  open: Text,
+  close: Text,
+  escapes: List<Text>,
+  place: Place,
+  tag_chars: Text,
+  open_end: Text,
+  close_end: Text,
+}
 
 // These count characters.
-pub data Span { is_comment: Bool, start: Int, end: Int }
-pub data NeverEnds { is_comment: Bool, start: Int }
+pub data Span { is_comment: Bool, is_block: Bool, start: Int, end: Int }
+pub data NeverEnds { is_comment: Bool, start: Int, opener: Text }
 
 pub fn spans(rows: [Row], text: [Char]) -> List<Span> fails NeverEnds {
-  var found = List<Span>(), at = 0
+  var found = List<Span>(), at = mark_size(text)
   while at < text.size {
     follows_span = found.last()?.end == at
     candidates =
@@ -34,8 +44,8 @@ pub fn spans(rows: [Row], text: [Char]) -> List<Span> fails NeverEnds {
 
     is_comment = row.shape is :line | :block | :nested | :tagged_comment
     end = end_of(row, text, at + row.open.char_count())
-      else fail NeverEnds { is_comment, start: at }
-    found.push(Span { is_comment, start: at, end })
+      else fail NeverEnds { is_comment, start: at, opener: opener_at(row, text, at) }
+    found.push(Span { is_comment, is_block: is_comment and row.shape is not :line, start: at, end })
     at = end
   }
 
@@ -48,20 +58,34 @@ fn sees(text: [Char], at: Int, word: Str) -> Bool {
 
 fn is_break(c: Char) -> Bool { c == '\n' or c == '\r' }
 
+pub fn is_space(c: Char) -> Bool { c is ' ' | '\t' | '\n' | '\r' | '\u{c}' }
+
+// Only the text's first character can be a byte order mark.
+pub fn mark_size(text: [Char]) -> Int {
+  if sees(text, 0, "\u{feff}") { 1 } else { 0 }
+}
+
 fn is_placed(place: Place, text: [Char], at: Int, follows_span: Bool) -> Bool {
-  line = text[(text[..at].find_last_where(is_break) else -1) + 1..at]
+  line = text[(text[..at].find_last_where(is_break) else mark_size(text) - 1) + 1..at]
   before = line.last() else return true
   match place {
     :anywhere => true
-    :word_start => follows_span or not (before is 'a'..='z' | '0'..='9' | '_' or Int(before) > 127)
-    :after_space => not follows_span and before.is_space()
+    :word_start =>
+      follows_span or not (before is 'a'..='z' | 'A'..='Z' | '0'..='9' | '_' or Int(before) > 127)
+    :after_space => not follows_span and is_space(before)
     :line_start => line.all(c => c == ' ' or c == '\t')
     :first_column => false
   }
 }
 
-fn tag_at(text: [Char], at: Int) -> Text {
-  if sees(text, at, "=") { "=" + tag_at(text, at + 1) } else { "" }
+fn tag_at(row: Row, text: [Char], at: Int) -> Text {
+  if at == text.size or not row.tag_chars.char_list().has(text[at]) { return "" }
+  "{text[at]}" + tag_at(row, text, at + 1)
+}
+
+fn opener_at(row: Row, text: [Char], at: Int) -> Text {
+  if row.shape is not :tagged_comment | :tagged_string { return row.open }
+  row.open + tag_at(row, text, at + row.open.char_count()) + row.open_end
 }
 
 fn width_at(text: [Char], at: Int) -> Int {
@@ -72,7 +96,7 @@ fn opens(row: Row, text: [Char], at: Int) -> Bool {
   if not sees(text, at, row.open) { return false }
   after = at + row.open.char_count()
   if row.shape is :tagged_comment | :tagged_string {
-    return sees(text, after, tag_at(text, after) + "[")
+    return sees(text, after, tag_at(row, text, after) + row.open_end)
   }
 
   row.shape is not :character
@@ -92,8 +116,9 @@ fn end_of(row: Row, text: [Char], at: Int) -> Int? {
       at + 1 + row.open.char_count()
     }
     :tagged_comment | :tagged_string => {
-      tag = tag_at(text, at)
-      block_end(Row { ..row, close: "{row.close}{tag}]" }, text, at + tag.size + 1)
+      tag = tag_at(row, text, at)
+      body = at + tag.size + row.open_end.char_count()
+      block_end(Row { ..row, close: row.close + tag + row.close_end }, text, body)
     }
   }
 }
@@ -138,7 +163,13 @@ fn string_end(row: Row, text: [Char], at: Int) -> Int? {
 
 // The line and column of a character.
 pub fn place_of(text: [Char], at: Int) -> (Int, Int) {
-  lines = Text.from_chars(text[..at])
+  // A comment may end between a CR and its LF, and then the line hasn't ended yet.
+  if at > 0 and sees(text, at - 1, "\r\n") {
+    (line, column) = place_of(text, at - 1)
+    return (line, column + 1)
+  }
+
+  lines = Text.from_chars(text[mark_size(text)..at])
     .replace("\r\n", "\n")
     .replace("\r", "\n")
     .split_text("\n")

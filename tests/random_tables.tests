@@ -1,14 +1,56 @@
 // Tries random tables on random texts, against the model.
 
 import random
-import uncomment { Delimiter, Placement, Rule, Syntax, Tag }
+import uncomment { Delimiter, Placement, Position, Rule, Syntax, Tag, Unclosed }
 import ./model { NeverEnds, Place, Row, Shape, Span }
 
 // There are few delimiters, and they overlap, so that they often collide.
-const delimiters: List<Text> = ["/", "//", "/*", "*/", "*", "'", "''", `\`, "é", "=", "]", "a"]
+const delimiters: List<Text> = [
+  "/",
+  "//",
+  "/*",
+  "*/",
+  "*",
+  "'",
+  "''",
+  `\`,
+  "é",
+  "=",
+  "]",
+  "a",
+  "a ",
+]
+
+// Only an opener mustn't begin with whitespace.
+const closers: List<Text> = delimiters + [" ", "\n", "\r"]
+
+// A tag may share its characters with its own delimiters, or have none.
+const tag_alphabets: List<Text> = ["=", "=", "=x", "ax", "*/", "'[]", ""]
+const tag_endings: List<Text> = ["", "", "[", "]", "'", "=", "é", "[/"]
 
 const fillers: List<Text> = [
-  " ", " ", "\t", "\n", "\r", "\r\n", "x", "!", "😀", "[", "=[", "]", "=]",
+  " ",
+  " ",
+  "\t",
+  "\n",
+  "\r",
+  "\r\n",
+  "x",
+  "!",
+  "😀",
+  "[",
+  "=[",
+  "]",
+  "=]",
+  "X",
+  "7",
+  "_",
+  "\u{b}",
+  "\u{c}",
+  "\u{a0}",
+  "\u{feff}",
+  "\\\n",
+  "\\\r\n",
 ]
 
 fn pick<T: Copy>(edit rng: random.Rng, choices: [T]) -> T { choices[rng.below(choices.size)] }
@@ -17,15 +59,30 @@ fn random_row(edit rng: random.Rng) -> Row {
   Row {
     shape: pick(edit rng, Shape.all),
     open: pick(edit rng, delimiters),
-    close: pick(edit rng, delimiters),
+    close: pick(edit rng, closers),
     escapes: List.filled_by(rng.below(3), _ => pick(edit rng, delimiters)),
     place: if rng.below(2) == 0 { :anywhere } else { pick(edit rng, Place.all) },
+    tag_chars: pick(edit rng, tag_alphabets),
+    open_end: pick(edit rng, tag_endings),
+    close_end: pick(edit rng, tag_endings),
   }
 }
 
+// A row's delimiters. Tags seldom match by chance, so these include whole ones, and a near miss.
+fn pieces_of(edit rng: random.Rng, row: Row) -> List<Text> {
+  plain: List<Text> = [row.open, row.close, row.close]
+  if row.shape is not :tagged_comment | :tagged_string { return plain + row.escapes }
+
+  letters = [""] + row.tag_chars.char_list().map(c => "{c}")
+  label = List.filled_by(rng.below(4), _ => pick(edit rng, letters)).join("")
+  closer = row.close + label + row.close_end
+  near_miss = row.close + label + pick(edit rng, letters) + row.close_end
+  plain + [row.open + label + row.open_end, closer, closer, near_miss]
+}
+
 fn random_text(edit rng: random.Rng, rows: [Row]) -> Text {
-  own = rows.flat_map(row => [row.open, row.close, row.close] + row.escapes)
-  var text = ""
+  own = rows.flat_map(row => pieces_of(edit rng, row))
+  var text = if rng.below(4) == 0 { "\u{feff}" } else { "" }
   for _ in 0..rng.below(24) {
     text.add(if rng.below(2) == 0 { pick(edit rng, own) } else { pick(edit rng, fillers) })
   }
@@ -33,8 +90,18 @@ fn random_text(edit rng: random.Rng, rows: [Row]) -> Text {
   text
 }
 
+// Up to three markers. Most are cut from the text, so they may lie across the edge of a comment.
+fn random_markers(edit rng: random.Rng, chars: [Char]) -> List<Text> {
+  List.filled_by(rng.below(4), _ => match rng.below(16) {
+    0 => ""
+    1..=5 => pick(edit rng, delimiters + fillers)
+    else => Text.from_chars(chars[rng.below(chars.size + 1)..].first_items(1 + rng.below(4)))
+  })
+}
+
 fn rule_for(row: Row) -> Rule {
-  tag = Tag { chars: ascii_set("="), open_end: "[", close: row.close, close_end: "]" }
+  chars = ascii_set_where(byte => row.tag_chars.has(byte))
+  tag = Tag { chars, open_end: row.open_end, close: row.close, close_end: row.close_end }
   escapes = row.escapes.map(escape => Delimiter(escape))
   rule = match row.shape {
     :line => if row.escapes.first() is some(mark) {
@@ -56,17 +123,21 @@ fn rule_for(row: Row) -> Rule {
 
 fn source_of(chars: [Char], span: Span) -> Text { Text.from_chars(chars[span.start..span.end]) }
 
-fn check_unclosed(syntax: Syntax, text: Str, expected: NeverEnds) {
-  expect syntax.blank(text) fails
-  expect syntax.delete(text) fails
-  _ = syntax.extract(text) catch e {
-    expect (e.construct is :comment) == expected.is_comment
-    expect (e.position.line, e.position.column) == model.place_of(text.char_list(), expected.start)
-    expect text[..e.position.offset].char_count() == expected.start
-    return
+fn position_at(chars: [Char], at: Int) -> Position {
+  (line, column) = model.place_of(chars, at)
+  Position { offset: Text.from_chars(chars[..at]).size, line, column }
+}
+
+fn check_unclosed(syntax: Syntax, text: Str, keep: [Text], problem: NeverEnds) {
+  expected = Unclosed {
+    construct: if problem.is_comment { :comment } else { :string },
+    opener: problem.opener,
+    position: position_at(text.char_list(), problem.start),
   }
 
-  panic("it should have been unclosed")
+  expect syntax.blank(text, keep) fails expected
+  expect syntax.delete(text, keep) fails expected
+  expect syntax.extract(text) fails expected
 }
 
 fn check_extracted(syntax: Syntax, text: Str, comments: [Span]) {
@@ -74,16 +145,18 @@ fn check_extracted(syntax: Syntax, text: Str, comments: [Span]) {
   found = syntax.extract(text)
   expect found.map(comment => comment.source) == comments.map(span => source_of(chars, span))
   for index, comment in found {
-    expect (comment.start.line, comment.start.column)
-      == model.place_of(chars, comments[index].start)
-    expect (comment.end.line, comment.end.column) == model.place_of(chars, comments[index].end)
+    expect comment.is_block == comments[index].is_block
+    expect comment.start == position_at(chars, comments[index].start)
+    expect comment.end == position_at(chars, comments[index].end)
   }
 }
 
-fn check_removed(syntax: Syntax, text: Str, comments: [Span]) {
+fn check_removed(syntax: Syntax, text: Str, keep: [Text], comments: [Span]) {
   chars = text.char_list()
   var blanked = copy chars, pieces = List<Text>(), at = 0
-  for span in comments.filter(each => not source_of(chars, each).contains("!")) {
+  for span in comments.filter(
+    each => not keep.any(marker => source_of(chars, each).contains(marker))
+  ) {
     for i in span.start..span.end {
       if chars[i] is not '\n' | '\r' | '\t' { blanked[i] = ' ' }
     }
@@ -93,10 +166,10 @@ fn check_removed(syntax: Syntax, text: Str, comments: [Span]) {
   }
 
   pieces.push(Text.from_chars(chars[at..]))
-  expect syntax.blank(text, keep: ["!"]) == Text.from_chars(blanked)
+  expect syntax.blank(text, keep) == Text.from_chars(blanked)
 
   // The same words are left, and nothing but spaces was added.
-  deleted = syntax.delete(text, keep: ["!"])
+  deleted = syntax.delete(text, keep)
   expect deleted.words().list() == Text.from_chars(blanked).words().list()
   expect deleted.replace(" ", "") == pieces.join("").replace(" ", "")
   expect pieces.all(piece => deleted.contains(piece))
@@ -110,14 +183,16 @@ test "every call agrees with the model" (seed: u64) {
     rows = List.filled_by(1 + rng.below(5), _ => random_row(edit rng))
     syntax = Syntax(rows.map(rule_for))
     text = random_text(edit rng, rows)
+    keep = random_markers(edit rng, text.char_list())
     spans = model.spans(rows, text.char_list()) catch e {
-      check_unclosed(syntax, text, e)
+      check_unclosed(syntax, text, keep, e)
       continue
     }
 
     comments = spans.filter(span => span.is_comment)
     check_extracted(syntax, text, comments)
-    check_removed(syntax, text, comments)
+    check_removed(syntax, text, keep, comments)
+    check_removed(syntax, text, [], comments)
     if not comments.is_empty() { with_comments += 1 }
   }
 }
