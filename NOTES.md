@@ -19,7 +19,8 @@
 - A line comment's line break isn't part of it. Deleting a block comment deletes the line breaks in
   it, so blank it instead where they end a statement, as they may in Go.
 - Deleting trims no whitespace, and removes no line that it has emptied.
-- Deleting also leaves a space after a backslash, which could otherwise escape what follows.
+- Deleting also leaves a space after a backslash, which could otherwise escape what follows, and
+  between a line splice (a backslash and a line break) and a token.
 - Markers are case-sensitive, and each line comment is judged alone. An empty marker keeps every
   comment. A `#!` line is a comment like any other, unless `#!` is a marker.
 - A string that may not span lines is unclosed at its first unescaped line break.

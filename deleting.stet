@@ -45,10 +45,19 @@ fn add_piece(edit out: Text, piece: Str, follows_token: Bool) {
 
   proof same_words(out, out.bytes + [' '], piece)
 
-  // In many languages, a backslash would escape the whitespace and join the next token after all.
-  is_apart = piece[0].is_space() and not out.ends_with(`\`)
-  if follows_token and not is_apart { out.push(' ') }
+  if needs_space(out, follows_token, piece[0]) { out.push(' ') }
   out.add(piece)
+}
+
+fn needs_space(before: [u8], follows_token: Bool, next: u8) -> Bool {
+  // In many languages, a backslash would escape the whitespace and join the next token after all.
+  if next.is_space() { return before.ends_with(`\`) }
+  follows_token or ends_in_splice(before)
+}
+
+// A backslash before a line break joins the two lines, as in C, so that break separates nothing.
+fn ends_in_splice(text: [u8]) -> Bool {
+  text.ends_with("\\\n") or text.ends_with("\\\r\n") or text.ends_with("\\\r")
 }
 
 // The text's words, which are its runs of anything but whitespace, with one space between them.

@@ -42,6 +42,14 @@ test deleted {
   "a\\// b\nc"              => "a\\ \nc"
 }
 
+test "a line splice doesn't keep two tokens apart" {
+  splice = `\` + each("\n", "\r\n", "\r")
+  expect deleted("a{splice}/* c */b") == "a{splice} b"
+  expect deleted("a/* c */{splice}b") == "a {splice}b"
+  expect deleted("a{splice}/* c */ b") == "a{splice} b"
+  expect deleted("a{splice}\n\n/* c */b") == "a{splice}\n\nb"
+}
+
 test "a space that ends a string doesn't keep it apart from the next token" {
   syntax = Syntax([Rule.block_comment(`{`, `}`), Rule.raw_string("@", " ")])
   expect syntax.delete(`@word {a}next`) == "@word  next"
