@@ -18,7 +18,8 @@
 - A line ends at LF, CR LF or a lone CR. A byte order mark is kept, and takes no column.
 - A line comment's line break isn't part of it. Deleting a block comment deletes the line breaks in
   it, so blank it instead where they end a statement, as they may in Go.
-- Deleting trims no whitespace, and removes no line that it has emptied.
+- Deleting trims no whitespace, and removes no line that it has emptied. Where a lone CR would meet
+  an LF and become one line break with it, a space is left between them.
 - Deleting also leaves a space after a backslash, which could otherwise escape what follows, and
   between a line splice (a backslash and a line break) and a token.
 - Markers are case-sensitive, and each line comment is judged alone. An empty marker keeps every

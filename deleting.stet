@@ -50,6 +50,9 @@ fn add_piece(edit out: Text, piece: Str, follows_token: Bool) {
 }
 
 fn needs_space(before: [u8], follows_token: Bool, next: u8) -> Bool {
+  // Two line breaks would become one.
+  if next == '\n' and before.ends_with("\r") { return true }
+
   // In many languages, a backslash would escape the whitespace and join the next token after all.
   if next.is_space() { return before.ends_with(`\`) }
   follows_token or ends_in_splice(before)

@@ -50,6 +50,12 @@ test "a line splice doesn't keep two tokens apart" {
   expect deleted("a{splice}\n\n/* c */b") == "a{splice}\n\nb"
 }
 
+test "a CR and an LF with a comment between them stay two line breaks" {
+  expect deleted(each("a\r// c\nb", "a\r/**//**/\nb")) == "a\r \nb"
+  expect deleted("a\r// c\r\nb") == "a\r\r\nb"
+  expect deleted("a\r\n// c\nb") == "a\r\n\nb"
+}
+
 test "a space that ends a string doesn't keep it apart from the next token" {
   syntax = Syntax([Rule.block_comment(`{`, `}`), Rule.raw_string("@", " ")])
   expect syntax.delete(`@word {a}next`) == "@word  next"
