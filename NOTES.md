@@ -15,7 +15,8 @@
 6. An unclosed comment or string is reported where it began.
 
 ## Other rules
-- A line ends at LF, CR LF or a lone CR. A byte order mark is kept, and takes no column.
+- A line ends at LF, CR LF or a lone CR. A byte order mark is kept, takes no column, and isn't a
+  token that deleting has to keep apart from the next.
 - A line comment's line break isn't part of it. Deleting a block comment deletes the line breaks in
   it, so blank it instead where they end a statement, as they may in Go.
 - Deleting trims no whitespace, and removes no line that it has emptied. Where a lone CR would meet

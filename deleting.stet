@@ -1,25 +1,31 @@
 // Cuts comments out, without letting the tokens on either side run together.
 
 import ./keeping { goes, is_removed }
+import ./position { first_offset }
 import ./scanner { Region, are_apart, are_whole }
 
 pub fn delete(text: Str, regions: [Region], keep: [Text]) -> Text {
   proved require are_apart(regions, text), are_whole(regions, text)
-  claim words_of(result) == words_of(spaced(text, regions, keep))
+  spec first = first_offset(text)
+  claim result.bytes.starts_with(text.bytes[..first])
+  claim words_of(result.bytes[first..]) == words_of(spaced(text, regions, keep))
 
-  var out = "", at = 0, ends_in_token = false
+  // A byte order mark isn't a token, so it needs no space after it.
+  var at = first_offset(text), out: Text = text[..at], ends_in_token = false
   out.reserve(text.size)
   for index, region in regions {
     invariant at == last_cut(text, regions[..index], keep) and text.is_boundary(at)
-    invariant words_of(out) == words_of(spaced_so_far(text, regions[..index], keep))
+    invariant out.bytes.starts_with(text.bytes[..first])
+    invariant words_of(out.bytes[first..]) == words_of(spaced_so_far(text, regions[..index], keep))
 
     // This is why a word is never left open for the next piece to join.
-    invariant ends_in_token or not ends_in_word(out)
+    invariant ends_in_token or not ends_in_word(out.bytes[first..])
 
     spec model = spaced_so_far(text, regions[..index], keep)
     if not is_removed(region, text, keep) { continue }
-    proof same_words(out.bytes + [' '], model, text.bytes[at..region.start])
+    proof same_words(out.bytes[first..] + [' '], model, text.bytes[at..region.start])
     if at < region.start {
+      proof same_words(out.bytes[first..], out.bytes[first..] + [' '], text.bytes[at..region.start])
       add_piece(edit out, text[at..region.start], ends_in_token)
 
       // A literal may end with a space, which is then part of a token.
@@ -30,7 +36,8 @@ pub fn delete(text: Str, regions: [Region], keep: [Text]) -> Text {
     at = region.end
   }
 
-  proof same_words(out.bytes + [' '], spaced_so_far(text, regions, keep), text.bytes[at..])
+  proof same_words(out.bytes[first..] + [' '], spaced_so_far(text, regions, keep), text.bytes[at..])
+  proof same_words(out.bytes[first..], out.bytes[first..] + [' '], text.bytes[at..])
   if at < text.size { add_piece(edit out, text[at..], ends_in_token) }
   out
 }
@@ -38,12 +45,8 @@ pub fn delete(text: Str, regions: [Region], keep: [Text]) -> Text {
 // Adds the text that follows a deleted comment, after a space if it needs one.
 fn add_piece(edit out: Text, piece: Str, follows_token: Bool) {
   require piece.size > 0
-  proved require follows_token or not ends_in_word(out)
-  claim out.bytes == (old out).bytes + piece.bytes
-    or out.bytes == (old out).bytes + [' '] + piece.bytes
-  claim words_of(out) == words_of((old out).bytes + [' '] + piece.bytes)
-
-  proof same_words(out, out.bytes + [' '], piece)
+  claim out.bytes == (old out).bytes + [' '] + piece.bytes
+    or (out.bytes == (old out).bytes + piece.bytes and (piece[0].is_space() or not follows_token))
 
   if needs_space(out, follows_token, piece[0]) { out.push(' ') }
   out.add(piece)
@@ -75,30 +78,31 @@ pub spec fn words_of(text: [u8]) -> [u8] {
 spec fn ends_in_word(text: [u8]) -> Bool { text.size > 0 and not text[text.size - 1].is_space() }
 
 // The text with a space in place of each comment that goes, so that no tokens can have been joined.
-pub spec fn spaced(text: [u8], regions: [Region], keep: [Text]) -> [u8] {
-  require are_apart(regions, text)
+// It leaves out the byte order mark.
+pub spec fn spaced(text: Str, regions: [Region], keep: [Text]) -> [u8] {
+  require are_apart(regions, text), are_whole(regions, text)
 
-  spaced_so_far(text, regions, keep) + text[last_cut(text, regions, keep)..]
+  spaced_so_far(text, regions, keep) + text.bytes[last_cut(text, regions, keep)..]
 }
 
 // The same, up to the end of the last comment that goes.
-spec fn spaced_so_far(text: [u8], regions: [Region], keep: [Text]) -> [u8] {
-  require are_apart(regions, text)
+spec fn spaced_so_far(text: Str, regions: [Region], keep: [Text]) -> [u8] {
+  require are_apart(regions, text), are_whole(regions, text)
   claim not ends_in_word(result)
 
   last = regions.last() else return []
   earlier = regions[..regions.size - 1]
   before = spaced_so_far(text, earlier, keep)
   if not goes(last, text, keep) { return before }
-  before + text[last_cut(text, earlier, keep)..last.start] + [' ']
+  before + text.bytes[last_cut(text, earlier, keep)..last.start] + [' ']
 }
 
 // Where the last comment that goes ends.
-spec fn last_cut(text: [u8], regions: [Region], keep: [Text]) -> Int {
-  require are_apart(regions, text)
-  claim 0 <= result <= (regions.last()?.end else 0)
+spec fn last_cut(text: Str, regions: [Region], keep: [Text]) -> Int {
+  require are_apart(regions, text), are_whole(regions, text)
+  claim 0 <= result <= (regions.last()?.end else first_offset(text))
 
-  last = regions.last() else return 0
+  last = regions.last() else return first_offset(text)
   if goes(last, text, keep) { last.end } else { last_cut(text, regions[..regions.size - 1], keep) }
 }
 

@@ -55,8 +55,11 @@ pub fn Syntax.delete(self, text: Str, keep: [Text] = []) -> Text fails Unclosed 
   spec regions = regions_of(@scanner.rules, text)
   claim succeeds == (regions succeeds)
   claim if regions fails problem { fails failure and reports(failure, problem, text) }
+  spec first = position.first_offset(text)
+  claim if succeeds { result.bytes.starts_with(text.bytes[..first]) }
   claim if succeeds {
-    deleting.words_of(result) == deleting.words_of(deleting.spaced(text, regions, keep))
+    deleting.words_of(result.bytes[first..])
+      == deleting.words_of(deleting.spaced(text, regions, keep))
   }
 
   deleting.delete(text, @scanner.scan(text), keep)

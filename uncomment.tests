@@ -39,6 +39,8 @@ test deleted {
   "  /* a */b(c, /* d */e)" => "  b(c, e)"
   `"a"/**/"//"`             => `"a" "//"`
   "é/**/é"                  => "é é"
+  "\u{feff}/**//**/a"       => "\u{feff}a"
+  "\u{feff}\u{feff}/**/a"   => "\u{feff}\u{feff} a"
   "a\\// b\nc"              => "a\\ \nc"
 }
 

@@ -170,7 +170,9 @@ fn check_removed(syntax: Syntax, text: Str, keep: [Text], comments: [Span]) {
 
   // The same words are left, and nothing but spaces was added.
   deleted = syntax.delete(text, keep)
-  expect deleted.words().list() == Text.from_chars(blanked).words().list()
+  mark = Text.from_chars(chars[..model.mark_size(chars)])
+  expect deleted.strip_prefix(mark)?.words().list()
+    == Text.from_chars(blanked).strip_prefix(mark)?.words().list()
   expect deleted.replace(" ", "") == pieces.join("").replace(" ", "")
   expect pieces.all(piece => deleted.contains(piece))
 }
