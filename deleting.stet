@@ -1,13 +1,16 @@
 // Cuts comments out, without letting the tokens on either side run together.
 
 import ./keeping { goes, is_removed }
+import ./meaning/deletion {
+  cuts_after_token, deleted, deleted_so_far, joined, last_cut, would_join,
+}
 import ./position { first_offset }
 import ./scanner { Region, are_apart, are_whole }
 
 pub fn delete(text: Str, regions: [Region], keep: [Text]) -> Text {
   proved require are_apart(regions, text), are_whole(regions, text)
   spec first = first_offset(text)
-  claim result.bytes.starts_with(text.bytes[..first])
+  claim result.bytes == text.bytes[..first] + deleted(text, regions, keep)
   claim words_of(result.bytes[first..]) == words_of(spaced(text, regions, keep))
 
   // A byte order mark isn't a token, so it needs no space after it.
@@ -15,7 +18,8 @@ pub fn delete(text: Str, regions: [Region], keep: [Text]) -> Text {
   out.reserve(text.size)
   for index, region in regions {
     invariant at == last_cut(text, regions[..index], keep) and text.is_boundary(at)
-    invariant out.bytes.starts_with(text.bytes[..first])
+    invariant out.bytes == text.bytes[..first] + deleted_so_far(text, regions[..index], keep)
+    invariant ends_in_token == cuts_after_token(text, regions[..index], keep)
     invariant words_of(out.bytes[first..]) == words_of(spaced_so_far(text, regions[..index], keep))
 
     // This is why a word is never left open for the next piece to join.
@@ -45,14 +49,15 @@ pub fn delete(text: Str, regions: [Region], keep: [Text]) -> Text {
 // Adds the text that follows a deleted comment, after a space if it needs one.
 fn add_piece(edit out: Text, piece: Str, follows_token: Bool) {
   require piece.size > 0
-  claim out.bytes == (old out).bytes + [' '] + piece.bytes
-    or (out.bytes == (old out).bytes + piece.bytes and (piece[0].is_space() or not follows_token))
+  claim out.bytes == joined(old out, follows_token, piece)
 
   if needs_space(out, follows_token, piece[0]) { out.push(' ') }
   out.add(piece)
 }
 
 fn needs_space(before: [u8], follows_token: Bool, next: u8) -> Bool {
+  claim result == would_join(before, follows_token, next)
+
   // Two line breaks would become one.
   if next == '\n' and before.ends_with("\r") { return true }
 
@@ -95,15 +100,6 @@ spec fn spaced_so_far(text: Str, regions: [Region], keep: [Text]) -> [u8] {
   before = spaced_so_far(text, earlier, keep)
   if not goes(last, text, keep) { return before }
   before + text.bytes[last_cut(text, earlier, keep)..last.start] + [' ']
-}
-
-// Where the last comment that goes ends.
-spec fn last_cut(text: Str, regions: [Region], keep: [Text]) -> Int {
-  require are_apart(regions, text), are_whole(regions, text)
-  claim 0 <= result <= (regions.last()?.end else first_offset(text))
-
-  last = regions.last() else return first_offset(text)
-  if goes(last, text, keep) { last.end } else { last_cut(text, regions[..regions.size - 1], keep) }
 }
 
 // Two texts with the same words still have the same words after a piece is added to both, unless it

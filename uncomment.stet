@@ -7,6 +7,7 @@ must only panic explicitly
 import ./blanking
 import ./deleting
 import ./extracting
+import ./meaning/deletion
 import ./meaning/reading { regions_of, reports }
 import ./position
 import ./rules
@@ -56,7 +57,10 @@ pub fn Syntax.delete(self, text: Str, keep: [Text] = []) -> Text fails Unclosed 
   claim succeeds == (regions succeeds)
   claim if regions fails problem { fails failure and reports(failure, problem, text) }
   spec first = position.first_offset(text)
-  claim if succeeds { result.bytes.starts_with(text.bytes[..first]) }
+  claim if succeeds {
+    result.bytes == text.bytes[..first] + deletion.deleted(text, regions, keep)
+  }
+
   claim if succeeds {
     deleting.words_of(result.bytes[first..])
       == deleting.words_of(deleting.spaced(text, regions, keep))

@@ -176,3 +176,24 @@ pub fn place_of(text: [Char], at: Int) -> (Int, Int) {
     .map(line => line.char_count())
   (lines.size, lines[lines.size - 1] + 1)
 }
+
+// The text without the spans that go, and with a space wherever one of them kept two things apart.
+pub fn deleted(text: [Char], spans: [Span], going: [Span]) -> Text {
+  var out = Text.from_chars(text[..mark_size(text)]), follows_token = false
+  for at in mark_size(text)..text.size {
+    if covers(going, at) { continue }
+    if covers(going, at - 1) and would_join(out, follows_token, text[at]) { out.add(" ") }
+    out.push_char(text[at])
+    follows_token = covers(spans, at) or not is_space(text[at])
+  }
+
+  out
+}
+
+fn covers(spans: [Span], at: Int) -> Bool { spans.any(span => span.start <= at < span.end) }
+
+fn would_join(before: Str, follows_token: Bool, next: Char) -> Bool {
+  if before.ends_with(`\`) or (before.ends_with("\r") and next == '\n') { return true }
+  is_spliced = ["\n", "\r\n", "\r"].any(line_break => before.ends_with(`\` + line_break))
+  (follows_token or is_spliced) and not is_space(next)
+}

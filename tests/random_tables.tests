@@ -151,12 +151,13 @@ fn check_extracted(syntax: Syntax, text: Str, comments: [Span]) {
   }
 }
 
-fn check_removed(syntax: Syntax, text: Str, keep: [Text], comments: [Span]) {
+fn has_marker(source: Str, keep: [Text]) -> Bool { keep.any(marker => source.contains(marker)) }
+
+fn check_removed(syntax: Syntax, text: Str, keep: [Text], spans: [Span]) {
   chars = text.char_list()
+  going = spans.filter(span => span.is_comment and not has_marker(source_of(chars, span), keep))
   var blanked = copy chars, pieces = List<Text>(), at = 0
-  for span in comments.filter(
-    each => not keep.any(marker => source_of(chars, each).contains(marker))
-  ) {
+  for span in going {
     for i in span.start..span.end {
       if chars[i] is not '\n' | '\r' | '\t' { blanked[i] = ' ' }
     }
@@ -168,8 +169,10 @@ fn check_removed(syntax: Syntax, text: Str, keep: [Text], comments: [Span]) {
   pieces.push(Text.from_chars(chars[at..]))
   expect syntax.blank(text, keep) == Text.from_chars(blanked)
 
-  // The same words are left, and nothing but spaces was added.
   deleted = syntax.delete(text, keep)
+  expect deleted == model.deleted(chars, spans, going)
+
+  // The same words are left, and nothing but spaces was added.
   mark = Text.from_chars(chars[..model.mark_size(chars)])
   expect deleted.strip_prefix(mark)?.words().list()
     == Text.from_chars(blanked).strip_prefix(mark)?.words().list()
@@ -193,8 +196,8 @@ test "every call agrees with the model" (seed: u64) {
 
     comments = spans.filter(span => span.is_comment)
     check_extracted(syntax, text, comments)
-    check_removed(syntax, text, keep, comments)
-    check_removed(syntax, text, [], comments)
+    check_removed(syntax, text, keep, spans)
+    check_removed(syntax, text, [], spans)
     if not comments.is_empty() { with_comments += 1 }
   }
 }
