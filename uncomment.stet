@@ -9,6 +9,7 @@ import ./deleting
 import ./extracting
 import ./meaning/deletion
 import ./meaning/reading { regions_of, reports }
+import ./meaning/spacing { reads_alike, spaced }
 import ./position
 import ./rules
 import ./scanner { Scanner }
@@ -62,8 +63,7 @@ pub fn Syntax.delete(self, text: Str, keep: [Text] = []) -> Text fails Unclosed 
   }
 
   claim if succeeds {
-    deleting.words_of(result.bytes[first..])
-      == deleting.words_of(deleting.spaced(text, regions, keep))
+    reads_alike(result.bytes[first..], spaced(text, regions, keep))
   }
 
   deleting.delete(text, @scanner.scan(text), keep)
