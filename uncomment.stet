@@ -41,6 +41,8 @@ pub fn Syntax.new(take rows: List<Rule>) -> Syntax {
 // Every other character keeps its line and column. A comment that contains any of the markers in
 // `keep` is left as it is.
 pub fn Syntax.blank(self, text: Str, keep: [Text] = []) -> Text fails Unclosed {
+  claim never panics
+  claim terminates
   spec regions = regions_of(@scanner.rules, text)
   claim succeeds == (regions succeeds)
   claim if regions fails problem { fails failure and reports(failure, problem, text) }
@@ -54,6 +56,8 @@ pub fn Syntax.blank(self, text: Str, keep: [Text] = []) -> Text fails Unclosed {
 // A line comment's line break stays, and those inside a block comment go with it. A comment that
 // contains any of the markers in `keep` is left as it is.
 pub fn Syntax.delete(self, text: Str, keep: [Text] = []) -> Text fails Unclosed {
+  claim never panics
+  claim terminates
   spec regions = regions_of(@scanner.rules, text)
   claim succeeds == (regions succeeds)
   claim if regions fails problem { fails failure and reports(failure, problem, text) }
@@ -71,6 +75,8 @@ pub fn Syntax.delete(self, text: Str, keep: [Text] = []) -> Text fails Unclosed 
 
 // Returns every comment, in order. Each line comment is one of its own.
 pub fn Syntax.extract(self, text: Str) -> List<Comment> fails Unclosed {
+  claim never panics
+  claim terminates
   spec regions = regions_of(@scanner.rules, text)
   claim succeeds == (regions succeeds)
   claim if regions fails problem { fails failure and reports(failure, problem, text) }
