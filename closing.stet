@@ -26,12 +26,7 @@ pub fn after_character(text: [u8], at: Size) -> Size {
   if at == text.size { return at }
 
   var end = at + if has_at(text, at, "\r\n") { 2 } else { 1 }
-  while end < text.size and is_continuation(text[end]) {
-    invariant endings.next_boundary(text, end) == endings.character_end(text, at)
-
-    end += 1
-  }
-
+  while end < text.size and is_continuation(text[end]) { end += 1 }
   end
 }
 
@@ -52,7 +47,6 @@ pub fn line_comment_end(text: [u8], from: Size, continuation: Delimiter?) -> Siz
       == endings.line_comment_end(text, from, continuation)
 
     end = at + text[at..].find_in_or_end(line_breaks)
-    prove end == endings.line_end(text, at)
     is_continued = continuation is some(mark) and text[at..end].ends_with(mark)
     if end == text.size or not is_continued { return end }
     at = after_character(text, end)

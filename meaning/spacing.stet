@@ -75,6 +75,7 @@ pub proof fn deleting_is_harmless(text: Str, regions: [Region], keep: [Text]) {
   }
 }
 
+// The spaced text has a space for its last comment, so one is added here before `rest` too.
 proof fn harmless_so_far(text: Str, regions: [Region], keep: [Text], rest: [u8]) {
   require are_apart(regions, text), are_whole(regions, text)
   decreases regions.size
@@ -92,15 +93,10 @@ proof fn harmless_so_far(text: Str, regions: [Region], keep: [Text], rest: [u8])
       piece = text.bytes[last_cut(text, earlier, keep)..last.start]
       after = piece + [' '] + rest
       harmless_so_far(text, earlier, keep, after)
-      prove spaced_so_far(text, regions, keep) + rest == spaced_so_far(text, earlier, keep) + after
       if piece.size == 0 {
         space_is_idle(before + [' '], rest)
-        prove before + [' '] + [' '] + rest == before + [' '] + after
-      } else if would_join(before, cuts_after_token(text, earlier, keep), piece[0]) {
-        prove deleted_so_far(text, regions, keep) + [' '] + rest == before + [' '] + after
-      } else {
+      } else if not would_join(before, cuts_after_token(text, earlier, keep), piece[0]) {
         space_is_idle(before, after)
-        prove deleted_so_far(text, regions, keep) + [' '] + rest == before + after
       }
     } else {
       harmless_so_far(text, earlier, keep, rest)
@@ -120,7 +116,6 @@ proof fn space_is_idle(a: [u8], b: [u8]) {
   breaks_join(a, b)
   spliced_join(a + [' '], b)
   spliced_join(a, b)
-  prove spliced(a + [' ']) == spliced(a) + [' ']
   spliced_start(b)
   same_words(spliced(a) + [' '], spliced(a), spliced(b))
 }
@@ -152,7 +147,6 @@ proof fn spliced_join(a: [u8], b: [u8]) {
   if b.size > 0 {
     prove splice_size(a + b) == splice_size(b)
     size = b.size - max(splice_size(b), 1)
-    prove (a + b)[..a.size + size] == a + b[..size]
     spliced_join(a, b[..size])
   }
 }
