@@ -64,3 +64,26 @@ test "only stars and whitespace are ever dropped" (pieces: List<Piece>) {
   expect wording(undecorated("/*", body, "*/")) == wording(body)
   expect wording(undecorated("#", body, "")) == wording(body)
 }
+
+// What a writer might put on a later line, including stars that are part of what it says.
+table Line | wording: Str {
+  blank    | ""
+  plain    | "é b"
+  indented | "  a"
+  bullet   | "* a"
+  bold     | "**a** b"
+  pointer  | "char *"
+}
+
+test "a decorated comment gives back the lines that were written in it" (middle: List<Line>) {
+  lines = ["First"] + middle.map(line => "{line.wording}") + ["last"]
+  (top, left, right, bottom) = each(
+    ("/**", " * ", "", " */"),
+    ("/*", "\t** ", " ", "\t*/"),
+    ("/*", "   ", "", "*/"),
+    ("/*****", " * ", " *", " *****/"),
+  )
+
+  rows = ["{top}"] + lines.map(line => left + line + right) + ["{bottom}"]
+  expect of_block(rows.join(each("\n", "\r\n", "\r"))) == lines.join("\n")
+}
