@@ -5,6 +5,9 @@
   Here it doesn't: the call fails at the first one, since all that follows it would be a guess.
 - Should a table be able to describe interpolation, as in JavaScript's `${…}`? SPEC.md lists only
   quotes and escapes, so a string ends at its first unescaped closer, even one inside such code.
+- Should the result read the same if it's scanned again? SPEC.md doesn't ask for that, and it may not
+  where an opener has a placement or ends in a space. If `#` only counts after a space, deleting or
+  blanking the comment in `a/**/#b` leaves a `#` that now opens one.
 
 ## Rules that must always hold
 1. A comment marker inside a string is never treated as a comment.
@@ -21,13 +24,16 @@
   it, so blank it instead where they end a statement, as they may in Go.
 - Deleting trims no whitespace, and removes no line that it has emptied. Where a lone CR would meet
   an LF and become one line break with it, a space is left between them.
-- Deleting also leaves a space after a backslash, which could otherwise escape what follows, and
-  between a line splice (a backslash and a line break) and a token.
+- Deleting leaves a space where a token would touch anything but whitespace. A literal or a kept
+  comment is a token even if it ends in whitespace, and so is a line splice (a backslash and a line
+  break). It also leaves one between a backslash and whitespace, which that could otherwise escape.
 - Markers are case-sensitive, and each line comment is judged alone. An empty marker keeps every
   comment. A `#!` line is a comment like any other, unless `#!` is a marker.
 - A string that may not span lines is unclosed at its first unescaped line break.
 - An unclosed nest of comments is reported at the outermost opener. Quotes mean nothing in a comment.
 - A closer is looked for before an escape or a nested opener, and a closer with no opener is code.
+- A `:word_start` opener also counts straight after a comment or a literal. An `:after_space` one
+  doesn't count after a space that's part of either.
 - A tag is the longest run of its characters. If its `open_end` doesn't follow, the rule doesn't open.
 - Stars are decorative if they lengthen a delimiter, fill a line, surround a one-line title, or form
   the right side of a box. So are those that begin a comment's later lines, if the first of those

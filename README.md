@@ -35,7 +35,7 @@ line 2, column 3: the comment that begins with /* isn't closed
 
 | Call | What it returns |
 |-|-|
-| `delete(text, keep)` | The text without its comments, and with a space where two tokens would touch. |
+| `delete(text, keep)` | The text without its comments, and with a space where two tokens would join. |
 | `blank(text, keep)` | The text with spaces over its comments. Line breaks and tabs stay. |
 | `extract(text)` | Each comment's `text` without decorative stars, `source`, `is_block`, `start` and `end`. |
 
@@ -71,20 +71,36 @@ A table can't describe what takes a parser to recognize: regular expression lite
 documents, and code that's interpolated into a string and has that string's own quotes in it.
 
 ## What's proved
-For every table and text:
-- No comment begins inside a string that was found, or overlaps one.
-- No opener of a line comment, a block comment or a string is overlooked in the code, and each
-  comment begins at the opener of a comment rule. This leaves out rules that have a tag or a
-  placement, and character literals: when those open is only tested.
-- Blanking moves no character, and leaves every line break and tab as it was. It changes exactly
-  the comments that were found and bear no marker.
-- Deleting leaves the same whitespace-separated words as putting a space in place of each of those
-  comments would, so it never joins, splits or loses one.
-- The scan ends, no index is out of range, and no character is cut in two.
+meaning/ says in plain, slow definitions what a table makes of a text, and the three calls are proved
+to follow them. For every table and text:
+- **Reading.** The comments and literals are exactly those that the definitions give: which rule
+  opens, with its tag and its placement, and which closer ends it. None overlaps another, so no
+  comment begins inside a string.
+- **Failing.** A call fails if and only if a comment or a string never ends. It then reports the
+  first one, with its opener, and the offset, line and column where that begins.
+- **Blanking** moves no character, and leaves every line break and tab as it was. It changes exactly
+  the comments that bear no marker.
+- **Deleting** removes exactly those comments. Every other byte stays, in order, and all that's added
+  is one space in a comment's place, where NOTES.md asks for it.
+- **Extracting** lists, in order, exactly the comments that the other two remove when there's no
+  marker, each with its `source`, `is_block`, `start` and `end`. Its `text` is made from the right
+  comment, but how stars are removed is only tested.
+- Each call ends, and never panics or cuts a character in two. Running out of memory isn't covered.
+
+A definition could share a mistake with the code, so these are proved too, in other words
+(proved.stet and meaning/spacing.stet):
+- A string that ends with `"`, `'` or a backtick, and whose only escape is a backslash, ends at the
+  first such quote that follows an even number of backslashes.
+- A line comment takes in a line break only straight after its continuation.
+- A block comment without a tag stops at its first closer, unless it nests and an opener comes first.
+- Deleting leaves the same words and as many lines as putting a space in place of each comment would.
+  So it never joins, splits or loses a word, even if a backslash splices two lines as in C. A word is
+  a run of anything but ASCII whitespace.
 
 ## What's only tested
-- Which closer ends a string or a comment, where an unclosed one is reported, lines and columns, and
-  the exact whitespace that deleting leaves. Random tables and texts are compared with a plain model.
-- Removing stars, and the three languages' tables.
+- That the definitions say what this page and NOTES.md do, and that `Rule.line_comment` and the like
+  make the rule that they describe. Random tables, tags, markers and texts, some with a byte order
+  mark, are compared with a separate plain model (tests/).
+- Removing stars, the wording of the failure's message, the three languages' tables and the demo.
 - That time grows in step with the text, even a hostile one (test/largest.stet). Deleting from 90 MB
   of Go took 0.3 s. Besides the result, a call needs about 40 bytes for each comment and string.

@@ -52,7 +52,7 @@ pub fn Syntax.blank(self, text: Str, keep: [Text] = []) -> Text fails Unclosed {
   blanking.blank(text, @scanner.scan(text), keep)
 }
 
-// Returns the text without its comments. One space is left where two tokens would otherwise touch.
+// Returns the text without its comments. One space is left where two tokens would otherwise join.
 // A line comment's line break stays, and those inside a block comment go with it. A comment that
 // contains any of the markers in `keep` is left as it is.
 pub fn Syntax.delete(self, text: Str, keep: [Text] = []) -> Text fails Unclosed {
