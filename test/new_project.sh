@@ -1,0 +1,26 @@
+#!/bin/sh
+# Uses the package from a new project, as README.md says to. Code that compiles here in the
+# package's own folder can still be refused there.
+set -eu
+
+package=$PWD
+work=$(mktemp -d)
+trap 'rm -rf "$work"' EXIT
+
+# Prints README.md's first block of code in this language.
+readme_block() {
+  awk -v opener="\`\`\`$1" '
+    is_inside && $0 == "```" { exit }
+    is_inside { print }
+    $0 == opener { is_inside = 1 }
+  ' "$package/README.md"
+}
+
+stet new "$work/app" tool empty
+cd "$work/app"
+stet add "$package" me/uncomment
+
+readme_block stet > src/main.stet
+stet build
+tmp/main > "$work/printed"
+readme_block text | diff - "$work/printed"
