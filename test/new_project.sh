@@ -16,6 +16,13 @@ readme_block() {
   ' "$package/README.md"
 }
 
+# Builds one of the package's own programs as a command of the new project.
+build_copy() {
+  mkdir "src/$2"
+  sed 's|^import uncomment|import me/uncomment|' "$package/$1" > "src/$2/main.stet"
+  stet build "src/$2/main.stet" -o "tmp/$2"
+}
+
 stet new "$work/app" tool empty
 cd "$work/app"
 stet add "$package" me/uncomment
@@ -24,3 +31,10 @@ readme_block stet > src/main.stet
 stet build
 tmp/main > "$work/printed"
 readme_block text | diff - "$work/printed"
+
+build_copy tests/user.stet user
+tmp/user
+
+build_copy demo/main.stet demo
+echo 'int/* a */x; // Copyright' | tmp/demo delete c --keep Copyright > "$work/printed"
+echo 'int x; // Copyright' | diff - "$work/printed"

@@ -1,0 +1,97 @@
+// Uses all that README.md offers, and panics at a wrong answer. test/new_project.sh runs it in a
+// project of its own.
+
+import uncomment { Comment, Position, Rule, Syntax, Tag, Unclosed }
+import uncomment/languages
+
+fn check(found: Str, expected: Str) {
+  if found == expected { return }
+  Console.print("expected: {expected}\nfound:    {found}")
+  panic("a wrong answer")
+}
+
+fn ready_made_tables() {
+  for syntax in [languages.c(), languages.go(), languages.rust()] {
+    check(syntax.delete("int/* a */x; // Copyright", keep: ["Copyright"]), "int x; // Copyright")
+  }
+}
+
+fn calls(syntax: Syntax) {
+  check(syntax.delete(`a/*b*/"/*c*/"`), `a "/*c*/"`)
+  check(syntax.blank(`a/*b*/"/*c*/"`), `a     "/*c*/"`)
+  check(syntax.blank("/*a*//*b*/", keep: ["b"]), "     /*b*/")
+  check(syntax.delete(Text.from_latin1([0xe9, '/', '/', 0xe9])), "é")
+
+  source = "/**\n * One.\n * Two.\n */"
+  expected = Comment {
+    text: "One.\nTwo.",
+    source,
+    is_block: true,
+    start: Position { offset: 0, line: 1, column: 1 },
+    end: Position { offset: 23, line: 4, column: 4 },
+  }
+
+  if syntax.extract(source) != [expected] { panic("the wrong comments were extracted") }
+}
+
+fn failures(syntax: Syntax) {
+  source = "/* a */\nx = \"b"
+  expected = "string at 2:5"
+  check(syntax.delete(source) catch e { summary(e) }, expected)
+  check(syntax.blank(source) catch e { summary(e) }, expected)
+  check("{syntax.extract(source).size} comments" catch e { summary(e) }, expected)
+}
+
+fn summary(failure: Unclosed) -> Text {
+  "{failure.construct.name} at {failure.position.line}:{failure.position.column}"
+}
+
+// Deletes with a table of this rule and of /* */ comments.
+fn deleted(rule: Rule, text: Str) -> Text {
+  Syntax([rule, Rule.block_comment("/*", "*/")]).delete(text)
+}
+
+fn kinds_of_rule() {
+  check(deleted(Rule.line_comment("#"), "a#b\nc"), "a\nc")
+  check(deleted(Rule.line_comment("//", continuation: "\\"), "a//b\\\nc\nd"), "a\nd")
+  check(deleted(Rule.block_comment("(*", "*)", nests: true), "a(*b(*c*)d*)e"), "a e")
+  check(deleted(Rule.string("'", "'", escapes: ["\\"]), `'\'/*a*/'/*b*/`), `'\'/*a*/'`)
+  check(deleted(Rule.string("'", "'", escapes: ["'"]), "'''/*a*/'/*b*/"), "'''/*a*/'")
+  check(deleted(Rule.string("'", "'", escapes: [], is_multiline: true), "'\n/*'/**/"), "'\n/*'")
+  check(deleted(Rule.raw_string("<![CDATA[", "]]>"), "<![CDATA[/*]]>/**/"), "<![CDATA[/*]]>")
+  check(deleted(Rule.character("'", escapes: ["\\"]), "'a/*b*/'*'"), "'a '*'")
+  check(deleted(Rule.escape("\\"), `\/*a*/b/*c*/`), `\/*a*/b`)
+
+  hashes = Tag { chars: ascii_set("#"), open_end: "\"", close: "\"" }
+  check(deleted(Rule.tagged_string("r", hashes), `r##""#/*a*/"##/*b*/`), `r##""#/*a*/"##`)
+
+  equals = Tag { chars: ascii_set("="), open_end: "[", close: "]", close_end: "]" }
+  check(deleted(Rule.tagged_comment("--[", equals), "a--[==[b]]c]==]d"), "a d")
+}
+
+fn placements() {
+  hash = Rule.line_comment("#")
+  text = "#a\n #b\nc #d\n$#e\nf#g"
+  check(deleted(hash.only(:word_start), text), "\n \nc \n$\nf#g")
+  check(deleted(hash.only(:after_space), text), "\n \nc \n$#e\nf#g")
+  check(deleted(hash.only(:line_start), text), "\n \nc #d\n$#e\nf#g")
+  check(deleted(hash.only(:first_column), text), "\n #b\nc #d\n$#e\nf#g")
+
+  // A second scan would find a comment here, which NOTES.md allows.
+  check(deleted(hash.only(:after_space), "a/**/#b"), "a #b")
+}
+
+fn main() {
+  // The table from README.md's first example.
+  syntax = Syntax([
+    Rule.line_comment("//"),
+    Rule.block_comment("/*", "*/", nests: true),
+    Rule.string(`"`, `"`, escapes: [`\`]),
+  ])
+
+  ready_made_tables()
+  calls(syntax)
+  failures(syntax)
+  kinds_of_rule()
+  placements()
+}
