@@ -1,7 +1,7 @@
 // Where each kind of comment and string ends, as NOTES.md says it. This is only for claims, and
 // calls none of the code that it judges.
 
-import /rules { Block, Delimiter, Quoting }
+import ../rules { Block, Delimiter, Quoting }
 
 // Where the character at this offset ends, if there is one. CR LF counts as one.
 pub spec fn character_end(text: [u8], at: Int) -> Int {

@@ -1,8 +1,8 @@
 // Which rule opens at an offset, as README.md says it. This is only for claims. Of the code that it
 // judges it calls just `first_offset`, whose own claim says what it returns.
 
-import /position { first_offset }
-import /rules { Placement, Rule, Tag }
+import ../position { first_offset }
+import ../rules { Placement, Rule, Tag }
 import ./endings { character_closer, starts_escape }
 
 // Of the rules that open here, the one with the longest opener, and the first of them in a tie.

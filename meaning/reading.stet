@@ -1,9 +1,9 @@
 // What a table makes of a whole text: its comments and literals, or the first one that never ends.
 // This is only for claims, and the scan is proved to give exactly this.
 
-import /position { first_offset, is_position_of }
-import /rules { Rule, Tag }
-import /scanner { Construct, Kind, Region, Unclosed }
+import ../position { first_offset, is_position_of }
+import ../rules { Rule, Tag }
+import ../scanner { Construct, Kind, Region, Unclosed }
 import ./endings
 import ./openings { begins, has_tag, winner }
 
