@@ -28,8 +28,8 @@ cd "$work/app"
 stet add "$package" me/uncomment
 
 readme_block stet > src/main.stet
-stet build
-tmp/main > "$work/printed"
+stet release
+out/main > "$work/printed"
 readme_block text | diff - "$work/printed"
 
 build_copy tests/user.stet user
