@@ -1,6 +1,6 @@
 #!/bin/sh
-# Uses the package from a new project, as README.md says to. Code that compiles here in the
-# package's own folder can still be refused there.
+# Uses the package from a new project, as README.md says to. Code that compiles and is proved here
+# in the package's own folder can still be refused there.
 set -eu
 
 package=$PWD
@@ -16,11 +16,10 @@ readme_block() {
   ' "$package/README.md"
 }
 
-# Builds one of the package's own programs as a command of the new project.
-build_copy() {
+# Makes one of the package's own programs into a command of the new project.
+copy_program() {
   mkdir "src/$2"
   sed 's|^import uncomment|import me/uncomment|' "$package/$1" > "src/$2/main.stet"
-  stet build "src/$2/main.stet" -o "tmp/$2"
 }
 
 stet new "$work/app" tool empty
@@ -28,13 +27,16 @@ cd "$work/app"
 stet add "$package" me/uncomment
 
 readme_block stet > src/main.stet
+copy_program tests/user.stet user
+copy_program demo/main.stet demo
+
+# Unlike a build, a release proves the claims that these programs depend on.
 stet release
+
 out/main > "$work/printed"
 readme_block text | diff - "$work/printed"
 
-build_copy tests/user.stet user
-tmp/user
+out/user
 
-build_copy demo/main.stet demo
-echo 'int/* a */x; // Copyright' | tmp/demo delete c --keep Copyright > "$work/printed"
+echo 'int/* a */x; // Copyright' | out/demo delete c --keep Copyright > "$work/printed"
 echo 'int x; // Copyright' | diff - "$work/printed"
