@@ -5,7 +5,7 @@ import ./meaning/deletion {
   cuts_after_token, deleted, deleted_so_far, joined, last_cut, would_join,
 }
 import ./meaning/spacing { deleting_is_harmless, reads_alike, spaced }
-import ./position { first_offset }
+import ./position { first_offset, skip_byte_order_mark }
 import ./scanner { Region, are_apart, are_whole }
 
 pub fn delete(text: Str, regions: [Region], keep: [Text]) -> Text {
@@ -17,7 +17,7 @@ pub fn delete(text: Str, regions: [Region], keep: [Text]) -> Text {
   proof deleting_is_harmless(text, regions, keep)
 
   // A byte order mark isn't a token, so it needs no space after it.
-  var at = first_offset(text), out: Text = text[..at], ends_in_token = false
+  var at = skip_byte_order_mark(text), out: Text = text[..at], ends_in_token = false
   out.reserve(text.size)
   for index, region in regions {
     invariant at == last_cut(text, regions[..index], keep) and text.is_boundary(at)

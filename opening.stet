@@ -2,7 +2,7 @@
 
 import ./closing { character_closer, has_at, starts_escape }
 import ./meaning/openings { begins, counts_at, opens_at, winner }
-import ./position { first_offset, is_line_break }
+import ./position { is_line_break, skip_byte_order_mark }
 import ./rules { Placement, Rule }
 
 const indentation = ascii_set(" \t")
@@ -85,7 +85,7 @@ fn is_placed(placement: Placement, text: [u8], code_start: Size, at: Size) -> Bo
 fn is_first_column(text: [u8], at: Size) -> Bool {
   require at <= text.size
 
-  at <= first_offset(text) or is_line_break(text[at - 1])
+  at <= skip_byte_order_mark(text) or is_line_break(text[at - 1])
 }
 
 fn is_word_byte(byte: u8) -> Bool {

@@ -11,8 +11,12 @@ pub fn is_line_break(byte: u8) -> Bool { byte is '\n' | '\r' }
 pub fn is_continuation(byte: u8) -> Bool { byte is 0x80..=0xbf }
 
 // Where the first line begins. Editors don't show a byte order mark, so it takes no column.
-pub fn first_offset(text: [u8]) -> Size {
-  claim result == if appears_at(text, [0xef, 0xbb, 0xbf], 0) { 3 } else { 0 }
+pub spec fn first_offset(text: [u8]) -> Int {
+  if appears_at(text, [0xef, 0xbb, 0xbf], 0) { 3 } else { 0 }
+}
+
+pub fn skip_byte_order_mark(text: [u8]) -> Size {
+  claim result == first_offset(text)
 
   if text.starts_with(byte_order_mark) { byte_order_mark.size } else { 0 }
 }
@@ -20,7 +24,7 @@ pub fn first_offset(text: [u8]) -> Size {
 pub fn Position.start_of(text: [u8]) -> Position {
   claim is_position_of(result, text, first_offset(text))
 
-  Position { offset: first_offset(text), line: 1, column: 1 }
+  Position { offset: skip_byte_order_mark(text), line: 1, column: 1 }
 }
 
 // Counts on from this position, so that finding many positions in order reads the text only once.

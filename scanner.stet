@@ -4,7 +4,7 @@ import ./closing
 import ./meaning/openings { begins, has_tag }
 import ./meaning/reading { NeverEnds, region_at, regions_from, regions_of, reports }
 import ./opening { opening_rule, remembers, surely_opens }
-import ./position { Position, first_offset }
+import ./position { Position, first_offset, skip_byte_order_mark }
 import ./rules { Rule, Tag }
 
 pub type Kind = line_comment | block_comment | literal
@@ -55,7 +55,7 @@ pub fn Scanner.scan(self, text: Str) -> List<Region> fails Unclosed {
   claim if succeeds { misses_nothing(result, @rules, text, text.size) }
   claim terminates
 
-  var regions = List<Region>(), code_start = first_offset(text)
+  var regions = List<Region>(), code_start = skip_byte_order_mark(text)
   var at = code_start, tag_ends: List<Size> = List.filled(@rules.size, 0)
   while at < text.size {
     spec rest = regions_from(@rules, text, code_start, at)

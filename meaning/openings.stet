@@ -1,5 +1,4 @@
-// Which rule opens at an offset, as README.md says it. This is only for claims. Of the code that it
-// judges it calls just `first_offset`, whose own claim says what it returns.
+// Which rule opens at an offset, as README.md says it. This is only for claims.
 
 import ../position { first_offset }
 import ../rules { Placement, Rule, Tag }
