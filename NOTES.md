@@ -1,13 +1,7 @@
 # Notes
 
 ## Open questions
-- SPEC.md doesn't say whether a text with an unclosed comment or string should still give a result.
-  Here it doesn't: the call fails at the first one, since all that follows it would be a guess.
-- Should a table be able to describe interpolation, as in JavaScript's `${…}`? SPEC.md lists only
-  quotes and escapes, so a string ends at its first unescaped closer, even one inside such code.
-- Should the result read the same if it's scanned again? SPEC.md doesn't ask for that, and it may not
-  where an opener has a placement or ends in a space. If `#` only counts after a space, deleting or
-  blanking the comment in `a/**/#b` leaves a `#` that now opens one.
+None.
 
 ## Rules that must always hold
 1. A comment marker inside a string is never treated as a comment.
@@ -16,8 +10,16 @@
 4. Nothing but comments is ever removed, and no comment is left behind unless I asked to keep it.
 5. A comment that bears my marker is kept exactly as it was.
 6. An unclosed comment or string is reported where it began.
+7. A new project that adds the package as README.md says can build and run with all that README.md
+   offers.
+8. README.md's first example prints exactly what it shows, in such a project.
 
 ## Other rules
+- A text with an unclosed comment or string gives no partial result. The call fails at the first one.
+- Tables don't describe interpolation. A string ends at its first unescaped closer, even one inside
+  interpolated code.
+- A result needn't read the same when it's scanned again, where an opener has a placement or ends in
+  a space.
 - A line ends at LF, CR LF or a lone CR. A byte order mark is kept, takes no column, and isn't a
   token that deleting has to keep apart from the next.
 - A line comment's line break isn't part of it. Deleting a block comment deletes the line breaks in

@@ -67,8 +67,14 @@ language, list its rules. The longest opener wins, and then the rule that's list
 | `\%` outside any string | `Rule.escape("\\")` |
 | `# …`, but not `$#` | `Rule.line_comment("#").only(:after_space)`, or `:word_start`, `:line_start` or `:first_column` |
 
-A table can't describe what takes a parser to recognize: regular expression literals, here
-documents, and code that's interpolated into a string and has that string's own quotes in it.
+## Limits
+- A text with an unclosed comment or string gives no partial result. The call fails at the first one.
+- A table can't describe what takes a parser to recognize: regular expression literals, here
+  documents and interpolation. A string ends at its first unescaped closer, even one inside
+  interpolated code, as in `"${f("a")}"`.
+- A result may read differently if it's scanned again, where an opener has a placement or ends in a
+  space. If `#` only counts after a space, deleting from `a/**/#b` gives `a #b`, in which it opens a
+  comment.
 
 ## What's proved
 meaning/ says in plain, slow definitions what a table makes of a text, and the three calls are proved

@@ -101,3 +101,12 @@ test "a tag isn't part of a comment's wording" {
   tag = Tag { chars: ascii_set("="), open_end: "[", close: "]", close_end: "]" }
   expect Syntax([Rule.tagged_comment("--[", tag)]).extract("--[=[ a ]=]").map(c => c.text) == ["a"]
 }
+
+test "a string ends at a quote inside interpolated code" {
+  expect deleted(`"${f("/* a */")}"`) == `"${f(" ")}"`
+}
+
+test "the space that deleting leaves may complete an opener" {
+  syntax = Syntax([Rule.block_comment("/*", "*/"), Rule.line_comment("REM ")])
+  expect syntax.delete("REM/**/a") == "REM a"
+}
