@@ -44,7 +44,8 @@ with `Unclosed` if a comment or a string never ends, and that gives the `positio
 Lines and columns count from 1, and a column is one code point. Text is UTF-8, so read an older file
 with `Text.from_latin1`.
 
-demo/main.stet is a filter to start from:
+demo/main.stet is a filter to start from. In your own project, its imports begin with `me/uncomment`.
+To try it here:
 
     stet build demo/main.stet -o tmp/demo
     echo 'int/* a */x; // Copyright' | tmp/demo delete c --keep Copyright
@@ -108,5 +109,7 @@ A definition could share a mistake with the code, so these are proved too, in ot
   make the rule that they describe. Random tables, tags, markers and texts, some with a byte order
   mark, are compared with a separate plain model (tests/).
 - Removing stars, the wording of the failure's message, the three languages' tables and the demo.
+- That another project can use the package. test/new_project.sh adds it to a new one, and there
+  releases and runs this page's first example, the demo, and each call, table and kind of rule.
 - That time grows in step with the text, even a hostile one (test/largest.stet). Deleting from 90 MB
   of Go took 0.3 s. Besides the result, a call needs about 40 bytes for each comment and string.
