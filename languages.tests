@@ -26,3 +26,8 @@ test in_rust {
   `br#"" // a"# r"\" r#fn // b`         => ["b"]
   "\"a\n// b\" // c"                    => ["c"]
 }
+
+test "a C constant of several characters may touch the word before it" {
+  code = each(`x = L'//'; y;`, `case'/*': f();`, `f(L'ab','"',"//");`)
+  expect c().delete(code + `/* " */`) == code
+}
