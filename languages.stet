@@ -19,12 +19,14 @@ pub fn c() -> Syntax {
     Rule.block_comment("/*", "*/"),
     Rule.string(`"`, `"`, escapes: [`\`]),
     Rule.character("'", escapes: [`\`]),
-    // This is for constants of several characters, such as 'ab'. The quote in 1'000 follows a
-    // digit.
-    Rule.string("'", "'", escapes: [`\`]).only(:word_start),
   ]
 
-  Syntax(rules + raw_openers.map(open => Rule.tagged_string(open, tag).only(:word_start)))
+  // These are for constants of several characters, such as 'ab'. After any other word a quote is
+  // code, as in 1'000. Each new first letter here slows the scan, so rarer keywords are left out.
+  constant_openers: List<Opener> = ["'", "L'", "u'", "U'", "u8'", "case'", "return'"]
+  constants = constant_openers.map(open => Rule.string(open, "'", escapes: [`\`]).only(:word_start))
+  raw_strings = raw_openers.map(open => Rule.tagged_string(open, tag).only(:word_start))
+  Syntax(rules + constants + raw_strings)
 }
 
 pub fn go() -> Syntax {
