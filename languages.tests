@@ -31,3 +31,9 @@ test "a C constant of several characters may touch the word before it" {
   code = each(`x = L'//'; y;`, `case'/*': f();`, `f(L'ab','"',"//");`)
   expect c().delete(code + `/* " */`) == code
 }
+
+test "a C escape sequence may be split over two lines" {
+  line_break = each("\n", "\r\n", "\r")
+  code = each(`"a\\` + line_break + `" // b"`, `'\\` + line_break + `n'`)
+  expect c().delete(code + "// c") == code
+}
