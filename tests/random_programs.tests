@@ -48,7 +48,12 @@ fn check(syntax: Syntax, grammar: Grammar, seed: u64) {
 }
 
 test "the C table finds just the comments that were written" (seed: u64) {
-  quoted = escaped + ["\\\n", "\\\r\n"]
+  // A splice may follow any character of a literal, even the backslash of an escape.
+  var quoted = copy escaped
+  for splice in ["\\\n", "\\\r\n", "\\\r"] {
+    quoted += escaped.map(piece => piece.char_list().map(c => "{c}{splice}").join(""))
+  }
+
   var literals = List<Form>()
   for word in ["", "L", "u", "U", "u8", "case", "return"] {
     literals.push(form("{word}\"", quoted + ["'"], `"`))
