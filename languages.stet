@@ -2,7 +2,7 @@
 
 pub module
 
-import ./uncomment { Opener, Rule, Syntax, Tag }
+import ./uncomment { Delimiter, Opener, Rule, Syntax, Tag }
 
 // C and C++. A delimiter that's split over two lines by a backslash isn't recognized.
 pub fn c() -> Syntax {
@@ -13,18 +13,21 @@ pub fn c() -> Syntax {
     close_end: `"`,
   }
 
-  raw_openers: List<Opener> = [`R"`, `LR"`, `uR"`, `UR"`, `u8R"`]
+  // A splice may come between a backslash and the character that it hides.
+  escapes: List<Delimiter> = ["\\\\\r\n", "\\\\\n", "\\\\\r", `\`]
   rules: List<Rule> = [
     Rule.line_comment("//", continuation: `\`),
     Rule.block_comment("/*", "*/"),
-    Rule.string(`"`, `"`, escapes: [`\`]),
-    Rule.character("'", escapes: [`\`]),
+    Rule.string(`"`, `"`, escapes),
+    Rule.character("'", escapes),
   ]
 
   // These are for constants of several characters, such as 'ab'. After any other word a quote is
   // code, as in 1'000. Each new first letter here slows the scan, so rarer keywords are left out.
   constant_openers: List<Opener> = ["'", "L'", "u'", "U'", "u8'", "case'", "return'"]
-  constants = constant_openers.map(open => Rule.string(open, "'", escapes: [`\`]).only(:word_start))
+  constants = constant_openers.map(open => Rule.string(open, "'", escapes).only(:word_start))
+
+  raw_openers: List<Opener> = [`R"`, `LR"`, `uR"`, `UR"`, `u8R"`]
   raw_strings = raw_openers.map(open => Rule.tagged_string(open, tag).only(:word_start))
   Syntax(rules + constants + raw_strings)
 }
