@@ -32,6 +32,17 @@ test "a box loses all four sides" {
   expect of_block(box) == "Copyright\n\n  2 * 3"
 }
 
+test "a box loses its right side wherever its top is" {
+  expect of_block("/*\n *****\n * a *\n *****\n */") == "a"
+  expect of_block("/* * * * *\n * a     *\n * * * * */") == "a"
+  expect of_block("/*****\n * a *\n *****\n * char *\n * b\n */") == "a\n\nchar *\nb"
+}
+
+test "a row of stars above a line doesn't make its last star a box's side" {
+  expect of_block("/***\n * returns char *\n */") == "returns char *"
+  expect of_block("/**********\n * **bold**\n **********/") == "**bold**"
+}
+
 fn of_line(comment: Str) -> Text { undecorated("//", comment[2..], "") }
 
 test of_line {
