@@ -98,3 +98,30 @@ test "a decorated comment gives back the lines that were written in it" (middle:
   rows = ["{top}"] + lines.map(line => left + line + right) + ["{bottom}"]
   expect of_block(rows.join(each("\n", "\r\n", "\r"))) == lines.join("\n")
 }
+
+fn boxed(lines: [Text], side: Str, width: Size) -> Text {
+  lines.map(line => " {side} {line.pad_end(width)} {side}\n").join("")
+}
+
+test "a box gives back its lines, wherever it is in a comment" (rest: List<Line>) {
+  lines = ["First"] + rest.first_items(4).map(line => "{line.wording}")
+  width = (lines.map(line => line.char_count()).max() else 0) + each(0, 9)
+  side = each("*", "**")
+  row = each("**", "* ").repeat(20).first_bytes(width + 2 * side.size + 1) + "*"
+  box = "{row}\n{boxed(lines, side, width)} {row}"
+  said = lines.join("\n")
+
+  expect of_block("/{box}/") == said.trim_end()
+  expect of_block("/*\n {box}\n */") == said.trim_end()
+  expect of_block("/{box}\n * int *\n * b\n */") == "{said}\n\nint *\nb"
+  expect of_block("/*\n * int *\n {box}\n */") == "int *\n\n{said}".trim_end()
+}
+
+test "a comment with no right side keeps the stars that end its wording" {
+  said = each("returns char *", "char*", "**a**", "*a*", "int*\nchar**", "**a**\n\n**b**")
+  row = "*".repeat(each(1, 2, 3, 40))
+  top = each("/{row}", "/*\n {row}")
+  bottom = each(" */", " {row}/", " {row}\n */")
+  lines = said.lines().map(line => " * {line}\n").join("")
+  expect of_block("{top}\n{lines}{bottom}") == said
+}
