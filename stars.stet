@@ -12,17 +12,15 @@ pub fn undecorated(opener: Str, body: Str, closer: Str) -> Text {
 
   inner = without_delimiter_stars(opener, body, closer).replace("\r\n", "\n").replace("\r", "\n")
   (first, rest) = inner.cut('\n')
-  var lines = (rest else panic("only stars were trimmed")).split('\n').map(without_rule)
+  var lines = (rest else panic("only stars were trimmed")).split('\n').list()
 
   // The first line of text decides, so that a list further down keeps its bullets.
   if lines.first_where(has_text) is some(line) and line.trim_start().starts_with("*") {
-    is_box = body.starts_with("**")
-      and not has_text(first)
-      and lines.all(each => each.is_empty() or each.ends_with("*"))
-
-    lines = lines.map(each => without_margins(each, is_box))
+    top_width = row_width(top_row(opener, body))
+    lines = without_right_sides(lines, top_width).map(without_left_side)
   }
 
+  lines = lines.map(without_rule)
   margin = shared_indentation(lines)
   all = [without_rule(first).trim_start()] + lines.map(line => line.trim_prefix(margin))
   all.join("\n").trim_chars("\n")
@@ -58,15 +56,53 @@ fn without_rule(line: Str) -> Str {
   if has_text(line) { line.trim_end() } else { "" }
 }
 
-// Drops the stars down a comment's left side, and down its right side if it's a box.
-fn without_margins(line: Str, is_box: Bool) -> Str {
-  left = if line.trim_start().starts_with("*") {
-    line.trim_start().trim_start_chars(star)
-  } else {
-    line
+fn without_left_side(line: Str) -> Str {
+  if line.trim_start().starts_with("*") { line.trim_start().trim_start_chars(star) } else { line }
+}
+
+// The comment's first line, with the star that its opener adds to a row of them.
+fn top_row(opener: Str, body: Str) -> Text {
+  line = body.cut('\n').0.cut('\r').0
+  if opener.ends_with("*") { "*{line}" } else { line }
+}
+
+// Each row of stars may be the top of a box, which runs to the next such row or the comment's end.
+fn without_right_sides(lines: [Str], top_width: Size?) -> List<Str> {
+  var out = List<Str>(), section = List<Str>(), width = top_width
+  for line in lines {
+    section.push(line)
+    if row_width(line) is some(next_width) {
+      out.append(unboxed(section, width))
+      section.clear()
+      width = next_width
+    }
   }
 
-  if is_box { left.trim_end_chars(star).trim_end() } else { left }
+  out.append(unboxed(section, width))
+  out
+}
+
+// How wide a line is, if it's a row of stars. A box's blank line, with just its two sides, isn't.
+fn row_width(line: Str) -> Size? {
+  if has_text(line) or not (line.contains("***") or line.contains("* * *")) { return none }
+  line.trim().size
+}
+
+fn unboxed(lines: [Str], top_width: Size?) -> List<Str> {
+  has_side = top_width is some(width) and is_box(lines, width)
+  lines.map(line => if has_side { line.trim_end().trim_end_chars(star) } else { line })
+}
+
+// Every line of a box is between stars, and at least one shows that its last star isn't wording.
+fn is_box(lines: [Str], top_width: Size) -> Bool {
+  rows = lines.filter(has_text).map(line => line.trim())
+  rows.all(row => row.starts_with("*") and row.ends_with("*")) and rows.any(row => {
+    inside = row.trim_chars(star)
+    is_padded = inside.ends_with("  ") or inside.ends_with("\t") or inside.ends_with("\t ")
+    is_even = inside.ends_with(" ") or not inside.starts_with(" ")
+    fits_top = (row.char_count() - top_width).abs() <= 2
+    is_padded or (is_even and (rows.size > 1 or fits_top))
+  })
 }
 
 fn shared_indentation(lines: [Str]) -> Text {
