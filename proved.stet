@@ -8,8 +8,8 @@ import ./meaning/reading { region_at }
 import ./rules { Delimiter, Quoting, Rule }
 
 // In a string like C's, a quote is escaped if an odd number of backslashes comes before it. The
-// string never ends at one that is, or runs past one that isn't. If it may span lines, it's only
-// refused when every quote is escaped.
+// string never ends at one that is, or runs past one that isn't. It's only refused when every quote
+// is escaped, or, if it may not span lines, every quote on its first line.
 pub proof fn string_ends_at_unescaped_quote(rule: Rule, text: Str, start: Size, quote: u8) {
   require begins(rule, text, start)
 
@@ -19,8 +19,7 @@ pub proof fn string_ends_at_unescaped_quote(rule: Rule, text: Str, start: Size, 
       is_unescaped(text, from, region.body_end, quote)
         and every at in from..region.body_end { not is_unescaped(text, from, at, quote) }
     } else {
-      not quoting.is_multiline
-        or every at in from..text.size { not is_unescaped(text, from, at, quote) }
+      every at in from..reach(text, from, quoting) { not is_unescaped(text, from, at, quote) }
     }
   }
 
@@ -34,6 +33,13 @@ spec fn is_like_c(quoting: Quoting, quote: u8) -> Bool {
     and quoting.close.bytes == [quote]
     and quoting.escapes.size == 1
     and quoting.escapes[0] == `\`
+}
+
+// A string can't be refused until it has been read this far.
+spec fn reach(text: [u8], from: Int, quoting: Quoting) -> Int {
+  require 0 <= from <= text.size
+
+  if quoting.is_multiline { text.size } else { endings.line_end(text, from) }
 }
 
 spec fn is_unescaped(text: [u8], from: Int, at: Int, quote: u8) -> Bool {
@@ -58,8 +64,8 @@ proof fn quotes_from(text: [u8], from: Int, at: Int, quoting: Quoting, quote: u8
 
   spec closer = endings.string_closer(text, at, quoting)
   claim if closer is some(end) { is_unescaped(text, from, end, quote) }
-  claim if closer is not none or quoting.is_multiline {
-    every i in at..(closer else text.size) { not is_unescaped(text, from, i, quote) }
+  claim every i in at..(closer else reach(text, at, quoting)) {
+    not is_unescaped(text, from, i, quote)
   }
 
   if at < text.size and text[at] != quote {
