@@ -66,7 +66,11 @@ language, list its rules. The longest opener wins, and then the rule that's list
 | `--[==[ … ]==]` | `Rule.tagged_comment("--[", Tag { chars: ascii_set("="), open_end: "[", close: "]", close_end: "]" })` |
 | `'"'`, but not the lifetime `'a` | `Rule.character("'", escapes: ["\\"])` |
 | `\%` outside any string | `Rule.escape("\\")` |
-| `# …`, but not `$#` | `Rule.line_comment("#").only(:after_space)`, or `:word_start`, `:line_start` or `:first_column` |
+| `# …`, but not `$#` | `Rule.line_comment("#").only(:after_space)`, or `:line_start` or `:first_column` |
+| `# …`, but not `a#b` | `Rule.line_comment("#").only(:word_start)` |
+
+Making a rule panics if a delimiter is empty, or an opener begins with whitespace. If your table comes
+from input, check each with `Opener.of(text)` or `Delimiter.of(text)`, which return none for those.
 
 ## Limits
 - A text with an unclosed comment or string gives no partial result. The call fails at the first one.
@@ -109,8 +113,10 @@ A definition could share a mistake with the code, so these are proved too, in ot
 - That the definitions say what this page and NOTES.md do, and that `Rule.line_comment` and the like
   make the rule that they describe. Random tables, tags, markers and texts, some with a byte order
   mark, are compared with a separate plain model (tests/).
-- Removing stars, the wording of the failure's message, the three languages' tables and the demo.
+- The three languages' tables, on random programs written from each language's grammar.
+- Removing stars, the wording of the failure's message and the demo.
 - That another project can use the package. test/new_project.sh adds it to a new one, and there
   releases and runs this page's first example, the demo, and each call, table and kind of rule.
 - That time grows in step with the text, even a hostile one (test/largest.stet). Deleting from 90 MB
   of Go took 0.3 s. Besides the result, a call needs about 40 bytes for each comment and string.
+  Extracting also needs up to about 60 bytes for each line of the longest comment.

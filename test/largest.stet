@@ -24,6 +24,7 @@ fn main() {
   )
   check("one long line", c, "a/**/".repeat(count), "a ".repeat(count).trim_end(), count)
   check("one long comment", c, "/*" + " * a\n".repeat(count) + "*/", "", 1)
+  check("many boxes", c, "/*" + " ***\n * a *\n".repeat(count) + "*/", "", 1)
   check("continued lines", c, "//" + "\\\n".repeat(count), "", 1)
   check("deep nesting", languages.rust(), "/* ".repeat(count) + "*/".repeat(count), "", 1)
 

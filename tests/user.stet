@@ -1,7 +1,7 @@
 // Uses all that README.md offers, and panics at a wrong answer. test/new_project.sh runs it in a
 // project of its own.
 
-import uncomment { Comment, Position, Rule, Syntax, Tag, Unclosed }
+import uncomment { Comment, Delimiter, Opener, Position, Rule, Syntax, Tag, Unclosed }
 import uncomment/languages
 
 fn check(found: Str, expected: Str) {
@@ -81,6 +81,11 @@ fn placements() {
   check(deleted(hash.only(:after_space), "a/**/#b"), "a #b")
 }
 
+fn checked_delimiters() {
+  check(deleted(Rule.line_comment(Opener.of("#") else panic("# is an opener")), "a#b"), "a")
+  if Opener.of(" #") is not none or Delimiter.of("") is not none { panic("a bad one was accepted") }
+}
+
 fn main() {
   // The table from README.md's first example.
   syntax = Syntax([
@@ -94,4 +99,5 @@ fn main() {
   failures(syntax)
   kinds_of_rule()
   placements()
+  checked_delimiters()
 }
