@@ -1,7 +1,19 @@
 # Notes
 
 ## Open questions
-None.
+⏎ is a line feed.
+1. Should a lone CR end a line comment in Go and Rust? It does, as in every table, but not for their
+   compilers. So what follows a CR in such a comment is left behind, and then runs. The alternative
+   is an option on `Rule.line_comment`, which those two tables would set.
+2. Should `c()` read all that a C compiler does? It misreads the four things in README.md's limits.
+   Deleting from `/* a *\⏎/ x; /* b */` loses `x;`, with no error. The alternative is new kinds of
+   rule, for splices, numbers and header names.
+3. Should blanking keep a C macro whole? A comment's line breaks stay and its backslashes go, so one
+   of several lines ends a `#define`. The alternative is to write a backslash before each break.
+4. Should `c()` accept an unclosed quote in `#if 0`, as in `the '90s`? It's reported as an unclosed
+   string. GCC only warns.
+5. May a result also read differently where a table has a `Rule.character`? Deleting turns `'/**/'`
+   into the literal `' '`. The alternative is to leave two spaces there.
 
 ## Rules that must always hold
 1. A comment marker inside a string is never treated as a comment.
@@ -34,11 +46,16 @@ None.
 - A string that may not span lines is unclosed at its first unescaped line break.
 - An unclosed nest of comments is reported at the outermost opener. Quotes mean nothing in a comment.
 - A closer is looked for before an escape or a nested opener, and a closer with no opener is code.
+- Where several of a string's escapes match, the one that's listed first counts.
+- An opener's tag and `open_end` don't count toward its length, when the longest is chosen.
 - A `:word_start` opener also counts straight after a comment or a literal. An `:after_space` one
   doesn't count after a space that's part of either.
 - A tag is the longest run of its characters. If its `open_end` doesn't follow, the rule doesn't open.
 - Stars are decorative if they lengthen a delimiter, fill a line, surround a one-line title, or form
   the right side of a box. So are those that begin a comment's later lines, if the first of those
   lines with any text begins with one.
+- A box is the lines under a row of three or more stars, up to the next, if each is between stars. On
+  one of them, the last star has to follow a tab or several spaces, or else be set apart from the
+  wording if the first star is. In that case a lone line must also be about as wide as the row.
 - An extracted comment's lines are joined by LF, and lose their shared indentation and trailing
   whitespace. Blank lines at either end are dropped.

@@ -79,7 +79,17 @@ from input, check each with `Opener.of(text)` or `Delimiter.of(text)`, which ret
   interpolated code, as in `"${f("a")}"`.
 - A result may read differently if it's scanned again, where an opener has a placement or ends in a
   space. If `#` only counts after a space, deleting from `a/**/#b` gives `a #b`, in which it opens a
-  comment.
+  comment. The same goes for a comment between two quotes that `Rule.character` left as code, since
+  `'/**/'` becomes the literal `' '`.
+- A lone CR ends a line comment in every table, though it doesn't for Go's and Rust's compilers. What
+  follows it is left as code.
+- Blanking a comment of several lines inside a C `#define` ends the macro there, so delete it instead.
+- `c()` misreads these, and may then remove code or leave a comment:
+  - A delimiter that a backslash splits over two lines.
+  - A backslash with spaces before its line break, which GCC and C++23 take for a splice.
+  - A marker in a header's name, as in `#include <a//b.h>`.
+  - A constant of several characters that touches any word but `L`, `u`, `U`, `u8`, `case` or
+    `return`, as in `sizeof'//'`.
 
 ## What's proved
 meaning/ says in plain, slow definitions what a table makes of a text, and the three calls are proved

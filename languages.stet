@@ -4,7 +4,7 @@ pub module
 
 import ./uncomment { Delimiter, Opener, Rule, Syntax, Tag }
 
-// C and C++. A delimiter that's split over two lines by a backslash isn't recognized.
+// C and C++. README.md's limits list the few things that this misreads.
 pub fn c() -> Syntax {
   tag = Tag {
     chars: ascii_set_where(byte => byte is '!'..='~').without(`()\`),
