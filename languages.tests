@@ -37,3 +37,22 @@ test "a C escape sequence may be split over two lines" {
   code = each(`"a\\` + line_break + `" // b"`, `'\\` + line_break + `n'`)
   expect c().delete(code + "// c") == code
 }
+
+// Each comment's line, column and text.
+fn placed(syntax: Syntax, text: Str) -> List<Text> {
+  syntax.extract(text).map(comment => "{comment.start.line}:{comment.start.column} {comment.text}")
+}
+
+test "a lone CR doesn't end a Go or Rust line comment" {
+  syntax = each(go(), rust())
+  text = "a() // x\rb()\nc()"
+  expect syntax.delete(text) == "a() \nc()"
+  expect syntax.blank(text) == "a()     \r   \nc()"
+  expect syntax.extract(text).map(comment => comment.source) == ["// x\rb()"]
+  expect placed(syntax, text + "// d") == ["1:5 x\nb()", "3:4 d"]
+  expect syntax.delete("a // x\r\nb") == "a \r\nb"
+}
+
+test "a lone CR ends a line comment in C, and in a table that doesn't say otherwise" {
+  expect each(c(), Syntax([Rule.line_comment("//")])).delete("a // x\rb") == "a \rb"
+}
