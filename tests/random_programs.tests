@@ -8,11 +8,21 @@ import uncomment/languages
 // A way to write a literal or a comment. Any run of its pieces may lie between its delimiters.
 data Form { open: Text, pieces: List<Text>, close: Text }
 
-data Grammar { code: List<Text>, literals: List<Form>, comments: List<Form> }
+// `line_ends` are what may end a line comment.
+data Grammar {
+  code: List<Text>,
+  literals: List<Form>,
+  comments: List<Form>,
+  line_ends: List<Text> = ["\n", "\r\n"],
+}
 
 const markers: List<Text> = ["//", "/*", "*/", "a", "é", " ", ","]
 const escaped: List<Text> = markers + [`\\`, `\"`, `\'`, `\n`]
-const prose: List<Text> = [`"`, "'", "`", " // ", "a", `\a`]
+
+// Some programs take these for line breaks, but none of the three compilers does.
+const odd_breaks: List<Text> = ["\u{b}", "\u{c}", "\u{85}", "\u{2028}"]
+const prose: List<Text> = odd_breaks + [`"`, "'", "`", " // ", "a", `\a`]
+const lone_crs: List<Text> = ["\ra", "\r\r ", "\\\ra"]
 
 fn form(take open: Text, take pieces: List<Text>, take close: Text) -> Form {
   Form { open, pieces, close }
@@ -37,7 +47,7 @@ fn check(syntax: Syntax, grammar: Grammar, seed: u64) {
         else => {
           comment = written(edit rng, grammar.comments)
           program.add(comment)
-          if comment.starts_with("//") { program.add("\n") }
+          if comment.starts_with("//") { program.add(pick(edit rng, grammar.line_ends)) }
           comments.push(comment)
         }
       }
@@ -71,14 +81,17 @@ test "the C table finds just the comments that were written" (seed: u64) {
     form("/*", prose + ["/* ", "\n"], "*/"),
   ]
 
-  check(languages.c(), Grammar { code, literals, comments }, seed)
+  check(languages.c(), Grammar { code, literals, comments, line_ends: ["\n", "\r\n", "\r"] }, seed)
 }
 
 test "the Go table finds just the comments that were written" (seed: u64) {
   grammar = Grammar {
     code: ["a / b", "*p", "\n", `'"'`, "'`'", `'\''`, `'\\'`, "'/'"],
     literals: [form(`"`, escaped + ["'", "`"], `"`), form("`", markers + [`"`, `\`, "\n"], "`")],
-    comments: [form("//", prose + ["/*", `\`], ""), form("/*", prose + ["/* ", "\n"], "*/")],
+    comments: [
+      form("//", prose + lone_crs + ["/*", `\`], ""),
+      form("/*", prose + ["/* ", "\n"], "*/"),
+    ],
   }
 
   check(languages.go(), grammar, seed)
@@ -94,7 +107,7 @@ test "the Rust table finds just the comments that were written" (seed: u64) {
 
   code: List<Text> = ["a / b", "\n", "&'a T", "'a", "r#fn", `'"'`, `b'\''`, `'\u{e9}'`, "'é'"]
   comments: List<Form> = [
-    form("//", prose + ["/", "!", "/*", `\`], ""),
+    form("//", prose + lone_crs + ["/", "!", "/*", `\`], ""),
     form("/*", prose + [" /* a */ ", "\n"], "*/"),
   ]
 
