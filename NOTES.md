@@ -2,17 +2,14 @@
 
 ## Open questions
 ⏎ is a line feed.
-1. Should a lone CR end a line comment in Go and Rust? It does, as in every table, but not for their
-   compilers. So what follows a CR in such a comment is left behind, and then runs. The alternative
-   is an option on `Rule.line_comment`, which those two tables would set.
-2. Should `c()` read all that a C compiler does? It misreads the four things in README.md's limits.
+1. Should `c()` read all that a C compiler does? It misreads the four things in README.md's limits.
    Deleting from `/* a *\⏎/ x; /* b */` loses `x;`, with no error. The alternative is new kinds of
    rule, for splices, numbers and header names.
-3. Should blanking keep a C macro whole? A comment's line breaks stay and its backslashes go, so one
+2. Should blanking keep a C macro whole? A comment's line breaks stay and its backslashes go, so one
    of several lines ends a `#define`. The alternative is to write a backslash before each break.
-4. Should `c()` accept an unclosed quote in `#if 0`, as in `the '90s`? It's reported as an unclosed
+3. Should `c()` accept an unclosed quote in `#if 0`, as in `the '90s`? It's reported as an unclosed
    string. GCC only warns.
-5. May a result also read differently where a table has a `Rule.character`? Deleting turns `'/**/'`
+4. May a result also read differently where a table has a `Rule.character`? Deleting turns `'/**/'`
    into the literal `' '`. The alternative is to leave two spaces there.
 
 ## Rules that must always hold
@@ -36,6 +33,8 @@
   token that deleting has to keep apart from the next.
 - A line comment's line break isn't part of it. Deleting a block comment deletes the line breaks in
   it, so blank it instead where they end a statement, as they may in Go.
+- A Go or Rust line comment ends only at LF, CR LF or the end of the text. A lone CR in it is like a
+  line break in a block comment: deleting removes it, blanking leaves it, and positions count it.
 - Deleting trims no whitespace, and removes no line that it has emptied. Where a lone CR would meet
   an LF and become one line break with it, a space is left between them.
 - Deleting leaves a space where a token would touch anything but whitespace. A literal or a kept

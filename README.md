@@ -58,6 +58,7 @@ language, list its rules. The longest opener wins, and then the rule that's list
 |-|-|
 | `# …` | `Rule.line_comment("#")` |
 | A line comment that a backslash continues | `Rule.line_comment("//", continuation: "\\")` |
+| A line comment that only LF or CR LF ends, as in Go and Rust | `Rule.line_comment("//", ends_at_lone_cr: false)` |
 | `(* … (* … *) … *)` | `Rule.block_comment("(*", "*)", nests: true)` |
 | `'it\'s'` | `Rule.string("'", "'", escapes: ["\\"])`, and `is_multiline: true` if it may span lines |
 | `'it''s'` | `Rule.string("'", "'", escapes: ["'"])` |
@@ -81,8 +82,6 @@ from input, check each with `Opener.of(text)` or `Delimiter.of(text)`, which ret
   space. If `#` only counts after a space, deleting from `a/**/#b` gives `a #b`, in which it opens a
   comment. The same goes for a comment between two quotes that `Rule.character` left as code, since
   `'/**/'` becomes the literal `' '`.
-- A lone CR ends a line comment in every table, though it doesn't for Go's and Rust's compilers. What
-  follows it is left as code.
 - Blanking a comment of several lines inside a C `#define` ends the macro there, so delete it instead.
 - `c()` misreads these, and may then remove code or leave a comment:
   - A delimiter that a backslash splits over two lines.
@@ -113,7 +112,8 @@ A definition could share a mistake with the code, so these are proved too, in ot
 - A string that ends with `"`, `'` or a backtick, and whose only escape is a backslash, ends at the
   first such quote that follows an even number of backslashes. It's only refused if there's none, or,
   where it may not span lines, none on its first line.
-- A line comment takes in a line break only straight after its continuation.
+- A line comment runs to a line break or the end of the text, and takes in a line break only straight
+  after its continuation. With `ends_at_lone_cr: false`, a lone CR doesn't count as one.
 - A block comment without a tag stops at its first closer, unless it nests and an opener comes first.
 - Deleting leaves the same words and as many lines as putting a space in place of each comment would.
   So it never joins, splits or loses a word, even if a backslash splices two lines as in C. A word is

@@ -5,7 +5,7 @@
 
 import ./meaning/endings
 import ./position { is_continuation, is_line_break }
-import ./rules { Block, Delimiter, Quoting, Tag }
+import ./rules { Block, Line, Quoting, Tag }
 
 const line_breaks = ascii_set("\r\n")
 
@@ -31,26 +31,35 @@ pub fn after_character(text: [u8], at: Size) -> Size {
 }
 
 // Where the line break that ends a line comment is, or else the end of the text.
-pub fn line_comment_end(text: [u8], from: Size, continuation: Delimiter?) -> Size {
+pub fn line_comment_end(text: [u8], from: Size, line: Line) -> Size {
   require from <= text.size
   claim from <= result <= text.size
   claim result == text.size or text[result] is '\n' | '\r'
-  claim if continuation is none {
-    every i in from..result { text[i] is not '\n' | '\r' }
+  claim if line.continuation is none {
+    every i in from..result { not endings.breaks_line(text, i, line.ends_at_lone_cr) }
   }
 
-  claim result == endings.line_comment_end(text, from, continuation)
+  claim result == endings.line_comment_end(text, from, line)
 
   var at = from
   loop {
-    invariant endings.line_comment_end(text, at, continuation)
-      == endings.line_comment_end(text, from, continuation)
+    invariant endings.line_comment_end(text, at, line) == endings.line_comment_end(text, from, line)
 
-    end = at + text[at..].find_in_or_end(line_breaks)
-    is_continued = continuation is some(mark) and text[at..end].ends_with(mark)
+    end = line_end(text, at, line.ends_at_lone_cr)
+    is_continued = line.continuation is some(mark) and text[at..end].ends_with(mark)
     if end == text.size or not is_continued { return end }
     at = after_character(text, end)
   }
+}
+
+fn line_end(text: [u8], from: Size, ends_at_lone_cr: Bool) -> Size {
+  require from <= text.size
+  claim from <= result <= text.size
+  claim result == endings.line_end(text, from, ends_at_lone_cr)
+
+  if ends_at_lone_cr { return from + text[from..].find_in_or_end(line_breaks) }
+  line_feed = from + (text[from..].find('\n') else return text.size)
+  if line_feed > from and text[line_feed - 1] == '\r' { line_feed - 1 } else { line_feed }
 }
 
 // Where a block comment's closer begins.

@@ -34,7 +34,7 @@ pub fn c() -> Syntax {
 
 pub fn go() -> Syntax {
   Syntax([
-    Rule.line_comment("//"),
+    Rule.line_comment("//", ends_at_lone_cr: false),
     Rule.block_comment("/*", "*/"),
     Rule.string(`"`, `"`, escapes: [`\`]),
     Rule.string("'", "'", escapes: [`\`]),
@@ -45,9 +45,9 @@ pub fn go() -> Syntax {
 pub fn rust() -> Syntax {
   tag = Tag { chars: ascii_set("#"), open_end: `"`, close: `"` }
   Syntax([
-    Rule.line_comment("//"),
-    Rule.line_comment("///"),
-    Rule.line_comment("//!"),
+    Rule.line_comment("//", ends_at_lone_cr: false),
+    Rule.line_comment("///", ends_at_lone_cr: false),
+    Rule.line_comment("//!", ends_at_lone_cr: false),
     Rule.block_comment("/*", "*/", nests: true),
     Rule.string(`"`, `"`, escapes: [`\`], is_multiline: true),
     Rule.character("'", escapes: [`\`]),

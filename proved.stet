@@ -5,7 +5,7 @@
 import ./meaning/endings
 import ./meaning/openings { begins }
 import ./meaning/reading { region_at }
-import ./rules { Delimiter, Quoting, Rule }
+import ./rules { Delimiter, Line, Quoting, Rule }
 
 // In a string like C's, a quote is escaped if an odd number of backslashes comes before it. The
 // string never ends at one that is, or runs past one that isn't. It's only refused when every quote
@@ -39,7 +39,7 @@ spec fn is_like_c(quoting: Quoting, quote: u8) -> Bool {
 spec fn reach(text: [u8], from: Int, quoting: Quoting) -> Int {
   require 0 <= from <= text.size
 
-  if quoting.is_multiline { text.size } else { endings.line_end(text, from) }
+  if quoting.is_multiline { text.size } else { endings.line_end(text, from, ends_at_lone_cr: true) }
 }
 
 spec fn is_unescaped(text: [u8], from: Int, at: Int, quote: u8) -> Bool {
@@ -74,20 +74,25 @@ proof fn quotes_from(text: [u8], from: Int, at: Int, quoting: Quoting, quote: u8
   }
 }
 
-// A line comment never takes in the next line, unless its own ends with the continuation.
+// A line comment never takes in the next line, unless its own ends with the continuation. Nor does
+// it stop short, at a lone CR that its rule says is part of the line.
 pub proof fn line_comment_stays_on_its_line(rule: Rule, text: Str, start: Size) {
   require begins(rule, text, start)
-  claim if rule.form is :line_comment(continuation) {
+  claim if rule.form is :line_comment(line) {
     region_at(rule, text, start) returns region
-      and (region.end == text.size or text[region.end] is '\n' | '\r')
+      and (region.end == text.size or is_break_for(line, text, region.end))
       and every at in region.body_start..region.end {
-        if text[at] is '\n' | '\r' { is_continued(text, at, continuation) }
+        if is_break_for(line, text, at) { is_continued(text, at, line.continuation) }
       }
   }
 
-  if rule.form is :line_comment(continuation) {
-    lines_from(text, start + rule.open.size, continuation)
-  }
+  if rule.form is :line_comment(line) { lines_from(text, start + rule.open.size, line) }
+}
+
+spec fn is_break_for(line: Line, text: [u8], at: Int) -> Bool {
+  appears_at(text, "\n", at)
+    or appears_at(text, "\r\n", at)
+    or (line.ends_at_lone_cr and appears_at(text, "\r", at))
 }
 
 // The line break that this byte is part of comes straight after the continuation.
@@ -97,17 +102,15 @@ spec fn is_continued(text: [u8], at: Int, continuation: Delimiter?) -> Bool {
       or (appears_at(text, "\r\n", at - 1) and appears_at(text, mark, at - 1 - mark.size)))
 }
 
-proof fn lines_from(text: [u8], from: Int, continuation: Delimiter?) {
+proof fn lines_from(text: [u8], from: Int, line: Line) {
   require 0 <= from <= text.size
   decreases text.size - from
-  claim every at in from..endings.line_comment_end(text, from, continuation) {
-    if text[at] is '\n' | '\r' { is_continued(text, at, continuation) }
+  claim every at in from..endings.line_comment_end(text, from, line) {
+    if is_break_for(line, text, at) { is_continued(text, at, line.continuation) }
   }
 
-  end = endings.line_end(text, from)
-  if end < text.size {
-    lines_from(text, endings.character_end(text, end), continuation)
-  }
+  end = endings.line_end(text, from, line.ends_at_lone_cr)
+  if end < text.size { lines_from(text, endings.character_end(text, end), line) }
 }
 
 // A block comment never runs past a closer, and is never refused if there's one, unless the rule

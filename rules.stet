@@ -21,7 +21,7 @@ pub type Placement =
 
 // What follows an opener, and how it ends.
 pub type Form =
-  | line_comment(Delimiter?)
+  | line_comment(Line)
   | block_comment(Block)
   | string(Quoting)
   | tagged_comment(Tag)
@@ -29,6 +29,7 @@ pub type Form =
   | character(Quoting)
   | escape
 
+pub data Line { continuation: Delimiter?, ends_at_lone_cr: Bool }
 pub data Block { close: Delimiter, nests: Bool }
 pub data Quoting { close: Delimiter, escapes: List<Delimiter>, is_multiline: Bool }
 
@@ -38,9 +39,14 @@ pub data Quoting { close: Delimiter, escapes: List<Delimiter>, is_multiline: Boo
 pub data Tag { chars: AsciiSet, open_end: Text = "", close: Delimiter, close_end: Text = "" }
 
 // A comment that runs to the end of its line. If the line ends with the continuation, as with a
-// backslash in C, the comment takes in the next line too.
-pub fn Rule.line_comment(take open: Opener, take continuation: Delimiter? = none) -> Rule {
-  Rule { open, form: :line_comment(continuation) }
+// backslash in C, the comment takes in the next line too. Without `ends_at_lone_cr`, as in Go, only
+// LF and CR LF end its line.
+pub fn Rule.line_comment(
+  take open: Opener,
+  take continuation: Delimiter? = none,
+  ends_at_lone_cr: Bool = true,
+) -> Rule {
+  Rule { open, form: :line_comment(Line { continuation, ends_at_lone_cr }) }
 }
 
 // A comment that runs to its closer. If it nests, each further `open` in it needs its own `close`.

@@ -88,8 +88,8 @@ fn read_region(rule: Rule, text: Str, start: Size) -> Region fails Unclosed {
   proof utf8_match(text, rule.open, start)
   body_start = start + rule.open.size
   match rule.form {
-    :line_comment(continuation) => {
-      end = closing.line_comment_end(text, body_start, continuation)
+    :line_comment(line) => {
+      end = closing.line_comment_end(text, body_start, line)
       Region { kind: :line_comment, start, body_start, body_end: end, end }
     }
     :block_comment(block) => {

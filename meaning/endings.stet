@@ -1,7 +1,7 @@
 // Where each kind of comment and string ends, as NOTES.md says it. This is only for claims, and
 // calls none of the code that it judges.
 
-import ../rules { Block, Delimiter, Quoting }
+import ../rules { Block, Line, Quoting }
 
 // Where the character at this offset ends, if there is one. CR LF counts as one.
 pub spec fn character_end(text: [u8], at: Int) -> Int {
@@ -22,24 +22,30 @@ pub spec fn next_boundary(text: [u8], at: Int) -> Int {
 }
 
 // Where the next line break is, or else the end of the text.
-pub spec fn line_end(text: [u8], at: Int) -> Int {
+pub spec fn line_end(text: [u8], at: Int, ends_at_lone_cr: Bool) -> Int {
   require 0 <= at <= text.size
   decreases text.size - at
-  claim at <= result <= text.size and (result == text.size or text[result] is '\n' | '\r')
-  claim every i in at..result { text[i] is not '\n' | '\r' }
+  claim at <= result <= text.size
+  claim result == text.size or breaks_line(text, result, ends_at_lone_cr)
+  claim every i in at..result { not breaks_line(text, i, ends_at_lone_cr) }
 
-  if at == text.size or text[at] is '\n' | '\r' { at } else { line_end(text, at + 1) }
+  if at == text.size or breaks_line(text, at, ends_at_lone_cr) { return at }
+  line_end(text, at + 1, ends_at_lone_cr)
+}
+
+pub spec fn breaks_line(text: [u8], at: Int, ends_at_lone_cr: Bool) -> Bool {
+  text.get(at) == '\n' or (text.get(at) == '\r' and (ends_at_lone_cr or text.get(at + 1) == '\n'))
 }
 
 // A line comment ends with its first line that doesn't end with the continuation.
-pub spec fn line_comment_end(text: [u8], from: Int, continuation: Delimiter?) -> Int {
+pub spec fn line_comment_end(text: [u8], from: Int, line: Line) -> Int {
   require 0 <= from <= text.size
   decreases text.size - from
   claim from <= result <= text.size and (result == text.size or text[result] is '\n' | '\r')
 
-  end = line_end(text, from)
-  if end < text.size and continuation is some(mark) and text[from..end].ends_with(mark) {
-    return line_comment_end(text, character_end(text, end), continuation)
+  end = line_end(text, from, line.ends_at_lone_cr)
+  if end < text.size and line.continuation is some(mark) and text[from..end].ends_with(mark) {
+    return line_comment_end(text, character_end(text, end), line)
   }
 
   end

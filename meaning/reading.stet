@@ -34,8 +34,8 @@ pub spec fn region_at(rule: Rule, text: [u8], start: Int) -> Region fails NeverE
 
   after = start + rule.open.size
   match rule.form {
-    :line_comment(continuation) => {
-      end = endings.line_comment_end(text, after, continuation)
+    :line_comment(line) => {
+      end = endings.line_comment_end(text, after, line)
       Region { kind: :line_comment, start, body_start: after, body_end: end, end }
     }
     :escape => {

@@ -26,6 +26,7 @@ fn main() {
   check("one long comment", c, "/*" + " * a\n".repeat(count) + "*/", "", 1)
   check("many boxes", c, "/*" + " ***\n * a *\n".repeat(count) + "*/", "", 1)
   check("continued lines", c, "//" + "\\\n".repeat(count), "", 1)
+  check("lone CRs", languages.go(), "//" + "a\r".repeat(count), "", 1)
   check("deep nesting", languages.rust(), "/* ".repeat(count) + "*/".repeat(count), "", 1)
 
   hashes = "#".repeat(count)

@@ -25,6 +25,7 @@ pub data Row {
   tag_chars: Text,
   open_end: Text,
   close_end: Text,
+  ends_at_lone_cr: Bool,
 }
 
 // These count characters.
@@ -125,9 +126,9 @@ fn end_of(row: Row, text: [Char], at: Int) -> Int? {
 
 // A line comment's first escape is its continuation.
 fn line_end(row: Row, text: [Char], at: Int) -> Int {
-  if at == text.size or is_break(text[at]) { return at }
-  if row.escapes.first() is some(mark)
-      and (sees(text, at, mark + "\n") or sees(text, at, mark + "\r")) {
+  breaks: List<Text> = ["\n", if row.ends_at_lone_cr { "\r" } else { "\r\n" }]
+  if at == text.size or breaks.any(each => sees(text, at, each)) { return at }
+  if row.escapes.first() is some(mark) and breaks.any(each => sees(text, at, mark + each)) {
     line_break = at + mark.char_count()
     return line_end(row, text, line_break + width_at(text, line_break))
   }

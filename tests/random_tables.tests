@@ -65,6 +65,7 @@ fn random_row(edit rng: random.Rng) -> Row {
     tag_chars: pick(edit rng, tag_alphabets),
     open_end: pick(edit rng, tag_endings),
     close_end: pick(edit rng, tag_endings),
+    ends_at_lone_cr: rng.below(2) == 0,
   }
 }
 
@@ -104,11 +105,7 @@ fn rule_for(row: Row) -> Rule {
   tag = Tag { chars, open_end: row.open_end, close: row.close, close_end: row.close_end }
   escapes = row.escapes.map(escape => Delimiter(escape))
   rule = match row.shape {
-    :line => if row.escapes.first() is some(mark) {
-      Rule.line_comment(row.open, mark)
-    } else {
-      Rule.line_comment(row.open)
-    }
+    :line => Rule.line_comment(row.open, escapes.first(), row.ends_at_lone_cr)
     :block | :nested => Rule.block_comment(row.open, row.close, nests: row.shape is :nested)
     :quoted | :multiline =>
       Rule.string(row.open, row.close, escapes, is_multiline: row.shape is :multiline)

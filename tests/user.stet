@@ -54,6 +54,7 @@ fn deleted(rule: Rule, text: Str) -> Text {
 fn kinds_of_rule() {
   check(deleted(Rule.line_comment("#"), "a#b\nc"), "a\nc")
   check(deleted(Rule.line_comment("//", continuation: "\\"), "a//b\\\nc\nd"), "a\nd")
+  check(deleted(Rule.line_comment("//", ends_at_lone_cr: false), "a//b\rc\r\nd"), "a\r\nd")
   check(deleted(Rule.block_comment("(*", "*)", nests: true), "a(*b(*c*)d*)e"), "a e")
   check(deleted(Rule.string("'", "'", escapes: ["\\"]), `'\'/*a*/'/*b*/`), `'\'/*a*/'`)
   check(deleted(Rule.string("'", "'", escapes: ["'"]), "'''/*a*/'/*b*/"), "'''/*a*/'")
