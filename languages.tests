@@ -56,3 +56,24 @@ test "a lone CR doesn't end a Go or Rust line comment" {
 test "a lone CR ends a line comment in C, and in a table that doesn't say otherwise" {
   expect each(c(), Syntax([Rule.line_comment("//")])).delete("a // x\rb") == "a \rb"
 }
+
+test "blanking leaves a C comment's splices, so that a macro stays whole" {
+  line_break = each("\n", "\r\n", "\r")
+  text = "#define A 1 /* x \\{line_break} y */ + 2"
+  expect c().blank(text) == "#define A 1      \\{line_break}      + 2"
+  expect c().delete(text) == "#define A 1  + 2"
+}
+
+fn blanked_c(text: Str) -> Text { c().blank(text) }
+
+test blanked_c {
+  `/* a\b */`      => "         "
+  "// é\\\\\nb\nc" => "     \\\n \nc"
+  "/* a\n\\ \n*/"  => "    \n  \n  "
+  `// \`           => "    "
+}
+
+test "blanking overwrites every backslash where a table has no splices" {
+  own = Syntax([Rule.line_comment("//", continuation: `\`), Rule.block_comment("/*", "*/")])
+  expect each(go(), rust(), own).blank("/*\\\n*///\\\n") == "   \n     \n"
+}
