@@ -8,12 +8,13 @@ import uncomment/languages
 // A way to write a literal or a comment. Any run of its pieces may lie between its delimiters.
 data Form { open: Text, pieces: List<Text>, close: Text }
 
-// `line_ends` are what may end a line comment.
+// `line_ends` are what may end a line comment, and `splices` what the compiler first takes out.
 data Grammar {
   code: List<Text>,
   literals: List<Form>,
   comments: List<Form>,
   line_ends: List<Text> = ["\n", "\r\n"],
+  splices: List<Text> = [],
 }
 
 const markers: List<Text> = ["//", "/*", "*/", "a", "é", " ", ","]
@@ -36,31 +37,50 @@ fn written(edit rng: random.Rng, forms: [Form]) -> Text {
   chosen.open + body.join("") + chosen.close
 }
 
+// The lines as the compiler sees them.
+fn joined(text: Str, grammar: Grammar) -> Text {
+  var lines: Text = text
+  for splice in grammar.splices { lines = lines.replace(splice, "") }
+  lines
+}
+
+fn spaces_for(comment: Str) -> Text {
+  Text.from_chars(comment.char_list().map(c => if c is '\n' | '\r' { c } else { ' ' }))
+}
+
 fn check(syntax: Syntax, grammar: Grammar, seed: u64) {
   var rng = random.new(seed)
   for _ in 0..50 {
-    var program = "", comments = List<Text>()
+    var program = "", blanked = "", comments = List<Text>()
     for _ in 0..rng.below(8) {
-      match rng.below(3) {
-        0 => program.add(pick(edit rng, grammar.code) + ",")
-        1 => program.add(written(edit rng, grammar.literals) + ",")
+      code: Text = match rng.below(3) {
+        0 => pick(edit rng, grammar.code) + ","
+        1 => written(edit rng, grammar.literals) + ","
         else => {
           comment = written(edit rng, grammar.comments)
+          seen = joined(comment, grammar)
           program.add(comment)
-          if comment.starts_with("//") { program.add(pick(edit rng, grammar.line_ends)) }
+          blanked.add(spaces_for(seen))
           comments.push(comment)
+          if seen.starts_with("//") { pick(edit rng, grammar.line_ends) } else { "" }
         }
       }
+
+      program.add(code)
+      blanked.add(joined(code, grammar))
     }
 
     expect syntax.extract(program).map(comment => comment.source) == comments
+    expect joined(syntax.blank(program), grammar) == blanked
   }
 }
 
 test "the C table finds just the comments that were written" (seed: u64) {
+  splices: List<Text> = ["\\\r\n", "\\\n", "\\\r"]
+
   // A splice may follow any character of a literal, even the backslash of an escape.
   var quoted = copy escaped
-  for splice in ["\\\n", "\\\r\n", "\\\r"] {
+  for splice in splices {
     quoted += escaped.map(piece => piece.char_list().map(c => "{c}{splice}").join(""))
   }
 
@@ -76,12 +96,14 @@ test "the C table finds just the comments that were written" (seed: u64) {
   }
 
   code: List<Text> = ["a / b", "*p", "\n", "1'000", "0xa'b'cd", "1'2'3'4", `ERROR"(%d"`]
+  wrapped = prose + splices.map(splice => "{splice}a") + splices.map(splice => "é\\{splice}a")
   comments: List<Form> = [
-    form("//", prose + ["/*", "\\\na", "\\\r\na"], ""),
-    form("/*", prose + ["/* ", "\n"], "*/"),
+    form("//", wrapped + ["/*"], ""),
+    form("/*", wrapped + ["/* ", "\n"], "*/"),
   ]
 
-  check(languages.c(), Grammar { code, literals, comments, line_ends: ["\n", "\r\n", "\r"] }, seed)
+  line_ends: List<Text> = ["\n", "\r\n", "\r"]
+  check(languages.c(), Grammar { code, literals, comments, line_ends, splices }, seed)
 }
 
 test "the Go table finds just the comments that were written" (seed: u64) {
