@@ -5,11 +5,9 @@
 1. Should `c()` read all that a C compiler does? It misreads the four things in README.md's limits.
    Deleting from `/* a *\⏎/ x; /* b */` loses `x;`, with no error. The alternative is new kinds of
    rule, for splices, numbers and header names.
-2. Should blanking keep a C macro whole? A comment's line breaks stay and its backslashes go, so one
-   of several lines ends a `#define`. The alternative is to write a backslash before each break.
-3. Should `c()` accept an unclosed quote in `#if 0`, as in `the '90s`? It's reported as an unclosed
+2. Should `c()` accept an unclosed quote in `#if 0`, as in `the '90s`? It's reported as an unclosed
    string. GCC only warns.
-4. May a result also read differently where a table has a `Rule.character`? Deleting turns `'/**/'`
+3. May a result also read differently where a table has a `Rule.character`? Deleting turns `'/**/'`
    into the literal `' '`. The alternative is to leave two spaces there.
 
 ## Rules that must always hold
@@ -17,6 +15,7 @@
 2. Blanking keeps every other character on its original line and column.
 3. Deleting a comment never joins the tokens on either side into one.
 4. Nothing but comments is ever removed, and no comment is left behind unless I asked to keep it.
+   A splice that blanking leaves doesn't count as a comment left behind.
 5. A comment that bears my marker is kept exactly as it was.
 6. An unclosed comment or string is reported where it began.
 7. A new project that adds the package as README.md says can build and run with all that README.md

@@ -36,7 +36,7 @@ line 2, column 3: the comment that begins with /* isn't closed
 | Call | What it returns |
 |-|-|
 | `delete(text, keep)` | The text without its comments, and with a space where two tokens would join. |
-| `blank(text, keep)` | The text with spaces over its comments. Line breaks and tabs stay. |
+| `blank(text, keep)` | The text with spaces over its comments. Line breaks and tabs stay, and so do C's splices. |
 | `extract(text)` | Each comment's `text` without decorative stars, `source`, `is_block`, `start` and `end`. |
 
 A comment is kept if any marker in `keep` is anywhere in it, delimiters included. Each call fails
@@ -60,6 +60,7 @@ language, list its rules. The longest opener wins, and then the rule that's list
 | A line comment that a backslash continues | `Rule.line_comment("//", continuation: "\\")` |
 | A line comment that only LF or CR LF ends, as in Go and Rust | `Rule.line_comment("//", ends_at_lone_cr: false)` |
 | `(* … (* … *) … *)` | `Rule.block_comment("(*", "*)", nests: true)` |
+| A comment in a language with splices | `is_spliced: true` on `Rule.line_comment` or `Rule.block_comment` |
 | `'it\'s'` | `Rule.string("'", "'", escapes: ["\\"])`, and `is_multiline: true` if it may span lines |
 | `'it''s'` | `Rule.string("'", "'", escapes: ["'"])` |
 | `<![CDATA[ … ]]>` | `Rule.raw_string("<![CDATA[", "]]>")` |
@@ -69,6 +70,10 @@ language, list its rules. The longest opener wins, and then the rule that's list
 | `\%` outside any string | `Rule.escape("\\")` |
 | `# …`, but not `$#` | `Rule.line_comment("#").only(:after_space)`, or `:line_start` or `:first_column` |
 | `# …`, but not `a#b` | `Rule.line_comment("#").only(:word_start)` |
+
+A splice is a backslash directly before a line break, which joins the two lines in C. Where a rule
+`is_spliced`, blanking leaves each splice in its comments. A line comment still needs its
+`continuation` to run on past one.
 
 Making a rule panics if a delimiter is empty, or an opener begins with whitespace. If your table comes
 from input, check each with `Opener.of(text)` or `Delimiter.of(text)`, which return none for those.
@@ -82,7 +87,8 @@ from input, check each with `Opener.of(text)` or `Delimiter.of(text)`, which ret
   space. If `#` only counts after a space, deleting from `a/**/#b` gives `a #b`, in which it opens a
   comment. The same goes for a comment between two quotes that `Rule.character` left as code, since
   `'/**/'` becomes the literal `' '`.
-- Blanking a comment of several lines inside a C `#define` ends the macro there, so delete it instead.
+- Blanking never adds a backslash. So inside a C `#define`, a comment's line break that has none ends
+  the macro there. Delete such a comment instead.
 - `c()` misreads these, and may then remove code or leave a comment:
   - A delimiter that a backslash splits over two lines.
   - A backslash with spaces before its line break, which GCC and C++23 take for a splice.
@@ -99,7 +105,7 @@ to follow them. For every table and text:
 - **Failing.** A call fails if and only if a comment or a string never ends. It then reports the
   first one, with its opener, and the offset, line and column where that begins.
 - **Blanking** moves no character, and leaves every line break and tab as it was. It changes exactly
-  the comments that bear no marker.
+  the comments that bear no marker, and leaves their splices if and only if their rule `is_spliced`.
 - **Deleting** removes exactly those comments. Every other byte stays, in order, and all that's added
   is one space in a comment's place, where NOTES.md asks for it.
 - **Extracting** lists, in order, exactly the comments that the other two remove when there's no

@@ -23,8 +23,9 @@ pub fn blank(text: Str, regions: [Region], keep: [Text]) -> Text {
     out.add(code)
     spec before = out.bytes
     if is_removed(region, text, keep) {
-      add_blanks(edit out, source)
-      proof extend_places(text.bytes[..region.start], before, source, blanks_for(source))
+      add_blanks(edit out, source, region.keeps_splices)
+      spec blanks = blanks_for(source, region.keeps_splices)
+      proof extend_places(text.bytes[..region.start], before, source, blanks)
     } else {
       out.add(source)
     }
@@ -39,13 +40,18 @@ pub fn blank(text: Str, regions: [Region], keep: [Text]) -> Text {
 }
 
 // Tabs stay too, so that what follows keeps its column however wide a tab is drawn.
-fn add_blanks(edit out: Text, comment: Str) {
-  claim out.bytes == (old out).bytes + blanks_for(comment)
+fn add_blanks(edit out: Text, comment: Str, keeps_splices: Bool) {
+  spec blanks = blanks_for(comment, keeps_splices)
+  claim out.bytes == (old out).bytes + blanks
 
+  var next = 0
   for character in comment.chars {
-    invariant out.bytes + blanks_for(_rest) == (old out).bytes + blanks_for(comment)
+    invariant out.bytes + blanks_for(_rest, keeps_splices) == (old out).bytes + blanks
 
-    out.push(if character is '\n' | '\r' | '\t' { u8(Int(character)) } else { ' ' })
+    next += character.utf8_size()
+    stays = character is '\n' | '\r' | '\t'
+      or (character == '\\' and keeps_splices and comment.get(next) is some('\n' | '\r'))
+    out.push(if stays { u8(Int(character)) } else { ' ' })
   }
 }
 
@@ -57,16 +63,16 @@ pub spec fn keeps_places(before: [Int], after: [Int]) -> Bool {
   }
 }
 
-spec fn blanks_for(comment: [u8]) -> [u8] {
-  utf8_chars(comment).map(c => if c == '\n' {
-    u8('\n')
-  } else if c == '\r' {
-    u8('\r')
-  } else if c == '\t' {
-    u8('\t')
-  } else {
-    u8(' ')
-  })
+spec fn blanks_for(comment: [u8], keeps_splices: Bool) -> [u8] {
+  chars = utf8_chars(comment)
+  range_list(0, chars.size).map(i => blank_for(chars.get(i), chars.get(i + 1), keeps_splices))
+}
+
+spec fn blank_for(character: Int?, next: Int?, keeps_splices: Bool) -> u8 {
+  if character == '\n' { return '\n' }
+  if character == '\r' { return '\r' }
+  if character == '\t' { return '\t' }
+  if keeps_splices and character == '\\' and (next == '\n' or next == '\r') { '\\' } else { ' ' }
 }
 
 spec fn end_of(regions: [Region]) -> Int { regions.last()?.end else 0 }
@@ -87,15 +93,15 @@ spec fn blanked_so_far(text: [u8], regions: [Region], keep: [Text]) -> [u8] {
   source = text[last.start..last.end]
   blanked_so_far(text, earlier, keep)
     + text[end_of(earlier)..last.start]
-    + if goes(last, text, keep) { blanks_for(source) } else { source }
+    + if goes(last, text, keep) { blanks_for(source, last.keeps_splices) } else { source }
 }
 
 proof fn extend_places(before: [u8], after: [u8], source: [u8], added: [u8]) {
   require is_utf8(before), is_utf8(after), keeps_places(utf8_chars(before), utf8_chars(after))
-  require added == source or added == blanks_for(source)
+  require added == source or added == blanks_for(source, true) or added == blanks_for(source, false)
   claim keeps_places(utf8_chars(before + source), utf8_chars(after + added))
 
-  ascii_chars(blanks_for(source))
+  if added != source { ascii_chars(added) }
 }
 
 proof fn ascii_chars(bytes: [u8]) {

@@ -16,8 +16,8 @@ pub fn c() -> Syntax {
   // A splice may come between a backslash and the character that it hides.
   escapes: List<Delimiter> = ["\\\\\r\n", "\\\\\n", "\\\\\r", `\`]
   rules: List<Rule> = [
-    Rule.line_comment("//", continuation: `\`),
-    Rule.block_comment("/*", "*/"),
+    Rule.line_comment("//", continuation: `\`, is_spliced: true),
+    Rule.block_comment("/*", "*/", is_spliced: true),
     Rule.string(`"`, `"`, escapes),
     Rule.character("'", escapes),
   ]

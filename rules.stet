@@ -1,4 +1,7 @@
 // The rows of a table of delimiters.
+//
+// A splice is a backslash and the line break directly after it, which C takes out before it reads
+// anything else. A rule for such a language says `is_spliced`.
 
 pub type Delimiter = Text where it.size > 0
 
@@ -29,8 +32,8 @@ pub type Form =
   | character(Quoting)
   | escape
 
-pub data Line { continuation: Delimiter?, ends_at_lone_cr: Bool }
-pub data Block { close: Delimiter, nests: Bool }
+pub data Line { continuation: Delimiter?, ends_at_lone_cr: Bool, is_spliced: Bool }
+pub data Block { close: Delimiter, nests: Bool, is_spliced: Bool }
 pub data Quoting { close: Delimiter, escapes: List<Delimiter>, is_multiline: Bool }
 
 // Delimiters with a part that the writer chooses, and has to repeat at the end. The text opens with
@@ -40,18 +43,25 @@ pub data Tag { chars: AsciiSet, open_end: Text = "", close: Delimiter, close_end
 
 // A comment that runs to the end of its line. If the line ends with the continuation, as with a
 // backslash in C, the comment takes in the next line too. Without `ends_at_lone_cr`, as in Go, only
-// LF and CR LF end its line.
+// LF and CR LF end its line. If it `is_spliced`, blanking leaves its splices.
 pub fn Rule.line_comment(
   take open: Opener,
   take continuation: Delimiter? = none,
   ends_at_lone_cr: Bool = true,
+  is_spliced: Bool = false,
 ) -> Rule {
-  Rule { open, form: :line_comment(Line { continuation, ends_at_lone_cr }) }
+  Rule { open, form: :line_comment(Line { continuation, ends_at_lone_cr, is_spliced }) }
 }
 
 // A comment that runs to its closer. If it nests, each further `open` in it needs its own `close`.
-pub fn Rule.block_comment(take open: Opener, take close: Delimiter, nests: Bool = false) -> Rule {
-  Rule { open, form: :block_comment(Block { close, nests }) }
+// If it `is_spliced`, blanking leaves its splices.
+pub fn Rule.block_comment(
+  take open: Opener,
+  take close: Delimiter,
+  nests: Bool = false,
+  is_spliced: Bool = false,
+) -> Rule {
+  Rule { open, form: :block_comment(Block { close, nests, is_spliced }) }
 }
 
 // A string. Each escape hides the character after it, which may be a line break. To say that a

@@ -10,8 +10,14 @@ import ./rules { Rule, Tag }
 pub type Kind = line_comment | block_comment | literal
 
 // A comment or a literal, by its offsets. Its body is what lies between its delimiters.
-pub data Region { kind: Kind, start: Size, body_start: Size, body_end: Size, end: Size }
-  where start < body_start <= body_end <= end
+pub data Region {
+  kind: Kind,
+  start: Size,
+  body_start: Size,
+  body_end: Size,
+  end: Size,
+  keeps_splices: Bool = false,  // Whether blanking leaves them.
+} where start < body_start <= body_end <= end
 
 pub type Construct = comment | string
 
@@ -90,13 +96,27 @@ fn read_region(rule: Rule, text: Str, start: Size) -> Region fails Unclosed {
   match rule.form {
     :line_comment(line) => {
       end = closing.line_comment_end(text, body_start, line)
-      Region { kind: :line_comment, start, body_start, body_end: end, end }
+      Region {
+        kind: :line_comment,
+        start,
+        body_start,
+        body_end: end,
+        end,
+        keeps_splices: line.is_spliced,
+      }
     }
     :block_comment(block) => {
       body_end = closing.block_closer(text, body_start, rule.open, block)
         else fail unclosed(:comment, text, start, body_start)
 
-      Region { kind: :block_comment, start, body_start, body_end, end: body_end + block.close.size }
+      Region {
+        kind: :block_comment,
+        start,
+        body_start,
+        body_end,
+        end: body_end + block.close.size,
+        keeps_splices: block.is_spliced,
+      }
     }
     :string(quoting) => {
       body_end = closing.string_closer(text, body_start, quoting)

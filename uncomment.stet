@@ -37,9 +37,9 @@ pub fn Syntax.new(take rows: List<Rule>) -> Syntax {
   Syntax { scanner: Scanner(rows) }
 }
 
-// Returns the text with a space for each character of a comment, apart from line breaks and tabs.
-// Every other character keeps its line and column. A comment that contains any of the markers in
-// `keep` is left as it is.
+// Returns the text with a space for each character of a comment, apart from line breaks, tabs, and
+// splices if its rule `is_spliced`. Every other character keeps its line and column. A comment that
+// contains any of the markers in `keep` is left as it is.
 pub fn Syntax.blank(self, text: Str, keep: [Text] = []) -> Text fails Unclosed {
   claim never panics
   claim terminates

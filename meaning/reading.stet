@@ -36,19 +36,24 @@ pub spec fn region_at(rule: Rule, text: [u8], start: Int) -> Region fails NeverE
   match rule.form {
     :line_comment(line) => {
       end = endings.line_comment_end(text, after, line)
-      Region { kind: :line_comment, start, body_start: after, body_end: end, end }
+      Region {
+        kind: :line_comment,
+        start,
+        body_start: after,
+        body_end: end,
+        end,
+        keeps_splices: line.is_spliced,
+      }
     }
     :escape => {
       end = endings.character_end(text, after)
       Region { kind: :literal, start, body_start: after, body_end: end, end }
     }
-    :block_comment(block) => closed(
-      :comment,
-      start,
-      after,
-      endings.block_closer(text, after, rule.open, block),
-      block.close.size,
-    )
+    :block_comment(block) => {
+      closer = endings.block_closer(text, after, rule.open, block)
+      region = closed(:comment, start, after, closer, block.close.size)
+      Region { ..region, keeps_splices: block.is_spliced }
+    }
     :string(quoting) =>
       closed(:string, start, after, endings.string_closer(text, after, quoting), quoting.close.size)
     :character(quoting) => closed(

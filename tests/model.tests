@@ -15,7 +15,7 @@ pub type Shape =
 pub type Place = anywhere | word_start | after_space | line_start | first_column
 
 // A tag is a run of `tag_chars`, and has `open_end` after it in the opener and `close_end` after it
-// in the closer.
+// in the closer. A shape ignores the options that its kind of rule doesn't take.
 pub data Row {
   shape: Shape,
   open: Text,
@@ -26,10 +26,11 @@ pub data Row {
   open_end: Text,
   close_end: Text,
   ends_at_lone_cr: Bool,
+  is_spliced: Bool,
 }
 
 // These count characters.
-pub data Span { is_comment: Bool, is_block: Bool, start: Int, end: Int }
+pub data Span { is_comment: Bool, is_block: Bool, is_spliced: Bool, start: Int, end: Int }
 pub data NeverEnds { is_comment: Bool, start: Int, opener: Text }
 
 pub fn spans(rows: [Row], text: [Char]) -> List<Span> fails NeverEnds {
@@ -46,7 +47,14 @@ pub fn spans(rows: [Row], text: [Char]) -> List<Span> fails NeverEnds {
     is_comment = row.shape is :line | :block | :nested | :tagged_comment
     end = end_of(row, text, at + row.open.char_count())
       else fail NeverEnds { is_comment, start: at, opener: opener_at(row, text, at) }
-    found.push(Span { is_comment, is_block: is_comment and row.shape is not :line, start: at, end })
+    found.push(Span {
+      is_comment,
+      is_block: is_comment and row.shape is not :line,
+      is_spliced: row.is_spliced and row.shape is not :tagged_comment,
+      start: at,
+      end,
+    })
+
     at = end
   }
 
@@ -58,6 +66,13 @@ fn sees(text: [Char], at: Int, word: Str) -> Bool {
 }
 
 fn is_break(c: Char) -> Bool { c == '\n' or c == '\r' }
+
+// Whether this character is part of a backslash and a line break.
+pub fn is_in_splice(text: [Char], at: Int) -> Bool {
+  ["\\\n", "\\\r", "\\\r\n"].any(splice => {
+    [0, 1, 2].any(back => back < splice.size and back <= at and sees(text, at - back, splice))
+  })
+}
 
 pub fn is_space(c: Char) -> Bool { c is ' ' | '\t' | '\n' | '\r' | '\u{c}' }
 

@@ -50,6 +50,7 @@ const fillers: List<Text> = [
   "\u{a0}",
   "\u{feff}",
   "\\\n",
+  "\\\r",
   "\\\r\n",
 ]
 
@@ -66,6 +67,7 @@ fn random_row(edit rng: random.Rng) -> Row {
     open_end: pick(edit rng, tag_endings),
     close_end: pick(edit rng, tag_endings),
     ends_at_lone_cr: rng.below(2) == 0,
+    is_spliced: rng.below(2) == 0,
   }
 }
 
@@ -105,8 +107,13 @@ fn rule_for(row: Row) -> Rule {
   tag = Tag { chars, open_end: row.open_end, close: row.close, close_end: row.close_end }
   escapes = row.escapes.map(escape => Delimiter(escape))
   rule = match row.shape {
-    :line => Rule.line_comment(row.open, escapes.first(), row.ends_at_lone_cr)
-    :block | :nested => Rule.block_comment(row.open, row.close, nests: row.shape is :nested)
+    :line => Rule.line_comment(row.open, escapes.first(), row.ends_at_lone_cr, row.is_spliced)
+    :block | :nested => Rule.block_comment(
+      row.open,
+      row.close,
+      nests: row.shape is :nested,
+      is_spliced: row.is_spliced,
+    )
     :quoted | :multiline =>
       Rule.string(row.open, row.close, escapes, is_multiline: row.shape is :multiline)
     :character => Rule.character(row.open, escapes)
@@ -156,6 +163,7 @@ fn check_removed(syntax: Syntax, text: Str, keep: [Text], spans: [Span]) {
   var blanked = copy chars, pieces = List<Text>(), at = 0
   for span in going {
     for i in span.start..span.end {
+      if span.is_spliced and model.is_in_splice(chars[..span.end], i) { continue }
       if chars[i] is not '\n' | '\r' | '\t' { blanked[i] = ' ' }
     }
 
@@ -172,7 +180,7 @@ fn check_removed(syntax: Syntax, text: Str, keep: [Text], spans: [Span]) {
   // The same words are left, and nothing but spaces was added.
   mark = Text.from_chars(chars[..model.mark_size(chars)])
   expect deleted.strip_prefix(mark)?.words().list()
-    == Text.from_chars(blanked).strip_prefix(mark)?.words().list()
+    == pieces.join(" ").strip_prefix(mark)?.words().list()
   expect deleted.replace(" ", "") == pieces.join("").replace(" ", "")
   expect pieces.all(piece => deleted.contains(piece))
 }

@@ -61,6 +61,7 @@ fn kinds_of_rule() {
   check(deleted(Rule.string("'", "'", escapes: [], is_multiline: true), "'\n/*'/**/"), "'\n/*'")
   check(deleted(Rule.raw_string("<![CDATA[", "]]>"), "<![CDATA[/*]]>/**/"), "<![CDATA[/*]]>")
   check(deleted(Rule.character("'", escapes: ["\\"]), "'a/*b*/'*'"), "'a '*'")
+  check(Syntax([Rule.block_comment("(*", "*)", is_spliced: true)]).blank("(*\\\n*)"), "  \\\n  ")
   check(deleted(Rule.escape("\\"), `\/*a*/b/*c*/`), `\/*a*/b`)
 
   hashes = Tag { chars: ascii_set("#"), open_end: "\"", close: "\"" }
