@@ -1,3 +1,5 @@
+import ./uncomment { Position, Unclosed }
+
 fn in_c(text: Str) -> List<Text> { c().extract(text).map(comment => comment.text) }
 
 test in_c {
@@ -76,4 +78,43 @@ test blanked_c {
 test "blanking overwrites every backslash where a table has no splices" {
   own = Syntax([Rule.line_comment("//", continuation: `\`), Rule.block_comment("/*", "*/")])
   expect each(go(), rust(), own).blank("/*\\\n*///\\\n") == "   \n     \n"
+}
+
+fn deleted_c(text: Str) -> Text { c().delete(text) }
+
+test "a C comment's delimiter may be split by splices" {
+  text = "/* a *\\\n/ x; /* b */"
+  expect deleted_c(text) == " x; "
+  expect placed(c(), text) == ["1:1 a", "2:6 b"]
+  expect deleted_c("a/\\\n\\\r\n* c */b") == "a b"
+  expect deleted_c("x; /\\\n/ c\ny;") == "x; \ny;"
+  expect deleted_c("/*\\\n/ a */b") == "b"
+  expect deleted_c("x /\\\n* c") fails Unclosed {
+    construct: :comment,
+    opener: "/\\\n*",
+    position: Position { offset: 2, line: 1, column: 3 },
+  }
+}
+
+test "a split delimiter is in a comment's source as written, and not in its text" {
+  text = "/\\\n*! a *\\\r\n/"
+  expect c().extract(text).map(comment => (comment.source, comment.text)) == [(text, "! a")]
+  expect c().delete(text, keep: ["/*!"]) == ""
+  expect c().delete(text, keep: ["/\\\n*!"]) == text
+  expect blanked_c(text) == " \\\n      \\\r\n "
+}
+
+test "several splices may come inside a C escape sequence" {
+  code = "s = \"a\\\\\n\\\nn\";"
+  expect deleted_c(code + "// c") == code
+}
+
+test "a splice after a slash needn't begin a comment" {
+  code = each("a /\\\n b", "a /\\\n", "a /\\\n\n* b", "R\"(/\\\n* a */)\"")
+  expect deleted_c(code) == code and blanked_c(code) == code and in_c(code).is_empty()
+}
+
+test "a delimiter is never split where a table has no splices" {
+  own = Syntax([Rule.line_comment("//", continuation: `\`), Rule.block_comment("/*", "*/")])
+  expect each(go(), rust(), own).delete("/\\\n/ a /* *\\\n/ b */") == "/\\\n/ a "
 }
