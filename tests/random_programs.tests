@@ -6,7 +6,14 @@ import uncomment { Syntax }
 import uncomment/languages
 
 // A way to write a literal or a comment. Any run of its pieces may lie between its delimiters.
-data Form { open: Text, pieces: List<Text>, close: Text }
+// After its prefix, any run of its splices may come between any two characters.
+data Form {
+  prefix: Text = "",
+  open: Text,
+  pieces: List<Text>,
+  close: Text,
+  splices: List<Text> = [],
+}
 
 // `line_ends` are what may end a line comment, and `splices` what the compiler first takes out.
 data Grammar {
@@ -34,7 +41,19 @@ fn pick<T: Copy>(edit rng: random.Rng, choices: [T]) -> T { choices[rng.below(ch
 fn written(edit rng: random.Rng, forms: [Form]) -> Text {
   chosen = pick(edit rng, forms)
   body = List.filled_by(1 + rng.below(4), _ => pick(edit rng, chosen.pieces))
-  chosen.open + body.join("") + chosen.close
+  chosen.prefix + wrapped(edit rng, chosen.open + body.join("") + chosen.close, chosen.splices)
+}
+
+fn wrapped(edit rng: random.Rng, text: Str, splices: [Text]) -> Text {
+  if splices.is_empty() or rng.below(3) == 0 { return text }
+
+  var out = ""
+  for character in text.chars {
+    while not out.is_empty() and rng.below(2) == 0 { out.add(pick(edit rng, splices)) }
+    out.push_char(character)
+  }
+
+  out
 }
 
 // The lines as the compiler sees them.
@@ -78,16 +97,10 @@ fn check(syntax: Syntax, grammar: Grammar, seed: u64) {
 test "the C table finds just the comments that were written" (seed: u64) {
   splices: List<Text> = ["\\\r\n", "\\\n", "\\\r"]
 
-  // A splice may follow any character of a literal, even the backslash of an escape.
-  var quoted = copy escaped
-  for splice in splices {
-    quoted += escaped.map(piece => piece.char_list().map(c => "{c}{splice}").join(""))
-  }
-
   var literals = List<Form>()
-  for word in ["", "L", "u", "U", "u8", "case", "return"] {
-    literals.push(form("{word}\"", quoted + ["'"], `"`))
-    literals.push(form("{word}'", quoted + [`"`], "'"))
+  for prefix in ["", "L", "u", "U", "u8", "case", "return"] {
+    literals.push(Form { ..form(`"`, escaped + ["'"], `"`), prefix, splices })
+    literals.push(Form { ..form("'", escaped + [`"`], "'"), prefix, splices })
   }
 
   for prefix in ["", "L", "u", "U", "u8"] {
@@ -96,10 +109,9 @@ test "the C table finds just the comments that were written" (seed: u64) {
   }
 
   code: List<Text> = ["a / b", "*p", "\n", "1'000", "0xa'b'cd", "1'2'3'4", `ERROR"(%d"`]
-  wrapped = prose + splices.map(splice => "{splice}a") + splices.map(splice => "é\\{splice}a")
   comments: List<Form> = [
-    form("//", wrapped + ["/*"], ""),
-    form("/*", wrapped + ["/* ", "\n"], "*/"),
+    Form { ..form("//", prose + ["/*", "é"], ""), splices },
+    Form { ..form("/*", prose + ["/* ", "é", "\n"], "*/"), splices },
   ]
 
   line_ends: List<Text> = ["\n", "\r\n", "\r"]
