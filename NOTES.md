@@ -2,12 +2,9 @@
 
 ## Open questions
 ⏎ is a line feed.
-1. Should `c()` read all that a C compiler does? It misreads the four things in README.md's limits.
-   Deleting from `/* a *\⏎/ x; /* b */` loses `x;`, with no error. The alternative is new kinds of
-   rule, for splices, numbers and header names.
-2. Should `c()` accept an unclosed quote in `#if 0`, as in `the '90s`? It's reported as an unclosed
+1. Should `c()` accept an unclosed quote in `#if 0`, as in `the '90s`? It's reported as an unclosed
    string. GCC only warns.
-3. May a result also read differently where a table has a `Rule.character`? Deleting turns `'/**/'`
+2. May a result also read differently where a table has a `Rule.character`? Deleting turns `'/**/'`
    into the literal `' '`. The alternative is to leave two spaces there.
 
 ## Rules that must always hold
@@ -41,6 +38,10 @@
   break). It also leaves one between a backslash and whitespace, which that could otherwise escape.
 - Markers are case-sensitive, and each line comment is judged alone. An empty marker keeps every
   comment. A `#!` line is a comment like any other, unless `#!` is a marker.
+- A comment's source has a split delimiter as it was written, and markers are looked for in that. So
+  does the `opener` of an `Unclosed`. An extracted text leaves out the whole delimiter.
+- Where a rule `is_spliced`, a splice's backslash or line break is never part of a comment's
+  delimiter. A string's own delimiters and escapes can't be split.
 - A string that may not span lines is unclosed at its first unescaped line break.
 - An unclosed nest of comments is reported at the outermost opener. Quotes mean nothing in a comment.
 - A closer is looked for before an escape or a nested opener, and a closer with no opener is code.

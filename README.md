@@ -60,9 +60,9 @@ language, list its rules. The longest opener wins, and then the rule that's list
 | A line comment that a backslash continues | `Rule.line_comment("//", continuation: "\\")` |
 | A line comment that only LF or CR LF ends, as in Go and Rust | `Rule.line_comment("//", ends_at_lone_cr: false)` |
 | `(* … (* … *) … *)` | `Rule.block_comment("(*", "*)", nests: true)` |
-| A comment in a language with splices | `is_spliced: true` on `Rule.line_comment` or `Rule.block_comment` |
 | `'it\'s'` | `Rule.string("'", "'", escapes: ["\\"])`, and `is_multiline: true` if it may span lines |
 | `'it''s'` | `Rule.string("'", "'", escapes: ["'"])` |
+| A comment or a string in a language with splices | `is_spliced: true` on `Rule.line_comment`, `Rule.block_comment` or `Rule.string` |
 | `<![CDATA[ … ]]>` | `Rule.raw_string("<![CDATA[", "]]>")` |
 | `r##"…"##` | `Rule.tagged_string("r", Tag { chars: ascii_set("#"), open_end: "\"", close: "\"" })` |
 | `--[==[ … ]==]` | `Rule.tagged_comment("--[", Tag { chars: ascii_set("="), open_end: "[", close: "]", close_end: "]" })` |
@@ -72,8 +72,9 @@ language, list its rules. The longest opener wins, and then the rule that's list
 | `# …`, but not `a#b` | `Rule.line_comment("#").only(:word_start)` |
 
 A splice is a backslash directly before a line break, which joins the two lines in C. Where a rule
-`is_spliced`, blanking leaves each splice in its comments. A line comment still needs its
-`continuation` to run on past one.
+`is_spliced`, any number of them may split a comment's delimiters, or come between a string's escape
+and the character that it hides. Blanking leaves each splice in such a comment. A line comment still
+needs its `continuation` to run on past one.
 
 Making a rule panics if a delimiter is empty, or an opener begins with whitespace. If your table comes
 from input, check each with `Opener.of(text)` or `Delimiter.of(text)`, which return none for those.
@@ -90,7 +91,8 @@ from input, check each with `Opener.of(text)` or `Delimiter.of(text)`, which ret
 - Blanking never adds a backslash. So inside a C `#define`, a comment's line break that has none ends
   the macro there. Delete such a comment instead.
 - `c()` misreads these, and may then remove code or leave a comment:
-  - A delimiter that a backslash splits over two lines.
+  - A splice inside a number, or inside a literal's prefix such as `u8R"`.
+  - Trigraphs, such as `??/` for a backslash.
   - A backslash with spaces before its line break, which GCC and C++23 take for a splice.
   - A marker in a header's name, as in `#include <a//b.h>`.
   - A constant of several characters that touches any word but `L`, `u`, `U`, `u8`, `case` or

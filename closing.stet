@@ -3,18 +3,12 @@
 // These read bytes and not characters. A delimiter is valid UTF-8, so it can only match at the
 // start of a character.
 
-import ./meaning/endings
+import ./matching { after_delimiter, after_splices, has_at, is_in_splice }
+import ./meaning/endings { closer_end, closes }
 import ./position { is_continuation, is_line_break }
 import ./rules { Block, Line, Quoting, Tag }
 
 const line_breaks = ascii_set("\r\n")
-
-pub fn has_at(text: [u8], at: Size, part: [u8]) -> Bool {
-  require at <= text.size
-  claim result == appears_at(text, part, at)
-
-  part.size <= text.size - at and text[at..at + part.size] == part
-}
 
 // Passes over one character, if there is one. CR LF counts as one.
 pub fn after_character(text: [u8], at: Size) -> Size {
@@ -62,31 +56,44 @@ fn line_end(text: [u8], from: Size, ends_at_lone_cr: Bool) -> Size {
   if line_feed > from and text[line_feed - 1] == '\r' { line_feed - 1 } else { line_feed }
 }
 
-// Where a block comment's closer begins.
-pub fn block_closer(text: [u8], from: Size, open: [u8], block: Block) -> Size? {
+// Where a block comment's closer begins and ends.
+pub fn block_closer(text: [u8], from: Size, open: [u8], block: Block) -> (Size, Size)? {
   require from <= text.size, open.size > 0
-  claim if result is some(closer) { from <= closer and appears_at(text, block.close, closer) }
-  claim if not block.nests {
-    every i in from..(result else text.size) { not appears_at(text, block.close, i) }
+  claim if result is some((start, end)) {
+    from <= start and closes(text, start, block) and end == closer_end(text, start, block)
   }
 
-  claim result == endings.block_closer(text, from, open, block)
+  claim if not block.nests {
+    every i in from..(result?.0 else text.size) { not closes(text, i, block) }
+  }
 
-  if not block.nests { return from + try text[from..].find_bytes(block.close) }
+  claim result?.0 == endings.block_closer(text, from, open, block)
 
   var at = from, depth = 0
   while at < text.size {
     invariant depth >= 0
-      and outer_closer(text, at, open, block.close, depth)
-        == endings.nested_closer(text, from, open, block.close)
+      and if block.nests {
+        outer_closer(text, at, open, block, depth) == endings.nested_closer(text, from, open, block)
+      } else {
+        depth == 0 and every i in from..at { not closes(text, i, block) }
+      }
 
-    if has_at(text, at, block.close) {
-      if depth == 0 { return at }
+    if not block.nests {
+      // Only a closer matters, so search for as much of it as no splice can split.
+      at += try if block.is_spliced {
+        text[at..].find(block.close[0])
+      } else {
+        text[at..].find_bytes(block.close)
+      }
+    }
+
+    if after_delimiter(text, at, block.close, block.is_spliced) is some(end) {
+      if depth == 0 { return (at, end) }
       depth -= 1
-      at += block.close.size
-    } else if has_at(text, at, open) {
+      at = end
+    } else if block.nests and after_delimiter(text, at, open, block.is_spliced) is some(end) {
       depth += 1
-      at += open.size
+      at = end
     } else {
       at += 1
     }
@@ -105,13 +112,15 @@ pub fn string_closer(text: [u8], from: Size, quoting: Quoting) -> Size? {
   while at < text.size {
     invariant endings.string_closer(text, at, quoting) == endings.string_closer(text, from, quoting)
 
-    if has_at(text, at, quoting.close) {
+    if quoting.is_spliced and is_in_splice(text, at) {
+      at += 1
+    } else if has_at(text, at, quoting.close) {
       after = at + quoting.close.size
       is_doubled = quoting.escapes.has(quoting.close) and has_at(text, after, quoting.close)
       if not is_doubled { return at }
       at = after + quoting.close.size
     } else if quoting.escapes.first_where(each => has_at(text, at, each)) is some(escape) {
-      at = after_character(text, at + escape.size)
+      at = after_character(text, after_splices(text, at + escape.size, quoting.is_spliced))
     } else if is_line_break(text[at]) and not quoting.is_multiline {
       return none
     } else {
@@ -159,14 +168,14 @@ pub fn starts_escape(text: [u8], at: Size, quoting: Quoting) -> Bool {
 }
 
 // Where the outermost comment's closer begins, if `depth` comments are open inside it.
-spec fn outer_closer(text: [u8], at: Int, open: [u8], close: [u8], depth: Int) -> Int? {
-  require 0 <= at <= text.size, open.size > 0, close.size > 0
+spec fn outer_closer(text: [u8], at: Int, open: [u8], block: Block, depth: Int) -> Int? {
+  require 0 <= at <= text.size, open.size > 0
   decreases depth
 
-  closer = try endings.nested_closer(text, at, open, close)
+  closer = try endings.nested_closer(text, at, open, block)
   if depth <= 0 {
     closer
   } else {
-    outer_closer(text, closer + close.size, open, close, depth - 1)
+    outer_closer(text, closer_end(text, closer, block), open, block, depth - 1)
   }
 }

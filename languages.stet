@@ -13,23 +13,24 @@ pub fn c() -> Syntax {
     close_end: `"`,
   }
 
-  // A splice may come between a backslash and the character that it hides.
-  escapes: List<Delimiter> = ["\\\\\r\n", "\\\\\n", "\\\\\r", `\`]
+  escapes: List<Delimiter> = [`\`]
   rules: List<Rule> = [
     Rule.line_comment("//", continuation: `\`, is_spliced: true),
     Rule.block_comment("/*", "*/", is_spliced: true),
-    Rule.string(`"`, `"`, escapes),
+    Rule.string(`"`, `"`, escapes, is_spliced: true),
     Rule.character("'", escapes),
   ]
 
   // These are for constants of several characters, such as 'ab'. After any other word a quote is
   // code, as in 1'000. Each new first letter here slows the scan, so rarer keywords are left out.
   constant_openers: List<Opener> = ["'", "L'", "u'", "U'", "u8'", "case'", "return'"]
-  constants = constant_openers.map(open => Rule.string(open, "'", escapes).only(:word_start))
+  constants = constant_openers.map(
+    open => Rule.string(open, "'", escapes, is_spliced: true).only(:word_start)
+  )
 
   raw_openers: List<Opener> = [`R"`, `LR"`, `uR"`, `UR"`, `u8R"`]
   raw_strings = raw_openers.map(open => Rule.tagged_string(open, tag).only(:word_start))
-  Syntax(rules + constants + raw_strings)
+  Syntax(constants + rules + raw_strings)
 }
 
 pub fn go() -> Syntax {

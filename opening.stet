@@ -1,7 +1,8 @@
 // Decides which rule, if any, opens at an offset.
 
-import ./closing { character_closer, has_at, starts_escape }
-import ./meaning/openings { begins, counts_at, opens_at, winner }
+import ./closing { character_closer, starts_escape }
+import ./matching { after_delimiter, has_at }
+import ./meaning/openings { begins, counts_at, has_opener, opens_at, winner }
 import ./position { is_line_break, skip_byte_order_mark }
 import ./rules { Placement, Rule }
 
@@ -53,10 +54,9 @@ fn opens(rule: Rule, text: [u8], code_start: Size, at: Size, edit tag_end: Size)
   claim if result { begins(rule, text, at) } else { not surely_opens(rule, text, at) }
   claim result == opens_at(rule, text, code_start, at)
 
-  if not has_at(text, at, rule.open) { return false }
+  after = after_delimiter(text, at, rule.open, rule.is_spliced_comment()) else return false
   if not is_placed(rule.placement, text, code_start, at) { return false }
 
-  after = at + rule.open.size
   match rule.form {
     :line_comment(_) | :block_comment(_) | :string(_) | :escape => true
     :character(quoting) =>
@@ -94,7 +94,7 @@ fn is_word_byte(byte: u8) -> Bool {
 
 // The rule's opener is here, and the rule asks for nothing more.
 pub spec fn surely_opens(rule: Rule, text: [u8], at: Int) -> Bool {
-  appears_at(text, rule.open, at)
+  has_opener(rule, text, at)
     and rule.placement is :anywhere
     and rule.form is :line_comment(_) | :block_comment(_) | :string(_) | :escape
 }

@@ -2,10 +2,11 @@
 // rules were wrong in the same way as the code, the code would still be proved to match it, but
 // these would fail.
 
-import ./meaning/endings
-import ./meaning/openings { begins }
+import ./meaning/endings { closes }
+import ./meaning/openings { begins, opener_end }
 import ./meaning/reading { region_at }
-import ./rules { Delimiter, Line, Quoting, Rule }
+import ./meaning/splices { has_delimiter }
+import ./rules { Block, Delimiter, Line, Quoting, Rule }
 
 // In a string like C's, a quote is escaped if an odd number of backslashes comes before it. The
 // string never ends at one that is, or runs past one that isn't. It's only refused when every quote
@@ -86,7 +87,7 @@ pub proof fn line_comment_stays_on_its_line(rule: Rule, text: Str, start: Size) 
       }
   }
 
-  if rule.form is :line_comment(line) { lines_from(text, start + rule.open.size, line) }
+  if rule.form is :line_comment(line) { lines_from(text, opener_end(rule, text, start), line) }
 }
 
 spec fn is_break_for(line: Line, text: [u8], at: Int) -> Bool {
@@ -118,27 +119,24 @@ proof fn lines_from(text: [u8], from: Int, line: Line) {
 pub proof fn block_comment_stops_at_its_closer(rule: Rule, text: Str, start: Size, closer: Size) {
   require begins(rule, text, start)
 
-  spec from = start + rule.open.size
-  claim if rule.form is :block_comment(block)
-      and from <= closer
-      and appears_at(text, block.close, closer) {
-    (block.nests and any at in from..closer { appears_at(text, rule.open, at) })
+  spec from = opener_end(rule, text, start)
+  claim if rule.form is :block_comment(block) and from <= closer and closes(text, closer, block) {
+    (block.nests
+        and any at in from..closer { has_delimiter(text, at, rule.open, block.is_spliced) })
       or (region_at(rule, text, start) returns region and region.body_end <= closer)
   }
 
-  if rule.form is :block_comment(block) {
-    unnested_from(text, from, closer, rule.open, block.close)
-  }
+  if rule.form is :block_comment(block) { unnested_from(text, from, closer, rule.open, block) }
 }
 
-proof fn unnested_from(text: [u8], from: Int, closer: Int, open: [u8], close: [u8]) {
-  require 0 <= from <= text.size, open.size > 0, close.size > 0
+proof fn unnested_from(text: [u8], from: Int, closer: Int, open: [u8], block: Block) {
+  require 0 <= from <= text.size, open.size > 0
   decreases text.size - from
   claim if from <= closer
-      and appears_at(text, close, closer)
-      and every at in from..closer { not appears_at(text, open, at) } {
-    endings.nested_closer(text, from, open, close) is some(end) and end <= closer
+      and closes(text, closer, block)
+      and every at in from..closer { not has_delimiter(text, at, open, block.is_spliced) } {
+    endings.nested_closer(text, from, open, block) is some(end) and end <= closer
   }
 
-  if from < text.size { unnested_from(text, from + 1, closer, open, close) }
+  if from < text.size { unnested_from(text, from + 1, closer, open, block) }
 }

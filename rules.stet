@@ -34,7 +34,13 @@ pub type Form =
 
 pub data Line { continuation: Delimiter?, ends_at_lone_cr: Bool, is_spliced: Bool }
 pub data Block { close: Delimiter, nests: Bool, is_spliced: Bool }
-pub data Quoting { close: Delimiter, escapes: List<Delimiter>, is_multiline: Bool }
+
+pub data Quoting {
+  close: Delimiter,
+  escapes: List<Delimiter>,
+  is_multiline: Bool,
+  is_spliced: Bool = false,
+}
 
 // Delimiters with a part that the writer chooses, and has to repeat at the end. The text opens with
 // the rule's opener, the tag and `open_end`, and closes with `close`, the same tag and `close_end`.
@@ -43,7 +49,8 @@ pub data Tag { chars: AsciiSet, open_end: Text = "", close: Delimiter, close_end
 
 // A comment that runs to the end of its line. If the line ends with the continuation, as with a
 // backslash in C, the comment takes in the next line too. Without `ends_at_lone_cr`, as in Go, only
-// LF and CR LF end its line. If it `is_spliced`, blanking leaves its splices.
+// LF and CR LF end its line. If it `is_spliced`, splices may split its opener, and blanking leaves
+// all that are in it.
 pub fn Rule.line_comment(
   take open: Opener,
   take continuation: Delimiter? = none,
@@ -54,7 +61,7 @@ pub fn Rule.line_comment(
 }
 
 // A comment that runs to its closer. If it nests, each further `open` in it needs its own `close`.
-// If it `is_spliced`, blanking leaves its splices.
+// If it `is_spliced`, splices may split its delimiters, and blanking leaves all that are in it.
 pub fn Rule.block_comment(
   take open: Opener,
   take close: Delimiter,
@@ -65,14 +72,16 @@ pub fn Rule.block_comment(
 }
 
 // A string. Each escape hides the character after it, which may be a line break. To say that a
-// doubled closer doesn't end the string, as in SQL, list the closer as an escape.
+// doubled closer doesn't end the string, as in SQL, list the closer as an escape. If it
+// `is_spliced`, splices in its body are passed over, even between an escape and what that hides.
 pub fn Rule.string(
   take open: Opener,
   take close: Delimiter,
   take escapes: List<Delimiter>,
   is_multiline: Bool = false,
+  is_spliced: Bool = false,
 ) -> Rule {
-  Rule { open, form: :string(Quoting { close, escapes, is_multiline }) }
+  Rule { open, form: :string(Quoting { close, escapes, is_multiline, is_spliced }) }
 }
 
 // A string that has no escapes, and may have many lines.
@@ -101,3 +110,11 @@ pub fn Rule.escape(take open: Opener) -> Rule { Rule { open, form: :escape } }
 
 // The same rule, but with an opener that only counts in some places.
 pub fn Rule.only(take self, placement: Placement) -> Rule { Rule { ..self, placement } }
+
+internal fn Rule.is_spliced_comment(self) -> Bool {
+  match @form {
+    :line_comment(line) => line.is_spliced
+    :block_comment(block) => block.is_spliced
+    else => false
+  }
+}

@@ -1,7 +1,8 @@
 // Finds the comments and literals of a text, in one pass from left to right.
 
 import ./closing
-import ./meaning/openings { begins, has_tag }
+import ./matching { after_delimiter }
+import ./meaning/openings { begins, has_opener, has_tag }
 import ./meaning/reading { NeverEnds, region_at, regions_from, regions_of, reports }
 import ./opening { opening_rule, remembers, surely_opens }
 import ./position { Position, first_offset, skip_byte_order_mark }
@@ -92,31 +93,20 @@ fn read_region(rule: Rule, text: Str, start: Size) -> Region fails Unclosed {
   claim if expected fails problem { fails failure and reports(failure, problem, text) }
 
   proof utf8_match(text, rule.open, start)
-  body_start = start + rule.open.size
+  keeps_splices = rule.is_spliced_comment()
+  body_start = after_delimiter(text, start, rule.open, rule.is_spliced_comment())
+    else panic("the rule opens here")
+
   match rule.form {
     :line_comment(line) => {
       end = closing.line_comment_end(text, body_start, line)
-      Region {
-        kind: :line_comment,
-        start,
-        body_start,
-        body_end: end,
-        end,
-        keeps_splices: line.is_spliced,
-      }
+      Region { kind: :line_comment, start, body_start, body_end: end, end, keeps_splices }
     }
     :block_comment(block) => {
-      body_end = closing.block_closer(text, body_start, rule.open, block)
+      (body_end, end) = closing.block_closer(text, body_start, rule.open, block)
         else fail unclosed(:comment, text, start, body_start)
 
-      Region {
-        kind: :block_comment,
-        start,
-        body_start,
-        body_end,
-        end: body_end + block.close.size,
-        keeps_splices: block.is_spliced,
-      }
+      Region { kind: :block_comment, start, body_start, body_end, end, keeps_splices }
     }
     :string(quoting) => {
       body_end = closing.string_closer(text, body_start, quoting)
@@ -183,7 +173,7 @@ pub spec fn are_apart(regions: [Region], text: [u8]) -> Bool {
 // The region begins with the rule's opener, and is a comment only if the rule is for comments.
 spec fn is_made_by(region: Region, rule: Rule, text: [u8]) -> Bool {
   is_comment = rule.form is :line_comment(_) | :block_comment(_) | :tagged_comment(_)
-  appears_at(text, rule.open, region.start) and is_comment == (region.kind is not :literal)
+  has_opener(rule, text, region.start) and is_comment == (region.kind is not :literal)
 }
 
 // Each opener before `end` either begins a region or is inside one.

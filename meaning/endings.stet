@@ -2,6 +2,7 @@
 // calls none of the code that it judges.
 
 import ../rules { Block, Line, Quoting }
+import ./splices { delimiter_end, has_delimiter, is_in_splice, splices_end }
 
 // Where the character at this offset ends, if there is one. CR LF counts as one.
 pub spec fn character_end(text: [u8], at: Int) -> Int {
@@ -54,14 +55,31 @@ pub spec fn line_comment_end(text: [u8], from: Int, line: Line) -> Int {
 pub spec fn block_closer(text: [u8], from: Int, open: [u8], block: Block) -> Int? {
   require 0 <= from <= text.size, open.size > 0
 
-  if block.nests {
-    nested_closer(text, from, open, block.close)
-  } else {
-    first_match(text, from, block.close)
-  }
+  if block.nests { nested_closer(text, from, open, block) } else { first_closer(text, from, block) }
 }
 
-// Where the closer first appears. That ends a comment that doesn't nest, or anything with a tag.
+pub spec fn closes(text: [u8], at: Int, block: Block) -> Bool {
+  has_delimiter(text, at, block.close, block.is_spliced)
+}
+
+pub spec fn closer_end(text: [u8], at: Int, block: Block) -> Int {
+  require closes(text, at, block)
+
+  delimiter_end(text, at, block.close, block.is_spliced)
+}
+
+// A comment that doesn't nest ends at its first closer.
+spec fn first_closer(text: [u8], from: Int, block: Block) -> Int? {
+  require 0 <= from <= text.size
+  decreases text.size - from
+  claim if result is some(at) { from <= at and closes(text, at, block) }
+  claim every at in from..(result else text.size + 1) { not closes(text, at, block) }
+
+  if closes(text, from, block) { return from }
+  if from == text.size { none } else { first_closer(text, from + 1, block) }
+}
+
+// Where the closer first appears. That ends anything with a tag.
 pub spec fn first_match(text: [u8], from: Int, close: [u8]) -> Int? {
   require 0 <= from <= text.size
   decreases text.size - from
@@ -73,16 +91,19 @@ pub spec fn first_match(text: [u8], from: Int, close: [u8]) -> Int? {
 }
 
 // A comment that nests ends at its first closer that isn't part of a comment inside it.
-pub spec fn nested_closer(text: [u8], at: Int, open: [u8], close: [u8]) -> Int? {
-  require 0 <= at <= text.size, open.size > 0, close.size > 0
+pub spec fn nested_closer(text: [u8], at: Int, open: [u8], block: Block) -> Int? {
+  require 0 <= at <= text.size, open.size > 0
   decreases text.size - at
-  claim if result is some(closer) { at <= closer and appears_at(text, close, closer) }
+  claim if result is some(closer) { at <= closer and closes(text, closer, block) }
 
   if at == text.size { return none }
-  if appears_at(text, close, at) { return at }
-  if not appears_at(text, open, at) { return nested_closer(text, at + 1, open, close) }
-  inner = try nested_closer(text, at + open.size, open, close)
-  nested_closer(text, inner + close.size, open, close)
+  if closes(text, at, block) { return at }
+  if not has_delimiter(text, at, open, block.is_spliced) {
+    return nested_closer(text, at + 1, open, block)
+  }
+
+  inner = try nested_closer(text, delimiter_end(text, at, open, block.is_spliced), open, block)
+  nested_closer(text, closer_end(text, inner, block), open, block)
 }
 
 // A string ends at its first closer that's neither doubled, where that's an escape, nor hidden.
@@ -92,6 +113,7 @@ pub spec fn string_closer(text: [u8], at: Int, quoting: Quoting) -> Int? {
   claim if result is some(closer) { at <= closer and appears_at(text, quoting.close, closer) }
 
   if at == text.size { return none }
+  if quoting.is_spliced and is_in_splice(text, at) { return string_closer(text, at + 1, quoting) }
   if appears_at(text, quoting.close, at) {
     after = at + quoting.close.size
     if not (quoting.escapes.has(quoting.close) and appears_at(text, quoting.close, after)) {
@@ -102,7 +124,8 @@ pub spec fn string_closer(text: [u8], at: Int, quoting: Quoting) -> Int? {
   }
 
   if quoting.escapes.find_where(escape => appears_at(text, escape, at)) is some(index) {
-    return string_closer(text, character_end(text, at + quoting.escapes[index].size), quoting)
+    hidden = splices_end(text, at + quoting.escapes[index].size, quoting.is_spliced)
+    return string_closer(text, character_end(text, hidden), quoting)
   }
 
   if text[at] is '\n' | '\r' and not quoting.is_multiline { return none }

@@ -3,6 +3,7 @@
 import ../position { first_offset }
 import ../rules { Placement, Rule, Tag }
 import ./endings { character_closer, starts_escape }
+import ./splices { delimiter_end, has_delimiter }
 
 // Of the rules that open here, the one with the longest opener, and the first of them in a tie.
 // `code_start` is where the last comment or literal ended.
@@ -28,8 +29,8 @@ pub spec fn winner(rules: [Rule], text: [u8], code_start: Int, at: Int) -> Int? 
 pub spec fn opens_at(rule: Rule, text: [u8], code_start: Int, at: Int) -> Bool {
   require 0 <= code_start <= at <= text.size
 
-  if not appears_at(text, rule.open, at) { return false }
-  after = at + rule.open.size
+  if not has_opener(rule, text, at) { return false }
+  after = opener_end(rule, text, at)
   counts_at(rule.placement, text, code_start, at) and match rule.form {
     :line_comment(_) | :block_comment(_) | :string(_) | :escape => true
     :character(quoting) =>
@@ -40,10 +41,26 @@ pub spec fn opens_at(rule: Rule, text: [u8], code_start: Int, at: Int) -> Bool {
 
 // The rule's opener is here, and so is its tag if it has one.
 pub spec fn begins(rule: Rule, text: [u8], at: Int) -> Bool {
-  appears_at(text, rule.open, at)
+  has_opener(rule, text, at)
     and if rule.form is :tagged_comment(tag) | :tagged_string(tag) {
       has_tag(tag, text, at + rule.open.size)
     }
+}
+
+pub spec fn has_opener(rule: Rule, text: [u8], at: Int) -> Bool {
+  has_delimiter(text, at, rule.open, is_spliced_comment(rule))
+}
+
+pub spec fn opener_end(rule: Rule, text: [u8], at: Int) -> Int {
+  require has_opener(rule, text, at)
+
+  delimiter_end(text, at, rule.open, is_spliced_comment(rule))
+}
+
+// Only a comment's opener may be split.
+pub spec fn is_spliced_comment(rule: Rule) -> Bool {
+  (rule.form is :line_comment(line) and line.is_spliced)
+    or (rule.form is :block_comment(block) and block.is_spliced)
 }
 
 pub spec fn has_tag(tag: Tag, text: [u8], at: Int) -> Bool {

@@ -5,7 +5,7 @@ import ../position { first_offset, is_position_of }
 import ../rules { Rule, Tag }
 import ../scanner { Construct, Kind, Region, Unclosed }
 import ./endings
-import ./openings { begins, has_tag, winner }
+import ./openings { begins, has_tag, is_spliced_comment, opener_end, winner }
 
 // The opener, with any tag, lies between the two offsets.
 pub spec data NeverEnds { construct: Construct, start: Int, body_start: Int }
@@ -32,27 +32,23 @@ pub spec fn region_at(rule: Rule, text: [u8], start: Int) -> Region fails NeverE
   require begins(rule, text, start), text.size <= Size.max_items()
   claim if succeeds { result.start == start and result.end <= text.size }
 
-  after = start + rule.open.size
+  after = opener_end(rule, text, start)
+  keeps_splices = is_spliced_comment(rule)
   match rule.form {
     :line_comment(line) => {
       end = endings.line_comment_end(text, after, line)
-      Region {
-        kind: :line_comment,
-        start,
-        body_start: after,
-        body_end: end,
-        end,
-        keeps_splices: line.is_spliced,
-      }
+      Region { kind: :line_comment, start, body_start: after, body_end: end, end, keeps_splices }
     }
     :escape => {
       end = endings.character_end(text, after)
       Region { kind: :literal, start, body_start: after, body_end: end, end }
     }
     :block_comment(block) => {
-      closer = endings.block_closer(text, after, rule.open, block)
-      region = closed(:comment, start, after, closer, block.close.size)
-      Region { ..region, keeps_splices: block.is_spliced }
+      body_end = endings.block_closer(text, after, rule.open, block)
+        else fail NeverEnds { construct: :comment, start, body_start: after }
+
+      end = endings.closer_end(text, body_end, block)
+      Region { kind: :block_comment, start, body_start: after, body_end, end, keeps_splices }
     }
     :string(quoting) =>
       closed(:string, start, after, endings.string_closer(text, after, quoting), quoting.close.size)

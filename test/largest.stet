@@ -29,6 +29,13 @@ fn main() {
   check("lone CRs", languages.go(), "//" + "a\r".repeat(count), "", 1)
   check("deep nesting", languages.rust(), "/* ".repeat(count) + "*/".repeat(count), "", 1)
 
+  splices = "\\\n\\\r\n".repeat(count)
+  check("split delimiters", c, "/{splices}**{splices}a*{splices}//{splices}/", "", 2)
+  wrapped = "/{splices}a\"{splices}\\{splices}\"\""
+  check("splices in code and in a string", c, wrapped, wrapped, 0)
+  like_splices = Syntax([Rule.block_comment(`\*`, "\n=", nests: true, is_spliced: true)])
+  check("delimiters that begin like a splice", like_splices, "\\*{splices}\n=", "", 1)
+
   hashes = "#".repeat(count)
   near_misses = "r{hashes}\"" + "\"{hashes[1..]}".repeat(5) + "\"{hashes}"
   check("a long tag", languages.rust(), near_misses, near_misses, 0)

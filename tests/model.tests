@@ -45,12 +45,13 @@ pub fn spans(rows: [Row], text: [Char]) -> List<Span> fails NeverEnds {
     }
 
     is_comment = row.shape is :line | :block | :nested | :tagged_comment
-    end = end_of(row, text, at + row.open.char_count())
-      else fail NeverEnds { is_comment, start: at, opener: opener_at(row, text, at) }
+    after = delimiter_end(row, text, at, row.open) else panic("the row opens here")
+    end = end_of(row, text, after)
+      else fail NeverEnds { is_comment, start: at, opener: opener_at(row, text, at, after) }
     found.push(Span {
       is_comment,
       is_block: is_comment and row.shape is not :line,
-      is_spliced: row.is_spliced and row.shape is not :tagged_comment,
+      is_spliced: is_spliced_comment(row),
       start: at,
       end,
     })
@@ -72,6 +73,24 @@ pub fn is_in_splice(text: [Char], at: Int) -> Bool {
   ["\\\n", "\\\r", "\\\r\n"].any(splice => {
     [0, 1, 2].any(back => back < splice.size and back <= at and sees(text, at - back, splice))
   })
+}
+
+// The places of the characters from here on that aren't in a splice.
+fn unspliced(text: [Char], from: Int) -> List<Int> {
+  List.filled_by(text.size - from, i => from + i).filter(at => not is_in_splice(text, at))
+}
+
+fn is_spliced_comment(row: Row) -> Bool { row.is_spliced and row.shape is :line | :block | :nested }
+fn is_spliced_string(row: Row) -> Bool { row.is_spliced and row.shape is :quoted | :multiline }
+
+fn delimiter_end(row: Row, text: [Char], at: Int, word: Str) -> Int? {
+  if not is_spliced_comment(row) {
+    return if sees(text, at, word) { at + word.char_count() } else { none }
+  }
+
+  places = copy unspliced(text, at).first_items(word.char_count())
+  if places.first() != at or places.map(i => text[i]) != word.char_list() { return none }
+  places[places.size - 1] + 1
 }
 
 pub fn is_space(c: Char) -> Bool { c is ' ' | '\t' | '\n' | '\r' | '\u{c}' }
@@ -99,9 +118,9 @@ fn tag_at(row: Row, text: [Char], at: Int) -> Text {
   "{text[at]}" + tag_at(row, text, at + 1)
 }
 
-fn opener_at(row: Row, text: [Char], at: Int) -> Text {
-  if row.shape is not :tagged_comment | :tagged_string { return row.open }
-  row.open + tag_at(row, text, at + row.open.char_count()) + row.open_end
+fn opener_at(row: Row, text: [Char], at: Int, after: Int) -> Text {
+  if row.shape is not :tagged_comment | :tagged_string { return Text.from_chars(text[at..after]) }
+  row.open + tag_at(row, text, after) + row.open_end
 }
 
 fn width_at(text: [Char], at: Int) -> Int {
@@ -109,8 +128,7 @@ fn width_at(text: [Char], at: Int) -> Int {
 }
 
 fn opens(row: Row, text: [Char], at: Int) -> Bool {
-  if not sees(text, at, row.open) { return false }
-  after = at + row.open.char_count()
+  after = delimiter_end(row, text, at, row.open) else return false
   if row.shape is :tagged_comment | :tagged_string {
     return sees(text, after, tag_at(row, text, after) + row.open_end)
   }
@@ -153,9 +171,9 @@ fn line_end(row: Row, text: [Char], at: Int) -> Int {
 
 fn block_end(row: Row, text: [Char], at: Int) -> Int? {
   if at == text.size { return none }
-  if sees(text, at, row.close) { return at + row.close.char_count() }
-  if row.shape is :nested and sees(text, at, row.open) {
-    return block_end(row, text, try block_end(row, text, at + row.open.char_count()))
+  if delimiter_end(row, text, at, row.close) is some(end) { return end }
+  if row.shape is :nested and delimiter_end(row, text, at, row.open) is some(inside) {
+    return block_end(row, text, try block_end(row, text, inside))
   }
 
   block_end(row, text, at + 1)
@@ -163,13 +181,15 @@ fn block_end(row: Row, text: [Char], at: Int) -> Int? {
 
 fn string_end(row: Row, text: [Char], at: Int) -> Int? {
   if at == text.size { return none }
+  if is_spliced_string(row) and is_in_splice(text, at) { return string_end(row, text, at + 1) }
   if row.escapes.has(row.close) and sees(text, at, row.close + row.close) {
     return string_end(row, text, at + 2 * row.close.char_count())
   }
 
   if sees(text, at, row.close) { return at + row.close.char_count() }
   if row.escapes.first_where(each => sees(text, at, each)) is some(escape) {
-    hidden = at + escape.char_count()
+    var hidden = at + escape.char_count()
+    if is_spliced_string(row) { hidden = unspliced(text, hidden).first() else text.size }
     return string_end(row, text, hidden + width_at(text, hidden))
   }
 

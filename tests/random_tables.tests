@@ -28,7 +28,9 @@ const closers: List<Text> = delimiters + [" ", "\n", "\r"]
 const tag_alphabets: List<Text> = ["=", "=", "=x", "ax", "*/", "'[]", ""]
 const tag_endings: List<Text> = ["", "", "[", "]", "'", "=", "é", "[/"]
 
-const fillers: List<Text> = [
+const splices: List<Text> = ["\\\n", "\\\r", "\\\r\n"]
+
+const fillers: List<Text> = splices + [
   " ",
   " ",
   "\t",
@@ -49,9 +51,6 @@ const fillers: List<Text> = [
   "\u{c}",
   "\u{a0}",
   "\u{feff}",
-  "\\\n",
-  "\\\r",
-  "\\\r\n",
 ]
 
 fn pick<T: Copy>(edit rng: random.Rng, choices: [T]) -> T { choices[rng.below(choices.size)] }
@@ -71,9 +70,20 @@ fn random_row(edit rng: random.Rng) -> Row {
   }
 }
 
+fn split(edit rng: random.Rng, delimiter: Str) -> Text {
+  run = List.filled_by(1 + rng.below(2), _ => pick(edit rng, splices)).join("")
+  delimiter.char_list().map(c => "{c}").join(run)
+}
+
 // A row's delimiters. Tags seldom match by chance, so these include whole ones, and a near miss.
 fn pieces_of(edit rng: random.Rng, row: Row) -> List<Text> {
-  plain: List<Text> = [row.open, row.close, row.close]
+  plain: List<Text> = [
+    row.open,
+    row.close,
+    row.close,
+    split(edit rng, row.open),
+    split(edit rng, row.close),
+  ]
   if row.shape is not :tagged_comment | :tagged_string { return plain + row.escapes }
 
   letters = [""] + row.tag_chars.char_list().map(c => "{c}")
@@ -114,8 +124,13 @@ fn rule_for(row: Row) -> Rule {
       nests: row.shape is :nested,
       is_spliced: row.is_spliced,
     )
-    :quoted | :multiline =>
-      Rule.string(row.open, row.close, escapes, is_multiline: row.shape is :multiline)
+    :quoted | :multiline => Rule.string(
+      row.open,
+      row.close,
+      escapes,
+      is_multiline: row.shape is :multiline,
+      is_spliced: row.is_spliced,
+    )
     :character => Rule.character(row.open, escapes)
     :escape => Rule.escape(row.open)
     :tagged_comment => Rule.tagged_comment(row.open, tag)

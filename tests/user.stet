@@ -61,7 +61,6 @@ fn kinds_of_rule() {
   check(deleted(Rule.string("'", "'", escapes: [], is_multiline: true), "'\n/*'/**/"), "'\n/*'")
   check(deleted(Rule.raw_string("<![CDATA[", "]]>"), "<![CDATA[/*]]>/**/"), "<![CDATA[/*]]>")
   check(deleted(Rule.character("'", escapes: ["\\"]), "'a/*b*/'*'"), "'a '*'")
-  check(Syntax([Rule.block_comment("(*", "*)", is_spliced: true)]).blank("(*\\\n*)"), "  \\\n  ")
   check(deleted(Rule.escape("\\"), `\/*a*/b/*c*/`), `\/*a*/b`)
 
   hashes = Tag { chars: ascii_set("#"), open_end: "\"", close: "\"" }
@@ -69,6 +68,18 @@ fn kinds_of_rule() {
 
   equals = Tag { chars: ascii_set("="), open_end: "[", close: "]", close_end: "]" }
   check(deleted(Rule.tagged_comment("--[", equals), "a--[==[b]]c]==]d"), "a d")
+}
+
+fn splices() {
+  syntax = Syntax([
+    Rule.line_comment("--", continuation: "\\", is_spliced: true),
+    Rule.block_comment("(*", "*)", nests: true, is_spliced: true),
+    Rule.string("'", "'", escapes: ["\\"], is_spliced: true),
+  ])
+
+  check(syntax.blank("(*\\\n*)a--\\\nb"), "  \\\n  a  \\\n ")
+  check(syntax.delete("(*(\\\n*a*\\\n)*)b-\\\n-c"), "b")
+  check(syntax.delete("'\\\\\n'--'--"), "'\\\\\n'--'")
 }
 
 fn placements() {
@@ -100,6 +111,7 @@ fn main() {
   calls(syntax)
   failures(syntax)
   kinds_of_rule()
+  splices()
   placements()
   checked_delimiters()
 }

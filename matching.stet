@@ -1,0 +1,58 @@
+// Matches a delimiter at an offset, whole or split by splices.
+
+import ./meaning/splices
+
+pub fn has_at(text: [u8], at: Size, part: [u8]) -> Bool {
+  require at <= text.size
+  claim result == appears_at(text, part, at)
+
+  part.size <= text.size - at and text[at..at + part.size] == part
+}
+
+// Where the delimiter ends, if it begins here.
+pub fn after_delimiter(text: [u8], at: Size, part: [u8], is_spliced: Bool) -> Size? {
+  require at <= text.size
+  claim (result is not none) == splices.has_delimiter(text, at, part, is_spliced)
+  claim if result is some(end) { end == splices.delimiter_end(text, at, part, is_spliced) }
+
+  if not is_spliced {
+    return if has_at(text, at, part) { at + part.size } else { none }
+  }
+
+  // This also keeps a long run of splices from being read again from each of its bytes.
+  if is_in_splice(text, at) { return none }
+
+  var end = at
+  for index, byte in part {
+    invariant end <= text.size
+      and splices.split_end(text, end, part[index..]) == splices.split_end(text, at, part)
+
+    end = after_splices(text, end, is_spliced)
+    if text.get(end) != byte { return none }
+    end += 1
+  }
+
+  end
+}
+
+// Passes over any splices, in a language that has them.
+pub fn after_splices(text: [u8], from: Size, is_spliced: Bool) -> Size {
+  require from <= text.size
+  claim from <= result <= text.size
+  claim result == splices.splices_end(text, from, is_spliced)
+
+  var at = from
+  while is_spliced and is_in_splice(text, at) { at += 1 }
+  at
+}
+
+pub fn is_in_splice(text: [u8], at: Size) -> Bool {
+  claim result == splices.is_in_splice(text, at)
+
+  match text.get(at) else return false {
+    '\\' => text.get(at + 1) is some('\n' | '\r')
+    '\r' => text[..at].ends_with(`\`)
+    '\n' => text[..at].ends_with(`\`) or text[..at].ends_with("\\\r")
+    else => false
+  }
+}
