@@ -118,3 +118,33 @@ test "a delimiter is never split where a table has no splices" {
   own = Syntax([Rule.line_comment("//", continuation: `\`), Rule.block_comment("/*", "*/")])
   expect each(go(), rust(), own).delete("/\\\n/ a /* *\\\n/ b */") == "/\\\n/ a "
 }
+
+test "a quote that's closed on its line opens a C constant, whatever word it touches" {
+  code = each(
+    "n = sizeof'//'; y;",
+    "M'/*' x;",
+    "x1'a//' + s.e'a//' + 1+a'a//' + é'//' + xL'//'",
+    "M'\\'//' + M'/\\\n/' + x\\\n1'a//'",
+    "1'//' + 1'000'//'",
+  )
+
+  expect deleted_c(code + each("// c", "/* c */")) == code
+}
+
+test "a quote inside a C number opens nothing" {
+  code = each("n = 0xAB'CD'EF;", "0x1.a'bp+1'0", ".5'0", "1.e1'0", "0xA\\\nB'C\\\nD'EF")
+  expect deleted_c(code + "// it's") == code
+}
+
+test "a quote that touches a word and isn't closed on its line is code" {
+  code = each("#error this case's bad", "return'", `a'\n`, "xL'ab", "#error 5'11'")
+  expect deleted_c(code + "// c\n'a'") == code + "\n'a'"
+}
+
+test "any other unclosed quote is refused in C" {
+  opener = each("L'", "u'", "U'", "u8'", "'")
+  position = Position { offset: 4, line: 1, column: 5 }
+  expected = Unclosed { construct: :string, opener, position }
+  expect deleted_c("x = {opener}ab;") fails expected
+  expect deleted_c(each("#if 0\nthe '90s\n#endif", "\u{feff}'a")) fails Unclosed { .. }
+}
