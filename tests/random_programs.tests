@@ -94,11 +94,41 @@ fn check(syntax: Syntax, grammar: Grammar, seed: u64) {
   }
 }
 
+// A keyword or a macro, perhaps after something that could be taken for the start of a number.
+fn c_name(edit rng: random.Rng) -> Text {
+  before = pick(edit rng, ["", "", "1+", "1'0-", "e+", "x1.", "x1e-"])
+  first = pick(edit rng, ["a", "e", "L", "u", "_", "é", "sizeof"])
+  rest = List.filled_by(rng.below(3), _ => pick(edit rng, ["1", "8", "e", "L", "_", "é"]))
+  before + first + rest.join("")
+}
+
+fn c_number(edit rng: random.Rng) -> Text {
+  shape = pick(edit rng, ["D", "DuL", "0xH", "D.D", ".D", "D.eD", "DE-Df", "0xH.Hp+D", "0x.HPD"])
+  shape.char_list()
+    .map(c => match c {
+      'D' => digits(edit rng, "19")
+      'H' => digits(edit rng, "0aEF")
+      else => "{c}"
+    })
+    .join("")
+}
+
+fn digits(edit rng: random.Rng, choices: Str) -> Text {
+  var out = ""
+  for index in 0..1 + rng.below(4) {
+    if index > 0 and rng.below(2) == 0 { out.add("'") }
+    out.push_char(pick(edit rng, choices.char_list()))
+  }
+
+  out
+}
+
 test "the C table finds just the comments that were written" (seed: u64) {
   splices: List<Text> = ["\\\r\n", "\\\n", "\\\r"]
 
-  var literals = List<Form>()
-  for prefix in ["", "L", "u", "U", "u8", "case", "return"] {
+  var rng = random.new(seed), literals = List<Form>()
+  words: List<Text> = ["", "L", "u", "U", "u8", "case", "return"]
+  for prefix in words + List.filled_by(8, _ => c_name(edit rng)) {
     literals.push(Form { ..form(`"`, escaped + ["'"], `"`), prefix, splices })
     literals.push(Form { ..form("'", escaped + [`"`], "'"), prefix, splices })
   }
@@ -108,7 +138,10 @@ test "the C table finds just the comments that were written" (seed: u64) {
     literals.push(form("{prefix}R\"x*(", markers + [`)"`, `\`, "\n"], `)x*"`))
   }
 
-  code: List<Text> = ["a / b", "*p", "\n", "1'000", "0xa'b'cd", "1'2'3'4", `ERROR"(%d"`]
+  var code: List<Text> = ["a / b", "*p", "\n", "1'000", "0xa'b'cd", "1'2'3'4", `ERROR"(%d"`]
+  code += List.filled_by(8, _ => c_number(edit rng))
+  code.push("\n#error x{c_name(edit rng)}'s\n")
+
   comments: List<Form> = [
     Form { ..form("//", prose + ["/*", "é"], ""), splices },
     Form { ..form("/*", prose + ["/* ", "é", "\n"], "*/"), splices },
