@@ -1,14 +1,10 @@
 # Notes
 
 ## Open questions
-⏎ is a line feed.
-1. Should `c()` accept an unclosed quote in `#if 0`, as in `the '90s`? It's reported as an unclosed
-   string. GCC only warns.
-2. May a result also read differently where a table has a `Rule.character`? Deleting turns `'/**/'`
-   into the literal `' '`. The alternative is to leave two spaces there.
+None.
 
 ## Rules that must always hold
-1. A comment marker inside a string is never treated as a comment.
+1. A comment marker inside a string or a character constant is never treated as a comment.
 2. Blanking keeps every other character on its original line and column.
 3. Deleting a comment never joins the tokens on either side into one.
 4. Nothing but comments is ever removed, and no comment is left behind unless I asked to keep it.
@@ -18,6 +14,7 @@
 7. A new project that adds the package as README.md says can build and run with all that README.md
    offers.
 8. README.md's first example prints exactly what it shows, in such a project.
+9. Time grows in step with the text, even a long run of splices or of digits and quotes.
 
 ## Other rules
 - A text with an unclosed comment or string gives no partial result. The call fails at the first one.
@@ -49,6 +46,11 @@
 - An opener's tag and `open_end` don't count toward its length, when the longest is chosen.
 - A `:word_start` opener also counts straight after a comment or a literal. An `:after_space` one
   doesn't count after a space that's part of either.
+- In C, a quote that touches the word before it opens a constant if it's closed on its line, which a
+  splice continues. A word is made of letters, digits, `_` and characters beyond ASCII.
+- A number begins with a digit that begins a word, and runs on over words and dots. A quote is inside
+  it if it's directly between a word's character and an ASCII letter, a digit or `_`. So `1'//'` ends
+  with a constant.
 - A tag is the longest run of its characters. If its `open_end` doesn't follow, the rule doesn't open.
 - Stars are decorative if they lengthen a delimiter, fill a line, surround a one-line title, or form
   the right side of a box. So are those that begin a comment's later lines, if the first of those

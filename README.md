@@ -62,14 +62,16 @@ language, list its rules. The longest opener wins, and then the rule that's list
 | `(* … (* … *) … *)` | `Rule.block_comment("(*", "*)", nests: true)` |
 | `'it\'s'` | `Rule.string("'", "'", escapes: ["\\"])`, and `is_multiline: true` if it may span lines |
 | `'it''s'` | `Rule.string("'", "'", escapes: ["'"])` |
-| A comment or a string in a language with splices | `is_spliced: true` on `Rule.line_comment`, `Rule.block_comment` or `Rule.string` |
 | `<![CDATA[ … ]]>` | `Rule.raw_string("<![CDATA[", "]]>")` |
 | `r##"…"##` | `Rule.tagged_string("r", Tag { chars: ascii_set("#"), open_end: "\"", close: "\"" })` |
 | `--[==[ … ]==]` | `Rule.tagged_comment("--[", Tag { chars: ascii_set("="), open_end: "[", close: "]", close_end: "]" })` |
 | `'"'`, but not the lifetime `'a` | `Rule.character("'", escapes: ["\\"])` |
+| `0xAB'CD`, where the quote opens nothing | `Rule.digit_separator()`, before any other rule for `'` |
+| `sizeof'ab'`, but not `don't` | `Rule.apostrophe()`, before any string that opens with `'` |
 | `\%` outside any string | `Rule.escape("\\")` |
 | `# …`, but not `$#` | `Rule.line_comment("#").only(:after_space)`, or `:line_start` or `:first_column` |
 | `# …`, but not `a#b` | `Rule.line_comment("#").only(:word_start)` |
+| A language with splices | `is_spliced: true` on `line_comment`, `block_comment`, `string`, `digit_separator` and `apostrophe` |
 
 A splice is a backslash directly before a line break, which joins the two lines in C. Where a rule
 `is_spliced`, any number of them may split a comment's delimiters, or come between a string's escape
@@ -86,8 +88,12 @@ from input, check each with `Opener.of(text)` or `Delimiter.of(text)`, which ret
   interpolated code, as in `"${f("a")}"`.
 - A result may read differently if it's scanned again, where an opener has a placement or ends in a
   space. If `#` only counts after a space, deleting from `a/**/#b` gives `a #b`, in which it opens a
-  comment. The same goes for a comment between two quotes that `Rule.character` left as code, since
-  `'/**/'` becomes the literal `' '`.
+  comment. The same goes where a table has character literals, by `Rule.character` or
+  `Rule.apostrophe`. Two quotes that were left as code may then close, as when `'/**/'` becomes `' '`.
+- `c()` reads the prose in an `#if 0` or an `#error` as code. It passes over an unclosed quote that
+  touches the word before it, as in `don't`, unless that word is `L`, `u`, `U` or `u8`. Any other is
+  refused, as in `the '90s`. A second quote on the line closes the first, so `don't // it's` has no
+  comment.
 - Blanking never adds a backslash. So inside a C `#define`, a comment's line break that has none ends
   the macro there. Delete such a comment instead.
 - `c()` misreads these, and may then remove code or leave a comment:
@@ -95,8 +101,6 @@ from input, check each with `Opener.of(text)` or `Delimiter.of(text)`, which ret
   - Trigraphs, such as `??/` for a backslash.
   - A backslash with spaces before its line break, which GCC and C++23 take for a splice.
   - A marker in a header's name, as in `#include <a//b.h>`.
-  - A constant of several characters that touches any word but `L`, `u`, `U`, `u8`, `case` or
-    `return`, as in `sizeof'//'`.
 
 ## What's proved
 meaning/ says in plain, slow definitions what a table makes of a text, and the three calls are proved

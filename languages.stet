@@ -18,19 +18,19 @@ pub fn c() -> Syntax {
     Rule.line_comment("//", continuation: `\`, is_spliced: true),
     Rule.block_comment("/*", "*/", is_spliced: true),
     Rule.string(`"`, `"`, escapes, is_spliced: true),
-    Rule.character("'", escapes),
+    Rule.digit_separator(is_spliced: true),
+    Rule.apostrophe(is_spliced: true),
   ]
 
-  // These are for constants of several characters, such as 'ab'. After any other word a quote is
-  // code, as in 1'000. Each new first letter here slows the scan, so rarer keywords are left out.
-  constant_openers: List<Opener> = ["'", "L'", "u'", "U'", "u8'", "case'", "return'"]
+  // Unlike an apostrophe, these are refused if they aren't closed.
+  constant_openers: List<Opener> = ["'", "L'", "u'", "U'", "u8'"]
   constants = constant_openers.map(
     open => Rule.string(open, "'", escapes, is_spliced: true).only(:word_start)
   )
 
   raw_openers: List<Opener> = [`R"`, `LR"`, `uR"`, `UR"`, `u8R"`]
   raw_strings = raw_openers.map(open => Rule.tagged_string(open, tag).only(:word_start))
-  Syntax(constants + rules + raw_strings)
+  Syntax(rules + constants + raw_strings)
 }
 
 pub fn go() -> Syntax {

@@ -1,8 +1,9 @@
 // Decides which rule, if any, opens at an offset.
 
 import ./closing { character_closer, starts_escape }
-import ./matching { after_delimiter, has_at }
+import ./matching { after_delimiter, has_at, is_word_byte, touches_word }
 import ./meaning/openings { begins, counts_at, has_opener, opens_at, winner }
+import ./numbers { follows_number, is_inner_quote }
 import ./position { is_line_break, skip_byte_order_mark }
 import ./rules { Placement, Rule }
 
@@ -61,6 +62,9 @@ fn opens(rule: Rule, text: [u8], code_start: Size, at: Size, edit tag_end: Size)
     :line_comment(_) | :block_comment(_) | :string(_) | :escape => true
     :character(quoting) =>
       starts_escape(text, after, quoting) or character_closer(text, after, quoting) is not none
+    :apostrophe(_) => touches_word(text, at)
+    :digit_separator(number) =>
+      is_inner_quote(text, at) and follows_number(text, code_start, at, number.is_spliced)
     :tagged_comment(tag) | :tagged_string(tag) => {
       if tag_end < after { tag_end = text.skip(after, tag.chars) }
       has_at(text, tag_end, tag.open_end)
@@ -86,10 +90,6 @@ fn is_first_column(text: [u8], at: Size) -> Bool {
   require at <= text.size
 
   at <= skip_byte_order_mark(text) or is_line_break(text[at - 1])
-}
-
-fn is_word_byte(byte: u8) -> Bool {
-  byte is 'a'..='z' | 'A'..='Z' | '0'..='9' | '_' | 0x80..=0xff
 }
 
 // The rule's opener is here, and the rule asks for nothing more.

@@ -30,10 +30,14 @@ pub type Form =
   | tagged_comment(Tag)
   | tagged_string(Tag)
   | character(Quoting)
+  | apostrophe(Quoting)
+  | digit_separator(Number)
   | escape
 
 pub data Line { continuation: Delimiter?, ends_at_lone_cr: Bool, is_spliced: Bool }
 pub data Block { close: Delimiter, nests: Bool, is_spliced: Bool }
+
+pub data Number { is_spliced: Bool }
 
 pub data Quoting {
   close: Delimiter,
@@ -100,9 +104,25 @@ pub fn Rule.tagged_comment(take open: Opener, take tag: Tag) -> Rule {
 }
 
 // One character or one escape sequence between quotes. Any other use of the quote is code, as it is
-// in Rust's lifetime 'a and C++'s 1'000.
+// in Rust's lifetime 'a.
 pub fn Rule.character(take quote: Opener, take escapes: List<Delimiter>) -> Rule {
   Rule { open: quote, form: :character(Quoting { close: quote, escapes, is_multiline: false }) }
+}
+
+// A ' that touches the word before it. If it's closed on its line, as in sizeof'ab', it opens a
+// literal whose escape is a backslash. If it isn't, as in don't, it's passed over. List this before
+// any string that opens with ', which would refuse that.
+//
+// The quote and the escape are fixed, since with some others a line could be read again and again.
+pub fn Rule.apostrophe(is_spliced: Bool = false) -> Rule {
+  quoting = Quoting { close: "'", escapes: [`\`], is_multiline: false, is_spliced }
+  Rule { open: "'", form: :apostrophe(quoting) }
+}
+
+// A ' inside a number, as in 0xAB'CD'EF, which is passed over with the rest of the number. List
+// this before any other rule that opens with '.
+pub fn Rule.digit_separator(is_spliced: Bool = false) -> Rule {
+  Rule { open: "'", form: :digit_separator(Number { is_spliced }) }
 }
 
 // An escape outside strings, which hides the character after it, as the backslash does in TeX's \%.

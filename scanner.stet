@@ -4,6 +4,7 @@ import ./closing
 import ./matching { after_delimiter }
 import ./meaning/openings { begins, has_opener, has_tag }
 import ./meaning/reading { NeverEnds, region_at, regions_from, regions_of, reports }
+import ./numbers { number_end }
 import ./opening { opening_rule, remembers, surely_opens }
 import ./position { Position, first_offset, skip_byte_order_mark }
 import ./rules { Rule, Tag }
@@ -120,13 +121,25 @@ fn read_region(rule: Rule, text: Str, start: Size) -> Region fails Unclosed {
 
       Region { kind: :literal, start, body_start, body_end, end: body_end + quoting.close.size }
     }
-    :escape => {
-      end = closing.after_character(text, body_start)
-      Region { kind: :literal, start, body_start, body_end: end, end }
+    :apostrophe(quoting) => {
+      // One that isn't closed is a literal by itself, so that no later rule can refuse it.
+      body_end = closing.string_closer(text, body_start, quoting)
+        else return unquoted_literal(start, body_start, end: body_start)
+
+      Region { kind: :literal, start, body_start, body_end, end: body_end + quoting.close.size }
     }
+    :digit_separator(number) =>
+      unquoted_literal(start, body_start, number_end(text, body_start, number.is_spliced))
+    :escape => unquoted_literal(start, body_start, closing.after_character(text, body_start))
     :tagged_comment(tag) => read_tagged(:comment, tag, text, start, body_start)
     :tagged_string(tag) => read_tagged(:string, tag, text, start, body_start)
   }
+}
+
+fn unquoted_literal(start: Size, body_start: Size, end: Size) -> Region {
+  require start < body_start <= end
+
+  Region { kind: :literal, start, body_start, body_end: end, end }
 }
 
 fn read_tagged(construct: Construct, tag: Tag, text: Str, start: Size, label_start: Size) -> Region

@@ -4,6 +4,7 @@ import ../position { first_offset }
 import ../rules { Placement, Rule, Tag }
 import ./endings { character_closer, starts_escape }
 import ./splices { delimiter_end, has_delimiter }
+import ./words { is_in_word, is_inner_quote, token_before, touches_word }
 
 // Of the rules that open here, the one with the longest opener, and the first of them in a tie.
 // `code_start` is where the last comment or literal ended.
@@ -35,6 +36,9 @@ pub spec fn opens_at(rule: Rule, text: [u8], code_start: Int, at: Int) -> Bool {
     :line_comment(_) | :block_comment(_) | :string(_) | :escape => true
     :character(quoting) =>
       starts_escape(text, after, quoting) or character_closer(text, after, quoting) is not none
+    :apostrophe(_) => touches_word(text, at)
+    :digit_separator(number) =>
+      is_inner_quote(text, at) and token_before(text, code_start, at, number.is_spliced) is :number
     :tagged_comment(tag) | :tagged_string(tag) => has_tag(tag, text, after)
   }
 }
@@ -77,10 +81,6 @@ pub spec fn counts_at(placement: Placement, text: [u8], code_start: Int, at: Int
     :line_start => begins_line(text, indentation_start(text, at))
     :first_column => begins_line(text, at)
   }
-}
-
-spec fn is_in_word(byte: u8) -> Bool {
-  byte.is_letter() or byte.is_digit() or byte == '_' or byte >= 128
 }
 
 spec fn begins_line(text: [u8], at: Int) -> Bool {

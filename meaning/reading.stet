@@ -6,6 +6,7 @@ import ../rules { Rule, Tag }
 import ../scanner { Construct, Kind, Region, Unclosed }
 import ./endings
 import ./openings { begins, has_tag, is_spliced_comment, opener_end, winner }
+import ./words { number_end }
 
 // The opener, with any tag, lies between the two offsets.
 pub spec data NeverEnds { construct: Construct, start: Int, body_start: Int }
@@ -59,6 +60,15 @@ pub spec fn region_at(rule: Rule, text: [u8], start: Int) -> Region fails NeverE
       endings.character_closer(text, after, quoting),
       quoting.close.size,
     )
+    :apostrophe(quoting) => if endings.string_closer(text, after, quoting) is some(closer) {
+      closed(:string, start, after, closer, quoting.close.size)
+    } else {
+      Region { kind: :literal, start, body_start: after, body_end: after, end: after }
+    }
+    :digit_separator(number) => {
+      end = number_end(text, after, number.is_spliced)
+      Region { kind: :literal, start, body_start: after, body_end: end, end }
+    }
     :tagged_comment(tag) => tagged(:comment, tag, text, start, after)
     :tagged_string(tag) => tagged(:string, tag, text, start, after)
   }

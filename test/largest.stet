@@ -36,6 +36,16 @@ fn main() {
   like_splices = Syntax([Rule.block_comment(`\*`, "\n=", nests: true, is_spliced: true)])
   check("delimiters that begin like a splice", like_splices, "\\*{splices}\n=", "", 1)
 
+  for unit in ["1'", "a'", "1.a'", "1\\\n1'", "don't\n"] {
+    quotes = unit.repeat(count)
+    check("digits, words and quotes", c, quotes + "// a", quotes, 1)
+  }
+
+  long_words = "a{"1".repeat(count)}{splices}1'a{splices}\n1{".a".repeat(count)}'a"
+  check("quotes after long words", c, long_words + "// '", long_words, 1)
+  hidden_quotes = "a'" + `\'`.repeat(count)
+  check("quotes that close nothing", Syntax([Rule.apostrophe()]), hidden_quotes, hidden_quotes, 0)
+
   hashes = "#".repeat(count)
   near_misses = "r{hashes}\"" + "\"{hashes[1..]}".repeat(5) + "\"{hashes}"
   check("a long tag", languages.rust(), near_misses, near_misses, 0)

@@ -8,6 +8,8 @@ pub type Shape =
   | quoted
   | multiline
   | character
+  | apostrophe
+  | digit_separator
   | escape
   | tagged_comment
   | tagged_string
@@ -37,8 +39,10 @@ pub fn spans(rows: [Row], text: [Char]) -> List<Span> fails NeverEnds {
   var found = List<Span>(), at = mark_size(text)
   while at < text.size {
     follows_span = found.last()?.end == at
-    candidates =
-      rows.filter(row => is_placed(row.place, text, at, follows_span) and opens(row, text, at))
+    code_start = found.last()?.end else mark_size(text)
+    candidates = rows.filter(
+      row => is_placed(row.place, text, at, follows_span) and opens(row, text, code_start, at)
+    )
     row = candidates.sorted_by(each => -each.open.size).first() else {
       at += 1
       continue
@@ -81,7 +85,10 @@ fn unspliced(text: [Char], from: Int) -> List<Int> {
 }
 
 fn is_spliced_comment(row: Row) -> Bool { row.is_spliced and row.shape is :line | :block | :nested }
-fn is_spliced_string(row: Row) -> Bool { row.is_spliced and row.shape is :quoted | :multiline }
+
+fn is_spliced_string(row: Row) -> Bool {
+  row.is_spliced and row.shape is :quoted | :multiline | :apostrophe
+}
 
 fn delimiter_end(row: Row, text: [Char], at: Int, word: Str) -> Int? {
   if not is_spliced_comment(row) {
@@ -92,6 +99,9 @@ fn delimiter_end(row: Row, text: [Char], at: Int, word: Str) -> Int? {
   if places.first() != at or places.map(i => text[i]) != word.char_list() { return none }
   places[places.size - 1] + 1
 }
+
+fn is_ascii_word(c: Char) -> Bool { c is 'a'..='z' | 'A'..='Z' | '0'..='9' | '_' }
+fn is_word(c: Char) -> Bool { is_ascii_word(c) or Int(c) > 127 }
 
 pub fn is_space(c: Char) -> Bool { c is ' ' | '\t' | '\n' | '\r' | '\u{c}' }
 
@@ -105,8 +115,7 @@ fn is_placed(place: Place, text: [Char], at: Int, follows_span: Bool) -> Bool {
   before = line.last() else return true
   match place {
     :anywhere => true
-    :word_start =>
-      follows_span or not (before is 'a'..='z' | 'A'..='Z' | '0'..='9' | '_' or Int(before) > 127)
+    :word_start => follows_span or not is_word(before)
     :after_space => not follows_span and is_space(before)
     :line_start => line.all(c => c == ' ' or c == '\t')
     :first_column => false
@@ -127,8 +136,27 @@ fn width_at(text: [Char], at: Int) -> Int {
   if sees(text, at, "\r\n") { 2 } else if at < text.size { 1 } else { 0 }
 }
 
-fn opens(row: Row, text: [Char], at: Int) -> Bool {
+// Where the name or the number that goes on here ends.
+fn token_end(row: Row, text: [Char], at: Int, is_number: Bool) -> Int {
+  c = text.get(at) else return at
+  is_separator = c == '\'' and is_word(text[at - 1]) and text.get(at + 1).map(is_ascii_word) == true
+  goes_on = is_word(c)
+    or (row.is_spliced and is_in_splice(text, at))
+    or (is_number and (c == '.' or is_separator))
+  if goes_on { token_end(row, text, at + 1, is_number) } else { at }
+}
+
+// Reads the code a token at a time, until it has passed the quote.
+fn is_in_number(row: Row, text: [Char], at: Int, quote: Int) -> Bool {
+  if at >= quote { return false }
+  end = if is_word(text[at]) { token_end(row, text, at, text[at].is_digit()) } else { at + 1 }
+  end > quote or is_in_number(row, text, end, quote)
+}
+
+fn opens(row: Row, text: [Char], code_start: Int, at: Int) -> Bool {
   after = delimiter_end(row, text, at, row.open) else return false
+  if row.shape is :apostrophe { return at > mark_size(text) and is_word(text[at - 1]) }
+  if row.shape is :digit_separator { return is_in_number(row, text, code_start, quote: at) }
   if row.shape is :tagged_comment | :tagged_string {
     return sees(text, after, tag_at(row, text, after) + row.open_end)
   }
@@ -143,6 +171,8 @@ fn end_of(row: Row, text: [Char], at: Int) -> Int? {
     :line => line_end(row, text, at)
     :block | :nested => block_end(row, text, at)
     :quoted | :multiline => string_end(row, text, at)
+    :apostrophe => string_end(row, text, at) else at
+    :digit_separator => token_end(row, text, at, is_number: true)
     :escape => at + width_at(text, at)
     :character => if row.escapes.any(escape => sees(text, at, escape)) {
       string_end(Row { ..row, close: row.open }, text, at)

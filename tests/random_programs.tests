@@ -140,7 +140,12 @@ test "the C table finds just the comments that were written" (seed: u64) {
 
   var code: List<Text> = ["a / b", "*p", "\n", "1'000", "0xa'b'cd", "1'2'3'4", `ERROR"(%d"`]
   code += List.filled_by(8, _ => c_number(edit rng))
-  code.push("\n#error x{c_name(edit rng)}'s\n")
+
+  // After a literal's prefix, an unclosed quote is refused.
+  name = c_name(edit rng)
+  if name.split_in(ascii_set("+-.")).last() is not some("L" | "u" | "U" | "u8") {
+    code.push("\n#error {name}'s\n")
+  }
 
   comments: List<Form> = [
     Form { ..form("//", prose + ["/*", "é"], ""), splices },

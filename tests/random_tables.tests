@@ -56,7 +56,7 @@ const fillers: List<Text> = splices + [
 fn pick<T: Copy>(edit rng: random.Rng, choices: [T]) -> T { choices[rng.below(choices.size)] }
 
 fn random_row(edit rng: random.Rng) -> Row {
-  Row {
+  row = Row {
     shape: pick(edit rng, Shape.all),
     open: pick(edit rng, delimiters),
     close: pick(edit rng, closers),
@@ -68,6 +68,9 @@ fn random_row(edit rng: random.Rng) -> Row {
     ends_at_lone_cr: rng.below(2) == 0,
     is_spliced: rng.below(2) == 0,
   }
+
+  if row.shape is not :apostrophe | :digit_separator { return row }
+  Row { ..row, open: "'", close: "'", escapes: [`\`] }
 }
 
 fn split(edit rng: random.Rng, delimiter: Str) -> Text {
@@ -84,6 +87,7 @@ fn pieces_of(edit rng: random.Rng, row: Row) -> List<Text> {
     split(edit rng, row.open),
     split(edit rng, row.close),
   ]
+  if row.shape is :apostrophe | :digit_separator { return plain + ["7'", "x'", "7", "x", ".", `\`] }
   if row.shape is not :tagged_comment | :tagged_string { return plain + row.escapes }
 
   letters = [""] + row.tag_chars.char_list().map(c => "{c}")
@@ -132,6 +136,8 @@ fn rule_for(row: Row) -> Rule {
       is_spliced: row.is_spliced,
     )
     :character => Rule.character(row.open, escapes)
+    :apostrophe => Rule.apostrophe(row.is_spliced)
+    :digit_separator => Rule.digit_separator(row.is_spliced)
     :escape => Rule.escape(row.open)
     :tagged_comment => Rule.tagged_comment(row.open, tag)
     :tagged_string => Rule.tagged_string(row.open, tag)

@@ -63,6 +63,9 @@ fn kinds_of_rule() {
   check(deleted(Rule.character("'", escapes: ["\\"]), "'a/*b*/'*'"), "'a '*'")
   check(deleted(Rule.escape("\\"), `\/*a*/b/*c*/`), `\/*a*/b`)
 
+  quotes = Syntax([Rule.digit_separator(), Rule.apostrophe(), Rule.line_comment("#")])
+  check(quotes.delete("a'#' 0xa'b#'\ndon't#c"), "a'#' 0xa'b\ndon't")
+
   hashes = Tag { chars: ascii_set("#"), open_end: "\"", close: "\"" }
   check(deleted(Rule.tagged_string("r", hashes), `r##""#/*a*/"##/*b*/`), `r##""#/*a*/"##`)
 

@@ -1,0 +1,51 @@
+// What a word and a number are, as NOTES.md says it. This is only for claims.
+
+import ../position { first_offset }
+import ./splices { is_in_splice }
+
+pub spec fn is_in_word(byte: u8) -> Bool {
+  byte.is_letter() or byte.is_digit() or byte == '_' or byte >= 128
+}
+
+// A byte order mark isn't a word.
+pub spec fn touches_word(text: [u8], at: Int) -> Bool {
+  first_offset(text) < at <= text.size and is_in_word(text[at - 1])
+}
+
+pub spec fn is_inner_quote(text: [u8], at: Int) -> Bool {
+  text.get(at) == '\''
+    and touches_word(text, at)
+    and text.get(at + 1) is some(next)
+    and is_in_word(next)
+    and next < 128
+}
+
+pub spec type Token = name | number | neither
+
+// What the code before this offset ends in, when it's read from left to right.
+pub spec fn token_before(text: [u8], code_start: Int, at: Int, is_spliced: Bool) -> Token {
+  require 0 <= code_start <= at <= text.size
+  decreases at
+
+  if at == code_start { return :neither }
+  earlier = token_before(text, code_start, at - 1, is_spliced)
+  if is_spliced and is_in_splice(text, at - 1) { return earlier }
+
+  last = text[at - 1]
+  if earlier is :number and (is_in_word(last) or last == '.') { return :number }
+  if earlier is :neither and last.is_digit() { return :number }
+  if is_in_word(last) { :name } else { :neither }
+}
+
+pub spec fn number_end(text: [u8], at: Int, is_spliced: Bool) -> Int {
+  require 0 <= at <= text.size
+  decreases text.size - at
+  claim at <= result <= text.size
+
+  byte = text.get(at) else return at
+  goes_on = is_in_word(byte)
+    or byte == '.'
+    or is_inner_quote(text, at)
+    or (is_spliced and is_in_splice(text, at))
+  if goes_on { number_end(text, at + 1, is_spliced) } else { at }
+}

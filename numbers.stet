@@ -1,0 +1,54 @@
+// Tells a quote inside a number, as in 0xAB'CD, from one that follows a name.
+
+import ./matching { is_in_splice, is_word_byte, touches_word }
+import ./meaning/words
+
+// Whether the code before `end` ends in a number, which is a run of letters, digits and dots with a
+// word in it that begins with a digit.
+//
+// This stops at an earlier quote, so no byte is read twice. If that quote were in the same number,
+// `number_end` would have passed over this one.
+pub fn follows_number(text: [u8], code_start: Size, end: Size, is_spliced: Bool) -> Bool {
+  require code_start <= end <= text.size
+  spec expected = words.token_before(text, code_start, end, is_spliced) is :number
+  claim result == expected
+
+  var is_before_digit = false
+  for at in reverse code_start..end {
+    spec token = words.token_before(text, code_start, at, is_spliced)
+
+    invariant expected == (token is :number or (token is :neither and is_before_digit))
+
+    if is_spliced and is_in_splice(text, at) { continue }
+    if not is_word_byte(text[at]) and (is_before_digit or text[at] != '.') { break }
+    is_before_digit = text[at].is_digit()
+  }
+
+  is_before_digit
+}
+
+// Where the number that this offset is in ends.
+pub fn number_end(text: [u8], from: Size, is_spliced: Bool) -> Size {
+  require from <= text.size
+  claim from <= result <= text.size and text.is_boundary(result)
+  claim result == words.number_end(text, from, is_spliced)
+
+  for at in from..text.size {
+    invariant words.number_end(text, at, is_spliced) == words.number_end(text, from, is_spliced)
+
+    if is_spliced and is_in_splice(text, at) { continue }
+    if not (is_word_byte(text[at]) or text[at] == '.' or is_inner_quote(text, at)) { return at }
+  }
+
+  text.size
+}
+
+// A quote between a word and a letter or a digit.
+pub fn is_inner_quote(text: [u8], at: Size) -> Bool {
+  require at <= text.size
+  claim result == words.is_inner_quote(text, at)
+
+  text.get(at) == '\''
+    and touches_word(text, at)
+    and text.get(at + 1) is some('a'..='z' | 'A'..='Z' | '0'..='9' | '_')
+}
