@@ -1,6 +1,8 @@
 // Overwrites comments with spaces.
 
 import ./keeping { goes, is_removed }
+import ./matching { is_in_splice }
+import ./position { is_continuation }
 import ./scanner { Region, are_apart, are_whole }
 
 pub fn blank(text: Str, regions: [Region], keep: [Text]) -> Text {
@@ -44,14 +46,11 @@ fn add_blanks(edit out: Text, comment: Str, keeps_splices: Bool) {
   spec blanks = blanks_for(comment, keeps_splices)
   claim out.bytes == (old out).bytes + blanks
 
-  var next = 0
-  for character in comment.chars {
-    invariant out.bytes + blanks_for(_rest, keeps_splices) == (old out).bytes + blanks
-
-    next += character.utf8_size()
-    stays = character is '\n' | '\r' | '\t'
-      or (character == '\\' and keeps_splices and comment.get(next) is some('\n' | '\r'))
-    out.push(if stays { u8(Int(character)) } else { ' ' })
+  for at, byte in comment.bytes {
+    if is_continuation(byte) { continue }
+    stays =
+      byte is '\n' | '\r' | '\t' or (byte == '\\' and keeps_splices and is_in_splice(comment, at))
+    out.push(if stays { byte } else { ' ' })
   }
 }
 

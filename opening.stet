@@ -55,6 +55,9 @@ fn opens(rule: Rule, text: [u8], code_start: Size, at: Size, edit tag_end: Size)
   claim if result { begins(rule, text, at) } else { not surely_opens(rule, text, at) }
   claim result == opens_at(rule, text, code_start, at)
 
+  // This is only for speed, since most rules differ at their first byte.
+  if text.get(at) != rule.open[0] { return false }
+
   after = after_delimiter(text, at, rule.open, rule.is_spliced_comment()) else return false
   if not is_placed(rule.placement, text, code_start, at) { return false }
 
