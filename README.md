@@ -122,8 +122,8 @@ to follow them. For every table and text:
 A definition could share a mistake with the code, so these are proved too, in other words
 (proved.stet and meaning/spacing.stet):
 - A string that ends with `"`, `'` or a backtick, and whose only escape is a backslash, ends at the
-  first such quote that follows an even number of backslashes. It's only refused if there's none, or,
-  where it may not span lines, none on its first line.
+  first such quote that follows an even number of backslashes, leaving out splices if it `is_spliced`.
+  It's only refused if there's none, or, where it may not span lines, none on its first line.
 - A line comment runs to a line break or the end of the text, and takes in a line break only straight
   after its continuation. With `ends_at_lone_cr: false`, a lone CR doesn't count as one.
 - A block comment without a tag stops at its first closer, unless it nests and an opener comes first.

@@ -2,6 +2,7 @@
 
 import ./keeping { goes, is_removed }
 import ./matching { is_in_splice }
+import ./meaning/endings { next_boundary }
 import ./position { is_continuation }
 import ./scanner { Region, are_apart, are_whole }
 
@@ -47,7 +48,12 @@ fn add_blanks(edit out: Text, comment: Str, keeps_splices: Bool) {
   claim out.bytes == (old out).bytes + blanks
 
   for at, byte in comment.bytes {
+    spec rest = comment.bytes[next_boundary(comment, at)..]
+
+    invariant out.bytes + blanks_for(rest, keeps_splices) == (old out).bytes + blanks
+
     if is_continuation(byte) { continue }
+    proof first_blank(comment, at, keeps_splices)
     stays =
       byte is '\n' | '\r' | '\t' or (byte == '\\' and keeps_splices and is_in_splice(comment, at))
     out.push(if stays { byte } else { ' ' })
@@ -93,6 +99,16 @@ spec fn blanked_so_far(text: [u8], regions: [Region], keep: [Text]) -> [u8] {
   blanked_so_far(text, earlier, keep)
     + text[end_of(earlier)..last.start]
     + if goes(last, text, keep) { blanks_for(source, last.keeps_splices) } else { source }
+}
+
+// The blank for a character can be told from its first byte and the byte after that.
+proof fn first_blank(comment: Str, at: Int, keeps_splices: Bool) {
+  require 0 <= at < comment.size, comment.is_boundary(at)
+
+  spec rest = comment.bytes[next_boundary(comment, at + 1)..]
+  spec first =
+    blank_for(Int(comment[at]), comment.get(at + 1).map(next => Int(next)), keeps_splices)
+  claim blanks_for(comment.bytes[at..], keeps_splices) == [first] + blanks_for(rest, keeps_splices)
 }
 
 proof fn extend_places(before: [u8], after: [u8], source: [u8], added: [u8]) {

@@ -5,7 +5,7 @@
 import ./meaning/endings { closes }
 import ./meaning/openings { begins, opener_end }
 import ./meaning/reading { region_at }
-import ./meaning/splices { has_delimiter }
+import ./meaning/splices { has_delimiter, is_in_splice, splices_end }
 import ./rules { Block, Delimiter, Line, Quoting, Rule }
 
 // In a string like C's, a quote is escaped if an odd number of backslashes comes before it. The
@@ -17,10 +17,10 @@ pub proof fn string_ends_at_unescaped_quote(rule: Rule, text: Str, start: Size, 
   spec from = start + rule.open.size
   claim if rule.form is :string(quoting) and is_like_c(quoting, quote) {
     if region_at(rule, text, start) returns region {
-      is_unescaped(text, from, region.body_end, quote)
-        and every at in from..region.body_end { not is_unescaped(text, from, at, quote) }
+      is_unescaped(text, from, region.body_end, quoting)
+        and every at in from..region.body_end { not is_unescaped(text, from, at, quoting) }
     } else {
-      every at in from..reach(text, from, quoting) { not is_unescaped(text, from, at, quote) }
+      every at in from..reach(text, from, quoting) { not is_unescaped(text, from, at, quoting) }
     }
   }
 
@@ -43,36 +43,51 @@ spec fn reach(text: [u8], from: Int, quoting: Quoting) -> Int {
   if quoting.is_multiline { text.size } else { endings.line_end(text, from, ends_at_lone_cr: true) }
 }
 
-spec fn is_unescaped(text: [u8], from: Int, at: Int, quote: u8) -> Bool {
-  appears_at(text, [quote], at) and backslashes_before(text, from, at) % 2 == 0
+spec fn is_unescaped(text: [u8], from: Int, at: Int, quoting: Quoting) -> Bool {
+  appears_at(text, quoting.close, at)
+    and backslashes_before(text, from, at, quoting.is_spliced) % 2 == 0
 }
 
-spec fn backslashes_before(text: [u8], from: Int, at: Int) -> Int {
+// Where there are splices, these are counted as if those had been taken out.
+spec fn backslashes_before(text: [u8], from: Int, at: Int, is_spliced: Bool) -> Int {
   decreases at
   claim result >= 0
 
-  if 0 <= from < at <= text.size and text[at - 1] == '\\' {
-    1 + backslashes_before(text, from, at - 1)
-  } else {
-    0
-  }
+  if not (0 <= from < at <= text.size) { return 0 }
+  earlier = backslashes_before(text, from, at - 1, is_spliced)
+  if is_spliced and is_in_splice(text, at - 1) { return earlier }
+  if text[at - 1] == '\\' { earlier + 1 } else { 0 }
 }
 
 proof fn quotes_from(text: [u8], from: Int, at: Int, quoting: Quoting, quote: u8) {
   require 0 <= from <= at <= text.size, is_like_c(quoting, quote)
-  require at == text.size or backslashes_before(text, from, at) % 2 == 0
+  require at == text.size or backslashes_before(text, from, at, quoting.is_spliced) % 2 == 0
   decreases text.size - at
 
   spec closer = endings.string_closer(text, at, quoting)
-  claim if closer is some(end) { is_unescaped(text, from, end, quote) }
+  claim if closer is some(end) { is_unescaped(text, from, end, quoting) }
   claim every i in at..(closer else reach(text, at, quoting)) {
-    not is_unescaped(text, from, i, quote)
+    not is_unescaped(text, from, i, quoting)
   }
 
   if at < text.size and text[at] != quote {
-    next = if text[at] == '\\' { endings.character_end(text, at + 1) } else { at + 1 }
-    quotes_from(text, from, next, quoting, quote)
+    if text[at] == '\\' and not (quoting.is_spliced and is_in_splice(text, at)) {
+      hidden = splices_end(text, at + 1, quoting.is_spliced)
+      splices_keep_count(text, from, at + 1, quoting.is_spliced)
+      quotes_from(text, from, endings.character_end(text, hidden), quoting, quote)
+    } else {
+      quotes_from(text, from, at + 1, quoting, quote)
+    }
   }
+}
+
+proof fn splices_keep_count(text: [u8], from: Int, at: Int, is_spliced: Bool) {
+  require 0 <= from <= at <= text.size
+  decreases text.size - at
+  claim backslashes_before(text, from, splices_end(text, at, is_spliced), is_spliced)
+    == backslashes_before(text, from, at, is_spliced)
+
+  if at < text.size { splices_keep_count(text, from, at + 1, is_spliced) }
 }
 
 // A line comment never takes in the next line, unless its own ends with the continuation. Nor does

@@ -4,6 +4,7 @@ import ./closing
 import ./matching { after_delimiter }
 import ./meaning/openings { begins, has_opener, has_tag }
 import ./meaning/reading { NeverEnds, region_at, regions_from, regions_of, reports }
+import ./meaning/splices { delimiter_is_whole }
 import ./numbers { number_end }
 import ./opening { opening_rule, remembers, surely_opens }
 import ./position { Position, first_offset, skip_byte_order_mark }
@@ -93,7 +94,7 @@ fn read_region(rule: Rule, text: Str, start: Size) -> Region fails Unclosed {
   claim if expected succeeds { succeeds and result == expected }
   claim if expected fails problem { fails failure and reports(failure, problem, text) }
 
-  proof utf8_match(text, rule.open, start)
+  proof delimiter_is_whole(text, start, rule.open, rule.is_spliced_comment())
   keeps_splices = rule.is_spliced_comment()
   body_start = after_delimiter(text, start, rule.open, rule.is_spliced_comment())
     else panic("the rule opens here")
@@ -107,6 +108,7 @@ fn read_region(rule: Rule, text: Str, start: Size) -> Region fails Unclosed {
       (body_end, end) = closing.block_closer(text, body_start, rule.open, block)
         else fail unclosed(:comment, text, start, body_start)
 
+      proof delimiter_is_whole(text, body_end, block.close, block.is_spliced)
       Region { kind: :block_comment, start, body_start, body_end, end, keeps_splices }
     }
     :string(quoting) => {

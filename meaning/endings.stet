@@ -42,7 +42,8 @@ pub spec fn breaks_line(text: [u8], at: Int, ends_at_lone_cr: Bool) -> Bool {
 pub spec fn line_comment_end(text: [u8], from: Int, line: Line) -> Int {
   require 0 <= from <= text.size
   decreases text.size - from
-  claim from <= result <= text.size and (result == text.size or text[result] is '\n' | '\r')
+  claim from <= result <= text.size
+  claim result == text.size or breaks_line(text, result, line.ends_at_lone_cr)
 
   end = line_end(text, from, line.ends_at_lone_cr)
   if end < text.size and line.continuation is some(mark) and text[from..end].ends_with(mark) {

@@ -44,3 +44,32 @@ pub spec fn split_end(text: [u8], at: Int, part: [u8]) -> Int? {
   next = splices_end(text, at, is_spliced: true)
   if text.get(next) == part[0] { split_end(text, next + 1, part[1..]) } else { none }
 }
+
+// A delimiter begins and ends between characters, even if it's split.
+pub proof fn delimiter_is_whole(text: Str, at: Int, part: Str, is_spliced: Bool) {
+  require part.size > 0, has_delimiter(text, at, part, is_spliced)
+  claim text.is_boundary(at) and text.is_boundary(delimiter_end(text, at, part, is_spliced))
+
+  utf8_match(text, part, at)
+  if is_spliced { split_is_whole(text, at, part) }
+}
+
+proof fn split_is_whole(text: [u8], at: Int, part: [u8]) {
+  require is_utf8(text), is_utf8(part), text.is_boundary(at)
+  decreases part.size
+  claim if split_end(text, at, part) is some(end) { text.is_boundary(end) }
+
+  next = splices_end(text, at, is_spliced: true)
+  if part.size > 0 and split_end(text, at, part) is not none {
+    // No splice comes inside a character.
+    width = utf8_width(part[0])
+    utf8_rest(part)
+    prove text.is_boundary(next + width)
+    prove every i in next + 1..next + width { text[i] >= 128 }
+    prove split_end(text, at, part) == split_end(text, next + width, part[width..]) by {
+      unfold split_end(text, at, part) 4
+    }
+
+    split_is_whole(text, next + width, part[width..])
+  }
+}
