@@ -124,9 +124,13 @@ A definition could share a mistake with the code, so these are proved too, in ot
 - A string that ends with `"`, `'` or a backtick, and whose only escape is a backslash, ends at the
   first such quote that follows an even number of backslashes, leaving out splices if it `is_spliced`.
   It's only refused if there's none, or, where it may not span lines, none on its first line.
+- An apostrophe is never refused. It opens a literal that ends in that same way, or else there's no
+  such quote on its line and it hides nothing.
 - A line comment runs to a line break or the end of the text, and takes in a line break only straight
   after its continuation. With `ends_at_lone_cr: false`, a lone CR doesn't count as one.
 - A block comment without a tag stops at its first closer, unless it nests and an opener comes first.
+- Where a comment's rule `is_spliced`, a delimiter like `*/` matches if and only if nothing but splices
+  lies between its two characters.
 - Deleting leaves the same words and as many lines as putting a space in place of each comment would.
   So it never joins, splits or loses a word, even if a backslash splices two lines as in C. A word is
   a run of anything but ASCII whitespace.
@@ -135,7 +139,8 @@ A definition could share a mistake with the code, so these are proved too, in ot
 - That the definitions say what this page and NOTES.md do, and that `Rule.line_comment` and the like
   make the rule that they describe. Random tables, tags, markers and texts, some with a byte order
   mark, are compared with a separate plain model (tests/).
-- The three languages' tables, on random programs written from each language's grammar.
+- The three languages' tables, and that what `Rule.digit_separator` takes for a number is one in C.
+  They're tried on random programs written from each language's grammar.
 - Removing stars, the wording of the failure's message and the demo.
 - That another project can use the package. test/new_project.sh adds it to a new one, and there
   releases and runs this page's first example, the demo, and each call, table and kind of rule.

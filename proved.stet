@@ -5,7 +5,7 @@
 import ./meaning/endings { closes }
 import ./meaning/openings { begins, opener_end }
 import ./meaning/reading { region_at }
-import ./meaning/splices { has_delimiter, is_in_splice, splices_end }
+import ./meaning/splices { delimiter_end, has_delimiter, is_in_splice, splices_end }
 import ./rules { Block, Delimiter, Line, Quoting, Rule }
 
 // In a string like C's, a quote is escaped if an odd number of backslashes comes before it. The
@@ -26,6 +26,28 @@ pub proof fn string_ends_at_unescaped_quote(rule: Rule, text: Str, start: Size, 
 
   if rule.form is :string(quoting) and is_like_c(quoting, quote) {
     quotes_from(text, from, from, quoting, quote)
+  }
+}
+
+// An apostrophe is never refused. It hides all that's before the next unescaped quote, and so any
+// marker there. Or else it hides nothing, and then its line has no such quote.
+pub proof fn apostrophe_hides_just_its_constant(rule: Rule, text: Str, start: Size) {
+  require begins(rule, text, start)
+
+  spec from = start + rule.open.size
+  claim if rule.form is :apostrophe(quoting) and is_like_c(quoting, '\'') {
+    region_at(rule, text, start) returns region
+      and if region.end == from {
+        every at in from..reach(text, from, quoting) { not is_unescaped(text, from, at, quoting) }
+      } else {
+        region.end == region.body_end + 1
+          and is_unescaped(text, from, region.body_end, quoting)
+          and every at in from..region.body_end { not is_unescaped(text, from, at, quoting) }
+      }
+  }
+
+  if rule.form is :apostrophe(quoting) and is_like_c(quoting, '\'') {
+    quotes_from(text, from, from, quoting, '\'')
   }
 }
 
@@ -154,4 +176,38 @@ proof fn unnested_from(text: [u8], from: Int, closer: Int, open: [u8], block: Bl
   }
 
   if from < text.size { unnested_from(text, from + 1, closer, open, block) }
+}
+
+// A spliced rule finds a delimiter like C's wherever its two characters have only splices between
+// them, however many, and nowhere else.
+pub proof fn only_splices_split_a_delimiter(text: [u8], part: [u8], first: Size, second: Size) {
+  require part.size == 2, every byte in part { byte is not '\\' | '\n' | '\r' }
+  require first < second < text.size
+
+  spec is_found = has_delimiter(text, first, part, is_spliced: true)
+    and delimiter_end(text, first, part, is_spliced: true) == second + 1
+  claim is_found
+    == (text[first] == part[0] and text[second] == part[1] and are_splices(text, first + 1, second))
+
+  if text[first] == part[0] and text[second] == part[1] { splices_from(text, first + 1, second) }
+}
+
+spec fn are_splices(text: [u8], from: Int, to: Int) -> Bool {
+  decreases text.size - from
+
+  if from >= to { return from == to }
+  if appears_at(text, "\\\r\n", from) { return are_splices(text, from + 3, to) }
+  (appears_at(text, "\\\n", from) or appears_at(text, "\\\r", from))
+    and are_splices(text, from + 2, to)
+}
+
+proof fn splices_from(text: [u8], from: Int, to: Int) {
+  require 0 <= from <= text.size, 0 <= to < text.size, not is_in_splice(text, to)
+  require text.get(from) == '\\' or not is_in_splice(text, from)
+  decreases text.size - from
+  claim are_splices(text, from, to) == (splices_end(text, from, is_spliced: true) == to)
+
+  if is_in_splice(text, from) {
+    splices_from(text, from + if appears_at(text, "\\\r\n", from) { 3 } else { 2 }, to)
+  }
 }
