@@ -34,8 +34,6 @@ pub fn number_end(text: [u8], from: Size, is_spliced: Bool) -> Size {
   claim result == words.number_end(text, from, is_spliced)
 
   for at in from..text.size {
-    invariant words.number_end(text, at, is_spliced) == words.number_end(text, from, is_spliced)
-
     if is_spliced and is_in_splice(text, at) { continue }
     if not (is_word_byte(text[at]) or text[at] == '.' or is_inner_quote(text, at)) { return at }
   }

@@ -108,7 +108,6 @@ fn read_region(rule: Rule, text: Str, start: Size) -> Region fails Unclosed {
       (body_end, end) = closing.block_closer(text, body_start, rule.open, block)
         else fail unclosed(:comment, text, start, body_start)
 
-      proof delimiter_is_whole(text, body_end, block.close, block.is_spliced)
       Region { kind: :block_comment, start, body_start, body_end, end, keeps_splices }
     }
     :string(quoting) => {

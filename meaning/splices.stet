@@ -65,10 +65,7 @@ proof fn split_is_whole(text: [u8], at: Int, part: [u8]) {
     width = utf8_width(part[0])
     utf8_rest(part)
     prove text.is_boundary(next + width)
-    prove every i in next + 1..next + width { text[i] >= 128 }
-    prove split_end(text, at, part) == split_end(text, next + width, part[width..]) by {
-      unfold split_end(text, at, part) 4
-    }
+    prove split_end(text, at, part) == split_end(text, next + width, part[width..])
 
     split_is_whole(text, next + width, part[width..])
   }
