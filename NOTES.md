@@ -49,8 +49,8 @@ None.
 - In C, a quote that touches the word before it opens a constant if it's closed on its line, which a
   splice continues. A word is made of letters, digits, `_` and characters beyond ASCII.
 - A number begins with a digit that begins a word, and runs on over words and dots. A quote is inside
-  it if it's directly between a word's character and an ASCII letter, a digit or `_`. So `1'//'` ends
-  with a constant.
+  it if it's directly between one of those and an ASCII letter, a digit or `_`. So `1'//'` ends with
+  a constant. A prefix such as `L'` counts wherever it begins a word, even after a number's dot.
 - A tag is the longest run of its characters. If its `open_end` doesn't follow, the rule doesn't open.
 - Stars are decorative if they lengthen a delimiter, fill a line, surround a one-line title, or form
   the right side of a box. So are those that begin a comment's later lines, if the first of those

@@ -132,7 +132,7 @@ test "a quote that's closed on its line opens a C constant, whatever word it tou
 }
 
 test "a quote inside a C number opens nothing" {
-  code = each("n = 0xAB'CD'EF;", "0x1.a'bp+1'0", ".5'0", "1.e1'0", "0xA\\\nB'C\\\nD'EF")
+  code = each("n = 0xAB'CD'EF;", "0x1.a'bp+1'0", ".5'0", "1.e1'0", "1.'0", "0xA\\\nB'C\\\nD'EF")
   expect deleted_c(code + "// it's") == code
 }
 

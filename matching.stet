@@ -1,8 +1,6 @@
-// Says what lies at an offset: a delimiter, a splice or the end of a word.
+// Says what lies at an offset: a delimiter, a splice or part of a word.
 
 import ./meaning/splices
-import ./meaning/words
-import ./position { skip_byte_order_mark }
 
 pub fn has_at(text: [u8], at: Size, part: [u8]) -> Bool {
   require at <= text.size
@@ -57,13 +55,6 @@ pub fn is_in_splice(text: [u8], at: Size) -> Bool {
     '\n' => text[..at].ends_with(`\`) or text[..at].ends_with("\\\r")
     else => false
   }
-}
-
-pub fn touches_word(text: [u8], at: Size) -> Bool {
-  require at <= text.size
-  claim result == words.touches_word(text, at)
-
-  at > skip_byte_order_mark(text) and is_word_byte(text[at - 1])
 }
 
 pub fn is_word_byte(byte: u8) -> Bool {

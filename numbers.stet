@@ -1,6 +1,6 @@
 // Tells a quote inside a number, as in 0xAB'CD, from one that follows a name.
 
-import ./matching { is_in_splice, is_word_byte, touches_word }
+import ./matching { is_in_splice, is_word_byte }
 import ./meaning/words
 
 // Whether the code before `end` ends in a number, which is a run of letters, digits and dots with a
@@ -35,18 +35,21 @@ pub fn number_end(text: [u8], from: Size, is_spliced: Bool) -> Size {
 
   for at in from..text.size {
     if is_spliced and is_in_splice(text, at) { continue }
-    if not (is_word_byte(text[at]) or text[at] == '.' or is_inner_quote(text, at)) { return at }
+    if not (is_number_byte(text[at]) or is_inner_quote(text, at)) { return at }
   }
 
   text.size
 }
 
-// A quote between a word and a letter or a digit.
+// A quote with what could be the two parts of a number directly on either side.
 pub fn is_inner_quote(text: [u8], at: Size) -> Bool {
   require at <= text.size
   claim result == words.is_inner_quote(text, at)
 
   text.get(at) == '\''
-    and touches_word(text, at)
+    and at > 0
+    and is_number_byte(text[at - 1])
     and text.get(at + 1) is some('a'..='z' | 'A'..='Z' | '0'..='9' | '_')
 }
+
+fn is_number_byte(byte: u8) -> Bool { is_word_byte(byte) or byte == '.' }

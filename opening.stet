@@ -1,7 +1,7 @@
 // Decides which rule, if any, opens at an offset.
 
 import ./closing { character_closer, starts_escape }
-import ./matching { after_delimiter, has_at, is_word_byte, touches_word }
+import ./matching { after_delimiter, has_at, is_word_byte }
 import ./meaning/openings { begins, counts_at, has_opener, opens_at, winner }
 import ./numbers { follows_number, is_inner_quote }
 import ./position { is_line_break, skip_byte_order_mark }
@@ -65,7 +65,7 @@ fn opens(rule: Rule, text: [u8], code_start: Size, at: Size, edit tag_end: Size)
     :line_comment(_) | :block_comment(_) | :string(_) | :escape => true
     :character(quoting) =>
       starts_escape(text, after, quoting) or character_closer(text, after, quoting) is not none
-    :apostrophe(_) => touches_word(text, at)
+    :apostrophe(_) => at > skip_byte_order_mark(text) and is_word_byte(text[at - 1])
     :digit_separator(number) =>
       is_inner_quote(text, at) and follows_number(text, code_start, at, number.is_spliced)
     :tagged_comment(tag) | :tagged_string(tag) => {

@@ -14,7 +14,8 @@ pub spec fn touches_word(text: [u8], at: Int) -> Bool {
 
 pub spec fn is_inner_quote(text: [u8], at: Int) -> Bool {
   text.get(at) == '\''
-    and touches_word(text, at)
+    and text.get(at - 1) is some(last)
+    and (is_in_word(last) or last == '.')
     and text.get(at + 1) is some(next)
     and is_in_word(next)
     and next < 128

@@ -139,7 +139,8 @@ fn width_at(text: [Char], at: Int) -> Int {
 // Where the name or the number that goes on here ends.
 fn token_end(row: Row, text: [Char], at: Int, is_number: Bool) -> Int {
   c = text.get(at) else return at
-  is_separator = c == '\'' and is_word(text[at - 1]) and text.get(at + 1).map(is_ascii_word) == true
+  is_separator =
+    c == '\'' and not is_in_splice(text, at - 1) and text.get(at + 1).map(is_ascii_word) == true
   goes_on = is_word(c)
     or (row.is_spliced and is_in_splice(text, at))
     or (is_number and (c == '.' or is_separator))
