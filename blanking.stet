@@ -26,8 +26,8 @@ pub fn blank(text: Str, regions: [Region], keep: [Text]) -> Text {
     out.add(code)
     spec before = out.bytes
     if is_removed(region, text, keep) {
-      add_blanks(edit out, source, region.keeps_splices)
-      spec blanks = blanks_for(source, region.keeps_splices)
+      add_blanks(edit out, source, region.is_spliced)
+      spec blanks = blanks_for(source, region.is_spliced)
       proof extend_places(text.bytes[..region.start], before, source, blanks)
     } else {
       out.add(source)
@@ -43,19 +43,19 @@ pub fn blank(text: Str, regions: [Region], keep: [Text]) -> Text {
 }
 
 // Tabs stay too, so that what follows keeps its column however wide a tab is drawn.
-fn add_blanks(edit out: Text, comment: Str, keeps_splices: Bool) {
-  spec blanks = blanks_for(comment, keeps_splices)
+fn add_blanks(edit out: Text, comment: Str, is_spliced: Bool) {
+  spec blanks = blanks_for(comment, is_spliced)
   claim out.bytes == (old out).bytes + blanks
 
   for at, byte in comment.bytes {
     spec rest = comment.bytes[next_boundary(comment, at)..]
 
-    invariant out.bytes + blanks_for(rest, keeps_splices) == (old out).bytes + blanks
+    invariant out.bytes + blanks_for(rest, is_spliced) == (old out).bytes + blanks
 
     if is_continuation(byte) { continue }
-    proof first_blank(comment, at, keeps_splices)
+    proof first_blank(comment, at, is_spliced)
     stays =
-      byte is '\n' | '\r' | '\t' or (byte == '\\' and keeps_splices and is_in_splice(comment, at))
+      byte is '\n' | '\r' | '\t' or (byte == '\\' and is_spliced and is_in_splice(comment, at))
     out.push(if stays { byte } else { ' ' })
   }
 }
@@ -68,16 +68,16 @@ pub spec fn keeps_places(before: [Int], after: [Int]) -> Bool {
   }
 }
 
-spec fn blanks_for(comment: [u8], keeps_splices: Bool) -> [u8] {
+spec fn blanks_for(comment: [u8], is_spliced: Bool) -> [u8] {
   chars = utf8_chars(comment)
-  range_list(0, chars.size).map(i => blank_for(chars.get(i), chars.get(i + 1), keeps_splices))
+  range_list(0, chars.size).map(i => blank_for(chars.get(i), chars.get(i + 1), is_spliced))
 }
 
-spec fn blank_for(character: Int?, next: Int?, keeps_splices: Bool) -> u8 {
+spec fn blank_for(character: Int?, next: Int?, is_spliced: Bool) -> u8 {
   if character == '\n' { return '\n' }
   if character == '\r' { return '\r' }
   if character == '\t' { return '\t' }
-  if keeps_splices and character == '\\' and (next == '\n' or next == '\r') { '\\' } else { ' ' }
+  if is_spliced and character == '\\' and (next == '\n' or next == '\r') { '\\' } else { ' ' }
 }
 
 spec fn end_of(regions: [Region]) -> Int { regions.last()?.end else 0 }
@@ -98,17 +98,16 @@ spec fn blanked_so_far(text: [u8], regions: [Region], keep: [Text]) -> [u8] {
   source = text[last.start..last.end]
   blanked_so_far(text, earlier, keep)
     + text[end_of(earlier)..last.start]
-    + if goes(last, text, keep) { blanks_for(source, last.keeps_splices) } else { source }
+    + if goes(last, text, keep) { blanks_for(source, last.is_spliced) } else { source }
 }
 
 // The blank for a character can be told from its first byte and the byte after that.
-proof fn first_blank(comment: Str, at: Int, keeps_splices: Bool) {
+proof fn first_blank(comment: Str, at: Int, is_spliced: Bool) {
   require 0 <= at < comment.size, comment.is_boundary(at)
 
   spec rest = comment.bytes[next_boundary(comment, at + 1)..]
-  spec first =
-    blank_for(Int(comment[at]), comment.get(at + 1).map(next => Int(next)), keeps_splices)
-  claim blanks_for(comment.bytes[at..], keeps_splices) == [first] + blanks_for(rest, keeps_splices)
+  spec first = blank_for(Int(comment[at]), comment.get(at + 1).map(next => Int(next)), is_spliced)
+  claim blanks_for(comment.bytes[at..], is_spliced) == [first] + blanks_for(rest, is_spliced)
 }
 
 proof fn extend_places(before: [u8], after: [u8], source: [u8], added: [u8]) {

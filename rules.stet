@@ -36,7 +36,6 @@ pub type Form =
 
 pub data Line { continuation: Delimiter?, ends_at_lone_cr: Bool, is_spliced: Bool }
 pub data Block { close: Delimiter, nests: Bool, is_spliced: Bool }
-
 pub data Number { is_spliced: Bool }
 
 pub data Quoting {

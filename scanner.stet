@@ -19,7 +19,7 @@ pub data Region {
   body_start: Size,
   body_end: Size,
   end: Size,
-  keeps_splices: Bool = false,  // Whether blanking leaves them.
+  is_spliced: Bool = false,  // It's a comment whose splices stay when it's blanked.
 } where start < body_start <= body_end <= end
 
 pub type Construct = comment | string
@@ -94,21 +94,19 @@ fn read_region(rule: Rule, text: Str, start: Size) -> Region fails Unclosed {
   claim if expected succeeds { succeeds and result == expected }
   claim if expected fails problem { fails failure and reports(failure, problem, text) }
 
-  proof delimiter_is_whole(text, start, rule.open, rule.is_spliced_comment())
-  keeps_splices = rule.is_spliced_comment()
-  body_start = after_delimiter(text, start, rule.open, rule.is_spliced_comment())
-    else panic("the rule opens here")
-
+  is_spliced = rule.is_spliced_comment()
+  proof delimiter_is_whole(text, start, rule.open, is_spliced)
+  body_start = after_delimiter(text, start, rule.open, is_spliced) else panic("the rule opens here")
   match rule.form {
     :line_comment(line) => {
       end = closing.line_comment_end(text, body_start, line)
-      Region { kind: :line_comment, start, body_start, body_end: end, end, keeps_splices }
+      Region { kind: :line_comment, start, body_start, body_end: end, end, is_spliced }
     }
     :block_comment(block) => {
       (body_end, end) = closing.block_closer(text, body_start, rule.open, block)
         else fail unclosed(:comment, text, start, body_start)
 
-      Region { kind: :block_comment, start, body_start, body_end, end, keeps_splices }
+      Region { kind: :block_comment, start, body_start, body_end, end, is_spliced }
     }
     :string(quoting) => {
       body_end = closing.string_closer(text, body_start, quoting)

@@ -34,11 +34,11 @@ pub spec fn region_at(rule: Rule, text: [u8], start: Int) -> Region fails NeverE
   claim if succeeds { result.start == start and result.end <= text.size }
 
   after = opener_end(rule, text, start)
-  keeps_splices = is_spliced_comment(rule)
+  is_spliced = is_spliced_comment(rule)
   match rule.form {
     :line_comment(line) => {
       end = endings.line_comment_end(text, after, line)
-      Region { kind: :line_comment, start, body_start: after, body_end: end, end, keeps_splices }
+      Region { kind: :line_comment, start, body_start: after, body_end: end, end, is_spliced }
     }
     :escape => {
       end = endings.character_end(text, after)
@@ -49,7 +49,7 @@ pub spec fn region_at(rule: Rule, text: [u8], start: Int) -> Region fails NeverE
         else fail NeverEnds { construct: :comment, start, body_start: after }
 
       end = endings.closer_end(text, body_end, block)
-      Region { kind: :block_comment, start, body_start: after, body_end, end, keeps_splices }
+      Region { kind: :block_comment, start, body_start: after, body_end, end, is_spliced }
     }
     :string(quoting) =>
       closed(:string, start, after, endings.string_closer(text, after, quoting), quoting.close.size)
