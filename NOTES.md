@@ -21,7 +21,7 @@ None.
 - Tables don't describe interpolation. A string ends at its first unescaped closer, even one inside
   interpolated code.
 - A result needn't read the same when it's scanned again, where an opener has a placement or ends in
-  a space.
+  a space, or where a table has character literals.
 - A line ends at LF, CR LF or a lone CR. A byte order mark is kept, takes no column, and isn't a
   token that deleting has to keep apart from the next.
 - A line comment's line break isn't part of it. Deleting a block comment deletes the line breaks in

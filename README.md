@@ -97,7 +97,7 @@ from input, check each with `Opener.of(text)` or `Delimiter.of(text)`, which ret
 - Blanking never adds a backslash. So inside a C `#define`, a comment's line break that has none ends
   the macro there. Delete such a comment instead.
 - `c()` misreads these, and may then remove code or leave a comment:
-  - A splice inside a number, or inside a literal's prefix such as `u8R"`.
+  - A splice inside a number, next to one of its quotes, or in a literal's prefix such as `u8R"`.
   - Trigraphs, such as `??/` for a backslash.
   - A backslash with spaces before its line break, which GCC and C++23 take for a splice.
   - A marker in a header's name, as in `#include <a//b.h>`.
@@ -124,8 +124,8 @@ A definition could share a mistake with the code, so these are proved too, in ot
 - A string that ends with `"`, `'` or a backtick, and whose only escape is a backslash, ends at the
   first such quote that follows an even number of backslashes, leaving out splices if it `is_spliced`.
   It's only refused if there's none, or, where it may not span lines, none on its first line.
-- An apostrophe is never refused. It opens a literal that ends in that same way, or else there's no
-  such quote on its line and it hides nothing.
+- `Rule.apostrophe` never refuses a quote. The literal that it opens ends in that same way, or else
+  there's no such quote on its line and it hides nothing.
 - A line comment runs to a line break or the end of the text, and takes in a line break only straight
   after its continuation. With `ends_at_lone_cr: false`, a lone CR doesn't count as one.
 - A block comment without a tag stops at its first closer, unless it nests and an opener comes first.
