@@ -4,22 +4,40 @@
 None.
 
 ## Rules that must always hold
-1. A comment marker inside a string or a character constant is never treated as a comment.
+1. A comment marker inside a string's own text, a character constant or a regular expression is
+   never treated as a comment. Those come back exactly as they were, at any depth.
 2. Blanking keeps every other character on its original line and column.
 3. Deleting a comment never joins the tokens on either side into one.
 4. Nothing but comments is ever removed, and no comment is left behind unless I asked to keep it.
-   A splice that blanking leaves doesn't count as a comment left behind.
+   That goes for interpolated code too. A splice that blanking leaves doesn't count as a comment
+   left behind.
 5. A comment that bears my marker is kept exactly as it was.
-6. An unclosed comment or string is reported where it began.
+6. An unclosed comment or string is reported where it began. It's the innermost one that's open where
+   reading fails, and for an interpolation that never closes, that's its string.
 7. A new project that adds the package as README.md says can build and run with all that README.md
    offers.
 8. README.md's first example prints exactly what it shows, in such a project.
-9. Time grows in step with the text, even a long run of splices or of digits and quotes.
+9. Time grows in step with the text, even a long run of splices or of digits and quotes. No depth of
+   nesting crashes a call.
 
 ## Other rules
 - A text with an unclosed comment or string gives no partial result. The call fails at the first one.
-- Tables don't describe interpolation. A string ends at its first unescaped closer, even one inside
-  interpolated code.
+- Interpolated code is read by the whole table, and may span lines even if its string may not. Each
+  bracket in it needs its own closer, and neither counts inside a comment or a literal.
+- In a string's own text, its closer is looked for first, then its interpolation's opener, then an
+  escape. Splices split none of an interpolation's delimiters.
+- In interpolated code, the closer counts unless a rule with a longer opener opens there. The bracket
+  counts only where neither does, so `{-` may open a comment. Like an opener, neither may begin with
+  whitespace.
+- A `/` where no other rule opens begins a regular expression, if the table has them, unless the last
+  thing before it is a literal that has ended, `)`, `]`, `.`, `++`, `--`, or a word other than a
+  keyword that isn't directly after a `.`. Whitespace and comments are passed over.
+- There, a word is a run of letters, digits, `_`, `$` and characters beyond ASCII. Only the last
+  characters count, so `+++` ends in `++` and `...` in `.`. A keyword is directly after a `.` only if
+  nothing is between them, not even a space or a comment.
+- A regular expression ends at the next `/` outside a class, which runs from `[` to the next `]`. A
+  backslash hides any character but a line break. One that isn't closed on its line is an unclosed
+  string whose opener is `/`. Its flags are code.
 - A result needn't read the same when it's scanned again, where an opener has a placement or ends in
   a space, or where a table has character literals.
 - A line ends at LF, CR LF or a lone CR. A byte order mark is kept, takes no column, and isn't a
@@ -32,15 +50,18 @@ None.
   an LF and become one line break with it, a space is left between them.
 - Deleting leaves a space where a token would touch anything but whitespace. A literal or a kept
   comment is a token even if it ends in whitespace, and so is a line splice (a backslash and a line
-  break). It also leaves one between a backslash and whitespace, which that could otherwise escape.
+  break). So are an interpolation's opener and closer. It also leaves one between a backslash and
+  whitespace, which that could otherwise escape.
 - Markers are case-sensitive, and each line comment is judged alone. An empty marker keeps every
-  comment. A `#!` line is a comment like any other, unless `#!` is a marker.
+  comment. Where `#` opens a comment, a `#!` line is one like any other, unless `#!` is a marker. In
+  JavaScript it's code.
 - A comment's source has a split delimiter as it was written, and markers are looked for in that. So
   does the `opener` of an `Unclosed`. An extracted text leaves out the whole delimiter.
 - Where a rule `is_spliced`, a splice's backslash or line break is never part of a comment's
   delimiter. A string's own delimiters and escapes can't be split.
 - A string that may not span lines is unclosed at its first unescaped line break.
-- An unclosed nest of comments is reported at the outermost opener. Quotes mean nothing in a comment.
+- A nest of comments is one comment, so an unclosed one is reported at its outermost opener, even in
+  interpolated code. Quotes mean nothing in a comment.
 - A closer is looked for before an escape or a nested opener, and a closer with no opener is code.
 - Where several of a string's escapes match, the one that's listed first counts.
 - An opener's tag and `open_end` don't count toward its length, when the longest is chosen.
