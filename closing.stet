@@ -4,7 +4,7 @@
 // start of a character.
 
 import ./matching { after_delimiter, after_splices, has_at, is_in_splice }
-import ./meaning/endings { closer_end, closes }
+import ./meaning/endings { closer_end, closes, opens_code }
 import ./position { is_continuation, is_line_break }
 import ./rules { Block, Line, Quoting, Tag }
 
@@ -102,15 +102,20 @@ pub fn block_closer(text: [u8], from: Size, open: [u8], block: Block) -> (Size, 
   none
 }
 
-// Where a string's closer begins.
-pub fn string_closer(text: [u8], from: Size, quoting: Quoting) -> Size? {
+// Where a string's closer begins, or its interpolation's opener if that comes first.
+pub fn string_closer(text: [u8], from: Size, quoting: Quoting, code_opener: [u8]? = none) -> Size? {
   require from <= text.size
-  claim if result is some(closer) { from <= closer and appears_at(text, quoting.close, closer) }
-  claim result == endings.string_closer(text, from, quoting)
+  claim if result is some(closer) {
+    from <= closer
+      and (appears_at(text, quoting.close, closer) or opens_code(text, closer, code_opener))
+  }
+
+  claim result == endings.string_closer(text, from, quoting, code_opener)
 
   var at = from
   while at < text.size {
-    invariant endings.string_closer(text, at, quoting) == endings.string_closer(text, from, quoting)
+    invariant endings.string_closer(text, at, quoting, code_opener)
+      == endings.string_closer(text, from, quoting, code_opener)
 
     if quoting.is_spliced and is_in_splice(text, at) {
       at += 1
@@ -119,6 +124,8 @@ pub fn string_closer(text: [u8], from: Size, quoting: Quoting) -> Size? {
       is_doubled = quoting.escapes.has(quoting.close) and has_at(text, after, quoting.close)
       if not is_doubled { return at }
       at = after + quoting.close.size
+    } else if code_opener is some(opener) and has_at(text, at, opener) {
+      return at
     } else if quoting.escapes.first_where(each => has_at(text, at, each)) is some(escape) {
       at = after_character(text, after_splices(text, at + escape.size, quoting.is_spliced))
     } else if is_line_break(text[at]) and not quoting.is_multiline {

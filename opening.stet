@@ -62,7 +62,7 @@ fn opens(rule: Rule, text: [u8], code_start: Size, at: Size, edit tag_end: Size)
   if not is_placed(rule.placement, text, code_start, at) { return false }
 
   match rule.form {
-    :line_comment(_) | :block_comment(_) | :string(_) | :escape => true
+    :line_comment(_) | :block_comment(_) | :string(_) | :interpolated(_) | :escape => true
     :character(quoting) =>
       starts_escape(text, after, quoting) or character_closer(text, after, quoting) is not none
     :apostrophe(_) => at > skip_byte_order_mark(text) and is_word_byte(text[at - 1])
@@ -99,7 +99,7 @@ fn is_first_column(text: [u8], at: Size) -> Bool {
 pub spec fn surely_opens(rule: Rule, text: [u8], at: Int) -> Bool {
   has_opener(rule, text, at)
     and rule.placement is :anywhere
-    and rule.form is :line_comment(_) | :block_comment(_) | :string(_) | :escape
+    and rule.form is :line_comment(_) | :block_comment(_) | :string(_) | :interpolated(_) | :escape
 }
 
 // If the rule's tag began here and reached as far as `tag_end`, it would end there.

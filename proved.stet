@@ -86,7 +86,7 @@ proof fn quotes_from(text: [u8], from: Int, at: Int, quoting: Quoting, quote: u8
   require at == text.size or backslashes_before(text, from, at, quoting.is_spliced) % 2 == 0
   decreases text.size - at
 
-  spec closer = endings.string_closer(text, at, quoting)
+  spec closer = endings.string_closer(text, at, quoting, none)
   claim if closer is some(end) { is_unescaped(text, from, end, quoting) }
   claim every i in at..(closer else reach(text, at, quoting)) {
     not is_unescaped(text, from, i, quoting)

@@ -27,6 +27,7 @@ pub type Form =
   | line_comment(Line)
   | block_comment(Block)
   | string(Quoting)
+  | interpolated(Interpolated)
   | tagged_comment(Tag)
   | tagged_string(Tag)
   | character(Quoting)
@@ -44,6 +45,12 @@ pub data Quoting {
   is_multiline: Bool,
   is_spliced: Bool = false,
 }
+
+// Code inside a string, which lies between `open` and `close`. Each `bracket` in that code needs
+// its own `close`. Those two are read as code, so like an opener they can't begin with whitespace.
+pub data Interpolation { open: Delimiter, close: Opener, bracket: Opener }
+
+pub data Interpolated { quoting: Quoting, interpolation: Interpolation }
 
 // Delimiters with a part that the writer chooses, and has to repeat at the end. The text opens with
 // the rule's opener, the tag and `open_end`, and closes with `close`, the same tag and `close_end`.
@@ -77,14 +84,20 @@ pub fn Rule.block_comment(
 // A string. Each escape hides the character after it, which may be a line break. To say that a
 // doubled closer doesn't end the string, as in SQL, list the closer as an escape. If it
 // `is_spliced`, splices in its body are passed over, even between an escape and what that hides.
+// The code in an `interpolation` is read by the whole table, and may always span lines.
 pub fn Rule.string(
   take open: Opener,
   take close: Delimiter,
   take escapes: List<Delimiter>,
   is_multiline: Bool = false,
   is_spliced: Bool = false,
+  take interpolation: Interpolation? = none,
 ) -> Rule {
-  Rule { open, form: :string(Quoting { close, escapes, is_multiline, is_spliced }) }
+  quoting = Quoting { close, escapes, is_multiline, is_spliced }
+  match take interpolation {
+    some(code) => Rule { open, form: :interpolated(Interpolated { quoting, interpolation: code }) }
+    none => Rule { open, form: :string(quoting) }
+  }
 }
 
 // A string that has no escapes, and may have many lines.

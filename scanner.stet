@@ -1,18 +1,20 @@
 // Finds the comments and literals of a text, in one pass from left to right.
 
 import ./closing
-import ./matching { after_delimiter }
+import ./matching { after_delimiter, has_at }
 import ./meaning/openings { begins, has_opener, has_tag }
 import ./meaning/reading { NeverEnds, region_at, regions_from, regions_of, reports }
 import ./meaning/splices { delimiter_is_whole }
+import ./nesting { Nest, is_nest }
 import ./numbers { number_end }
 import ./opening { opening_rule, remembers, surely_opens }
 import ./position { Position, first_offset, skip_byte_order_mark }
-import ./rules { Rule, Tag }
+import ./rules { Interpolated, Rule, Tag }
 
 pub type Kind = line_comment | block_comment | literal
 
-// A comment or a literal, by its offsets. Its body is what lies between its delimiters.
+// A comment or a literal, by its offsets. Its body is what lies between its delimiters. A string
+// with code in it is several literals, which take in the openers and closers of its interpolations.
 pub data Region {
   kind: Kind,
   start: Size,
@@ -20,6 +22,7 @@ pub data Region {
   body_end: Size,
   end: Size,
   is_spliced: Bool = false,  // It's a comment whose splices stay when it's blanked.
+  opens_code: Bool = false,  // It's a piece of a string, and ends with an interpolation's opener.
 } where start < body_start <= body_end <= end
 
 pub type Construct = comment | string
@@ -34,16 +37,28 @@ Unclosed is Shown {
   }
 }
 
-// `may_open` says which bytes begin an opener, so that most code is passed over without trying any
-// rule.
+// `may_open` says which bytes begin an opener, or an interpolation's closer or bracket, so that
+// most code is passed over without trying any rule.
 pub type Scanner { pub readonly rules: List<Rule>, may_open: [Bool; 256] }
   claim every rule in @rules { @may_open[rule.open[0]] }
+  claim every rule in @rules {
+    if rule.form is :interpolated(string) {
+      @may_open[string.interpolation.close[0]] and @may_open[string.interpolation.bracket[0]]
+    }
+  }
 
 pub fn Scanner.new(take rules: List<Rule>) -> Scanner {
   claim identical(result.rules, old rules)
 
   var may_open = [false; 256]
-  for rule in rules { may_open[rule.open[0]] = true }
+  for rule in rules {
+    may_open[rule.open[0]] = true
+    if rule.form is :interpolated(string) {
+      may_open[string.interpolation.close[0]] = true
+      may_open[string.interpolation.bracket[0]] = true
+    }
+  }
+
   Scanner { rules, may_open }
 }
 
@@ -64,25 +79,57 @@ pub fn Scanner.scan(self, text: Str) -> List<Region> fails Unclosed {
   claim if succeeds { misses_nothing(result, @rules, text, text.size) }
   claim terminates
 
-  var regions = List<Region>(), code_start = skip_byte_order_mark(text)
+  var regions = List<Region>(), nests = List<Nest>(), code_start = skip_byte_order_mark(text)
   var at = code_start, tag_ends: List<Size> = List.filled(@rules.size, 0)
   while at < text.size {
-    spec rest = regions_from(@rules, text, code_start, at)
+    spec rest = regions_from(@rules, text, regions, nests, at)
 
-    invariant if whole succeeds { rest succeeds and whole == regions + rest }
+    invariant code_start == reading.code_start(text, regions)
+    invariant every nest in nests {
+      is_nest(nest, @rules)
+        and begins(@rules[nest.rule], text, nest.start)
+        and first_offset(text) <= nest.start
+    }
+
+    invariant if whole succeeds { rest succeeds and whole == rest }
     invariant if whole fails problem { rest fails problem }
 
-    if @may_open[text[at]]
-        and opening_rule(@rules, text, code_start, at, edit tag_ends) is some(index) {
+    if not @may_open[text[at]] {
+      at += 1
+      continue
+    }
+
+    opening = opening_rule(@rules, text, code_start, at, edit tag_ends)
+    if nests.last() is some(nest) and nest.closes_at(@rules, text, at, rival: opening) {
+      string = nest.string(@rules)
+      after = at + string.interpolation.close.size
+      if nest.is_bracket {
+        _ = nests.pop()
+        at = after
+        continue
+      }
+
+      piece = read_piece(string, text, at, after) else fail unclosed_nest(nest, @rules, text)
+      if not piece.opens_code { _ = nests.pop() }
+      regions.push(piece)
+      code_start = piece.end
+      at = piece.end
+    } else if opening is some(index) {
       region = read_region(@rules[index], text, at)
+      if region.opens_code { nests.push(Nest { rule: index, start: at }) }
       regions.push(region)
       code_start = region.end
       at = region.end
+    } else if nests.last() is some(nest)
+        and has_at(text, at, nest.string(@rules).interpolation.bracket) {
+      at += nest.string(@rules).interpolation.bracket.size
+      nests.push(Nest { ..nest, is_bracket: true })
     } else {
       at += 1
     }
   }
 
+  if nests.last() is some(nest) { fail unclosed_nest(nest, @rules, text) }
   regions
 }
 
@@ -114,6 +161,8 @@ fn read_region(rule: Rule, text: Str, start: Size) -> Region fails Unclosed {
 
       Region { kind: :literal, start, body_start, body_end, end: body_end + quoting.close.size }
     }
+    :interpolated(string) => read_piece(string, text, start, body_start)
+      else fail unclosed(:string, text, start, body_start)
     :character(quoting) => {
       body_end = closing.character_closer(text, body_start, quoting)
         else fail unclosed(:string, text, start, body_start)
@@ -133,6 +182,20 @@ fn read_region(rule: Rule, text: Str, start: Size) -> Region fails Unclosed {
     :tagged_comment(tag) => read_tagged(:comment, tag, text, start, body_start)
     :tagged_string(tag) => read_tagged(:string, tag, text, start, body_start)
   }
+}
+
+// Reads a string's own text, as far as its closer or its next interpolation.
+fn read_piece(string: Interpolated, text: Str, start: Size, body_start: Size) -> Region? {
+  proved require first_offset(text) <= start < body_start <= text.size
+  proved require text.is_boundary(start), text.is_boundary(body_start)
+  claim if result is some(piece) { piece.end <= text.size and is_whole(piece, text) }
+  claim result == reading.piece_at(string, text, start, body_start)
+
+  code_opener = string.interpolation.open.bytes
+  body_end = try closing.string_closer(text, body_start, string.quoting, code_opener)
+  opens_code = not has_at(text, body_end, string.quoting.close)
+  end = body_end + if opens_code { code_opener.size } else { string.quoting.close.size }
+  Region { kind: :literal, start, body_start, body_end, end, opens_code }
 }
 
 fn unquoted_literal(start: Size, body_start: Size, end: Size) -> Region {
@@ -173,6 +236,14 @@ fn unclosed(construct: Construct, text: Str, start: Size, body_start: Size) -> U
 
   position = Position.start_of(text).moved_to(text, start)
   Unclosed { construct, opener: text[start..body_start], position }
+}
+
+fn unclosed_nest(nest: Nest, rules: [Rule], text: Str) -> Unclosed {
+  proved require is_nest(nest, rules), first_offset(text) <= nest.start
+  proved require begins(rules[nest.rule], text, nest.start)
+  claim reports(result, reading.never_ends(nest, rules), text)
+
+  unclosed(:string, text, nest.start, nest.start + rules[nest.rule].open.size)
 }
 
 // The regions are inside the text and in order, and no two of them share a byte.

@@ -1,5 +1,5 @@
 import ./position { Position }
-import ./rules { Placement, Rule, Tag }
+import ./rules { Interpolation, Placement, Rule, Tag }
 
 // Shows each comment in ‹ › and each literal in « ».
 fn marked(take rules: List<Rule>, text: Str) -> Text {
@@ -153,4 +153,65 @@ test "an opener that's made of tag characters counts after one" {
   tag = Tag { chars: ascii_set_where(c => c != '('), open_end: "(", close: ")", close_end: `"` }
   rules: List<Rule> = [Rule.line_comment("//"), Rule.tagged_string(`R"`, tag)]
   expect marked(rules, `x=R"(//)"`) == `x=«R"(//)"»`
+}
+
+fn in_swift(text: Str) -> Text {
+  rules: List<Rule> = [
+    Rule.line_comment("//"),
+    Rule.block_comment("/*", "*/", nests: true),
+    Rule.string(`"`, `"`, [`\`], interpolation: Interpolation {
+      open: `\(`,
+      close: ")",
+      bracket: "(",
+    }),
+  ]
+
+  marked(rules, text) catch e { "{e}" }
+}
+
+test in_swift {
+  `"//\(a/**/)//\(b)" //` => `«"//\(»a‹/**/›«)//\(»b«)"» ‹//›`
+  `"\("\("//")")"`        => `«"\(»«"\(»«"//"»«)"»«)"»`
+  `"\(f((a))/**/)/**/"`   => `«"\(»f((a))‹/**/›«)/**/"»`
+  `"\("(" /* ( */)" )`    => `«"\(»«"("» ‹/* ( */›«)"» )`
+  "\"\\(\")\" // )\n)\""  => "«\"\\(»«\")\"» ‹// )›\n«)\"»"
+  `"\\(/**/" ( "\()"`     => `«"\\(/**/"» ( «"\(»«)"»`
+  `a "\(b) \(f(c)`        => `line 1, column 3: the string that begins with " isn't closed`
+  "a \"\\(\nb)\n\""       => `line 1, column 3: the string that begins with " isn't closed`
+  `"\("\(a`               => `line 1, column 4: the string that begins with " isn't closed`
+  `"\("\(a)"`             => `line 1, column 1: the string that begins with " isn't closed`
+  `"\(/* /* )"`           => "line 1, column 4: the comment that begins with /* isn't closed"
+}
+
+fn quoted_with(take open: Text, take close: Text, take bracket: Text) -> Rule {
+  Rule.string("'", "'", [], interpolation: Interpolation { open, close, bracket })
+}
+
+test "a string's closer is looked for before its interpolation's opener" {
+  expect marked([quoted_with("'(", ")", "(")], "'a'(b)") == "«'a'»(b)"
+}
+
+test "a comment may begin with an interpolation's bracket" {
+  rules: List<Rule> = [quoted_with("$(", ")", "("), Rule.block_comment("(*", "*)")]
+  expect marked(rules, "'$((* a *)(b))'") == "«'$(»‹(* a *)›(b)«)'»"
+}
+
+test "an interpolation's closer only gives way to a longer opener" {
+  rules: List<Rule> = [
+    quoted_with("<%", "%>", "<%"),
+    Rule.line_comment("%"),
+    Rule.line_comment("%>"),
+    Rule.block_comment("%>>", "<<"),
+  ]
+
+  expect marked(rules, "'<%%>> a <<%>' % b") == "«'<%»‹%>> a <<›«%>'» ‹% b›"
+}
+
+test "only the innermost interpolation's closer and bracket count" {
+  square = Interpolation { open: "$[", close: "]", bracket: "[" }
+  rules: List<Rule> = [
+    quoted_with("$(", ")", "("),
+    Rule.string("<", ">", [], interpolation: square),
+  ]
+  expect marked(rules, "'$([<$[)(]>)'") == "«'$(»[«<$[»)(«]>»«)'»"
 }

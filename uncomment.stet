@@ -19,6 +19,7 @@ import ./scanner { Scanner }
 pub type Rule = rules.Rule
 
 pub type Tag = rules.Tag
+pub type Interpolation = rules.Interpolation
 pub type Placement = rules.Placement
 pub type Opener = rules.Opener
 pub type Delimiter = rules.Delimiter

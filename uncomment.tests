@@ -102,11 +102,33 @@ test "a tag isn't part of a comment's wording" {
   expect Syntax([Rule.tagged_comment("--[", tag)]).extract("--[=[ a ]=]").map(c => c.text) == ["a"]
 }
 
-test "a string ends at a quote inside interpolated code" {
+test "a string without interpolation ends at a quote inside interpolated code" {
   expect deleted(`"${f("/* a */")}"`) == `"${f(" ")}"`
 }
 
 test "the space that deleting leaves may complete an opener" {
   syntax = Syntax([Rule.block_comment("/*", "*/"), Rule.line_comment("REM ")])
   expect syntax.delete("REM/**/a") == "REM a"
+}
+
+test "comments in Swift's interpolated code are deleted" {
+  code = Interpolation { open: `\(`, close: ")", bracket: "(" }
+  swift = Syntax([
+    Rule.line_comment("//"),
+    Rule.block_comment("/*", "*/"),
+    Rule.string(`"`, `"`, escapes: [`\`], interpolation: code),
+  ])
+
+  expect swift.delete(`"a\(f("//")/* b */)c\\(/* d */"// e`) == `"a\(f("//") )c\\(/* d */"`
+  expect swift.delete("\"a\\(x // b\n)c\"") == "\"a\\(x \n)c\""
+  expect swift.delete("\"a\\(x)\n\"") fails Unclosed {
+    construct: :string,
+    opener: `"`,
+    position: Position { offset: 0, line: 1, column: 1 },
+  }
+}
+
+test "a table only has interpolation and regular expressions if it asks for them" {
+  syntax = Syntax([Rule.line_comment("//"), Rule.raw_string("`", "`")])
+  expect syntax.delete("`$\{a// b\n}`;/x// c") == "`$\{a// b\n}`;/x"
 }

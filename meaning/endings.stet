@@ -107,37 +107,49 @@ pub spec fn nested_closer(text: [u8], at: Int, open: [u8], block: Block) -> Int?
   nested_closer(text, closer_end(text, inner, block), open, block)
 }
 
-// A string ends at its first closer that's neither doubled, where that's an escape, nor hidden.
-pub spec fn string_closer(text: [u8], at: Int, quoting: Quoting) -> Int? {
+// A string ends at its first closer that's neither doubled, where that's an escape, nor hidden. Its
+// own text also stops at its interpolation's opener, if it has one.
+pub spec fn string_closer(text: [u8], at: Int, quoting: Quoting, code_opener: [u8]?) -> Int? {
   require 0 <= at <= text.size
   decreases text.size - at
-  claim if result is some(closer) { at <= closer and appears_at(text, quoting.close, closer) }
+  claim if result is some(closer) {
+    at <= closer
+      and (appears_at(text, quoting.close, closer) or opens_code(text, closer, code_opener))
+  }
 
   if at == text.size { return none }
-  if quoting.is_spliced and is_in_splice(text, at) { return string_closer(text, at + 1, quoting) }
+  if quoting.is_spliced and is_in_splice(text, at) {
+    return string_closer(text, at + 1, quoting, code_opener)
+  }
+
   if appears_at(text, quoting.close, at) {
     after = at + quoting.close.size
     if not (quoting.escapes.has(quoting.close) and appears_at(text, quoting.close, after)) {
       return at
     }
 
-    return string_closer(text, after + quoting.close.size, quoting)
+    return string_closer(text, after + quoting.close.size, quoting, code_opener)
   }
 
+  if opens_code(text, at, code_opener) { return at }
   if quoting.escapes.find_where(escape => appears_at(text, escape, at)) is some(index) {
     hidden = splices_end(text, at + quoting.escapes[index].size, quoting.is_spliced)
-    return string_closer(text, character_end(text, hidden), quoting)
+    return string_closer(text, character_end(text, hidden), quoting, code_opener)
   }
 
   if text[at] is '\n' | '\r' and not quoting.is_multiline { return none }
-  string_closer(text, at + 1, quoting)
+  string_closer(text, at + 1, quoting, code_opener)
+}
+
+pub spec fn opens_code(text: [u8], at: Int, code_opener: [u8]?) -> Bool {
+  code_opener is some(opener) and appears_at(text, opener, at)
 }
 
 // A character literal holds an escape sequence, or else one character that isn't a line break.
 pub spec fn character_closer(text: [u8], from: Int, quoting: Quoting) -> Int? {
   require 0 <= from <= text.size
 
-  if starts_escape(text, from, quoting) { return string_closer(text, from, quoting) }
+  if starts_escape(text, from, quoting) { return string_closer(text, from, quoting, none) }
   end = character_end(text, from)
   if appears_at(text, quoting.close, end) and text[from] is not '\n' | '\r' { end } else { none }
 }

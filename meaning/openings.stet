@@ -33,7 +33,7 @@ pub spec fn opens_at(rule: Rule, text: [u8], code_start: Int, at: Int) -> Bool {
   if not has_opener(rule, text, at) { return false }
   after = opener_end(rule, text, at)
   counts_at(rule.placement, text, code_start, at) and match rule.form {
-    :line_comment(_) | :block_comment(_) | :string(_) | :escape => true
+    :line_comment(_) | :block_comment(_) | :string(_) | :interpolated(_) | :escape => true
     :character(quoting) =>
       starts_escape(text, after, quoting) or character_closer(text, after, quoting) is not none
     :apostrophe(_) => touches_word(text, at)

@@ -1,8 +1,9 @@
 // What a table makes of a whole text: its comments and literals, or the first one that never ends.
 // This is only for claims, and the scan is proved to give exactly this.
 
+import ../nesting { Nest, is_nest }
 import ../position { first_offset, is_position_of }
-import ../rules { Rule, Tag }
+import ../rules { Interpolated, Rule, Tag }
 import ../scanner { Construct, Kind, Region, Unclosed }
 import ./endings
 import ./openings { begins, has_tag, is_spliced_comment, opener_end, winner }
@@ -12,26 +13,84 @@ import ./words { number_end }
 pub spec data NeverEnds { construct: Construct, start: Int, body_start: Int }
 
 pub spec fn regions_of(rules: [Rule], text: Str) -> List<Region> fails NeverEnds {
-  regions_from(rules, text, first_offset(text), first_offset(text))
+  regions_from(rules, text, [], [], first_offset(text))
 }
 
-// A region begins wherever a rule opens in the code, and the code goes on where it ends.
-pub spec fn regions_from(rules: [Rule], text: Str, code_start: Int, at: Int) -> List<Region>
-    fails NeverEnds {
-  require 0 <= code_start <= at <= text.size <= Size.max_items()
+// A region begins wherever a rule opens in the code, or an interpolation closes, and the code goes
+// on where it ends. `found` has the regions so far, and `nests` what's open, with the innermost
+// last.
+pub spec fn regions_from(
+  rules: [Rule],
+  text: Str,
+  found: [Region],
+  nests: [Nest],
+  at: Int,
+) -> List<Region> fails NeverEnds {
+  require 0 <= code_start(text, found) <= at <= text.size <= Size.max_items()
+  require every nest in nests { is_nest(nest, rules) }
   decreases text.size - at
 
-  if at == text.size { return [] }
-  index =
-    winner(rules, text, code_start, at) else return regions_from(rules, text, code_start, at + 1)
+  if at == text.size {
+    nest = nests.last() else return found
+    fail never_ends(nest, rules)
+  }
+
+  opening = winner(rules, text, code_start(text, found), at)
+  if nests.last() is some(nest) and rules[nest.rule].form is :interpolated(string) {
+    close = string.interpolation.close
+    if appears_at(text, close, at)
+        and if opening is some(index) { rules[index].open.size <= close.size } {
+      outer = nests[..nests.size - 1]
+      after = at + close.size
+      if nest.is_bracket { return regions_from(rules, text, found, outer, after) }
+
+      piece = piece_at(string, text, at, after) else fail never_ends(nest, rules)
+      still_open = if piece.opens_code { nests } else { outer }
+      return regions_from(rules, text, found + [piece], still_open, piece.end)
+    }
+
+    if opening is none and appears_at(text, string.interpolation.bracket, at) {
+      after = at + string.interpolation.bracket.size
+      return regions_from(rules, text, found, nests + [Nest { ..nest, is_bracket: true }], after)
+    }
+  }
+
+  index = opening else return regions_from(rules, text, found, nests, at + 1)
   region = region_at(rules[index], text, at)
-  [region] + regions_from(rules, text, region.end, region.end)
+  now_open = if region.opens_code { nests + [Nest { rule: index, start: at }] } else { nests }
+  regions_from(rules, text, found + [region], now_open, region.end)
+}
+
+// Where the last comment or literal ended.
+pub spec fn code_start(text: [u8], found: [Region]) -> Int {
+  found.last()?.end else first_offset(text)
+}
+
+// Whatever part of a string is left open, it's reported where the string began.
+pub spec fn never_ends(nest: Nest, rules: [Rule]) -> NeverEnds {
+  require is_nest(nest, rules)
+
+  body_start = nest.start + rules[nest.rule].open.size
+  NeverEnds { construct: :string, start: nest.start, body_start }
+}
+
+// A string's own text, from its opener or an interpolation's closer, to its closer or the next
+// interpolation's opener.
+pub spec fn piece_at(string: Interpolated, text: [u8], start: Int, body_start: Int) -> Region? {
+  require 0 <= start < body_start <= text.size <= Size.max_items()
+
+  body_end =
+    try endings.string_closer(text, body_start, string.quoting, string.interpolation.open.bytes)
+  opens_code = not appears_at(text, string.quoting.close, body_end)
+  size = if opens_code { string.interpolation.open.size } else { string.quoting.close.size }
+  Region { kind: :literal, start, body_start, body_end, end: body_end + size, opens_code }
 }
 
 // The comment or the literal that this rule opens here.
 pub spec fn region_at(rule: Rule, text: [u8], start: Int) -> Region fails NeverEnds {
   require begins(rule, text, start), text.size <= Size.max_items()
   claim if succeeds { result.start == start and result.end <= text.size }
+  claim if succeeds and result.opens_code { rule.form is :interpolated(_) }
 
   after = opener_end(rule, text, start)
   is_spliced = is_spliced_comment(rule)
@@ -51,8 +110,15 @@ pub spec fn region_at(rule: Rule, text: [u8], start: Int) -> Region fails NeverE
       end = endings.closer_end(text, body_end, block)
       Region { kind: :block_comment, start, body_start: after, body_end, end, is_spliced }
     }
-    :string(quoting) =>
-      closed(:string, start, after, endings.string_closer(text, after, quoting), quoting.close.size)
+    :string(quoting) => closed(
+      :string,
+      start,
+      after,
+      endings.string_closer(text, after, quoting, none),
+      quoting.close.size,
+    )
+    :interpolated(string) => piece_at(string, text, start, after)
+      else fail NeverEnds { construct: :string, start, body_start: after }
     :character(quoting) => closed(
       :string,
       start,
@@ -60,7 +126,7 @@ pub spec fn region_at(rule: Rule, text: [u8], start: Int) -> Region fails NeverE
       endings.character_closer(text, after, quoting),
       quoting.close.size,
     )
-    :apostrophe(quoting) => if endings.string_closer(text, after, quoting) is some(closer) {
+    :apostrophe(quoting) => if endings.string_closer(text, after, quoting, none) is some(closer) {
       closed(:string, start, after, closer, quoting.close.size)
     } else {
       Region { kind: :literal, start, body_start: after, body_end: after, end: after }
