@@ -29,41 +29,79 @@ pub data Row {
   close_end: Text,
   ends_at_lone_cr: Bool,
   is_spliced: Bool,
+  embedding: Embedding?,
 }
+
+// The delimiters of code in a string.
+pub data Embedding { open: Text, close: Text, bracket: Text }
 
 // These count characters.
 pub data Span { is_comment: Bool, is_block: Bool, is_spliced: Bool, start: Int, end: Int }
 pub data NeverEnds { is_comment: Bool, start: Int, opener: Text }
 
 pub fn spans(rows: [Row], text: [Char]) -> List<Span> fails NeverEnds {
-  var found = List<Span>(), at = mark_size(text)
+  var found = List<Span>()
+  _ = read_code(rows, text, mark_size(text), inside: none, edit found)
+  found
+}
+
+// Reads as far as the closer of the interpolation or the bracket that this code is inside. Returns
+// where that begins, or none at the end of the text.
+fn read_code(
+  rows: [Row],
+  text: [Char],
+  from: Int,
+  inside: Embedding?,
+  edit found: List<Span>,
+) -> Int? fails NeverEnds {
+  var at = from
   while at < text.size {
-    follows_span = found.last()?.end == at
-    code_start = found.last()?.end else mark_size(text)
-    candidates = rows.filter(
-      row => is_placed(row.place, text, at, follows_span) and opens(row, text, code_start, at)
-    )
-    row = candidates.sorted_by(each => -each.open.size).first() else {
-      at += 1
-      continue
+    opening = row_at(rows, text, at, found)
+    if inside is some(code)
+        and sees(text, at, code.close)
+        and (opening?.open.size else 0) <= code.close.size {
+      return at
     }
 
-    is_comment = row.shape is :line | :block | :nested | :tagged_comment
-    after = delimiter_end(row, text, at, row.open) else panic("the row opens here")
-    end = end_of(row, text, after)
-      else fail NeverEnds { is_comment, start: at, opener: opener_at(row, text, at, after) }
-    found.push(Span {
-      is_comment,
-      is_block: is_comment and row.shape is not :line,
-      is_spliced: is_spliced_comment(row),
-      start: at,
-      end,
-    })
-
-    at = end
+    if opening is some(row) {
+      at = read_row(rows, row, text, at, edit found)
+    } else if inside is some(code) and sees(text, at, code.bracket) {
+      closer = try read_code(rows, text, at + code.bracket.char_count(), inside, edit found)
+      at = closer + code.close.char_count()
+    } else {
+      at += 1
+    }
   }
 
-  found
+  none
+}
+
+fn row_at(rows: [Row], text: [Char], at: Int, found: [Span]) -> Row? {
+  follows_span = found.last()?.end == at
+  code_start = found.last()?.end else mark_size(text)
+  candidates = rows.filter(
+    row => is_placed(row.place, text, at, follows_span) and opens(row, text, code_start, at)
+  )
+
+  candidates.sorted_by(each => -each.open.size).first()
+}
+
+// Reads a whole comment or literal, with any code that's in it, and returns where it ends.
+fn read_row(rows: [Row], row: Row, text: [Char], at: Int, edit found: List<Span>) -> Int
+    fails NeverEnds {
+  is_comment = row.shape is :line | :block | :nested | :tagged_comment
+  is_block = is_comment and row.shape is not :line
+  var start = at, after = delimiter_end(row, text, at, row.open) else panic("the row opens here")
+  problem = NeverEnds { is_comment, start, opener: opener_at(row, text, at, after) }
+  loop {
+    (end, opens_code) = end_of(row, text, after) else fail problem
+    found.push(Span { is_comment, is_block, is_spliced: is_spliced_comment(row), start, end })
+    if not opens_code { return end }
+
+    code = row.embedding else panic("the row opened it")
+    start = read_code(rows, text, end, inside: code, edit found) else fail problem
+    after = start + code.close.char_count()
+  }
 }
 
 fn sees(text: [Char], at: Int, word: Str) -> Bool {
@@ -167,16 +205,17 @@ fn opens(row: Row, text: [Char], code_start: Int, at: Int) -> Bool {
     or (sees(text, after + 1, row.open) and not is_break(text[after]))
 }
 
-fn end_of(row: Row, text: [Char], at: Int) -> Int? {
-  match row.shape {
+// Also says whether it ends with an interpolation's opener.
+fn end_of(row: Row, text: [Char], at: Int) -> (Int, Bool)? {
+  end = try match row.shape {
     :line => line_end(row, text, at)
     :block | :nested => block_end(row, text, at)
-    :quoted | :multiline => string_end(row, text, at)
-    :apostrophe => string_end(row, text, at) else at
+    :quoted | :multiline => return string_end(row, text, at)
+    :apostrophe => string_end(row, text, at)?.0 else at
     :digit_separator => token_end(row, text, at, is_number: true)
     :escape => at + width_at(text, at)
     :character => if row.escapes.any(escape => sees(text, at, escape)) {
-      string_end(Row { ..row, close: row.open }, text, at)
+      string_end(Row { ..row, close: row.open }, text, at)?.0
     } else {
       at + 1 + row.open.char_count()
     }
@@ -186,6 +225,8 @@ fn end_of(row: Row, text: [Char], at: Int) -> Int? {
       block_end(Row { ..row, close: row.close + tag + row.close_end }, text, body)
     }
   }
+
+  (end, false)
 }
 
 // A line comment's first escape is its continuation.
@@ -210,14 +251,20 @@ fn block_end(row: Row, text: [Char], at: Int) -> Int? {
   block_end(row, text, at + 1)
 }
 
-fn string_end(row: Row, text: [Char], at: Int) -> Int? {
+fn string_end(row: Row, text: [Char], at: Int) -> (Int, Bool)? {
   if at == text.size { return none }
   if is_spliced_string(row) and is_in_splice(text, at) { return string_end(row, text, at + 1) }
   if row.escapes.has(row.close) and sees(text, at, row.close + row.close) {
     return string_end(row, text, at + 2 * row.close.char_count())
   }
 
-  if sees(text, at, row.close) { return at + row.close.char_count() }
+  if sees(text, at, row.close) { return (at + row.close.char_count(), false) }
+  if row.shape is :quoted | :multiline
+      and row.embedding is some(code)
+      and sees(text, at, code.open) {
+    return (at + code.open.char_count(), true)
+  }
+
   if row.escapes.first_where(each => sees(text, at, each)) is some(escape) {
     var hidden = at + escape.char_count()
     if is_spliced_string(row) { hidden = unspliced(text, hidden).first() else text.size }

@@ -1,8 +1,8 @@
 // Tries random tables on random texts, against the model.
 
 import random
-import uncomment { Delimiter, Placement, Position, Rule, Syntax, Tag, Unclosed }
-import ./model { NeverEnds, Place, Row, Shape, Span }
+import uncomment { Delimiter, Interpolation, Placement, Position, Rule, Syntax, Tag, Unclosed }
+import ./model { Embedding, NeverEnds, Place, Row, Shape, Span }
 
 // There are few delimiters, and they overlap, so that they often collide.
 const delimiters: List<Text> = [
@@ -55,6 +55,13 @@ const fillers: List<Text> = splices + [
 
 fn pick<T: Copy>(edit rng: random.Rng, choices: [T]) -> T { choices[rng.below(choices.size)] }
 
+fn random_embedding(edit rng: random.Rng) -> Embedding {
+  if rng.below(2) == 0 { return Embedding { open: "$(", close: ")", bracket: "(" } }
+
+  open = pick(edit rng, closers)
+  Embedding { open, close: pick(edit rng, delimiters), bracket: pick(edit rng, delimiters) }
+}
+
 fn random_row(edit rng: random.Rng) -> Row {
   row = Row {
     shape: pick(edit rng, Shape.all),
@@ -67,6 +74,7 @@ fn random_row(edit rng: random.Rng) -> Row {
     close_end: pick(edit rng, tag_endings),
     ends_at_lone_cr: rng.below(2) == 0,
     is_spliced: rng.below(2) == 0,
+    embedding: if rng.below(2) == 0 { random_embedding(edit rng) } else { none },
   }
 
   if row.shape is not :apostrophe | :digit_separator { return row }
@@ -88,6 +96,10 @@ fn pieces_of(edit rng: random.Rng, row: Row) -> List<Text> {
     split(edit rng, row.close),
   ]
   if row.shape is :apostrophe | :digit_separator { return plain + ["7'", "x'", "7", "x", ".", `\`] }
+  if row.shape is :quoted | :multiline and row.embedding is some(code) {
+    return plain + row.escapes + [code.open, code.close, code.bracket]
+  }
+
   if row.shape is not :tagged_comment | :tagged_string { return plain + row.escapes }
 
   letters = [""] + row.tag_chars.char_list().map(c => "{c}")
@@ -107,6 +119,29 @@ fn random_text(edit rng: random.Rng, rows: [Row]) -> Text {
   text
 }
 
+// Strings seldom nest and close by chance, so this writes them that way, with a few stray pieces.
+fn nested_text(edit rng: random.Rng, rows: [Row], depth: Int) -> Text {
+  var text = ""
+  for _ in 0..rng.below(4) {
+    row = pick(edit rng, rows)
+    stray = pick(edit rng, pieces_of(edit rng, row) + fillers)
+    if depth > 0 and row.shape is :quoted | :multiline and row.embedding is some(code) {
+      text.add(row.open)
+      for _ in 0..1 + rng.below(2) {
+        inner = nested_text(edit rng, rows, depth - 1)
+        text.add(code.open + pick(edit rng, [inner, code.bracket + inner + code.close]))
+        text.add(code.close + pick(edit rng, ["", "x", stray]))
+      }
+
+      text.add(row.close)
+    } else {
+      text.add(pick(edit rng, [stray, row.open + stray + row.close]))
+    }
+  }
+
+  text
+}
+
 // Up to three markers. Most are cut from the text, so they may lie across the edge of a comment.
 fn random_markers(edit rng: random.Rng, chars: [Char]) -> List<Text> {
   List.filled_by(rng.below(4), _ => match rng.below(16) {
@@ -120,6 +155,12 @@ fn rule_for(row: Row) -> Rule {
   chars = ascii_set_where(byte => row.tag_chars.has(byte))
   tag = Tag { chars, open_end: row.open_end, close: row.close, close_end: row.close_end }
   escapes = row.escapes.map(escape => Delimiter(escape))
+  interpolation = row.embedding.map(code => Interpolation {
+    open: code.open,
+    close: code.close,
+    bracket: code.bracket,
+  })
+
   rule = match row.shape {
     :line => Rule.line_comment(row.open, escapes.first(), row.ends_at_lone_cr, row.is_spliced)
     :block | :nested => Rule.block_comment(
@@ -134,6 +175,7 @@ fn rule_for(row: Row) -> Rule {
       escapes,
       is_multiline: row.shape is :multiline,
       is_spliced: row.is_spliced,
+      interpolation,
     )
     :character => Rule.character(row.open, escapes)
     :apostrophe => Rule.apostrophe(row.is_spliced)
@@ -206,24 +248,41 @@ fn check_removed(syntax: Syntax, text: Str, keep: [Text], spans: [Span]) {
   expect pieces.all(piece => deleted.contains(piece))
 }
 
+// Returns whether the text was accepted, and had a comment.
+fn check_calls(edit rng: random.Rng, rows: [Row], text: Str) -> Bool {
+  syntax = Syntax(rows.map(rule_for))
+  keep = random_markers(edit rng, text.char_list())
+  spans = model.spans(rows, text.char_list()) catch e {
+    check_unclosed(syntax, text, keep, e)
+    return false
+  }
+
+  comments = spans.filter(span => span.is_comment)
+  check_extracted(syntax, text, comments)
+  check_removed(syntax, text, keep, spans)
+  check_removed(syntax, text, [], spans)
+  not comments.is_empty()
+}
+
 test "every call agrees with the model" (seed: u64) {
   var rng = random.new(seed), with_comments = 0
 
   // Many random texts are unclosed or have no comment, so go on until enough have had one.
   while with_comments < 50 {
     rows = List.filled_by(1 + rng.below(5), _ => random_row(edit rng))
-    syntax = Syntax(rows.map(rule_for))
     text = random_text(edit rng, rows)
-    keep = random_markers(edit rng, text.char_list())
-    spans = model.spans(rows, text.char_list()) catch e {
-      check_unclosed(syntax, text, keep, e)
-      continue
-    }
+    if check_calls(edit rng, rows, text) { with_comments += 1 }
+  }
+}
 
-    comments = spans.filter(span => span.is_comment)
-    check_extracted(syntax, text, comments)
-    check_removed(syntax, text, keep, spans)
-    check_removed(syntax, text, [], spans)
-    if not comments.is_empty() { with_comments += 1 }
+test "every call agrees with the model on strings with code in them" (seed: u64) {
+  var rng = random.new(seed), with_comments = 0
+  while with_comments < 10 {
+    var rows = List.filled_by(2 + rng.below(3), _ => random_row(edit rng))
+    edit string = rows[rng.below(rows.size)]
+    string.shape = pick(edit rng, [Shape.quoted, Shape.multiline])
+    string.embedding = random_embedding(edit rng)
+    text = nested_text(edit rng, rows, depth: 2)
+    if check_calls(edit rng, rows, text) { with_comments += 1 }
   }
 }
