@@ -138,6 +138,32 @@ pub fn string_closer(text: [u8], from: Size, quoting: Quoting, code_opener: [u8]
   none
 }
 
+// Where the slash that ends a regular expression is.
+pub fn regex_closer(text: [u8], from: Size) -> Size? {
+  require from <= text.size
+  claim if result is some(closer) { from <= closer and text.get(closer) == '/' }
+  claim result == endings.regex_closer(text, from)
+
+  var at = from, is_in_class = false
+  while at < text.size {
+    invariant at <= text.size
+      and regex_rest(text, at, is_in_class) == endings.regex_closer(text, from)
+
+    match text[at] {
+      '\n' | '\r' => return none
+      '/' if not is_in_class => return at
+      '[' => is_in_class = true
+      ']' => is_in_class = false
+      '\\' if at + 1 < text.size and not is_line_break(text[at + 1]) => at += 1
+      else => {}
+    }
+
+    at += 1
+  }
+
+  none
+}
+
 // Where the closer that repeats this label begins and ends.
 pub fn tagged_closer(text: [u8], from: Size, tag: Tag, label: [u8]) -> (Size, Size)? {
   require from <= text.size
@@ -185,4 +211,11 @@ spec fn outer_closer(text: [u8], at: Int, open: [u8], block: Block, depth: Int) 
   } else {
     outer_closer(text, closer_end(text, closer, block), open, block, depth - 1)
   }
+}
+
+// Where a regular expression's closer is, from a place that may be in a class.
+spec fn regex_rest(text: [u8], at: Int, is_in_class: Bool) -> Int? {
+  require 0 <= at <= text.size
+
+  endings.regex_closer(text, if is_in_class { try endings.class_end(text, at) } else { at })
 }

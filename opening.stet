@@ -2,10 +2,15 @@
 
 import ./closing { character_closer, starts_escape }
 import ./matching { after_delimiter, has_at, is_word_byte }
-import ./meaning/openings { begins, counts_at, has_opener, opens_at, winner }
+import ./meaning/openings {
+  begins, counts_at, has_opener, opens_at, opens_regex, regex_winner, winner,
+}
+import ./meaning/reading
 import ./numbers { follows_number, is_inner_quote }
+import ./operands { follows_operand }
 import ./position { is_line_break, skip_byte_order_mark }
 import ./rules { Placement, Rule }
+import ./scanner { Region, are_apart, are_whole }
 
 const indentation = ascii_set(" \t")
 
@@ -48,6 +53,27 @@ pub fn opening_rule(
   best
 }
 
+// The first rule for regular expressions that opens here, given that no other rule does.
+pub fn regex_rule(rules: [Rule], text: Str, regions: [Region], at: Size) -> Size? {
+  proved require are_apart(regions, text), are_whole(regions, text)
+  proved require reading.last_end(text, regions) <= at <= text.size
+  claim result == regex_winner(rules, text, regions, at)
+
+  code_start = regions.last()?.end else skip_byte_order_mark(text)
+  for index, rule in rules {
+    invariant every earlier in rules[..index] { not opens_regex(earlier, text, regions, at) }
+
+    if rule.form is :regular_expression(keywords)
+        and has_at(text, at, rule.open)
+        and is_placed(rule.placement, text, code_start, at)
+        and not follows_operand(text, regions, at, keywords) {
+      return index
+    }
+  }
+
+  none
+}
+
 fn opens(rule: Rule, text: [u8], code_start: Size, at: Size, edit tag_end: Size) -> Bool {
   require code_start <= at <= text.size
   proved require remembers(rule, text, at, tag_end)
@@ -72,6 +98,8 @@ fn opens(rule: Rule, text: [u8], code_start: Size, at: Size, edit tag_end: Size)
       if tag_end < after { tag_end = text.skip(after, tag.chars) }
       has_at(text, tag_end, tag.open_end)
     }
+    // It gives way to every other rule, so `regex_rule` is asked afterward.
+    :regular_expression(_) => false
   }
 }
 

@@ -33,11 +33,13 @@ pub type Form =
   | character(Quoting)
   | apostrophe(Quoting)
   | digit_separator(Number)
+  | regular_expression(Keywords)
   | escape
 
 pub data Line { continuation: Delimiter?, ends_at_lone_cr: Bool, is_spliced: Bool }
 pub data Block { close: Delimiter, nests: Bool, is_spliced: Bool }
 pub data Number { is_spliced: Bool }
+pub type Keywords = List<Text>
 
 pub data Quoting {
   close: Delimiter,
@@ -135,6 +137,12 @@ pub fn Rule.apostrophe(is_spliced: Bool = false) -> Rule {
 // this before any other rule that opens with '.
 pub fn Rule.digit_separator(is_spliced: Bool = false) -> Rule {
   Rule { open: "'", form: :digit_separator(Number { is_spliced }) }
+}
+
+// A /…/ literal. A slash that no other rule takes opens one, unless it follows a literal, one of
+// ) ] . ++ --, or a word. A keyword doesn't count as a word there, except directly after a dot.
+pub fn Rule.regular_expression(take keywords: List<Text>) -> Rule {
+  Rule { open: "/", form: :regular_expression(keywords) }
 }
 
 // An escape outside strings, which hides the character after it, as the backslash does in TeX's \%.

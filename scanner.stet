@@ -7,7 +7,7 @@ import ./meaning/reading { NeverEnds, region_at, regions_from, regions_of, repor
 import ./meaning/splices { delimiter_is_whole }
 import ./nesting { Nest, is_nest }
 import ./numbers { number_end }
-import ./opening { opening_rule, remembers, surely_opens }
+import ./opening { opening_rule, regex_rule, remembers, surely_opens }
 import ./position { Position, first_offset, skip_byte_order_mark }
 import ./rules { Interpolated, Rule, Tag }
 
@@ -84,7 +84,7 @@ pub fn Scanner.scan(self, text: Str) -> List<Region> fails Unclosed {
   while at < text.size {
     spec rest = regions_from(@rules, text, regions, nests, at)
 
-    invariant code_start == reading.code_start(text, regions)
+    invariant code_start == reading.last_end(text, regions)
     invariant every nest in nests {
       is_nest(nest, @rules)
         and begins(@rules[nest.rule], text, nest.start)
@@ -100,6 +100,7 @@ pub fn Scanner.scan(self, text: Str) -> List<Region> fails Unclosed {
     }
 
     opening = opening_rule(@rules, text, code_start, at, edit tag_ends)
+      else regex_rule(@rules, text, regions, at)
     if nests.last() is some(nest) and nest.closes_at(@rules, text, at, rival: opening) {
       string = nest.string(@rules)
       after = at + string.interpolation.close.size
@@ -178,6 +179,12 @@ fn read_region(rule: Rule, text: Str, start: Size) -> Region fails Unclosed {
     }
     :digit_separator(number) =>
       unquoted_literal(start, body_start, number_end(text, body_start, number.is_spliced))
+    :regular_expression(_) => {
+      body_end =
+        closing.regex_closer(text, body_start) else fail unclosed(:string, text, start, body_start)
+
+      Region { kind: :literal, start, body_start, body_end, end: body_end + 1 }
+    }
     :escape => unquoted_literal(start, body_start, closing.after_character(text, body_start))
     :tagged_comment(tag) => read_tagged(:comment, tag, text, start, body_start)
     :tagged_string(tag) => read_tagged(:string, tag, text, start, body_start)

@@ -215,3 +215,48 @@ test "only the innermost interpolation's closer and bracket count" {
   ]
   expect marked(rules, "'$([<$[)(]>)'") == "«'$(»[«<$[»)(«]>»«)'»"
 }
+
+fn with_regexes(text: Str) -> Text {
+  rules = [Rule.regular_expression(["in", "é$"]), quoted_with("$(", ")", "(")] + c_rules()
+  marked(rules, text) catch e { "{e}" }
+}
+
+test with_regexes {
+  `/"/g/2//a`          => `«/"/»g/2‹//a›`
+  "\u{feff} /'/"       => "\u{feff} «/'/»"
+  `/[/*]\//`           => `«/[/*]\//»`
+  `/[\]/][[]/]`        => `«/[\]/][[]/»]`
+  `/[]/]/`             => `«/[]/»]/`
+  `/\[/ + /\\/ + /\é/` => `«/\[/» + «/\\/» + «/\é/»`
+  "= /**/ //\n\t/a/"   => "= ‹/**/› ‹//›\n\t«/a/»"
+  "a /**/ //\n\t/a/1"  => "a ‹/**/› ‹//›\n\t/a/1"
+  `""/**//a/1`         => `«""»‹/**/›/a/1`
+  "a / /b/ / c"        => "a / «/b/» / c"
+  "'$(/**//)/)'/2/3"   => "«'$(»‹/**/›«/)/»«)'»/2/3"
+  "a +/**/+ /b/"       => "a +‹/**/›+ «/b/»"
+  "i/**/n /b/1"        => "i‹/**/›n /b/1"
+  "a./**/in /b/"       => "a.‹/**/›in «/b/»"
+  `""in/b/`            => `«""»in«/b/»`
+}
+
+test "a slash divides after an operand" {
+  before =
+    each(")", "]", ".", "++", "--", "+++", "...", "1", "_", "$", "é", ".in", "$in", "in1", "In")
+  text = before + each("", " \r\n\t") + "/a/1"
+  expect with_regexes(text) == text
+}
+
+test "a slash opens a regular expression anywhere else" {
+  before = each("", "(", "}", "+", "-", "+-", "+ +", "in", "é$", "a in", "a. in") + each("", "\n")
+  expect with_regexes("{before}/a/") == "{before}«/a/»"
+}
+
+test "a regular expression has to close on its line" {
+  text = "= /" + each("a", `a\`, "[/", `[\`, `\/`) + each("", "\n]/", "\r]/", "\r\n]/")
+  expect with_regexes(text) == "line 1, column 3: the string that begins with / isn't closed"
+}
+
+test "a comment comes before a regular expression, even if its opener is as short" {
+  rules: List<Rule> = [Rule.regular_expression([]), Rule.line_comment("/").only(:first_column)]
+  expect marked(each(rules, rules.reversed()), "/a/ b\n /a/ b") == "‹/a/ b›\n «/a/» b"
+}

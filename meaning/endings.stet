@@ -157,3 +157,29 @@ pub spec fn character_closer(text: [u8], from: Int, quoting: Quoting) -> Int? {
 pub spec fn starts_escape(text: [u8], at: Int, quoting: Quoting) -> Bool {
   any escape in quoting.escapes { appears_at(text, escape, at) }
 }
+
+// A regular expression ends at its first slash that's neither hidden nor in a class.
+pub spec fn regex_closer(text: [u8], at: Int) -> Int? {
+  require 0 <= at <= text.size
+  decreases text.size - at
+  claim if result is some(closer) { at <= closer and text.get(closer) == '/' }
+
+  if text.get(at) == '/' { return at }
+  if text.get(at) == '[' { return regex_closer(text, try class_end(text, at + 1)) }
+  regex_closer(text, try atom_end(text, at))
+}
+
+// A class ends just after its first ] that isn't hidden.
+pub spec fn class_end(text: [u8], at: Int) -> Int? {
+  require 0 <= at <= text.size
+  decreases text.size - at
+  claim if result is some(end) { at < end <= text.size }
+
+  if text.get(at) == ']' { at + 1 } else { class_end(text, try atom_end(text, at)) }
+}
+
+// Passes over a byte, or a backslash and the byte that it hides, but never over a line break.
+spec fn atom_end(text: [u8], at: Int) -> Int? {
+  last = if text.get(at) == '\\' { at + 1 } else { at }
+  if text.get(last) is none | some('\n' | '\r') { none } else { last + 1 }
+}

@@ -2,7 +2,10 @@
 
 import ../position { first_offset }
 import ../rules { Placement, Rule, Tag }
+import ../scanner { Region }
+import ./division { divides }
 import ./endings { character_closer, starts_escape }
+import ./reading { last_end }
 import ./splices { delimiter_end, has_delimiter }
 import ./words { is_in_word, is_inner_quote, token_before, touches_word }
 
@@ -40,7 +43,24 @@ pub spec fn opens_at(rule: Rule, text: [u8], code_start: Int, at: Int) -> Bool {
     :digit_separator(number) =>
       is_inner_quote(text, at) and token_before(text, code_start, at, number.is_spliced) is :number
     :tagged_comment(tag) | :tagged_string(tag) => has_tag(tag, text, after)
+    :regular_expression(_) => false
   }
+}
+
+// A regular expression only opens where there's no `winner`. `found` has the regions before it.
+pub spec fn regex_winner(rules: [Rule], text: [u8], found: [Region], at: Int) -> Int? {
+  require last_end(text, found) <= at <= text.size
+
+  rules.find_where(rule => opens_regex(rule, text, found, at))
+}
+
+pub spec fn opens_regex(rule: Rule, text: [u8], found: [Region], at: Int) -> Bool {
+  require last_end(text, found) <= at <= text.size
+
+  rule.form is :regular_expression(keywords)
+    and appears_at(text, rule.open, at)
+    and counts_at(rule.placement, text, last_end(text, found), at)
+    and not divides(text, found, at, keywords)
 }
 
 // The rule's opener is here, and so is its tag if it has one.

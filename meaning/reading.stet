@@ -6,7 +6,7 @@ import ../position { first_offset, is_position_of }
 import ../rules { Interpolated, Rule, Tag }
 import ../scanner { Construct, Kind, Region, Unclosed }
 import ./endings
-import ./openings { begins, has_tag, is_spliced_comment, opener_end, winner }
+import ./openings { begins, has_tag, is_spliced_comment, opener_end, regex_winner, winner }
 import ./words { number_end }
 
 // The opener, with any tag, lies between the two offsets.
@@ -26,7 +26,7 @@ pub spec fn regions_from(
   nests: [Nest],
   at: Int,
 ) -> List<Region> fails NeverEnds {
-  require 0 <= code_start(text, found) <= at <= text.size <= Size.max_items()
+  require 0 <= last_end(text, found) <= at <= text.size <= Size.max_items()
   require every nest in nests { is_nest(nest, rules) }
   decreases text.size - at
 
@@ -35,7 +35,7 @@ pub spec fn regions_from(
     fail never_ends(nest, rules)
   }
 
-  opening = winner(rules, text, code_start(text, found), at)
+  opening = winner(rules, text, last_end(text, found), at) else regex_winner(rules, text, found, at)
   if nests.last() is some(nest) and rules[nest.rule].form is :interpolated(string) {
     close = string.interpolation.close
     if appears_at(text, close, at)
@@ -62,7 +62,7 @@ pub spec fn regions_from(
 }
 
 // Where the last comment or literal ended.
-pub spec fn code_start(text: [u8], found: [Region]) -> Int {
+pub spec fn last_end(text: [u8], found: [Region]) -> Int {
   found.last()?.end else first_offset(text)
 }
 
@@ -135,6 +135,7 @@ pub spec fn region_at(rule: Rule, text: [u8], start: Int) -> Region fails NeverE
       end = number_end(text, after, number.is_spliced)
       Region { kind: :literal, start, body_start: after, body_end: end, end }
     }
+    :regular_expression(_) => closed(:string, start, after, endings.regex_closer(text, after), 1)
     :tagged_comment(tag) => tagged(:comment, tag, text, start, after)
     :tagged_string(tag) => tagged(:string, tag, text, start, after)
   }

@@ -1,0 +1,49 @@
+// Tells a division, which follows an operand, from the start of a regular expression.
+
+import ./matching { is_word_byte }
+import ./meaning/division
+import ./meaning/reading { last_end }
+import ./position { skip_byte_order_mark }
+import ./scanner { Region, are_apart, are_whole }
+
+// Whether the last thing before this offset, passing over whitespace and comments, ends an operand.
+// `regions` has all the comments and literals before it.
+//
+// This is only asked at a slash that opens no comment, and so it stops at the last one where it was
+// asked. No byte or comment is read twice.
+pub fn follows_operand(text: Str, regions: [Region], at: Size, keywords: [Text]) -> Bool {
+  proved require are_apart(regions, text), are_whole(regions, text)
+  proved require last_end(text, regions) <= at <= text.size
+  spec expected = division.divides(text, regions, at, keywords)
+  claim result == expected
+
+  var end = at
+  for index, region in reverse regions {
+    invariant last_end(text, regions[..index]) <= end <= text.size
+    invariant expected == division.divides(text, regions[..index], end, keywords)
+
+    code = text.bytes[region.end..end].trim_end()
+    if not code.is_empty() { return ends_in_operand(code, keywords) }
+    if region.kind is :literal { return not region.opens_code }
+    end = region.start
+  }
+
+  ends_in_operand(text.bytes[skip_byte_order_mark(text)..end].trim_end(), keywords)
+}
+
+fn ends_in_operand(code: [u8], keywords: [Text]) -> Bool {
+  claim result == division.ends_operand(code, keywords)
+
+  var start = code.size
+  while start > 0 and (is_word_byte(code[start - 1]) or code[start - 1] == '$') {
+    invariant division.word_start(code[..start]) == division.word_start(code)
+
+    start -= 1
+  }
+
+  if start == code.size {
+    return code.last() is some(')' | ']' | '.') or code.ends_with("++") or code.ends_with("--")
+  }
+
+  code[..start].ends_with(".") or not keywords.any(keyword => keyword.bytes == code[start..])
+}
