@@ -11,6 +11,7 @@ pub type Shape =
   | apostrophe
   | digit_separator
   | escape
+  | regex
   | tagged_comment
   | tagged_string
 
@@ -30,13 +31,22 @@ pub data Row {
   ends_at_lone_cr: Bool,
   is_spliced: Bool,
   embedding: Embedding?,
+  keywords: List<Text>,
 }
 
 // The delimiters of code in a string.
 pub data Embedding { open: Text, close: Text, bracket: Text }
 
 // These count characters.
-pub data Span { is_comment: Bool, is_block: Bool, is_spliced: Bool, start: Int, end: Int }
+pub data Span {
+  is_comment: Bool,
+  is_block: Bool,
+  is_spliced: Bool,
+  start: Int,
+  end: Int,
+  opens_code: Bool,
+}
+
 pub data NeverEnds { is_comment: Bool, start: Int, opener: Text }
 
 pub fn spans(rows: [Row], text: [Char]) -> List<Span> fails NeverEnds {
@@ -83,7 +93,29 @@ fn row_at(rows: [Row], text: [Char], at: Int, found: [Span]) -> Row? {
     row => is_placed(row.place, text, at, follows_span) and opens(row, text, code_start, at)
   )
 
-  candidates.sorted_by(each => -each.open.size).first()
+  candidates.filter(row => row.shape is not :regex).sorted_by(row => -row.open.size).first()
+    else candidates.first_where(row => not is_division(row, text, at, found))
+}
+
+// Rewrites all that's before the slash, with spaces for comments and brackets for literals.
+fn is_division(row: Row, text: [Char], slash: Int, found: [Span]) -> Bool {
+  var plain = ""
+  for at in mark_size(text)..slash {
+    plain.push_char(match found.first_where(span => span.start <= at < span.end) {
+      some(span) => if span.is_comment { ' ' } else if span.opens_code { '(' } else { ')' }
+      none => text[at]
+    })
+  }
+
+  before = plain.trim_end()
+  chars = before.char_list()
+  word =
+    Text.from_chars(chars[(chars.find_last_where(c => not is_word(c) and c != '$') else -1) + 1..])
+  if word.is_empty() {
+    return [")", "]", ".", "++", "--"].any(mark => before.ends_with(mark))
+  }
+
+  not row.keywords.has(word) or before.ends_with("." + word)
 }
 
 // Reads a whole comment or literal, with any code that's in it, and returns where it ends.
@@ -95,7 +127,15 @@ fn read_row(rows: [Row], row: Row, text: [Char], at: Int, edit found: List<Span>
   problem = NeverEnds { is_comment, start, opener: opener_at(row, text, at, after) }
   loop {
     (end, opens_code) = end_of(row, text, after) else fail problem
-    found.push(Span { is_comment, is_block, is_spliced: is_spliced_comment(row), start, end })
+    found.push(Span {
+      is_comment,
+      is_block,
+      is_spliced: is_spliced_comment(row),
+      start,
+      end,
+      opens_code,
+    })
+
     if not opens_code { return end }
 
     code = row.embedding else panic("the row opened it")
@@ -213,6 +253,7 @@ fn end_of(row: Row, text: [Char], at: Int) -> (Int, Bool)? {
     :quoted | :multiline => return string_end(row, text, at)
     :apostrophe => string_end(row, text, at)?.0 else at
     :digit_separator => token_end(row, text, at, is_number: true)
+    :regex => regex_end(text, at, is_in_class: false)
     :escape => at + width_at(text, at)
     :character => if row.escapes.any(escape => sees(text, at, escape)) {
       string_end(Row { ..row, close: row.open }, text, at)?.0
@@ -273,6 +314,14 @@ fn string_end(row: Row, text: [Char], at: Int) -> (Int, Bool)? {
 
   if is_break(text[at]) and row.shape is not :multiline { return none }
   string_end(row, text, at + 1)
+}
+
+fn regex_end(text: [Char], at: Int, is_in_class: Bool) -> Int? {
+  c = try text.get(at)
+  if is_break(c) or (c == '\\' and is_break(try text.get(at + 1))) { return none }
+  if c == '\\' { return regex_end(text, at + 2, is_in_class) }
+  if is_in_class { return regex_end(text, at + 1, is_in_class: c != ']') }
+  if c == '/' { at + 1 } else { regex_end(text, at + 1, is_in_class: c == '[') }
 }
 
 // The line and column of a character.

@@ -28,6 +28,24 @@ const closers: List<Text> = delimiters + [" ", "\n", "\r"]
 const tag_alphabets: List<Text> = ["=", "=", "=x", "ax", "*/", "'[]", ""]
 const tag_endings: List<Text> = ["", "", "[", "]", "'", "=", "é", "[/"]
 
+// Some of these can't be keywords, since they aren't words.
+const words: List<Text> = ["x", "x", "xx", "é", "$", "7", "", "+"]
+
+const near_slashes: List<Text> = [
+  ")",
+  "]",
+  ".",
+  "+",
+  "++",
+  "-",
+  "--",
+  "$",
+  "[",
+  `\`,
+  "/x/",
+  "/[/]/",
+]
+
 const splices: List<Text> = ["\\\n", "\\\r", "\\\r\n"]
 
 const fillers: List<Text> = splices + [
@@ -75,8 +93,10 @@ fn random_row(edit rng: random.Rng) -> Row {
     ends_at_lone_cr: rng.below(2) == 0,
     is_spliced: rng.below(2) == 0,
     embedding: if rng.below(2) == 0 { random_embedding(edit rng) } else { none },
+    keywords: List.filled_by(rng.below(3), _ => pick(edit rng, words)),
   }
 
+  if row.shape is :regex { return Row { ..row, open: "/", close: "/" } }
   if row.shape is not :apostrophe | :digit_separator { return row }
   Row { ..row, open: "'", close: "'", escapes: [`\`] }
 }
@@ -96,6 +116,7 @@ fn pieces_of(edit rng: random.Rng, row: Row) -> List<Text> {
     split(edit rng, row.close),
   ]
   if row.shape is :apostrophe | :digit_separator { return plain + ["7'", "x'", "7", "x", ".", `\`] }
+  if row.shape is :regex { return plain + row.keywords + near_slashes }
   if row.shape is :quoted | :multiline and row.embedding is some(code) {
     return plain + row.escapes + [code.open, code.close, code.bracket]
   }
@@ -181,6 +202,7 @@ fn rule_for(row: Row) -> Rule {
     :apostrophe => Rule.apostrophe(row.is_spliced)
     :digit_separator => Rule.digit_separator(row.is_spliced)
     :escape => Rule.escape(row.open)
+    :regex => Rule.regular_expression(row.keywords)
     :tagged_comment => Rule.tagged_comment(row.open, tag)
     :tagged_string => Rule.tagged_string(row.open, tag)
   }
@@ -283,6 +305,25 @@ test "every call agrees with the model on strings with code in them" (seed: u64)
     string.shape = pick(edit rng, [Shape.quoted, Shape.multiline])
     string.embedding = random_embedding(edit rng)
     text = nested_text(edit rng, rows, depth: 2)
+    if check_calls(edit rng, rows, text) { with_comments += 1 }
+  }
+}
+
+test "every call agrees with the model on what a slash begins" (seed: u64) {
+  var rng = random.new(seed), with_comments = 0
+  while with_comments < 20 {
+    base = Row { ..random_row(edit rng), place: :anywhere }
+    embedding = Embedding { open: pick(edit rng, ["$(", "$x", "."]), close: ")", bracket: "(" }
+    rows: List<Row> = [
+      Row { ..base, shape: :regex, open: "/" },
+      Row { ..base, shape: :block, open: "/*", close: "." },
+      Row { ..base, shape: :multiline, open: "'", close: "'", embedding },
+      random_row(edit rng),
+    ]
+
+    pieces = near_slashes + words + [" ", "\n", "/", "/", "/*.", "/*.", "''"]
+    code = List.filled_by(rng.below(12), _ => pick(edit rng, pieces)).join("")
+    text = pick(edit rng, [code, "'{embedding.open}{code})'/"]) + "/*."
     if check_calls(edit rng, rows, text) { with_comments += 1 }
   }
 }
