@@ -2,7 +2,7 @@
 
 pub module
 
-import ./uncomment { Delimiter, Opener, Rule, Syntax, Tag }
+import ./uncomment { Delimiter, Interpolation, Opener, Rule, Syntax, Tag }
 
 // C and C++. README.md's limits list the few things that this misreads.
 pub fn c() -> Syntax {
@@ -40,6 +40,24 @@ pub fn go() -> Syntax {
     Rule.string(`"`, `"`, escapes: [`\`]),
     Rule.string("'", "'", escapes: [`\`]),
     Rule.raw_string("`", "`"),
+  ])
+}
+
+// README.md's limits say where this mistakes a regular expression for a division, or the reverse.
+pub fn javascript() -> Syntax {
+  interpolation = Interpolation { open: `${`, close: "}", bracket: `{` }
+  keywords: List<Text> = [
+    "await", "case", "delete", "do", "else", "in", "instanceof", "new", "of", "return", "throw",
+    "typeof", "void", "yield",
+  ]
+
+  Syntax([
+    Rule.line_comment("//"),
+    Rule.block_comment("/*", "*/"),
+    Rule.string(`"`, `"`, escapes: [`\`]),
+    Rule.string("'", "'", escapes: [`\`]),
+    Rule.string("`", "`", escapes: [`\`], is_multiline: true, interpolation: interpolation),
+    Rule.regular_expression(keywords),
   ])
 }
 

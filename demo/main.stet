@@ -14,7 +14,7 @@ data Options {
 }
 
 type Action = delete | blank | extract
-type Language = c | go | rust | ini
+type Language = c | go | javascript | rust | ini
 
 Options is cli.Cli {
   action as "ACTION", language as "LANGUAGE", keep as "--keep MARKER"
@@ -24,6 +24,7 @@ fn syntax_of(language: Language) -> Syntax {
   match language {
     :c => languages.c()
     :go => languages.go()
+    :javascript => languages.javascript()
     :rust => languages.rust()
     // A table of your own looks like this.
     :ini => Syntax([

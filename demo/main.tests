@@ -9,3 +9,8 @@ test on_settings {
   :blank   => "         \nhost = a;b          \nname = \"x ; y\" ; TODO\n"
   :extract => "1:1: Servers\n2:12: primary\n3:16: TODO\n"
 }
+
+test "the demo reads JavaScript" {
+  options = Options { action: :delete, language: :javascript, keep: [] }
+  expect filtered(options, "`//$\{/'/./* a */b}`// c") == "`//$\{/'/. b}`"
+}

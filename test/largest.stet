@@ -13,7 +13,34 @@ fn check(name: Str, syntax: Syntax, text: Str, deleted: Str, comments: Int) {
   Console.print("{name}: {text.size} bytes in {Clock.monotonic() - start}")
 }
 
+fn javascript() {
+  js = languages.javascript()
+  inward = "`$\{".repeat(1_000_000)
+  outward = "}`".repeat(1_000_000)
+  check("strings in strings", js, "{inward}a/* c */{outward}", "{inward}a {outward}", 1)
+  reported = js.delete(inward + "a") catch e { "{e.position.offset}" }
+  if reported != "{inward.size - 3}" { panic("the innermost string wasn't reported") }
+
+  braces = "`$\{" + `{`.repeat(count) + "}".repeat(count) + "}`"
+  check("brackets in a string", js, braces + "//", braces, 1)
+  pieces = "`" + `${/"/}//`.repeat(count) + "`"
+  check("many interpolations", js, pieces + "//", pieces, 1)
+  check("comments before a division", js, "a" + "/**/".repeat(count) + "/b", "a /b", count)
+
+  for unit in ["a/", "/a/ ", "in/[/]/", "/ "] {
+    slashes = unit.repeat(count)
+    check("divisions and regular expressions", js, slashes + " //", slashes + " ", 1)
+  }
+
+  long_operands = "a".repeat(count) + " ".repeat(count) + "/1".repeat(count)
+  check("divisions after a long word", js, long_operands + "//", long_operands, 1)
+  classes = "/" + `[[/\]`.repeat(count) + "]/"
+  check("a long regular expression", js, classes + "//", classes, 1)
+}
+
 fn main() {
+  javascript()
+
   c = languages.c()
   check(
     "ordinary code",

@@ -1,7 +1,9 @@
 // Uses all that README.md offers, and panics at a wrong answer. test/new_project.sh runs it in a
 // project of its own.
 
-import uncomment { Comment, Delimiter, Opener, Position, Rule, Syntax, Tag, Unclosed }
+import uncomment {
+  Comment, Delimiter, Interpolation, Opener, Position, Rule, Syntax, Tag, Unclosed,
+}
 import uncomment/languages
 
 fn check(found: Str, expected: Str) {
@@ -11,7 +13,7 @@ fn check(found: Str, expected: Str) {
 }
 
 fn ready_made_tables() {
-  for syntax in [languages.c(), languages.go(), languages.rust()] {
+  for syntax in [languages.c(), languages.go(), languages.javascript(), languages.rust()] {
     check(syntax.delete("int/* a */x; // Copyright", keep: ["Copyright"]), "int x; // Copyright")
   }
 }
@@ -73,6 +75,15 @@ fn kinds_of_rule() {
   check(deleted(Rule.tagged_comment("--[", equals), "a--[==[b]]c]==]d"), "a d")
 }
 
+fn code_in_strings_and_regular_expressions() {
+  code = Interpolation { open: `\(`, close: ")", bracket: "(" }
+  string = Rule.string(`"`, `"`, escapes: [`\`], interpolation: code)
+  check(deleted(string, `"/*a*/\(f("/*")/*b*/)"`), `"/*a*/\(f("/*") )"`)
+
+  regex = Rule.regular_expression(keywords: ["return"])
+  check(deleted(regex, "return /[/*]/ / a/*b*/"), "return /[/*]/ / a")
+}
+
 fn splices() {
   syntax = Syntax([
     Rule.line_comment("--", continuation: "\\", is_spliced: true),
@@ -114,6 +125,7 @@ fn main() {
   calls(syntax)
   failures(syntax)
   kinds_of_rule()
+  code_in_strings_and_regular_expressions()
   splices()
   placements()
   checked_delimiters()
