@@ -102,8 +102,14 @@ pub fn block_closer(text: [u8], from: Size, open: [u8], block: Block) -> (Size, 
   none
 }
 
-// Where a string's closer begins, or its interpolation's opener if that comes first.
-pub fn string_closer(text: [u8], from: Size, quoting: Quoting, code_opener: [u8]? = none) -> Size? {
+// Where a string's closer begins, or its interpolation's opener if that comes first. It's inline so
+// that a string without one pays nothing for that.
+pub inline fn string_closer(
+  text: [u8],
+  from: Size,
+  quoting: Quoting,
+  code_opener: [u8]? = none,
+) -> Size? {
   require from <= text.size
   claim if result is some(closer) {
     from <= closer

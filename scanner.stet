@@ -39,7 +39,10 @@ Unclosed is Shown {
 
 // `may_open` says which bytes begin an opener, or an interpolation's closer or bracket, so that
 // most code is passed over without trying any rule.
-pub type Scanner { pub readonly rules: List<Rule>, may_open: [Bool; 256] }
+pub type Scanner { pub readonly rules: List<Rule>, may_open: [Bool; 256], has_regexes: Bool }
+  claim every rule in @rules {
+    if rule.form is :regular_expression(_) { @has_regexes }
+  }
   claim every rule in @rules { @may_open[rule.open[0]] }
   claim every rule in @rules {
     if rule.form is :interpolated(string) {
@@ -59,7 +62,8 @@ pub fn Scanner.new(take rules: List<Rule>) -> Scanner {
     }
   }
 
-  Scanner { rules, may_open }
+  has_regexes = rules.any(rule => rule.form is :regular_expression(_))
+  Scanner { rules, may_open, has_regexes }
 }
 
 // Returns the regions in order. Whatever lies between them is code.
@@ -99,8 +103,8 @@ pub fn Scanner.scan(self, text: Str) -> List<Region> fails Unclosed {
       continue
     }
 
-    opening = opening_rule(@rules, text, code_start, at, edit tag_ends)
-      else regex_rule(@rules, text, regions, at)
+    var opening = opening_rule(@rules, text, code_start, at, edit tag_ends)
+    if @has_regexes and opening is none { opening = regex_rule(@rules, text, regions, at) }
     if nests.last() is some(nest) and nest.closes_at(@rules, text, at, rival: opening) {
       string = nest.string(@rules)
       after = at + string.interpolation.close.size
