@@ -76,7 +76,9 @@ pub fn Scanner.scan(self, text: Str) -> List<Region> fails Unclosed {
   claim if succeeds { are_apart(result, text) and are_whole(result, text) }
   claim if succeeds {
     every region in result {
-      any rule in @rules { is_made_by(region, rule, text) }
+      any rule in @rules {
+        is_made_by(region, rule, text) or resumes(region, rule, text)
+      }
     }
   }
 
@@ -95,6 +97,13 @@ pub fn Scanner.scan(self, text: Str) -> List<Region> fails Unclosed {
         and first_offset(text) <= nest.start
     }
 
+    invariant every region in regions {
+      any rule in @rules {
+        is_made_by(region, rule, text) or resumes(region, rule, text)
+      }
+    }
+
+    invariant misses_nothing(regions, @rules, text, at)
     invariant if whole succeeds { rest succeeds and whole == rest }
     invariant if whole fails problem { rest fails problem }
 
@@ -114,6 +123,7 @@ pub fn Scanner.scan(self, text: Str) -> List<Region> fails Unclosed {
         continue
       }
 
+      proof utf8_match(text, string.interpolation.close, at)
       piece = read_piece(string, text, at, after) else fail unclosed_nest(nest, @rules, text)
       if not piece.opens_code { _ = nests.pop() }
       regions.push(piece)
@@ -204,6 +214,8 @@ fn read_piece(string: Interpolated, text: Str, start: Size, body_start: Size) ->
 
   code_opener = string.interpolation.open.bytes
   body_end = try closing.string_closer(text, body_start, string.quoting, code_opener)
+  proof utf8_match(text, string.quoting.close, body_end)
+  proof utf8_match(text, code_opener, body_end)
   opens_code = not has_at(text, body_end, string.quoting.close)
   end = body_end + if opens_code { code_opener.size } else { string.quoting.close.size }
   Region { kind: :literal, start, body_start, body_end, end, opens_code }
@@ -254,6 +266,7 @@ fn unclosed_nest(nest: Nest, rules: [Rule], text: Str) -> Unclosed {
   proved require begins(rules[nest.rule], text, nest.start)
   claim reports(result, reading.never_ends(nest, rules), text)
 
+  proof utf8_match(text, rules[nest.rule].open, nest.start)
   unclosed(:string, text, nest.start, nest.start + rules[nest.rule].open.size)
 }
 
@@ -270,12 +283,32 @@ spec fn is_made_by(region: Region, rule: Rule, text: [u8]) -> Bool {
   has_opener(rule, text, region.start) and is_comment == (region.kind is not :literal)
 }
 
-// Each opener before `end` either begins a region or is inside one.
+// The region is more of a string's own text, and begins with its interpolation's closer.
+spec fn resumes(region: Region, rule: Rule, text: [u8]) -> Bool {
+  rule.form is :interpolated(string)
+    and region.kind is :literal
+    and appears_at(text, string.interpolation.close, region.start)
+}
+
+// Each opener before `end` either begins a region or is inside one, unless a bracket or its closer
+// takes in its first byte. In JavaScript or Swift, none can.
 spec fn misses_nothing(regions: [Region], rules: [Rule], text: Str, end: Int) -> Bool {
   every at in first_offset(text)..end {
     (every rule in rules { not surely_opens(rule, text, at) })
       or any region in regions { region.start <= at < region.end }
+      or any rule in rules { is_in_bracket(rule, text, at) }
   }
+}
+
+// This byte is part of an interpolation's closer, or of its bracket but not the first.
+spec fn is_in_bracket(rule: Rule, text: [u8], at: Int) -> Bool {
+  rule.form is :interpolated(string)
+    and (covers(text, string.interpolation.close, at, skipped: 0)
+      or covers(text, string.interpolation.bracket, at, skipped: 1))
+}
+
+spec fn covers(text: [u8], part: [u8], at: Int, skipped: Int) -> Bool {
+  any start in at + 1 - part.size..at + 1 - skipped { appears_at(text, part, start) }
 }
 
 // No region splits a character, or takes in the byte order mark.

@@ -13,6 +13,8 @@ import ./words { number_end }
 pub spec data NeverEnds { construct: Construct, start: Int, body_start: Int }
 
 pub spec fn regions_of(rules: [Rule], text: Str) -> List<Region> fails NeverEnds {
+  require rules.size <= Size.max_items(), text.size <= Size.max_items()
+
   regions_from(rules, text, [], [], first_offset(text))
 }
 
@@ -27,7 +29,7 @@ pub spec fn regions_from(
   at: Int,
 ) -> List<Region> fails NeverEnds {
   require 0 <= last_end(text, found) <= at <= text.size <= Size.max_items()
-  require every nest in nests { is_nest(nest, rules) }
+  require rules.size <= Size.max_items(), every nest in nests { is_nest(nest, rules) }
   decreases text.size - at
 
   if at == text.size {
