@@ -4,9 +4,9 @@
 
 import ./meaning/endings { closes }
 import ./meaning/openings { begins, opener_end }
-import ./meaning/reading { region_at }
+import ./meaning/reading { piece_at, region_at }
 import ./meaning/splices { delimiter_end, has_delimiter, is_in_splice, splices_end }
-import ./rules { Block, Delimiter, Line, Quoting, Rule }
+import ./rules { Block, Delimiter, Interpolated, Line, Quoting, Rule }
 
 // In a string like C's, a quote is escaped if an odd number of backslashes comes before it. The
 // string never ends at one that is, or runs past one that isn't. It's only refused when every quote
@@ -210,4 +210,111 @@ proof fn splices_from(text: [u8], from: Int, to: Int) {
   if is_in_splice(text, from) {
     splices_from(text, from + if appears_at(text, "\\\r\n", from) { 3 } else { 2 }, to)
   }
+}
+
+// A string's own text runs to its first quote or interpolation that isn't escaped. So none of it is
+// read as code, and no code is hidden in it. That holds after an interpolation as it does before.
+pub proof fn own_text_stops_at_code_or_quote(
+  string: Interpolated,
+  text: Str,
+  from: Size,
+  quote: u8,
+) {
+  require 0 < from <= text.size, is_plainly_interpolated(string, quote)
+  claim every start in 0..from {
+    if piece_at(string, text, start, from) is some(piece) {
+      stops(text, from, piece.body_end, string)
+        and piece.opens_code == (text[piece.body_end] != quote)
+        and piece.end
+          == piece.body_end + (if piece.opens_code { string.interpolation.open.size } else { 1 })
+        and every at in from..piece.body_end { not stops(text, from, at, string) }
+    } else {
+      every at in from..reach(text, from, string.quoting) { not stops(text, from, at, string) }
+    }
+  }
+
+  stops_from(text, from, from, string, quote)
+}
+
+// The interpolation begins with a visible ASCII character, which may be the backslash itself.
+spec fn is_plainly_interpolated(string: Interpolated, quote: u8) -> Bool {
+  is_like_c(string.quoting, quote)
+    and not string.quoting.is_spliced
+    and string.interpolation.open[0] is '!'..='~'
+}
+
+spec fn stops(text: [u8], from: Int, at: Int, string: Interpolated) -> Bool {
+  is_bare(text, from, at, string.quoting.close)
+    or is_bare(text, from, at, string.interpolation.open)
+}
+
+// These bytes are here, after an even number of backslashes.
+spec fn is_bare(text: [u8], from: Int, at: Int, part: [u8]) -> Bool {
+  appears_at(text, part, at) and backslashes_before(text, from, at, is_spliced: false) % 2 == 0
+}
+
+proof fn stops_from(text: [u8], from: Int, at: Int, string: Interpolated, quote: u8) {
+  require 0 <= from <= at <= text.size, is_plainly_interpolated(string, quote)
+  require at == text.size or backslashes_before(text, from, at, is_spliced: false) % 2 == 0
+  decreases text.size - at
+
+  spec stop = endings.string_closer(text, at, string.quoting, string.interpolation.open.bytes)
+  claim if stop is some(end) { stops(text, from, end, string) }
+  claim every i in at..(stop else reach(text, at, string.quoting)) {
+    not stops(text, from, i, string)
+  }
+
+  if at < text.size and not stops(text, from, at, string) {
+    next = if text[at] == '\\' { endings.character_end(text, at + 1) } else { at + 1 }
+    stops_from(text, from, next, string, quote)
+  }
+}
+
+// A regular expression never takes in a line break. It ends at its first slash that's neither
+// escaped nor in a class, and is only refused if its line has none.
+pub proof fn regex_ends_at_free_slash(rule: Rule, text: Str, start: Size) {
+  require begins(rule, text, start)
+
+  spec from = start + rule.open.size
+  spec line_end = endings.line_end(text, from, ends_at_lone_cr: true)
+  claim if rule.form is :regular_expression(_) {
+    if region_at(rule, text, start) returns region {
+      region.kind is :literal
+        and region.end == region.body_end + 1
+        and region.end <= line_end
+        and is_free_slash(text, from, region.body_end)
+        and every at in from..region.body_end { not is_free_slash(text, from, at) }
+    } else {
+      every at in from..line_end { not is_free_slash(text, from, at) }
+    }
+  }
+
+  slashes_from(text, from, from)
+}
+
+spec fn is_free_slash(text: [u8], from: Int, at: Int) -> Bool {
+  is_bare(text, from, at, "/") and not is_in_class(text, from, at)
+}
+
+// The last square bracket before this offset that isn't escaped is a [.
+spec fn is_in_class(text: [u8], from: Int, at: Int) -> Bool {
+  decreases at - from
+
+  if at <= from or is_bare(text, from, at - 1, "]") { return false }
+  is_bare(text, from, at - 1, "[") or is_in_class(text, from, at - 1)
+}
+
+proof fn slashes_from(text: [u8], from: Int, at: Int) {
+  require 0 <= from <= at <= text.size,
+    backslashes_before(text, from, at, is_spliced: false) % 2 == 0
+  decreases text.size - at
+
+  spec outside = if is_in_class(text, from, at) { endings.class_end(text, at) } else { some(at) }
+  spec closer = if outside is some(next) { endings.regex_closer(text, next) } else { none }
+  spec line_end = endings.line_end(text, at, ends_at_lone_cr: true)
+  claim if closer is some(end) { end < line_end and is_free_slash(text, from, end) }
+  claim every i in at..(closer else line_end) { not is_free_slash(text, from, i) }
+
+  if at < text.size and text[at] != '\\' { slashes_from(text, from, at + 1) }
+  if at + 1 < text.size and text[at] == '\\' { slashes_from(text, from, at + 2) }
 }
