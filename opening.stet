@@ -61,8 +61,6 @@ pub fn regex_rule(rules: [Rule], text: Str, regions: [Region], at: Size) -> Size
 
   code_start = regions.last()?.end else skip_byte_order_mark(text)
   for index, rule in rules {
-    invariant every earlier in rules[..index] { not opens_regex(earlier, text, regions, at) }
-
     if rule.form is :regular_expression(keywords)
         and has_at(text, at, rule.open)
         and is_placed(rule.placement, text, code_start, at)

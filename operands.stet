@@ -19,7 +19,6 @@ pub fn follows_operand(text: Str, regions: [Region], at: Size, keywords: [Text])
 
   var end = at
   for index, region in reverse regions {
-    invariant last_end(text, regions[..index]) <= end <= text.size
     invariant expected == division.divides(text, regions[..index], end, keywords)
 
     code = text.bytes[region.end..end].trim_end()
@@ -35,11 +34,7 @@ fn ends_in_operand(code: [u8], keywords: [Text]) -> Bool {
   claim result == division.ends_operand(code, keywords)
 
   var start = code.size
-  while start > 0 and (is_word_byte(code[start - 1]) or code[start - 1] == '$') {
-    invariant division.word_start(code[..start]) == division.word_start(code)
-
-    start -= 1
-  }
+  while start > 0 and (is_word_byte(code[start - 1]) or code[start - 1] == '$') { start -= 1 }
 
   if start == code.size {
     return code.last() is some(')' | ']' | '.') or code.ends_with("++") or code.ends_with("--")

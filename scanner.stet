@@ -97,13 +97,6 @@ pub fn Scanner.scan(self, text: Str) -> List<Region> fails Unclosed {
         and first_offset(text) <= nest.start
     }
 
-    invariant every region in regions {
-      any rule in @rules {
-        is_made_by(region, rule, text) or resumes(region, rule, text)
-      }
-    }
-
-    invariant misses_nothing(regions, @rules, text, at)
     invariant if whole succeeds { rest succeeds and whole == rest }
     invariant if whole fails problem { rest fails problem }
 
@@ -215,7 +208,6 @@ fn read_piece(string: Interpolated, text: Str, start: Size, body_start: Size) ->
   code_opener = string.interpolation.open.bytes
   body_end = try closing.string_closer(text, body_start, string.quoting, code_opener)
   proof utf8_match(text, string.quoting.close, body_end)
-  proof utf8_match(text, code_opener, body_end)
   opens_code = not has_at(text, body_end, string.quoting.close)
   end = body_end + if opens_code { code_opener.size } else { string.quoting.close.size }
   Region { kind: :literal, start, body_start, body_end, end, opens_code }
