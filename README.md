@@ -51,8 +51,8 @@ To try it here:
     echo 'int/* a */x; // Copyright' | tmp/demo delete c --keep Copyright
 
 ## The table
-`import me/uncomment/languages` has `c()`, which covers C++ too, `go()` and `rust()`. For any other
-language, list its rules. The longest opener wins, and then the rule that's listed first.
+`import me/uncomment/languages` has `c()`, which covers C++ too, `go()`, `javascript()` and `rust()`.
+For any other language, list its rules. The longest opener wins, and then the rule that's listed first.
 
 | For | Write |
 |-|-|
@@ -62,6 +62,8 @@ language, list its rules. The longest opener wins, and then the rule that's list
 | `(* … (* … *) … *)` | `Rule.block_comment("(*", "*)", nests: true)` |
 | `'it\'s'` | `Rule.string("'", "'", escapes: ["\\"])`, and `is_multiline: true` if it may span lines |
 | `'it''s'` | `Rule.string("'", "'", escapes: ["'"])` |
+| `"a\(f(b))c"`, with code in it | `interpolation: Interpolation { open: "\\(", close: ")", bracket: "(" }` on `Rule.string` |
+| `/[/*]/`, but not `a / b` | `Rule.regular_expression(keywords: ["return", "typeof"])` |
 | `<![CDATA[ … ]]>` | `Rule.raw_string("<![CDATA[", "]]>")` |
 | `r##"…"##` | `Rule.tagged_string("r", Tag { chars: ascii_set("#"), open_end: "\"", close: "\"" })` |
 | `--[==[ … ]==]` | `Rule.tagged_comment("--[", Tag { chars: ascii_set("="), open_end: "[", close: "]", close_end: "]" })` |
@@ -78,14 +80,42 @@ A splice is a backslash directly before a line break, which joins the two lines 
 and the character that it hides. Blanking leaves each splice in such a comment. A line comment still
 needs its `continuation` to run on past one.
 
-Making a rule panics if a delimiter is empty, or an opener begins with whitespace. If your table comes
-from input, check each with `Opener.of(text)` or `Delimiter.of(text)`, which return none for those.
+Making a rule panics if a delimiter is empty, or if an opener, or an interpolation's `close` or
+`bracket`, begins with whitespace. If your table comes from input, check each with `Opener.of(text)`
+or `Delimiter.of(text)`, which return none for those.
+
+### Interpolation
+What lies between an interpolation's `open` and `close` is code, and is read by the whole table. It may
+hold comments, regular expressions and more strings to any depth, and may span lines even if its string
+may not. Each `bracket` in it needs its own `close`, and neither counts in a comment or a literal. In
+the string's own text, the string's closer is looked for first, then `open`, and then an escape. So
+JavaScript's `\${` opens nothing, and Swift's `\(` does. In a quoted Stet string, write `${` as `"$\{"`.
+
+A failure reports the innermost comment or string that's open. For an interpolation that never closes,
+that's its string.
+
+### Regular expressions
+A `/` where no comment or other rule opens begins a regular expression, unless the last thing before
+it, passing over whitespace and comments, is:
+- a literal that has ended, `)`, `]`, `.`, `++` or `--`;
+- or a word, other than one of your `keywords` that isn't directly after a `.`. A word is a run of
+  letters, digits, `_`, `$` and characters beyond ASCII.
+
+It ends at the next `/` outside a class, which runs from `[` to the next `]`. A backslash hides any
+character but a line break. One that isn't closed on its line is refused as an unclosed string.
 
 ## Limits
 - A text with an unclosed comment or string gives no partial result. The call fails at the first one.
-- A table can't describe what takes a parser to recognize: regular expression literals, here
-  documents and interpolation. A string ends at its first unescaped closer, even one inside
-  interpolated code, as in `"${f("a")}"`.
+- A table can't describe here documents. Only `Rule.string` takes an interpolation, and just one kind.
+  Without it, a string ends at its first unescaped closer, even in `"${f("a")}"`.
+- Deleting removes a block comment's line breaks, in JavaScript too. Where one ends a statement, as
+  after `return`, that changes the program, so blank it instead.
+- Only a parser can always tell a regular expression from a division. The rule above misreads a
+  regular expression after `)`, as in `if (a) /b/.test(c)`, or after `...`, and a division after `}`
+  or after a name that's spelled like a keyword, as in `of / 2`. A call may then fail, remove code or
+  leave a comment.
+- `javascript()` doesn't cover JSX, HTML-style comments, or U+2028 and U+2029 as line breaks. It reads
+  a `#!` line as code.
 - A result may read differently if it's scanned again, where an opener has a placement or ends in a
   space. If `#` only counts after a space, deleting from `a/**/#b` gives `a #b`, in which it opens a
   comment. The same goes where a table has character literals, by `Rule.character` or
@@ -106,10 +136,12 @@ from input, check each with `Opener.of(text)` or `Delimiter.of(text)`, which ret
 meaning/ says in plain, slow definitions what a table makes of a text, and the three calls are proved
 to follow them. For every table and text:
 - **Reading.** The comments and literals are exactly those that the definitions give: which rule
-  opens, with its tag and its placement, and which closer ends it. None overlaps another, so no
-  comment begins inside a string.
-- **Failing.** A call fails if and only if a comment or a string never ends. It then reports the
-  first one, with its opener, and the offset, line and column where that begins.
+  opens, with its tag and its placement, and which closer ends it. That includes where
+  interpolated code begins and ends at any depth, and which `/` opens a regular expression. None
+  overlaps another, so no comment begins inside a string's own text or a regular expression.
+- **Failing.** A call fails if and only if a comment, a string, an interpolation or a regular
+  expression never ends. It then reports the innermost comment or literal that's open where reading
+  fails, with its opener, and the offset, line and column where that begins.
 - **Blanking** moves no character, and leaves every line break and tab as it was. It changes exactly
   the comments that bear no marker, and leaves their splices if and only if their rule `is_spliced`.
 - **Deleting** removes exactly those comments. Every other byte stays, in order, and all that's added
@@ -117,13 +149,20 @@ to follow them. For every table and text:
 - **Extracting** lists, in order, exactly the comments that the other two remove when there's no
   marker, each with its `source`, `is_block`, `start` and `end`. Its `text` is made from the right
   comment, but how stars are removed is only tested.
-- Each call ends, and never panics or cuts a character in two. Running out of memory isn't covered.
+- Each call ends, and never panics or cuts a character in two, however deep the nesting. Running out
+  of memory isn't covered.
 
 A definition could share a mistake with the code, so these are proved too, in other words
 (proved.stet and meaning/spacing.stet):
-- A string that ends with `"`, `'` or a backtick, and whose only escape is a backslash, ends at the
-  first such quote that follows an even number of backslashes, leaving out splices if it `is_spliced`.
-  It's only refused if there's none, or, where it may not span lines, none on its first line.
+- A string without interpolation that ends with `"`, `'` or a backtick, and whose only escape is a
+  backslash, ends at the first such quote that follows an even number of backslashes, leaving out
+  splices if it `is_spliced`. It's only refused if there's none, or, where it may not span lines, none
+  on its first line.
+- If such a string has no splices, and an interpolation that begins with a visible ASCII character,
+  each stretch of its own text stops at the first quote or interpolation that follows an even number
+  of backslashes.
+- A regular expression holds no line break, and ends at its first `/` that's neither escaped nor in a
+  class. It's only refused if its line has none.
 - `Rule.apostrophe` never refuses a quote. The literal that it opens ends in that same way, or else
   there's no such quote on its line and it hides nothing.
 - A line comment runs to a line break or the end of the text, and takes in a line break only straight
@@ -131,6 +170,9 @@ A definition could share a mistake with the code, so these are proved too, in ot
 - A block comment without a tag stops at its first closer, unless it nests and an opener comes first.
 - Where a comment's rule `is_spliced`, a delimiter like `*/` matches if and only if nothing but splices
   lies between its two characters.
+- Wherever a line comment's or an untagged block comment's opener appears, and its rule has no
+  placement, it begins or lies in a comment or a literal. That goes for interpolated code too, unless
+  the opener overlaps a bracket or a closer, which it can't in JavaScript (scanner.stet).
 - Deleting leaves the same words and as many lines as putting a space in place of each comment would.
   So it never joins, splits or loses a word, even if a backslash splices two lines as in C. A word is
   a run of anything but ASCII whitespace.
@@ -139,11 +181,13 @@ A definition could share a mistake with the code, so these are proved too, in ot
 - That the definitions say what this page and NOTES.md do, and that `Rule.line_comment` and the like
   make the rule that they describe. Random tables, tags, markers and texts, some with a byte order
   mark, are compared with a separate plain model (tests/).
-- The three languages' tables, and that what `Rule.digit_separator` takes for a number is one in C.
-  They're tried on random programs written from each language's grammar.
+- The four languages' tables, and that what `Rule.digit_separator` takes for a number is one in C.
+  They're tried on random programs written from each language's grammar, which avoid the limits above.
+  That the rule for a `/` suits JavaScript is only tested in that way.
 - Removing stars, the wording of the failure's message and the demo.
 - That another project can use the package. test/new_project.sh adds it to a new one, and there
   releases and runs this page's first example, the demo, and each call, table and kind of rule.
 - That time grows in step with the text, even a hostile one (test/largest.stet). Deleting from 90 MB
-  of Go took 0.3 s. Besides the result, a call needs about 40 bytes for each comment and string.
+  of Go took 0.3 s. Besides the result, a call needs about 40 bytes for each comment, string and
+  interpolation, and 24 for each interpolation or bracket in one that's open at the time.
   Extracting also needs up to about 60 bytes for each line of the longest comment.
