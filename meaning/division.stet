@@ -10,12 +10,20 @@ pub spec fn divides(text: [u8], found: [Region], at: Int, keywords: [Text]) -> B
   decreases found.size
 
   from = found.last()?.end else first_offset(text)
-  code: [u8] = if from <= at <= text.size { text[from..at].trim_end() } else { [] }
+  code: [u8] = if from <= at <= text.size { trimmed(text[from..at]) } else { [] }
   if code.size > 0 { return ends_operand(code, keywords) }
 
   last = found.last() else return false
   if last.kind is :literal { return not last.opens_code }
   divides(text, found[..found.size - 1], last.start, keywords)
+}
+
+spec fn trimmed(code: [u8]) -> [u8] {
+  claim result.size <= code.size and result == code[..result.size]
+  claim result.size == 0 or not code[result.size - 1].is_space()
+  claim every i in result.size..code.size { code[i].is_space() }
+
+  if code.last() is some(last) and last.is_space() { trimmed(code[..code.size - 1]) } else { code }
 }
 
 pub spec fn ends_operand(code: [u8], keywords: [Text]) -> Bool {

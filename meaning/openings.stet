@@ -50,8 +50,15 @@ pub spec fn opens_at(rule: Rule, text: [u8], code_start: Int, at: Int) -> Bool {
 // A regular expression only opens where there's no `winner`. `found` has the regions before it.
 pub spec fn regex_winner(rules: [Rule], text: [u8], found: [Region], at: Int) -> Int? {
   require last_end(text, found) <= at <= text.size
+  claim if result is some(index) {
+    0 <= index < rules.size and opens_regex(rules[index], text, found, at)
+  }
 
-  rules.find_where(rule => opens_regex(rule, text, found, at))
+  claim every i in 0..(result else rules.size) { not opens_regex(rules[i], text, found, at) }
+
+  last = rules.last() else return none
+  earlier = regex_winner(rules[..rules.size - 1], text, found, at)
+  if earlier is none and opens_regex(last, text, found, at) { rules.size - 1 } else { earlier }
 }
 
 pub spec fn opens_regex(rule: Rule, text: [u8], found: [Region], at: Int) -> Bool {
