@@ -1,16 +1,17 @@
 # Notes
 
 ## Open questions
-None.
+- Should trimming remove an emptied line that follows a splice, where no two words would join? In
+  `#define A 1 \⏎// c⏎  int b;` that would pull `int b;` into the macro. For now the line stays.
 
 ## Rules that must always hold
 1. A comment marker inside a string's own text, a character constant or a regular expression is
    never treated as a comment. Those come back exactly as they were, at any depth.
 2. Blanking keeps every other character on its original line and column.
 3. Deleting a comment never joins the tokens on either side into one.
-4. Nothing but comments is ever removed, and no comment is left behind unless I asked to keep it.
-   That goes for interpolated code too. A splice that blanking leaves doesn't count as a comment
-   left behind.
+4. Nothing but comments is ever removed, apart from the spaces, tabs and line breaks that trimming
+   takes, and no comment is left behind unless I asked to keep it. That goes for interpolated code
+   too. A splice that blanking leaves doesn't count as a comment left behind.
 5. A comment that bears my marker is kept exactly as it was.
 6. An unclosed comment or string is reported where it began. It's the innermost one that's open where
    reading fails, and for an interpolation that never closes, that's its string.
@@ -19,6 +20,9 @@ None.
 8. README.md's first example prints exactly what it shows, in such a project.
 9. Time grows in step with the text, even a long run of splices or of digits and quotes. No depth of
    nesting crashes a call.
+10. Deleting only trims if I ask it to, and is no slower for having the option.
+11. A line from which no comment was deleted comes back exactly as it was, even if it's blank or
+    ends in whitespace.
 
 ## Other rules
 - A text with an unclosed comment or string gives no partial result. The call fails at the first one.
@@ -46,8 +50,17 @@ None.
   it, so blank it instead where they end a statement, as they may in Go.
 - A Go or Rust line comment ends only at LF, CR LF or the end of the text. A lone CR in it is like a
   line break in a block comment: deleting removes it, blanking leaves it, and positions count it.
-- Deleting trims no whitespace, and removes no line that it has emptied. Where a lone CR would meet
-  an LF and become one line break with it, a space is left between them.
+- Where a lone CR would meet an LF and become one line break with it, deleting leaves a space between
+  them, with or without trimming.
+- Trimming works on what deleting gives without it. Each line of that from which a comment was deleted
+  loses the spaces and tabs at its end, and goes with its own line break if nothing is then left. A
+  byte order mark stays, and doesn't count as something left. A kept comment or a form feed does.
+- Trimming gives way to the rules above, in any table:
+  - It takes nothing from a literal or a kept comment, even where a line ends inside one (1 and 5).
+  - It leaves the first space or tab between a backslash and a line break, so it makes no splice (3).
+  - Of a run of emptied lines, it leaves the last if the next line isn't blank, and the line break
+    before the run ends a splice, a literal or a kept comment (3).
+  - It also leaves the last if the run is between a lone CR and an empty line that ends in LF (11).
 - Deleting leaves a space where a token would touch anything but whitespace. A literal or a kept
   comment is a token even if it ends in whitespace, and so is a line splice (a backslash and a line
   break). So are an interpolation's opener and closer. It also leaves one between a backslash and
