@@ -7,24 +7,36 @@ import ./meaning/deletion {
 import ./meaning/spacing { deleting_is_harmless, reads_alike, spaced }
 import ./position { first_offset, skip_byte_order_mark }
 import ./scanner { Region, are_apart, are_whole }
+import ./trimming { Span }
 
-pub fn delete(text: Str, regions: [Region], keep: [Text]) -> Text {
+pub fn delete(text: Str, regions: [Region], keep: [Text], trim: Bool) -> Text {
   proved require are_apart(regions, text), are_whole(regions, text)
   spec first = first_offset(text)
-  claim result.bytes == text.bytes[..first] + deleted(text, regions, keep)
-  claim reads_alike(result.bytes[first..], spaced(text, regions, keep))
+  claim trim or result.bytes == text.bytes[..first] + deleted(text, regions, keep)
+  claim trim or reads_alike(result.bytes[first..], spaced(text, regions, keep))
 
   proof deleting_is_harmless(text, regions, keep)
 
   // A byte order mark isn't a token, so it needs no space after it.
-  var at = skip_byte_order_mark(text), out: Text = text[..at], ends_in_token = false
+  mark = text[..skip_byte_order_mark(text)]
+  var at = mark.size, out: Text = mark, ends_in_token = false, spans = List<Span>()
   out.reserve(text.size)
   for index, region in regions {
     invariant at == last_cut(text, regions[..index], keep) and text.is_boundary(at)
     invariant out.bytes == text.bytes[..first] + deleted_so_far(text, regions[..index], keep)
     invariant ends_in_token == cuts_after_token(text, regions[..index], keep)
 
-    if not is_removed(region, text, keep) { continue }
+    if not is_removed(region, text, keep) {
+      if trim {
+        // The piece that holds this region is yet to be added.
+        piece_start = out.size - mark.size + Int(needs_space(out, ends_in_token, text[at]))
+        start = piece_start + (region.start - at)
+        spans.push(Span { start, end: start + (region.end - region.start) })
+      }
+
+      continue
+    }
+
     if at < region.start {
       add_piece(edit out, text[at..region.start], ends_in_token)
 
@@ -33,10 +45,19 @@ pub fn delete(text: Str, regions: [Region], keep: [Text]) -> Text {
       ends_in_token = follows_region or not text[region.start - 1].is_space()
     }
 
+    if trim {
+      spans.push(Span { start: out.size - mark.size, end: out.size - mark.size })
+    }
+
     at = region.end
   }
 
   if at < text.size { add_piece(edit out, text[at..], ends_in_token) }
+  if trim {
+    out = trimming.trim(out[mark.size..], spans)
+    out.insert(0, mark)
+  }
+
   out
 }
 

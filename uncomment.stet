@@ -56,22 +56,26 @@ pub fn Syntax.blank(self, text: Str, keep: [Text] = []) -> Text fails Unclosed {
 // Returns the text without its comments. One space is left where two tokens would otherwise join.
 // A line comment's line break stays, and those inside a block comment go with it. A comment that
 // contains any of the markers in `keep` is left as it is.
-pub fn Syntax.delete(self, text: Str, keep: [Text] = []) -> Text fails Unclosed {
+//
+// With `trim`, a line that lost a comment also loses the spaces and tabs at its end, and goes if
+// that leaves it empty. Every other line stays as it was.
+pub fn Syntax.delete(self, text: Str, keep: [Text] = [], trim: Bool = false) -> Text
+    fails Unclosed {
   claim never panics
   claim terminates
   spec regions = regions_of(@scanner.rules, text)
   claim succeeds == (regions succeeds)
   claim if regions fails problem { fails failure and reports(failure, problem, text) }
   spec first = position.first_offset(text)
-  claim if succeeds {
+  claim if succeeds and not trim {
     result.bytes == text.bytes[..first] + deletion.deleted(text, regions, keep)
   }
 
-  claim if succeeds {
+  claim if succeeds and not trim {
     reads_alike(result.bytes[first..], spaced(text, regions, keep))
   }
 
-  deleting.delete(text, @scanner.scan(text), keep)
+  deleting.delete(text, @scanner.scan(text), keep, trim)
 }
 
 // Returns every comment, in order. Each line comment is one of its own.

@@ -1,0 +1,49 @@
+import ./languages
+import ./uncomment { Position, Rule, Syntax, Unclosed }
+
+fn trimmed(text: Str) -> Text { languages.c().delete(text, keep: ["!"], trim: true) }
+
+test "the author's blank line and trailing spaces stay" {
+  text = "int a;  // x\n  // y\n\nint b;  \n"
+  expect trimmed(text) == "int a;\n\nint b;  \n"
+  expect languages.c().delete(text) == "int a;  \n  \n\nint b;  \n"
+}
+
+test trimmed {
+  "/*\n * a\n */\nx /* b\n */ y /* c */\t\n" => "x  y\n"
+  "  /* a */ x; \np/* b */q\n/* c */ /* d */\ny" => "   x;\np q\ny"
+  "//! a\n// b\n/*! c */ // d\nx"            => "//! a\n/*! c */\nx"
+  "a // b\r\n// c\r\nd\r\n"                  => "a\r\nd\r\n"
+  "a\r// b\rc"                               => "a\rc"
+  "a\r// b\nc"                               => "a\rc"
+  "a\n\t// b"                                => "a\n"
+  "a \n/* b */"                              => "a \n"
+  "// a\n/* b */"                            => ""
+  ""                                         => ""
+  "\u{feff}// a\nb"                          => "\u{feff}b"
+  "\u{feff} \n// a"                          => "\u{feff} \n"
+  "\u{c} // a\né\u{a0} // b"                 => "\u{c}\né\u{a0}"
+}
+
+test "interpolated code is trimmed" {
+  expect languages.javascript().delete("`$\{\n  // a\n  x // b\n}`", trim: true) == "`$\{\n  x\n}`"
+}
+
+test "trimming doesn't move a failure" {
+  expect trimmed("// a\n/* b") fails Unclosed {
+    construct: :comment,
+    opener: "/*",
+    position: Position { offset: 5, line: 2, column: 1 },
+  }
+}
+
+test "a literal or a kept comment keeps the whitespace at the end of its lines" {
+  expect trimmed("/* a */R\"(b \t\n \n)\" // c\n") == "R\"(b \t\n \n)\"\n"
+  expect trimmed("a/* b *///! c \n/* d *//*! e \n*/ ") == "a //! c \n/*! e \n*/ "
+  expect languages.javascript().delete("`$\{a/* b */} \n`", trim: true) == "`$\{a } \n`"
+}
+
+test "a space that ends a literal stays, even if it's alone on its line" {
+  syntax = Syntax([Rule.line_comment("%"), Rule.escape(`\`), Rule.raw_string("@", " ")])
+  expect syntax.delete("a\\   % b\n@c\n  % d\ne", trim: true) == "a\\ \n@c\n \ne"
+}
