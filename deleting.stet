@@ -1,6 +1,7 @@
 // Cuts comments out, without letting the tokens on either side run together.
 
 import ./keeping { is_removed }
+import ./matching { ends_in_splice }
 import ./meaning/deletion {
   cuts_after_token, deleted, deleted_so_far, joined, last_cut, would_join,
 }
@@ -79,9 +80,4 @@ fn needs_space(before: [u8], follows_token: Bool, next: u8) -> Bool {
   // In many languages, a backslash would escape the whitespace and join the next token after all.
   if next.is_space() { return before.ends_with(`\`) }
   follows_token or ends_in_splice(before)
-}
-
-// A backslash before a line break joins the two lines, as in C, so that break separates nothing.
-fn ends_in_splice(text: [u8]) -> Bool {
-  text.ends_with("\\\n") or text.ends_with("\\\r\n") or text.ends_with("\\\r")
 }

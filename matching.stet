@@ -57,6 +57,11 @@ pub fn is_in_splice(text: [u8], at: Size) -> Bool {
   }
 }
 
+// A backslash before a line break joins the two lines, as in C, so that break separates nothing.
+pub fn ends_in_splice(text: [u8]) -> Bool {
+  text.ends_with("\\\n") or text.ends_with("\\\r\n") or text.ends_with("\\\r")
+}
+
 pub fn is_word_byte(byte: u8) -> Bool {
   byte is 'a'..='z' | 'A'..='Z' | '0'..='9' | '_' | 0x80..=0xff
 }

@@ -47,3 +47,35 @@ test "a space that ends a literal stays, even if it's alone on its line" {
   syntax = Syntax([Rule.line_comment("%"), Rule.escape(`\`), Rule.raw_string("@", " ")])
   expect syntax.delete("a\\   % b\n@c\n  % d\ne", trim: true) == "a\\ \n@c\n \ne"
 }
+
+test "trimming makes no splice" {
+  line_break = each("\n", "\r\n", "\r")
+  expect trimmed("a\\// b{line_break}c") == "a\\ {line_break}c"
+  expect trimmed("a\\\t /* b */ {line_break}c") == "a\\\t{line_break}c"
+  expect trimmed("/* a */b\\{line_break}c") == "b\\{line_break}c"
+  expect trimmed("a\\  // b") == `a\`
+}
+
+test "an emptied line stays if a splice would take in the next one" {
+  line_break = each("\n", "\r\n", "\r")
+  before = each("a", "#define A 1 ") + `\` + line_break
+  comments = "  // b{line_break}".repeat(each(1, 3))
+  code = each("c", "  int c;")
+  expect trimmed(before + comments + code) == before + line_break + code
+
+  harmless = each("", " \t", line_break + "c", " {line_break}c")
+  expect trimmed(before + comments + harmless) == before + harmless
+}
+
+test "an emptied line stays if an escaped line break would take in the next one" {
+  syntax = Syntax([Rule.line_comment("::"), Rule.escape("^")])
+  expect syntax.delete("a^\n ::b\n::c\nd\n::e\nf", trim: true) == "a^\n\nd\nf"
+}
+
+test "the author's empty line isn't lost to a lone CR before it" {
+  expect trimmed("a\r// b\n\nc") == "a\r \n\nc"
+  expect trimmed("a\r  // b\r\n\nc") == "a\r\r\n\nc"
+  expect trimmed("a\r// b\r\n// c\n\nd") == "a\r \n\nd"
+  expect trimmed("a\r// b\n// c\nd") == "a\rd"
+  expect trimmed("a\\\r// b\n// c\nd") == "a\\\r \nd"
+}
