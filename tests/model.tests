@@ -360,3 +360,79 @@ fn would_join(before: Str, follows_token: Bool, next: Char) -> Bool {
   is_spliced = ["\n", "\r\n", "\r"].any(line_break => before.ends_with(`\` + line_break))
   (follows_token or is_spliced) and not is_space(next)
 }
+
+// A line of what deleting leaves. `kept` counts its characters up to the last that's in a literal
+// or a kept comment, and may take in the line break.
+data Line { body: Text = "", line_break: Text = "", has_cut: Bool = false, kept: Int = 0 }
+
+fn lines_left(text: [Char], spans: [Span], going: [Span]) -> List<Line> {
+  left = deleted(text, spans, going).char_list()
+  var cuts = Set<Int>(), kept = Set<Int>()
+  for span in spans {
+    end = deleted(text[..span.end], spans, going).char_count()
+    if going.has(span) {
+      cuts.add(end)
+    } else {
+      for at in end - (span.end - span.start)..end { kept.add(at) }
+    }
+  }
+
+  var lines: List<Line> = [Line {}]
+  for at in mark_size(text)..=left.size {
+    edit line = lines[lines.size - 1]
+    if cuts.has(at) { line.has_cut = true }
+    c = left.get(at) else break
+    if is_break(c) { line.line_break.push_char(c) } else { line.body.push_char(c) }
+    if kept.has(at) { line.kept = line.body.char_count() + line.line_break.size }
+    if is_break(c) and not sees(left, at, "\r\n") { lines.push(Line {}) }
+  }
+
+  lines
+}
+
+fn is_blank(body: Str) -> Bool { body.char_list().all(c => c is ' ' | '\t') }
+
+fn is_emptied(line: Line) -> Bool { line.has_cut and line.kept == 0 and is_blank(line.body) }
+
+// Whether an emptied line is needed between these two.
+fn need_a_line(before: Line, after: Line) -> Bool {
+  runs_on =
+    before.body.ends_with(`\`) or before.kept == before.body.char_count() + before.line_break.size
+  would_merge = before.line_break == "\r" and after.body + after.line_break == "\n"
+  not is_emptied(after) and (would_merge or (runs_on and not is_blank(after.body)))
+}
+
+fn trimmed_body(line: Line) -> Text {
+  var body = line.body.char_list()
+  while line.has_cut and body.size > line.kept and body.last() is some(' ' | '\t') {
+    if body.get(body.size - 2) == '\\' and line.line_break != "" { break }
+    _ = body.pop()
+  }
+
+  Text.from_chars(body)
+}
+
+// What deleting leaves when it trims.
+pub fn trimmed(text: [Char], spans: [Span], going: [Span]) -> Text {
+  lines = lines_left(text, spans, going)
+  var out = Text.from_chars(text[..mark_size(text)])
+  for index, line in lines {
+    if is_emptied(line) {
+      before = lines[..index].last_where(each => not is_emptied(each)) else continue
+      after = lines.get(index + 1) else continue
+      if not need_a_line(before, after) { continue }
+    }
+
+    written = trimmed_body(line) + line.line_break
+    out.add(if out.ends_with("\r") and written == "\n" { " \n" } else { written })
+  }
+
+  out
+}
+
+// The lines from which no comment was deleted, each with its line break.
+pub fn untouched_lines(text: [Char], spans: [Span], going: [Span]) -> List<Text> {
+  lines_left(text, spans, going)
+    .filter(line => not line.has_cut)
+    .map(line => line.body + line.line_break)
+}

@@ -226,6 +226,7 @@ fn check_unclosed(syntax: Syntax, text: Str, keep: [Text], problem: NeverEnds) {
 
   expect syntax.blank(text, keep) fails expected
   expect syntax.delete(text, keep) fails expected
+  expect syntax.delete(text, keep, trim: true) fails expected
   expect syntax.extract(text) fails expected
 }
 
@@ -268,6 +269,26 @@ fn check_removed(syntax: Syntax, text: Str, keep: [Text], spans: [Span]) {
     == pieces.join(" ").strip_prefix(mark)?.words().list()
   expect deleted.replace(" ", "") == pieces.join("").replace(" ", "")
   expect pieces.all(piece => deleted.contains(piece))
+
+  trimmed = syntax.delete(text, keep, trim: true)
+  expect trimmed == model.trimmed(chars, spans, going)
+
+  // Whatever the rules for trimming say, it loses no literal, kept comment or line of the author's.
+  expect spans.all(span => going.has(span) or trimmed.contains(source_of(chars, span)))
+  var rest = trimmed[mark.size..]
+  for line in model.untouched_lines(chars, spans, going) {
+    while first_line(rest) != line {
+      expect not rest.is_empty()
+      rest = rest[first_line(rest).size..]
+    }
+
+    rest = rest[line.size..]
+  }
+}
+
+fn first_line(text: Str) -> Str {
+  end = text.bytes.find_in(ascii_set("\r\n")) else return text
+  text[..end + if text[end..].starts_with("\r\n") { 2 } else { 1 }]
 }
 
 // Returns whether the text was accepted, and had a comment.
@@ -324,6 +345,29 @@ test "every call agrees with the model on what a slash begins" (seed: u64) {
     pieces = near_slashes + words + [" ", "\n", "/", "/", "/*.", "/*.", "''"]
     code = List.filled_by(rng.below(12), _ => pick(edit rng, pieces)).join("")
     text = pick(edit rng, [code, "'{embedding.open}{code})'/"]) + "/*."
+    if check_calls(edit rng, rows, text) { with_comments += 1 }
+  }
+}
+
+// Runs of emptied lines, and all that trimming has to keep apart, are rare in the texts above.
+test "every call agrees with the model on texts of many short lines" (seed: u64) {
+  var rng = random.new(seed), with_comments = 0
+  while with_comments < 20 {
+    base = Row { ..random_row(edit rng), place: :anywhere }
+    rows: List<Row> = [
+      Row { ..base, shape: :line, open: "#" },
+      Row { ..base, shape: :block, open: "<", close: ">" },
+      Row { ..base, shape: :multiline, open: "'", close: pick(edit rng, ["'", " ", "\n", "\r"]) },
+      Row { ..base, shape: :escape, open: "^" },
+    ]
+
+    pieces: List<Text> = ["#", "<>", "<>", "<\n>", " ", " ", "\t", "x", "'", "^", `\`]
+    var text = ""
+    for _ in 0..rng.below(8) {
+      for _ in 0..rng.below(4) { text.add(pick(edit rng, pieces)) }
+      text.add(pick(edit rng, ["\n", "\r", "\r\n", ""]))
+    }
+
     if check_calls(edit rng, rows, text) { with_comments += 1 }
   }
 }
