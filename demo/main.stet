@@ -10,7 +10,8 @@ import uncomment/languages
 data Options {
   action: Action,
   language: Language,
-  keep: List<Text>,  // keep the comments that contain this
+  keep: List<Text>,    // keep the comments that contain this
+  trim: Bool = false,  // when deleting, clear away the whitespace and empty lines that are left
 }
 
 type Action = delete | blank | extract
@@ -38,7 +39,7 @@ fn syntax_of(language: Language) -> Syntax {
 fn filtered(options: Options, source: Str) -> Text {
   syntax = syntax_of(options.language)
   match options.action {
-    :delete => syntax.delete(source, options.keep)
+    :delete => syntax.delete(source, options.keep, options.trim)
     :blank => syntax.blank(source, options.keep)
     :extract => syntax.extract(source)
       .map(comment => "{comment.start.line}:{comment.start.column}: {comment.text}\n")

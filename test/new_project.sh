@@ -40,3 +40,6 @@ out/user
 
 echo 'int/* a */x; // Copyright' | out/demo delete c --keep Copyright > "$work/printed"
 echo 'int x; // Copyright' | diff - "$work/printed"
+
+printf '// a\nint x; // b\n' | out/demo delete c --trim > "$work/printed"
+echo 'int x;' | diff - "$work/printed"
