@@ -38,8 +38,31 @@ fn javascript() {
   check("a long regular expression", js, classes + "//", classes, 1)
 }
 
+fn check_trimmed(name: Str, text: Str, trimmed: Str) {
+  start = Clock.monotonic()
+  if languages.c().delete(text, trim: true) != trimmed { panic("the wrong text was trimmed") }
+  Console.print("{name}: {text.size} bytes in {Clock.monotonic() - start}")
+}
+
+fn trimming() {
+  check_trimmed("emptied lines", " // a\n".repeat(1_000_000) + "x", "x")
+  check_trimmed("emptied lines after a splice", "a\\\n" + " //\n".repeat(count) + "b", "a\\\n\nb")
+  check_trimmed("emptied lines after a CR", "a\r" + "//\n".repeat(count) + "b", "a\rb")
+  check_trimmed("one long trimmed line", "a" + " /**/".repeat(count), "a")
+
+  spaces = " ".repeat(count)
+  check_trimmed(
+    "long indentation",
+    spaces + "a/**/".repeat(count),
+    spaces + "a ".repeat(count - 1) + "a",
+  )
+  lines = "R\"(" + " \n".repeat(count) + ")\""
+  check_trimmed("a string of many lines", "/**/{lines} //", lines)
+}
+
 fn main() {
   javascript()
+  trimming()
 
   c = languages.c()
   check(
