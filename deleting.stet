@@ -3,9 +3,10 @@
 import ./keeping { is_removed }
 import ./matching { ends_in_splice }
 import ./meaning/deletion {
-  cuts_after_token, deleted, deleted_so_far, joined, last_cut, would_join,
+  cuts_after_token, deleted, deleted_so_far, deleted_up_to, joined, last_cut, would_join,
 }
 import ./meaning/spacing { deleting_is_harmless, reads_alike, spaced }
+import ./meaning/trims { spans_fit, spans_of, trimmed }
 import ./position { first_offset, skip_byte_order_mark }
 import ./scanner { Region, are_apart, are_whole }
 import ./trimming { Span }
@@ -13,12 +14,15 @@ import ./trimming { Span }
 pub fn delete(text: Str, regions: [Region], keep: [Text], trim: Bool) -> Text {
   proved require are_apart(regions, text), are_whole(regions, text)
   spec first = first_offset(text)
-  claim trim or result.bytes == text.bytes[..first] + deleted(text, regions, keep)
+  spec left = deleted(text, regions, keep)
+  claim result.bytes
+    == text.bytes[..first] + if trim { trimmed(left, spans_of(text, regions, keep)) } else { left }
   claim trim or reads_alike(result.bytes[first..], spaced(text, regions, keep))
 
   proof deleting_is_harmless(text, regions, keep)
 
   // A byte order mark isn't a token, so it needs no space after it.
+  proof utf8_match(text, "\u{feff}", 0)
   mark = text[..skip_byte_order_mark(text)]
   var at = mark.size, out: Text = mark, ends_in_token = false, spans = List<Span>()
   out.reserve(text.size)
@@ -26,13 +30,15 @@ pub fn delete(text: Str, regions: [Region], keep: [Text], trim: Bool) -> Text {
     invariant at == last_cut(text, regions[..index], keep) and text.is_boundary(at)
     invariant out.bytes == text.bytes[..first] + deleted_so_far(text, regions[..index], keep)
     invariant ends_in_token == cuts_after_token(text, regions[..index], keep)
+    invariant if trim { spans == spans_of(text, regions[..index], keep) }
 
+    spec done = regions[..index + 1]
     if not is_removed(region, text, keep) {
       if trim {
-        // The piece that holds this region is yet to be added.
-        piece_start = out.size - mark.size + Int(needs_space(out, ends_in_token, text[at]))
-        start = piece_start + (region.start - at)
-        spans.push(Span { start, end: start + (region.end - region.start) })
+        end = size_with(out.bytes[mark.size..], text.bytes[at..region.end], ends_in_token)
+        prove end == deleted_up_to(text, done, keep, region.end).size
+        spans.push(Span { start: end - (region.end - region.start), end })
+        prove spans == spans_of(text, done, keep)
       }
 
       continue
@@ -47,7 +53,12 @@ pub fn delete(text: Str, regions: [Region], keep: [Text], trim: Bool) -> Text {
     }
 
     if trim {
-      spans.push(Span { start: out.size - mark.size, end: out.size - mark.size })
+      end = out.size - mark.size
+      prove out.bytes == text.bytes[..first] + deleted_so_far(text, done, keep)
+      prove last_cut(text, done, keep) == region.end
+      prove deleted_up_to(text, done, keep, region.end) == deleted_so_far(text, done, keep)
+      spans.push(Span { start: end, end })
+      prove spans == spans_of(text, done, keep)
     }
 
     at = region.end
@@ -55,7 +66,10 @@ pub fn delete(text: Str, regions: [Region], keep: [Text], trim: Bool) -> Text {
 
   if at < text.size { add_piece(edit out, text[at..], ends_in_token) }
   if trim {
+    proof spans_fit(text, regions, keep, text.size)
+    prove out.bytes[first..] == left and spans == spans_of(text, regions, keep)
     out = trimming.trim(out[mark.size..], spans)
+    prove out.bytes == trimmed(left, spans_of(text, regions, keep))
     out.insert(0, mark)
   }
 
@@ -69,6 +83,14 @@ fn add_piece(edit out: Text, piece: Str, follows_token: Bool) {
 
   if needs_space(out, follows_token, piece[0]) { out.push(' ') }
   out.add(piece)
+}
+
+// The size that the text will have once the piece is added.
+fn size_with(before: [u8], piece: [u8], follows_token: Bool) -> Size {
+  require piece.size > 0
+  claim result == joined(before, follows_token, piece).size
+
+  before.size + Int(needs_space(before, follows_token, piece[0])) + piece.size
 }
 
 fn needs_space(before: [u8], follows_token: Bool, next: u8) -> Bool {

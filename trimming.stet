@@ -1,6 +1,9 @@
 // Clears away the trailing whitespace and the empty lines that deleting leaves.
 
 import ./matching { ends_in_splice }
+import ./meaning/trims {
+  are_in_order, break_end, has_cut, is_blank, is_needed, line_end, trimmed_from, with_line,
+}
 import ./position { is_line_break }
 
 const blanks = ascii_set(" \t")
@@ -9,30 +12,28 @@ const line_breaks = ascii_set("\r\n")
 // Where a comment or a literal lies in what deleting leaves. A deleted comment's span is empty.
 pub data Span { start: Size, end: Size } where start <= end
 
-// The text has no byte order mark, and the spans are in order.
+// The text has no byte order mark.
 pub fn trim(text: Str, spans: [Span]) -> Text {
-  var out = "", at = 0, index = 0, kept_end = 0, ends_in_token = false
+  proved require are_in_order(spans, text.size)
+  claim result.bytes == trims.trimmed(text, spans)
+
+  var out = "", at = 0, passed = Passed {}, ends_in_token = false
   out.reserve(text.size)
   while at < text.size {
+    invariant text.is_boundary(at)
+    invariant at == text.size or passed.is_at(spans, at)
+    invariant trimmed_from(text, spans, at, out, ends_in_token) == trims.trimmed(text, spans)
+
     (end, next) = line_break_from(text, at)
-    var has_cut = false
-    while spans.get(index) is some(span) and (span.start < next or end == text.size) {
-      if span.start == span.end { has_cut = true } else { kept_end = span.end }
-      index += 1
-    }
+    is_cut = passed.move(spans, at, to: if end == text.size { end + 1 } else { next })
 
     // Whitespace in a literal or a kept comment has to stay, even at the end of a line.
-    if not has_cut or kept_end > end {
-      out.add(text[at..next])
-      ends_in_token = kept_end >= next
-    } else {
-      from = max(at, kept_end)
-      stop = from + text[from..end].trim_end_chars(blanks).size
-      next_is_cut = spans.get(index)?.end == next
-      if stop > at or would_meet(out, ends_in_token, text[next..], next_is_cut) {
-        add_line(edit out, text[at..stop], text[stop..end], text[end..next])
-        ends_in_token = false
-      }
+    stop = if is_cut { blanks_start(text, passed.kept_end.clamp(at, end), end) } else { end }
+    is_emptied = is_cut and stop == at and passed.kept_end <= at
+    next_is_cut = spans.get(passed.count)?.end == next
+    if not is_emptied or would_meet(out, ends_in_token, text[next..], next_is_cut) {
+      add_line(edit out, text[at..stop], text[stop..end], text[end..next])
+      ends_in_token = passed.kept_end >= next
     }
 
     at = next
@@ -41,8 +42,55 @@ pub fn trim(text: Str, spans: [Span]) -> Text {
   out
 }
 
+// The spans that begin before some offset: how many there are, and where the last literal or kept
+// comment among them ends.
+type Passed { count: Size = 0, kept_end: Size = 0 }
+
+spec fn Passed.is_at(self, spans: [Span], at: Int) -> Bool {
+  @count <= spans.size
+    and (every i, span in spans { (i < @count) == (span.start < at) })
+    and is_kept_end(spans, @count, @kept_end)
+}
+
+spec fn is_kept_end(spans: [Span], count: Int, end: Int) -> Bool {
+  require count <= spans.size
+
+  (every i in 0..count { spans[i].start == spans[i].end or spans[i].end <= end })
+    and (end == 0 or any i in 0..count { spans[i].start < spans[i].end and spans[i].end == end })
+}
+
+// Returns whether a comment was deleted on the way.
+fn Passed.move(edit self, spans: [Span], from: Int, to: Int) -> Bool {
+  proved require are_in_order(spans, Size.max_items()), @is_at(spans, from), from <= to
+  claim @is_at(spans, to) and result == has_cut(spans, from, to)
+
+  var is_cut = false
+  while spans.get(@count) is some(span) and span.start < to {
+    invariant old @count <= @count <= spans.size and is_kept_end(spans, @count, @kept_end)
+    invariant every i in 0..@count { spans[i].start < to }
+    invariant is_cut == any i in old @count..@count { spans[i].start == spans[i].end }
+
+    if span.start == span.end { is_cut = true } else { @kept_end = span.end }
+    @count += 1
+  }
+
+  is_cut
+}
+
+// Where the spaces and tabs before `end` begin.
+fn blanks_start(text: [u8], from: Size, end: Size) -> Size {
+  require from <= end <= text.size
+  claim from <= result <= end and every i in result..end { is_blank(text[i]) }
+  claim result == from or not is_blank(text[result - 1])
+
+  from + text[from..end].trim_end_chars(blanks).size
+}
+
 // Where the next line break begins and ends. The last line's is empty.
 fn line_break_from(text: [u8], at: Size) -> (Size, Size) {
+  require at <= text.size
+  claim result.0 == line_end(text, at) and result.1 == break_end(text, result.0)
+
   end = at + (text[at..].find_in(line_breaks) else return (text.size, text.size))
   (end, end + if text[end..].starts_with("\r\n") { 2 } else { 1 })
 }
@@ -50,6 +98,8 @@ fn line_break_from(text: [u8], at: Size) -> (Size, Size) {
 // Whether the lines on either side of an emptied one would become one line without it. If the next
 // line is emptied too, that's left for it to decide.
 fn would_meet(before: [u8], follows_token: Bool, rest: [u8], next_is_cut: Bool) -> Bool {
+  claim result == is_needed(before, follows_token, rest, next_is_cut)
+
   if before.ends_with("\r") and rest.starts_with("\n") { return not next_is_cut }
 
   // A line break that's part of a token may be escaped, as a splice's is.
@@ -60,8 +110,15 @@ fn would_meet(before: [u8], follows_token: Bool, rest: [u8], next_is_cut: Bool) 
 
 // Adds a line without its trailing whitespace, unless that would make a splice or a CR LF.
 fn add_line(edit out: Text, code: Str, trailing: Str, line_break: Str) {
+  proved require every byte in trailing.bytes { is_blank(byte) }
+  claim out.bytes == with_line(old out, code, trailing, line_break)
+
   out.add(code)
-  if code.ends_with(`\`) and not line_break.is_empty() { out.add(trailing.first_bytes(1)) }
-  if out.ends_with("\r") and line_break == "\n" { out.push(' ') }
+  if out.ends_with("\r") and line_break.starts_with("\n") {
+    out.push(' ')
+  } else if out.ends_with(`\`) and not line_break.is_empty() and not trailing.is_empty() {
+    out.push(trailing[0])
+  }
+
   out.add(line_break)
 }

@@ -10,6 +10,7 @@ import ./extracting
 import ./meaning/deletion
 import ./meaning/reading { regions_of, reports }
 import ./meaning/spacing { reads_alike, spaced }
+import ./meaning/trims { spans_of, trimmed }
 import ./position
 import ./rules
 import ./scanner { Scanner }
@@ -67,8 +68,11 @@ pub fn Syntax.delete(self, text: Str, keep: [Text] = [], trim: Bool = false) -> 
   claim succeeds == (regions succeeds)
   claim if regions fails problem { fails failure and reports(failure, problem, text) }
   spec first = position.first_offset(text)
-  claim if succeeds and not trim {
-    result.bytes == text.bytes[..first] + deletion.deleted(text, regions, keep)
+  claim if succeeds {
+    left = deletion.deleted(text, regions, keep)
+    result.bytes
+      == text.bytes[..first]
+        + if trim { trimmed(left, spans_of(text, regions, keep)) } else { left }
   }
 
   claim if succeeds and not trim {

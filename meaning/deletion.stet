@@ -24,6 +24,7 @@ pub spec fn deleted_up_to(text: Str, regions: [Region], keep: [Text], end: Int) 
 // The same, up to the end of the last comment that goes.
 pub spec fn deleted_so_far(text: Str, regions: [Region], keep: [Text]) -> [u8] {
   require are_apart(regions, text), are_whole(regions, text)
+  claim result.size <= last_cut(text, regions, keep)
 
   last = regions.last() else return []
   earlier = regions[..regions.size - 1]

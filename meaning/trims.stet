@@ -1,0 +1,129 @@
+// Exactly what trimming makes of what deleting leaves, as NOTES.md says it. This is only for
+// claims.
+
+import ../keeping { goes }
+import ../position { first_offset }
+import ../scanner { Region, are_apart, are_whole }
+import ../trimming { Span }
+import ./deletion { deleted, deleted_up_to, splice_size }
+
+// Where each region lies in what deleting leaves.
+pub spec fn spans_of(text: Str, regions: [Region], keep: [Text]) -> [Span] {
+  require are_apart(regions, text), are_whole(regions, text), text.size <= Size.max_items()
+  claim result.size == regions.size
+
+  last = regions.last() else return []
+  end = deleted_up_to(text, regions, keep, last.end).size
+  size = if goes(last, text, keep) { 0 } else { last.end - last.start }
+  spans_of(text, regions[..regions.size - 1], keep) + [Span { start: end - size, end }]
+}
+
+pub spec fn are_in_order(spans: [Span], size: Int) -> Bool {
+  every i, span in spans {
+    span.end <= size and every j in 0..i { spans[j].end <= span.start }
+  }
+}
+
+// A comment was deleted at one of these offsets.
+pub spec fn has_cut(spans: [Span], from: Int, to: Int) -> Bool {
+  any span in spans { span.start == span.end and from <= span.start < to }
+}
+
+// One of these bytes is in a literal or a kept comment.
+pub spec fn has_kept(spans: [Span], from: Int, to: Int) -> Bool {
+  any span in spans {
+    span.start < span.end and span.start < to and from < span.end
+  }
+}
+
+pub spec fn trimmed(text: [u8], spans: [Span]) -> [u8] { trimmed_from(text, spans, 0, [], false) }
+
+// A line begins at this offset, and `before` is what's left of the earlier ones. If `is_token`, the
+// last byte of that is in a literal or a kept comment.
+pub spec fn trimmed_from(text: [u8], spans: [Span], at: Int, before: [u8], is_token: Bool) -> [u8] {
+  require 0 <= at <= text.size
+  decreases text.size - at
+
+  if at == text.size { return before }
+  end = line_end(text, at)
+  next = break_end(text, end)
+  is_cut = has_cut(spans, at, if end == text.size { end + 1 } else { next })
+  stop = if is_cut { code_end(text, spans, at, end, next) } else { end }
+  is_emptied = is_cut and stop == at and not has_kept(spans, at, next)
+  if is_emptied and not is_needed(before, is_token, text[next..], has_cut(spans, next, next + 1)) {
+    return trimmed_from(text, spans, next, before, is_token)
+  }
+
+  written = with_line(before, text[at..stop], text[stop..end], text[end..next])
+  trimmed_from(text, spans, next, written, has_kept(spans, next - 1, next))
+}
+
+pub spec fn is_blank(byte: u8) -> Bool { byte == ' ' or byte == '\t' }
+pub spec fn is_break(byte: u8) -> Bool { byte == '\r' or byte == '\n' }
+
+// Where the line's break begins, or else the end of the text.
+pub spec fn line_end(text: [u8], at: Int) -> Int {
+  require 0 <= at <= text.size
+  decreases text.size - at
+  claim at <= result <= text.size and (result == text.size or is_break(text[result]))
+  claim every i in at..result { not is_break(text[i]) }
+
+  if at == text.size or is_break(text[at]) { at } else { line_end(text, at + 1) }
+}
+
+pub spec fn break_end(text: [u8], end: Int) -> Int {
+  if appears_at(text, "\r\n", end) { end + 2 } else { min(end + 1, text.size) }
+}
+
+// Where the spaces and tabs before `end` begin, as far back as the line's last literal or kept
+// comment.
+pub spec fn code_end(text: [u8], spans: [Span], start: Int, end: Int, next: Int) -> Int {
+  require 0 <= start <= end <= text.size
+  decreases end
+  claim start <= result <= end and every i in result..end { is_blank(text[i]) }
+  claim result == end or not has_kept(spans, result, next)
+  claim result == start or not is_blank(text[result - 1]) or has_kept(spans, result - 1, next)
+
+  if end == start or not is_blank(text[end - 1]) or has_kept(spans, end - 1, next) { return end }
+  code_end(text, spans, start, end - 1, next)
+}
+
+// Without the emptied line between them, these would make a CR LF, or a token's line break would
+// run on into a line that isn't blank.
+pub spec fn is_needed(before: [u8], is_token: Bool, rest: [u8], is_rest_cut: Bool) -> Bool {
+  if before.last() == '\r' and rest.first() == '\n' { return not is_rest_cut }
+  (is_token or splice_size(before) > 0) and any i in 0..line_end(rest, 0) { not is_blank(rest[i]) }
+}
+
+// The trailing whitespace goes, but a backslash or a CR is kept apart from the line break.
+pub spec fn with_line(before: [u8], code: [u8], trailing: [u8], line_break: [u8]) -> [u8] {
+  before + code + gap(before + code, trailing, line_break) + line_break
+}
+
+pub spec fn gap(before: [u8], trailing: [u8], line_break: [u8]) -> [u8] {
+  if before.last() == '\r' and line_break.first() == '\n' { return [' '] }
+  if before.last() == '\\' and line_break.size > 0 and trailing.size > 0 {
+    [trailing[0]]
+  } else {
+    []
+  }
+}
+
+// Each span is where it should be.
+pub proof fn spans_fit(text: Str, regions: [Region], keep: [Text], end: Int) {
+  require are_apart(regions, text), are_whole(regions, text), text.size <= Size.max_items()
+  require (regions.last()?.end else first_offset(text)) <= end <= text.size
+  decreases regions.size
+
+  spec spans = spans_of(text, regions, keep)
+  spec left = deleted_up_to(text, regions, keep, end)
+  claim are_in_order(spans, left.size)
+  claim every i, region in regions {
+    left[spans[i].start..spans[i].end]
+      == if goes(region, text, keep) { [] } else { text.bytes[region.start..region.end] }
+  }
+
+  if regions.last() is some(last) {
+    spans_fit(text, regions[..regions.size - 1], keep, last.start)
+  }
+}
