@@ -5,7 +5,8 @@ import ./matching { ends_in_splice }
 import ./meaning/deletion {
   cuts_after_token, deleted, deleted_so_far, deleted_up_to, joined, last_cut, would_join,
 }
-import ./meaning/spacing { deleting_is_harmless, reads_alike, spaced }
+import ./meaning/spacing { deleting_is_harmless, have_same_words, reads_alike, spaced }
+import ./meaning/sparing { trimming_keeps_words }
 import ./meaning/trims { spans_fit, spans_of, trimmed }
 import ./position { first_offset, skip_byte_order_mark }
 import ./scanner { Region, are_apart, are_whole }
@@ -18,6 +19,7 @@ pub fn delete(text: Str, regions: [Region], keep: [Text], trim: Bool) -> Text {
   claim result.bytes
     == text.bytes[..first] + if trim { trimmed(left, spans_of(text, regions, keep)) } else { left }
   claim trim or reads_alike(result.bytes[first..], spaced(text, regions, keep))
+  claim have_same_words(result.bytes[first..], spaced(text, regions, keep))
 
   proof deleting_is_harmless(text, regions, keep)
 
@@ -70,6 +72,7 @@ pub fn delete(text: Str, regions: [Region], keep: [Text], trim: Bool) -> Text {
     prove out.bytes[first..] == left and spans == spans_of(text, regions, keep)
     out = trimming.trim(out[mark.size..], spans)
     prove out.bytes == trimmed(left, spans_of(text, regions, keep))
+    proof trimming_keeps_words(left, spans)
     out.insert(0, mark)
   }
 

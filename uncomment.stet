@@ -9,7 +9,7 @@ import ./deleting
 import ./extracting
 import ./meaning/deletion
 import ./meaning/reading { regions_of, reports }
-import ./meaning/spacing { reads_alike, spaced }
+import ./meaning/spacing { have_same_words, reads_alike, spaced }
 import ./meaning/trims { spans_of, trimmed }
 import ./position
 import ./rules
@@ -77,6 +77,10 @@ pub fn Syntax.delete(self, text: Str, keep: [Text] = [], trim: Bool = false) -> 
 
   claim if succeeds and not trim {
     reads_alike(result.bytes[first..], spaced(text, regions, keep))
+  }
+
+  claim if succeeds {
+    have_same_words(result.bytes[first..], spaced(text, regions, keep))
   }
 
   deleting.delete(text, @scanner.scan(text), keep, trim)

@@ -12,8 +12,11 @@ import ./deletion {
 pub spec fn reads_alike(a: [u8], b: [u8]) -> Bool {
   a.filter(byte => byte != ' ') == b.filter(byte => byte != ' ')
     and break_count(a) == break_count(b)
-    and words_of(a) == words_of(b)
-    and words_of(spliced(a)) == words_of(spliced(b))
+    and have_same_words(a, b)
+}
+
+pub spec fn have_same_words(a: [u8], b: [u8]) -> Bool {
+  words_of(a) == words_of(b) and words_of(spliced(a)) == words_of(spliced(b))
 }
 
 // The text's words, which are its runs of anything but whitespace, with one space between them.
@@ -25,7 +28,9 @@ pub spec fn words_of(text: [u8]) -> [u8] {
   if words.size == 0 or ends_in_word(earlier) { words + [last] } else { words + [' ', last] }
 }
 
-spec fn ends_in_word(text: [u8]) -> Bool { text.size > 0 and not text[text.size - 1].is_space() }
+pub spec fn ends_in_word(text: [u8]) -> Bool {
+  text.size > 0 and not text[text.size - 1].is_space()
+}
 
 // CR LF counts as one.
 spec fn break_count(text: [u8]) -> Int {
@@ -118,6 +123,43 @@ proof fn space_is_idle(a: [u8], b: [u8]) {
   spliced_join(a, b)
   spliced_start(b)
   same_words(spliced(a) + [' '], spliced(a), spliced(b))
+}
+
+// Any whitespace does as well as one space, unless it would splice or be part of a CR LF. It may be
+// empty where no space is needed.
+pub proof fn like_a_space(a: [u8], gap: [u8], b: [u8]) {
+  require every byte in gap { byte.is_space() }
+  require if gap.size == 0 {
+    b.size == 0 or not would_join(a, ends_in_word(a), b[0])
+  } else {
+    not would_fuse(a, gap) and not would_fuse(gap, b)
+  }
+
+  claim have_same_words(a + gap + b, a + [' '] + b)
+
+  if gap.size == 0 {
+    space_is_idle(a, b)
+  } else {
+    whitespace_has_no_words(a, gap)
+    same_words(a + gap, a + [' '], b)
+    spliced_join(a, gap)
+    spliced_join(a + gap, b)
+    spliced_join(a + [' '], b)
+    whitespace_has_no_words(spliced(a), gap)
+    same_words(spliced(a) + gap, spliced(a) + [' '], spliced(b))
+  }
+}
+
+spec fn would_fuse(a: [u8], b: [u8]) -> Bool {
+  (a.last() == '\r' and b.first() == '\n')
+    or (a.last() == '\\' and (b.first() == '\n' or b.first() == '\r'))
+}
+
+proof fn whitespace_has_no_words(a: [u8], gap: [u8]) {
+  require every byte in gap { byte.is_space() }
+  claim words_of(a + gap) == words_of(a) and spliced(gap) == gap
+
+  if gap.size > 0 { whitespace_has_no_words(a, gap[..gap.size - 1]) }
 }
 
 // Two texts with the same words still have the same words after a piece is added to both, unless it

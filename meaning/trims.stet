@@ -45,17 +45,43 @@ pub spec fn trimmed_from(text: [u8], spans: [Span], at: Int, before: [u8], is_to
   decreases text.size - at
 
   if at == text.size { return before }
-  end = line_end(text, at)
-  next = break_end(text, end)
-  is_cut = has_cut(spans, at, if end == text.size { end + 1 } else { next })
-  stop = if is_cut { code_end(text, spans, at, end, next) } else { end }
-  is_emptied = is_cut and stop == at and not has_kept(spans, at, next)
-  if is_emptied and not is_needed(before, is_token, text[next..], has_cut(spans, next, next + 1)) {
+  (stop, end, next) = line_at(text, spans, at)
+  if line_goes(text, spans, at, before, is_token) {
     return trimmed_from(text, spans, next, before, is_token)
   }
 
   written = with_line(before, text[at..stop], text[stop..end], text[end..next])
   trimmed_from(text, spans, next, written, has_kept(spans, next - 1, next))
+}
+
+// Where the whitespace that this line loses begins, and where its line break begins and ends.
+pub spec fn line_at(text: [u8], spans: [Span], at: Int) -> (Int, Int, Int) {
+  require 0 <= at < text.size
+
+  end = line_end(text, at)
+  next = break_end(text, end)
+  (
+    if lost_comment(text, spans, at) { code_end(text, spans, at, end, next) } else { end },
+    end,
+    next,
+  )
+}
+
+pub spec fn lost_comment(text: [u8], spans: [Span], at: Int) -> Bool {
+  require 0 <= at < text.size
+
+  end = line_end(text, at)
+  has_cut(spans, at, if end == text.size { end + 1 } else { break_end(text, end) })
+}
+
+pub spec fn line_goes(text: [u8], spans: [Span], at: Int, before: [u8], is_token: Bool) -> Bool {
+  require 0 <= at < text.size
+
+  (stop, _, next) = line_at(text, spans, at)
+  lost_comment(text, spans, at)
+    and stop == at
+    and not has_kept(spans, at, next)
+    and not is_needed(before, is_token, text[next..], has_cut(spans, next, next + 1))
 }
 
 pub spec fn is_blank(byte: u8) -> Bool { byte == ' ' or byte == '\t' }
