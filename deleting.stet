@@ -6,7 +6,7 @@ import ./meaning/deletion {
   cuts_after_token, deleted, deleted_so_far, deleted_up_to, joined, last_cut, would_join,
 }
 import ./meaning/spacing { deleting_is_harmless, have_same_words, reads_alike, spaced }
-import ./meaning/sparing { trimming_keeps_words }
+import ./meaning/sparing { is_left_of, trimming_keeps_words, trimming_spares_the_rest }
 import ./meaning/trims { spans_fit, spans_of, trimmed }
 import ./position { first_offset, skip_byte_order_mark }
 import ./scanner { Region, are_apart, are_whole }
@@ -20,6 +20,9 @@ pub fn delete(text: Str, regions: [Region], keep: [Text], trim: Bool) -> Text {
     == text.bytes[..first] + if trim { trimmed(left, spans_of(text, regions, keep)) } else { left }
   claim trim or reads_alike(result.bytes[first..], spaced(text, regions, keep))
   claim have_same_words(result.bytes[first..], spaced(text, regions, keep))
+  claim if trim {
+    is_left_of(result.bytes[first..], left, spans_of(text, regions, keep), left.size)
+  }
 
   proof deleting_is_harmless(text, regions, keep)
 
@@ -73,6 +76,7 @@ pub fn delete(text: Str, regions: [Region], keep: [Text], trim: Bool) -> Text {
     out = trimming.trim(out[mark.size..], spans)
     prove out.bytes == trimmed(left, spans_of(text, regions, keep))
     proof trimming_keeps_words(left, spans)
+    proof trimming_spares_the_rest(left, spans)
     out.insert(0, mark)
   }
 

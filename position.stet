@@ -79,6 +79,6 @@ spec fn line_start(text: [u8], offset: Int) -> Int {
 }
 
 // This byte is the last of a line break.
-spec fn ends_line(text: [u8], at: Int) -> Bool {
+pub spec fn ends_line(text: [u8], at: Int) -> Bool {
   appears_at(text, "\n", at) or (appears_at(text, "\r", at) and not appears_at(text, "\r\n", at))
 }

@@ -1,8 +1,12 @@
 // Trimming does no harm. That's said without the rules for what goes, and so it's a check on them.
 
+import ../position { ends_line }
 import ../trimming { Span }
 import ./spacing { have_same_words, like_a_space }
-import ./trims { gap, has_kept, is_break, line_at, line_goes, trimmed, trimmed_from, with_line }
+import ./trims {
+  gap, has_cut, has_kept, is_break, line_at, line_goes, lost_comment, trimmed, trimmed_from,
+  with_line,
+}
 
 // No word is joined, split or lost, whether or not a backslash joins a line to the next.
 pub proof fn trimming_keeps_words(text: [u8], spans: [Span]) {
@@ -49,4 +53,101 @@ proof fn words_from(text: [u8], spans: [Span], at: Int, before: [u8], is_token: 
       words_from(text, spans, next, written, has_kept(spans, next - 1, next))
     }
   }
+}
+
+// `left` is the text up to `end`, in order, less some bytes that may go. All that it may gain is a
+// space between a CR and the LF of a line that lost a comment.
+pub spec fn is_left_of(left: [u8], text: [u8], spans: [Span], end: Int) -> Bool {
+  require 0 <= end <= text.size
+  decreases end
+
+  if end == 0 { return left.size == 0 }
+  at = end - 1
+  (left.last() == text[at] and is_left_of(left[..left.size - 1], text, spans, at))
+    or (may_go(text, spans, at) and is_left_of(left, text, spans, at))
+    or (is_on_cut_line(text, spans, at)
+      and text[at] == '\n'
+      and appears_at(left, "\r \n", left.size - 3)
+      and is_left_of(left[..left.size - 2], text, spans, at))
+}
+
+// It's whitespace outside any literal or kept comment, on a line from which a comment was deleted.
+spec fn may_go(text: [u8], spans: [Span], at: Int) -> Bool {
+  text.get(at) is some(' ' | '\t' | '\r' | '\n')
+    and (every span in spans { not (span.start <= at < span.end) })
+    and is_on_cut_line(text, spans, at)
+}
+
+spec fn is_on_cut_line(text: [u8], spans: [Span], at: Int) -> Bool {
+  any span in spans {
+    span.start == span.end and are_on_one_line(text, span.start, at)
+  }
+}
+
+spec fn are_on_one_line(text: [u8], a: Int, b: Int) -> Bool {
+  every at in min(a, b)..max(a, b) { not ends_line(text, at) }
+}
+
+pub proof fn trimming_spares_the_rest(text: [u8], spans: [Span]) {
+  claim is_left_of(trimmed(text, spans), text, spans, text.size)
+
+  spared_from(text, spans, 0, [], false)
+}
+
+proof fn spared_from(text: [u8], spans: [Span], at: Int, before: [u8], is_token: Bool) {
+  require 0 <= at <= text.size, is_left_of(before, text, spans, at)
+  require parting(before, text[at..]) == [] or has_cut(spans, at, at + 1)
+  decreases text.size - at
+  claim is_left_of(trimmed_from(text, spans, at, before, is_token), text, spans, text.size)
+
+  if at < text.size {
+    (stop, end, next) = line_at(text, spans, at)
+    whole_line_is_cut(text, spans, at)
+    if line_goes(text, spans, at, before, is_token) {
+      leaves_out(before, text, spans, at, next)
+      spared_from(text, spans, next, before, is_token)
+    } else {
+      written = with_line(before, text[at..stop], text[stop..end], text[end..next])
+      if before.last() == '\r' and stop == at and text.get(end) == '\n' {
+        leaves_out(before, text, spans, at, end)
+        prove written == before + [' ', '\n']
+      } else {
+        kept = stop + gap(before + text[at..stop], text[stop..end], text[end..next]).size
+        prove written == before + text[at..kept] + text[end..next]
+        copies(before, text, spans, at, kept)
+        leaves_out(before + text[at..kept], text, spans, kept, end)
+        copies(before + text[at..kept], text, spans, end, next)
+      }
+
+      spared_from(text, spans, next, written, has_kept(spans, next - 1, next))
+    }
+  }
+}
+
+proof fn whole_line_is_cut(text: [u8], spans: [Span], at: Int) {
+  require 0 <= at < text.size
+
+  spec next = line_at(text, spans, at).2
+  claim if lost_comment(text, spans, at) {
+    every i in at..next { is_on_cut_line(text, spans, i) }
+  }
+
+  prove every i in at..next - 1 { not ends_line(text, i) }
+}
+
+proof fn copies(left: [u8], text: [u8], spans: [Span], from: Int, to: Int) {
+  require 0 <= from <= to <= text.size, is_left_of(left, text, spans, from)
+  decreases to
+  claim is_left_of(left + text[from..to], text, spans, to)
+
+  if from < to { copies(left, text, spans, from, to - 1) }
+}
+
+proof fn leaves_out(left: [u8], text: [u8], spans: [Span], from: Int, to: Int) {
+  require 0 <= from <= to <= text.size, is_left_of(left, text, spans, from)
+  require every at in from..to { may_go(text, spans, at) }
+  decreases to
+  claim is_left_of(left, text, spans, to)
+
+  if from < to { leaves_out(left, text, spans, from, to - 1) }
 }

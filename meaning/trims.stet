@@ -135,7 +135,8 @@ pub spec fn gap(before: [u8], trailing: [u8], line_break: [u8]) -> [u8] {
   }
 }
 
-// Each span is where it should be.
+// Each literal and kept comment has a span that holds exactly its source, and no other span holds
+// anything.
 pub proof fn spans_fit(text: Str, regions: [Region], keep: [Text], end: Int) {
   require are_apart(regions, text), are_whole(regions, text), text.size <= Size.max_items()
   require (regions.last()?.end else first_offset(text)) <= end <= text.size
