@@ -35,7 +35,7 @@ line 2, column 3: the comment that begins with /* isn't closed
 
 | Call | What it returns |
 |-|-|
-| `delete(text, keep)` | The text without its comments, and with a space where two tokens would join. |
+| `delete(text, keep, trim)` | The text without its comments, and with a space where two tokens would join. |
 | `blank(text, keep)` | The text with spaces over its comments. Line breaks and tabs stay, and so do C's splices. |
 | `extract(text)` | Each comment's `text` without decorative stars, `source`, `is_block`, `start` and `end`. |
 
@@ -49,6 +49,28 @@ To try it here:
 
     stet build demo/main.stet -o tmp/demo
     echo 'int/* a */x; // Copyright' | tmp/demo delete c --keep Copyright
+
+## Trimming
+Deleting leaves the whitespace around a comment, and the line that it was on. To clear those away, pass
+`trim: true`, or `--trim` to the demo.
+
+```stet
+source = "int a;  // x\n  // y\n\nint b;  \n"
+syntax.delete(source)              // "int a;  \n  \n\nint b;  \n"
+syntax.delete(source, trim: true)  // "int a;\n\nint b;  \n"
+```
+
+Each line from which a comment was deleted loses the spaces and tabs at its end. If nothing is then
+left on it, it goes, with its own line break. What comes before and after a block comment is one line.
+Every other line stays as it was, even if it's blank or ends in whitespace, and so does a byte order mark.
+
+In any table, trimming leaves what it would do harm to take:
+- Whitespace in a literal or a kept comment, even where a line ends inside one.
+- One space or tab between a backslash and a line break, which would otherwise splice two lines.
+- One emptied line between a splice and a line that isn't blank, so a `#define` doesn't take in that
+  line. The same goes after a literal or a kept comment that ends with a line break.
+- One emptied line between a lone CR and an empty line that ends in LF, which would otherwise become one
+  CR LF. If its own break is an LF, it holds a space.
 
 ## The table
 `import me/uncomment/languages` has `c()`, which covers C++ too, `go()`, `javascript()` and `rust()`.
@@ -144,8 +166,9 @@ to follow them. For every table and text:
   fails, with its opener, and the offset, line and column where that begins.
 - **Blanking** moves no character, and leaves every line break and tab as it was. It changes exactly
   the comments that bear no marker, and leaves their splices if and only if their rule `is_spliced`.
-- **Deleting** removes exactly those comments. Every other byte stays, in order, and all that's added
-  is one space in a comment's place, where NOTES.md asks for it.
+- **Deleting** without `trim` removes exactly those comments. Every other byte stays, in order, and all
+  that's added is one space in a comment's place, where NOTES.md asks for it.
+- **Trimming** gives that same text, with each line trimmed, removed or left as "Trimming" above says.
 - **Extracting** lists, in order, exactly the comments that the other two remove when there's no
   marker, each with its `source`, `is_block`, `start` and `end`. Its `text` is made from the right
   comment, but how stars are removed is only tested.
@@ -153,7 +176,7 @@ to follow them. For every table and text:
   of memory isn't covered.
 
 A definition could share a mistake with the code, so these are proved too, in other words
-(proved.stet and meaning/spacing.stet):
+(proved.stet, meaning/spacing.stet and meaning/sparing.stet):
 - A string without interpolation that ends with `"`, `'` or a backtick, and whose only escape is a
   backslash, ends at the first such quote that follows an even number of backslashes, leaving out
   splices if it `is_spliced`. It's only refused if there's none, or, where it may not span lines, none
@@ -173,14 +196,18 @@ A definition could share a mistake with the code, so these are proved too, in ot
 - Wherever a line comment's or an untagged block comment's opener appears, and its rule has no
   placement, it begins or lies in a comment or a literal. That goes for interpolated code too, unless
   the opener overlaps a bracket or a closer, which it can't in JavaScript (scanner.stet).
-- Deleting leaves the same words and as many lines as putting a space in place of each comment would.
-  So it never joins, splits or loses a word, even if a backslash splices two lines as in C. A word is
-  a run of anything but ASCII whitespace.
+- Deleting leaves the same words as putting a space in place of each comment would, and without `trim`
+  as many lines. So with or without it, it never joins, splits or loses a word, even if a backslash
+  splices two lines as in C. A word is a run of anything but ASCII whitespace.
+- Trimming takes only spaces, tabs and line breaks, only from lines that lost a comment, and none from
+  a literal or a kept comment. All that it may add is a space between a CR and such a line's LF.
 
 ## What's only tested
 - That the definitions say what this page and NOTES.md do, and that `Rule.line_comment` and the like
   make the rule that they describe. Random tables, tags, markers and texts, some with a byte order
   mark, are compared with a separate plain model (tests/).
+- That trimming's exceptions are enough to keep every line that lost no comment a line of its
+  own. That it keeps all its bytes is proved.
 - The four languages' tables, and that what `Rule.digit_separator` takes for a number is one in C.
   They're tried on random programs written from each language's grammar, which avoid the limits above.
   That the rule for a `/` suits JavaScript is only tested in that way.
@@ -190,4 +217,5 @@ A definition could share a mistake with the code, so these are proved too, in ot
 - That time grows in step with the text, even a hostile one (test/largest.stet). Deleting from 90 MB
   of Go took 0.3 s. Besides the result, a call needs about 40 bytes for each comment, string and
   interpolation, and 24 for each interpolation or bracket in one that's open at the time.
-  Extracting also needs up to about 60 bytes for each line of the longest comment.
+  Trimming took a third longer, and also needs a second copy of the result and 16 bytes for each
+  comment and string. Extracting also needs up to about 60 bytes for each line of the longest comment.

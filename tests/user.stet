@@ -20,7 +20,7 @@ fn ready_made_tables() {
 
 fn calls(syntax: Syntax) {
   check(syntax.delete(`a/*b*/"/*c*/"`), `a "/*c*/"`)
-  check(syntax.delete("a // b\n // c\n\nd ", trim: true), "a\n\nd ")
+  check(syntax.delete("int a;  // x\n  // y\n\nint b;  \n", trim: true), "int a;\n\nint b;  \n")
   check(syntax.blank(`a/*b*/"/*c*/"`), `a     "/*c*/"`)
   check(syntax.blank("/*a*//*b*/", keep: ["b"]), "     /*b*/")
   check(syntax.delete(Text.from_latin1([0xe9, '/', '/', 0xe9])), "é")
