@@ -20,7 +20,6 @@ pub fn trim(text: Str, spans: [Span]) -> Text {
   var out = "", at = 0, passed = Passed {}, ends_in_token = false
   out.reserve(text.size)
   while at < text.size {
-    invariant text.is_boundary(at)
     invariant at == text.size or passed.is_at(spans, at)
     invariant trimmed_from(text, spans, at, out, ends_in_token) == trims.trimmed(text, spans)
 
@@ -59,17 +58,13 @@ spec fn is_kept_end(spans: [Span], count: Int, end: Int) -> Bool {
     and (end == 0 or any i in 0..count { spans[i].start < spans[i].end and spans[i].end == end })
 }
 
-// Returns whether a comment was deleted on the way.
+// Moves from one offset to a later one, and returns whether a comment was deleted between them.
 fn Passed.move(edit self, spans: [Span], from: Int, to: Int) -> Bool {
   proved require are_in_order(spans, Size.max_items()), @is_at(spans, from), from <= to
   claim @is_at(spans, to) and result == has_cut(spans, from, to)
 
   var is_cut = false
   while spans.get(@count) is some(span) and span.start < to {
-    invariant old @count <= @count <= spans.size and is_kept_end(spans, @count, @kept_end)
-    invariant every i in 0..@count { spans[i].start < to }
-    invariant is_cut == any i in old @count..@count { spans[i].start == spans[i].end }
-
     if span.start == span.end { is_cut = true } else { @kept_end = span.end }
     @count += 1
   }

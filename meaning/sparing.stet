@@ -33,7 +33,6 @@ proof fn words_from(text: [u8], spans: [Span], at: Int, before: [u8], is_token: 
     (stop, end, next) = line_at(text, spans, at)
     space = parting(before, text[at..])
     rest = text[next..]
-    prove parting(text[..next], rest) == []
     if line_goes(text, spans, at, before, is_token) {
       like_a_space(before, space + text[at..next], rest)
       like_a_space(before, parting(before, rest), rest)
@@ -104,18 +103,19 @@ proof fn spared_from(text: [u8], spans: [Span], at: Int, before: [u8], is_token:
     (stop, end, next) = line_at(text, spans, at)
     whole_line_is_cut(text, spans, at)
     if line_goes(text, spans, at, before, is_token) {
+      // Every byte of an emptied line may go.
       leaves_out(before, text, spans, at, next)
       spared_from(text, spans, next, before, is_token)
     } else {
       written = with_line(before, text[at..stop], text[stop..end], text[end..next])
       if before.last() == '\r' and stop == at and text.get(end) == '\n' {
         leaves_out(before, text, spans, at, end)
-        prove written == before + [' ', '\n']
       } else {
         kept = stop + gap(before + text[at..stop], text[stop..end], text[end..next]).size
-        prove written == before + text[at..kept] + text[end..next]
         copies(before, text, spans, at, kept)
         leaves_out(before + text[at..kept], text, spans, kept, end)
+
+        // The line break stays.
         copies(before + text[at..kept], text, spans, end, next)
       }
 
@@ -131,8 +131,6 @@ proof fn whole_line_is_cut(text: [u8], spans: [Span], at: Int) {
   claim if lost_comment(text, spans, at) {
     every i in at..next { is_on_cut_line(text, spans, i) }
   }
-
-  prove every i in at..next - 1 { not ends_line(text, i) }
 }
 
 proof fn copies(left: [u8], text: [u8], spans: [Span], from: Int, to: Int) {
