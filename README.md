@@ -217,5 +217,5 @@ A definition could share a mistake with the code, so these are proved too, in ot
 - That time grows in step with the text, even a hostile one (test/largest.stet). Deleting from 90 MB
   of Go took 0.3 s. Besides the result, a call needs about 40 bytes for each comment, string and
   interpolation, and 24 for each interpolation or bracket in one that's open at the time.
-  Trimming took a third longer, and also needs a second copy of the result and 16 bytes for each
+  Trimming took 40% longer, and also needs a second copy of the result and 16 bytes for each
   comment and string. Extracting also needs up to about 60 bytes for each line of the longest comment.
