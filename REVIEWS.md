@@ -1,0 +1,63 @@
+# Reviews
+
+## 2027-01-07, after trimming
+⏎ is a line feed, and ␣ a space that might be missed. The table is C's unless another is named.
+
+### What I tried
+- 11,044 Go files, blanked and trimmed, against answers built from Go's own scanner. All agree, and
+  only one file's tokens changed, by a block comment's line break (3 below).
+- 8,205 C and C++ files against GCC's tokens, 791 Rust files against rustdoc's highlighting, and 87
+  JavaScript files against Pygments. Trimmed, all agree. No JavaScript was run.
+- 60,000 random mixes of splices, the three line breaks, raw strings and kept comments, trimmed. Each
+  untouched line stayed a line of its own, and no two lines were joined.
+- Extracting 495,000 different real comments. Only stars and whitespace were ever lost.
+- From a new project: tables for Lua, Python, SQL, OCaml, Ruby, TeX, HTML and Lisp, and about 20
+  hostile texts at two sizes. Time grew in step. Each call took 0.5 s or less on 88 MB of Go.
+
+### Bugs
+**1. Extracting takes stars that are wording, from a comment that has no column of stars.**
+
+    /* Stores the result in
+       *out and returns 0.
+       Never blocks. */
+
+- Right: `Stores the result in⏎*out and returns 0.⏎Never blocks.` SPEC.md only has decorative stars
+  removed, and `*out` isn't `out`. With the first line wrapped a word earlier, the star stays.
+- Got: `Stores the result in⏎out and returns 0.⏎␣␣␣Never blocks.` The last line is also indented.
+
+Lists go the same way. `/* Modes:⏎   * fast, which skips⏎     the checks⏎   * safe */` gives
+`Modes:⏎fast, which skips⏎␣␣␣␣the checks⏎safe`, but keeps its bullets if `Modes:` is on a line below
+the `/*`.
+
+It happens in a dozen or so of the real comments. glibc's utime.h loses the star of `*FILE_TIMES`, and
+in Python's headers `*surrogateescape*` becomes `surrogateescape*`. NOTES.md's rule for stars gives
+these answers, so it has to change too. A comment's `source` is right.
+
+### For the owner to decide
+Each of these follows a ticket or a stated limit, but could hurt a user. The worst is first.
+
+1. **JavaScript silently loses code after `export default`.** Deleting from `export default /^\//;`
+   gives `export default /^\␣`. From `export default /\/*$/;⏎f(); /* c */⏎g();` it gives
+   `export default /\␣⏎g();`. Neither regular expression should change (NOTES.md, rules 1 and 4), but
+   `default` isn't among the keywords that you listed. Should it be? The same happens on the line after
+   `break`, and after a no-break space. README.md's limits didn't name these, and now do.
+2. **So do the misreadings that you've accepted.** JavaScript's `if (a) /^\//.test(b); f();` deletes to
+   `if (a) /^\`, and `x = of / 2; // c` keeps its comment. `#include <a//b.h>` becomes `#include <a`.
+   No call fails, so nothing warns the user.
+3. **Deleting a comment's line break changes a program.** JavaScript's `return /*⏎*/ 1` becomes
+   `return␣␣1`, and Go's `a := 1 /* x⏎*/ b := 2` becomes one line. Blanking has the reverse fault: it
+   ends the macro early in `#define A 1 /* x⏎*/ + 2`.
+4. **For GCC, removing a comment can make a splice.** `#define A 1 \ // c⏎int b;` becomes
+   `#define A 1 \␣⏎int b;`, with or without trimming. GCC warns and joins those lines, so `b` is no
+   longer declared. Blanking does the same. README.md only gave this limit for the input.
+5. **Trimming can end a file with a splice.** `#define A 1 \⏎// c⏎` becomes `#define A 1 \⏎`, as the
+   ticket says. C forbids that, and `gcc -pedantic-errors` refuses it, though it accepts the original
+   and the untrimmed result. Should that emptied line stay? This goes with NOTES.md's open question.
+6. **Trimming spares a backslash in languages that have no splices,** where the ticket would clear the
+   line. With the demo's INI table, `dir = C:\tmp\⏎; c⏎k = v` keeps an empty line. So does `\\⏎% c⏎f`
+   with a table for TeX, where that begins a new paragraph.
+7. **Go's directives are comments.** `//go:build`, `//go:embed` and the C code above `import "C"` all go
+   unless a marker keeps them, and README.md doesn't warn of it.
+8. **A `#!` line can get a JavaScript file refused or cut.** With
+   `#!/usr/bin/env -S deno run --allow-read=/tmp` it's an unclosed string, and a URL there loses all
+   from its `//` on.
