@@ -134,8 +134,9 @@ character but a line break. One that isn't closed on its line is refused as an u
   after `return`, that changes the program, so blank it instead.
 - Only a parser can always tell a regular expression from a division. The rule above misreads a
   regular expression after `)`, as in `if (a) /b/.test(c)`, or after `...`, and a division after `}`
-  or after a name that's spelled like a keyword, as in `of / 2`. A call may then fail, remove code or
-  leave a comment.
+  or after a name that's spelled like a keyword, as in `of / 2`. `javascript()` also misreads a regular
+  expression after `export default`, on the line after `break`, or after a space beyond ASCII. A call
+  may then fail, remove code or leave a comment.
 - `javascript()` doesn't cover JSX, HTML-style comments, or U+2028 and U+2029 as line breaks. It reads
   a `#!` line as code.
 - A result may read differently if it's scanned again, where an opener has a placement or ends in a
@@ -151,29 +152,33 @@ character but a line break. One that isn't closed on its line is refused as an u
 - `c()` misreads these, and may then remove code or leave a comment:
   - A splice inside a number, next to one of its quotes, or in a literal's prefix such as `u8R"`.
   - Trigraphs, such as `??/` for a backslash.
-  - A backslash with spaces before its line break, which GCC and C++23 take for a splice.
+  - A backslash with spaces before its line break, which GCC and C++23 take for a splice. Deleting or
+    blanking a comment that ends the line after a backslash, as in `a \ // b`, makes one.
   - A marker in a header's name, as in `#include <a//b.h>`.
 
 ## What's proved
 meaning/ says in plain, slow definitions what a table makes of a text, and the three calls are proved
-to follow them. For every table and text:
+to follow them. Below, a comment or a literal is whatever the table reads as one. That a table reads
+its language as a compiler does isn't proved, and under "Limits" are cases where it doesn't, and code
+is lost. For every table and text:
 - **Reading.** The comments and literals are exactly those that the definitions give: which rule
   opens, with its tag and its placement, and which closer ends it. That includes where
   interpolated code begins and ends at any depth, and which `/` opens a regular expression. None
   overlaps another, so no comment begins inside a string's own text or a regular expression.
 - **Failing.** A call fails if and only if a comment, a string, an interpolation or a regular
-  expression never ends. It then reports the innermost comment or literal that's open where reading
+  expression isn't closed. It then reports the innermost comment or literal that's open where reading
   fails, with its opener, and the offset, line and column where that begins.
 - **Blanking** moves no character, and leaves every line break and tab as it was. It changes exactly
   the comments that bear no marker, and leaves their splices if and only if their rule `is_spliced`.
-- **Deleting** without `trim` removes exactly those comments. Every other byte stays, in order, and all
-  that's added is one space in a comment's place, where NOTES.md asks for it.
+- **Deleting** without `trim` removes exactly the comments that bear no marker, with any line breaks
+  inside them. Every other byte stays, in order. All that's added is one space in a comment's place,
+  where what's on either side would otherwise join (NOTES.md has the rule).
 - **Trimming** gives that same text, with each line trimmed, removed or left as "Trimming" above says.
-- **Extracting** lists, in order, exactly the comments that the other two remove when there's no
-  marker, each with its `source`, `is_block`, `start` and `end`. Its `text` is made from the right
-  comment, but how stars are removed is only tested.
-- Each call ends, and never panics or cuts a character in two, however deep the nesting. Running out
-  of memory isn't covered.
+- **Extracting** lists every comment, in order, with the right `source`, `is_block`, `start` and `end`.
+  What its `text` keeps of that comment is only tested, and it can lose a star that's part of the
+  wording (REVIEWS.md).
+- Each of the three calls ends, and never panics or cuts a character in two, however deep the nesting.
+  Running out of memory isn't covered.
 
 A definition could share a mistake with the code, so these are proved too, in other words
 (proved.stet, meaning/spacing.stet and meaning/sparing.stet):
@@ -196,9 +201,10 @@ A definition could share a mistake with the code, so these are proved too, in ot
 - Wherever a line comment's or an untagged block comment's opener appears, and its rule has no
   placement, it begins or lies in a comment or a literal. That goes for interpolated code too, unless
   the opener overlaps a bracket or a closer, which it can't in JavaScript (scanner.stet).
-- Deleting leaves the same words as putting a space in place of each comment would, and without `trim`
-  as many lines. So with or without it, it never joins, splits or loses a word, even if a backslash
-  splices two lines as in C. A word is a run of anything but ASCII whitespace.
+- Deleting never joins, splits or loses a word, with or without `trim`. It leaves the same words as
+  putting one space in place of each deleted comment would, and without `trim`, as many lines as that
+  would. A word is a run of anything but ASCII whitespace. The words also match once splices have
+  joined their lines, but only a backslash directly before a line break counts as a splice.
 - Trimming takes only spaces, tabs and line breaks, only from lines that lost a comment, and none from
   a literal or a kept comment. All that it may add is a space between a CR and such a line's LF.
 
@@ -206,8 +212,8 @@ A definition could share a mistake with the code, so these are proved too, in ot
 - That the definitions say what this page and NOTES.md do, and that `Rule.line_comment` and the like
   make the rule that they describe. Random tables, tags, markers and texts, some with a byte order
   mark, are compared with a separate plain model (tests/).
-- That trimming's exceptions are enough to keep every line that lost no comment a line of its
-  own. That it keeps all its bytes is proved.
+- That trimming never joins a line that lost no comment to another line. That such a line keeps all
+  its bytes is proved.
 - The four languages' tables, and that what `Rule.digit_separator` takes for a number is one in C.
   They're tried on random programs written from each language's grammar, which avoid the limits above.
   That the rule for a `/` suits JavaScript is only tested in that way.
