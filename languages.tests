@@ -195,6 +195,25 @@ test "a regular expression may follow each of JavaScript's keywords" {
   for keyword in keywords.words() { expect deleted_js("{keyword}/'/// c") == "{keyword}/'/" }
 }
 
+test "a regular expression may be exported, extended, or on the line after a jump" {
+  code = each(
+    `export default /^\//;`,
+    `class A extends /^\//.constructor {}`,
+    "for (;;) \{ break\n/^\\//.test(b); }",
+    "for (;;) \{ continue\n/^\\//.test(b); }",
+    "debugger\n/^\\//.test(b);",
+  )
+
+  expect deleted_js(code) == code
+  expect deleted_js("export default /[/*]/;\nlet a = 1 /* c */")
+    == "export default /[/*]/;\nlet a = 1 "
+}
+
+test "a slash divides after a property that's spelled like a keyword" {
+  property = each("a.default", "this.#default", "this.#in")
+  expect deleted_js("{property} / 2; // c") == "{property} / 2; "
+}
+
 test "deleting a JavaScript comment removes its line breaks, and it doesn't nest" {
   expect deleted_js("return/* /*\n*/a// b\rc") == "return a\rc"
 }
