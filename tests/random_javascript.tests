@@ -1,5 +1,5 @@
-// Writes random JavaScript expressions from the grammar, with comments between any two tokens and
-// at any depth. So what's a comment, a division or a regular expression is known without scanning.
+// Writes random JavaScript from the grammar, with comments between any two tokens and at any depth.
+// So what's a comment, a division or a regular expression is known without scanning.
 
 import random
 import uncomment/languages
@@ -11,6 +11,32 @@ const quotes: List<Text> = [`"`, "'", "`"]
 const in_strings: List<Text> = markers + ["//", "/*", "*/", "\\\n", "\\\r\n", `\"`, `\'`, "\\`"]
 const in_classes: List<Text> = markers + quotes + ["/", "/*", "//", "[", `\]`]
 const in_comments: List<Text> = markers + quotes + [" /*", " //", `${`, `\`, "return", "."]
+
+// All of ECMAScript's reserved words, and those that are only special in some places.
+const special_words = """
+  await break case catch class const continue debugger default delete do else enum export extends
+  false finally for function if import in instanceof new null return super switch this throw true
+  try typeof var void while with yield as async from get let meta of set static target
+  """
+
+// Each place in a statement where an expression may directly follow one of those words, with a %
+// for the expression. A line break ends a jump, so the next statement may come straight after it.
+const statements: List<Text> = [
+  "%",
+  "return %",
+  "throw %",
+  "yield %",
+  "export default %",
+  `class A extends %{}`,
+  "do %; while (a)",
+  "if (a); else %",
+  "for (a in %)",
+  "for (a of %)",
+  `switch (a) { case %: }`,
+  "break\n%",
+  "continue\n%",
+  "debugger\n%",
+]
 
 fn Writer.pick(edit self, choices: [Text]) -> Text { choices[@rng.below(choices.size)] }
 
@@ -54,21 +80,31 @@ fn Writer.template(edit self, depth: Int) {
   @token(piece + "`")
 }
 
+// Any word may be a property's name, or part of a longer one.
+fn Writer.name(edit self) -> Text {
+  word = @pick(special_words.words().map(each => "{each}"))
+  @pick(["a.{word}", "a?.{word}", "this.#{word}", "a?.#{word}", "${word}", "{word}_"])
+}
+
 fn Writer.operand(edit self, depth: Int) {
-  match @rng.below(if depth > 0 { 8 } else { 4 }) {
+  match @rng.below(if depth > 0 { 9 } else { 5 }) {
     0 => @token(@pick(["a", "é", "$", "1", "1.", "i++", "i--", "a.in", "a?.of", "$do", "news"]))
     1 => @token(@regex())
     2 => @token("'{@run_of(in_strings + [`"`, "`", `${`])}'")
     3 => @token("\"{@run_of(in_strings + ["'", "`", `${`])}\"")
     4 => {
+      name = @name()
+      @token(@pick([name, name, name, "this", "null", "true", "false"]))
+    }
+    5 => {
       // README.md gives a division straight after } as a limit, so the object is in parentheses.
       (open, close) = [("f(", ")"), ("a[", "]"), (`({k:`, "})")][@rng.below(3)]
       @token(open)
       @expression(depth - 1)
       @token(close)
     }
-    5 => {
-      @token(@pick(["typeof ", "void ", "await ", "!"]))
+    6 => {
+      @token(@pick(["typeof ", "void ", "await ", "delete ", "new ", "!"]))
       @operand(depth - 1)
     }
     else => @template(depth - 1)
@@ -85,13 +121,17 @@ fn Writer.expression(edit self, depth: Int) {
   }
 }
 
+fn Writer.statement(edit self) {
+  form = @pick(statements)
+  (before, after) = form.cut('%')
+  @token(before)
+  @expression(depth: 3)
+  @token((after else panic("each has a place for its expression")) + ";")
+}
+
 test "the JavaScript table finds just the comments that were written" (seed: u64) {
   syntax = languages.javascript()
   var writer = Writer { rng: random.new(seed) }
-  for _ in 0..20 {
-    writer.expression(depth: 3)
-    writer.token(";")
-  }
-
+  for _ in 0..20 { writer.statement() }
   expect syntax.extract(writer.program).map(comment => comment.source) == writer.comments
 }
