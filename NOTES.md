@@ -35,10 +35,10 @@
   whitespace.
 - A `/` where no other rule opens begins a regular expression, if the table has them, unless the last
   thing before it is a literal that has ended, `)`, `]`, `.`, `++`, `--`, or a word other than a
-  keyword that isn't directly after a `.`. Whitespace and comments are passed over.
+  keyword that isn't directly after `.` or `.#`. Whitespace and comments are passed over.
 - There, a word is a run of letters, digits, `_`, `$` and characters beyond ASCII. Only the last
-  characters count, so `+++` ends in `++` and `...` in `.`. A keyword is directly after a `.` only if
-  nothing is between them, not even a space or a comment.
+  characters count, so `+++` ends in `++` and `...` in `.`. A keyword is directly after `.` or `.#`
+  only if nothing is between them, not even a space or a comment.
 - A regular expression ends at the next `/` outside a class, which runs from `[` to the next `]`. A
   backslash hides any character but a line break. One that isn't closed on its line is an unclosed
   string whose opener is `/`. Its flags are code.

@@ -120,8 +120,8 @@ that's its string.
 A `/` where no comment or other rule opens begins a regular expression, unless the last thing before
 it, passing over whitespace and comments, is:
 - a literal that has ended, `)`, `]`, `.`, `++` or `--`;
-- or a word, other than one of your `keywords` that isn't directly after a `.`. A word is a run of
-  letters, digits, `_`, `$` and characters beyond ASCII.
+- or a word, other than one of your `keywords` that isn't directly after `.` or `.#`. A word is a run
+  of letters, digits, `_`, `$` and characters beyond ASCII.
 
 It ends at the next `/` outside a class, which runs from `[` to the next `]`. A backslash hides any
 character but a line break. One that isn't closed on its line is refused as an unclosed string.
@@ -134,9 +134,8 @@ character but a line break. One that isn't closed on its line is refused as an u
   after `return`, that changes the program, so blank it instead.
 - Only a parser can always tell a regular expression from a division. The rule above misreads a
   regular expression after `)`, as in `if (a) /b/.test(c)`, or after `...`, and a division after `}`
-  or after a name that's spelled like a keyword, as in `of / 2`. `javascript()` also misreads a regular
-  expression after `export default`, on the line after `break`, or after a space beyond ASCII. A call
-  may then fail, remove code or leave a comment.
+  or after a name that's spelled like a keyword, as in `of / 2` or `a. default / 2`. It also misreads a
+  regular expression after a space beyond ASCII. A call may then fail, remove code or leave a comment.
 - `javascript()` doesn't cover JSX, HTML-style comments, or U+2028 and U+2029 as line breaks. It reads
   a `#!` line as code.
 - A result may read differently if it's scanned again, where an opener has a placement or ends in a

@@ -47,8 +47,8 @@ pub fn go() -> Syntax {
 pub fn javascript() -> Syntax {
   interpolation = Interpolation { open: `${`, close: "}", bracket: `{` }
   keywords: List<Text> = [
-    "await", "case", "delete", "do", "else", "in", "instanceof", "new", "of", "return", "throw",
-    "typeof", "void", "yield",
+    "await", "break", "case", "continue", "debugger", "default", "delete", "do", "else", "extends",
+    "in", "instanceof", "new", "of", "return", "throw", "typeof", "void", "yield",
   ]
 
   Syntax([

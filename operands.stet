@@ -40,5 +40,6 @@ fn ends_in_operand(code: [u8], keywords: [Text]) -> Bool {
     return code.last() is some(')' | ']' | '.') or code.ends_with("++") or code.ends_with("--")
   }
 
-  code[..start].ends_with(".") or not keywords.any(keyword => keyword.bytes == code[start..])
+  is_property = code[..start].ends_with(".") or code[..start].ends_with(".#")
+  is_property or not keywords.any(keyword => keyword.bytes == code[start..])
 }

@@ -140,7 +140,7 @@ pub fn Rule.digit_separator(is_spliced: Bool = false) -> Rule {
 }
 
 // A /…/ literal. A slash that no other rule takes opens one, unless it follows a literal, one of
-// ) ] . ++ --, or a word. A keyword doesn't count as a word there, except directly after a dot.
+// ) ] . ++ --, or a word. A keyword doesn't count as a word there, except directly after . or .#
 pub fn Rule.regular_expression(take keywords: List<Text>) -> Rule {
   Rule { open: "/", form: :regular_expression(keywords) }
 }

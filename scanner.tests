@@ -246,6 +246,12 @@ test "a slash divides after an operand" {
   expect with_regexes(text) == text
 }
 
+test "a keyword is only a private name directly after .#" {
+  expect with_regexes("a.#in/b/1") == "a.#in/b/1"
+  before = each("#in", "a. #in", "a.# in", "a.##in", "a#in")
+  expect with_regexes("{before}/b/") == "{before}«/b/»"
+}
+
 test "a slash opens a regular expression anywhere else" {
   before = each("", "(", "}", "+", "-", "+-", "+ +", "in", "é$", "a in", "a. in") + each("", "\n")
   expect with_regexes("{before}/a/") == "{before}«/a/»"

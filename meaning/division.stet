@@ -30,7 +30,7 @@ pub spec fn ends_operand(code: [u8], keywords: [Text]) -> Bool {
   start = word_start(code)
   if start < code.size {
     is_keyword = any keyword in keywords { keyword.bytes == code[start..] }
-    return not is_keyword or appears_at(code, ".", start - 1)
+    return not is_keyword or appears_at(code, ".", start - 1) or appears_at(code, ".#", start - 2)
   }
 
   appears_at(code, ")", code.size - 1)

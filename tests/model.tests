@@ -115,7 +115,7 @@ fn is_division(row: Row, text: [Char], slash: Int, found: [Span]) -> Bool {
     return [")", "]", ".", "++", "--"].any(mark => before.ends_with(mark))
   }
 
-  not row.keywords.has(word) or before.ends_with("." + word)
+  not row.keywords.has(word) or before.ends_with("." + word) or before.ends_with(".#" + word)
 }
 
 // Reads a whole comment or literal, with any code that's in it, and returns where it ends.

@@ -35,6 +35,8 @@ const near_slashes: List<Text> = [
   ")",
   "]",
   ".",
+  ".#",
+  "#",
   "+",
   "++",
   "-",
