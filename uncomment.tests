@@ -132,3 +132,36 @@ test "a table only has interpolation and regular expressions if it asks for them
   syntax = Syntax([Rule.line_comment("//"), Rule.raw_string("`", "`")])
   expect syntax.delete("`$\{a// b\n}`;/x// c") == "`$\{a// b\n}`;/x"
 }
+
+fn like_c_sharp(take escapes: List<Delimiter>) -> Syntax {
+  code = Interpolation { open: `{`, close: "}", bracket: `{` }
+  Syntax([
+    Rule.line_comment("//"),
+    Rule.block_comment("/*", "*/"),
+    Rule.string(`"`, `"`, escapes: [`\`]),
+    Rule.string(`$"`, `"`, escapes, interpolation: code),
+  ])
+}
+
+fn deleted_c_sharp(text: Str) -> Text { like_c_sharp([`\`, `{`]).delete(text) }
+
+test deleted_c_sharp {
+  `$"a {{ /* b */ }} {c/* d */}"` => `$"a {{ /* b */ }} {c }"`
+  `$"{{ http://a }}"`             => `$"{{ http://a }}"`
+  `$"{{{a/* b */}}}"`             => `$"{{{a }}}"`
+  `$"{{" // c`                    => `$"{{" `
+  `$"{f({{/* b */}})}"`           => `$"{f({{ }})}"`
+  `$"{a}{{/* b */\{{c/* d */}"`   => `$"{a}{{/* b */\{{c }"`
+}
+
+test "a third opener begins code, which has to be closed" {
+  expect deleted_c_sharp(`$"{{{a`) fails Unclosed {
+    construct: :string,
+    opener: `$"`,
+    position: Position { offset: 0, line: 1, column: 1 },
+  }
+}
+
+test "a doubled opener is only text if the opener is listed as an escape" {
+  expect like_c_sharp([`\`]).delete(`$"a {{ /* b */ }}"`) == `$"a {{  }}"`
+}
