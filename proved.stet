@@ -214,6 +214,7 @@ proof fn splices_from(text: [u8], from: Int, to: Int) {
 
 // A string's own text runs to its first quote or interpolation that isn't escaped. So none of it is
 // read as code, and no code is hidden in it. That holds after an interpolation as it does before.
+// Where the opener is listed as an escape, only the last of an odd number in a row begins code.
 pub proof fn own_text_stops_at_code_or_quote(
   string: Interpolated,
   text: Str,
@@ -236,16 +237,36 @@ pub proof fn own_text_stops_at_code_or_quote(
   stops_from(text, from, from, string, quote)
 }
 
-// The interpolation begins with a visible ASCII character, which may be the backslash itself.
+// The interpolation begins with a visible ASCII character, which may be the backslash itself. If
+// that's all of its opener, it may be an escape beside the backslash.
 spec fn is_plainly_interpolated(string: Interpolated, quote: u8) -> Bool {
-  is_like_c(string.quoting, quote)
+  open = string.interpolation.open
+  quote is '"' | '\'' | '`'
+    and string.quoting.close.bytes == [quote]
     and not string.quoting.is_spliced
-    and string.interpolation.open[0] is '!'..='~'
+    and open[0] is '!'..='~'
+    and (any escape in string.quoting.escapes { escape == `\` })
+    and every escape in string.quoting.escapes {
+      escape == `\` or (escape == open and open.size == 1 and open[0] != quote)
+    }
 }
 
 spec fn stops(text: [u8], from: Int, at: Int, string: Interpolated) -> Bool {
+  open = string.interpolation.open
   is_bare(text, from, at, string.quoting.close)
-    or is_bare(text, from, at, string.interpolation.open)
+    or (is_bare(text, from, at, open)
+      and if string.quoting.escapes.has(open) {
+        openers_before(text, from, at, open) % 2 == 0 and not appears_at(text, open, at + 1)
+      })
+}
+
+// How many openers of one character, with no backslash to hide them, come directly before this.
+spec fn openers_before(text: [u8], from: Int, at: Int, open: [u8]) -> Int {
+  decreases at - from
+  claim result >= 0
+
+  if at <= from or not is_bare(text, from, at - 1, open) { return 0 }
+  openers_before(text, from, at - 1, open) + 1
 }
 
 // These bytes are here, after an even number of backslashes.
@@ -256,6 +277,7 @@ spec fn is_bare(text: [u8], from: Int, at: Int, part: [u8]) -> Bool {
 proof fn stops_from(text: [u8], from: Int, at: Int, string: Interpolated, quote: u8) {
   require 0 <= from <= at <= text.size, is_plainly_interpolated(string, quote)
   require at == text.size or backslashes_before(text, from, at, is_spliced: false) % 2 == 0
+  require at == text.size or openers_before(text, from, at, string.interpolation.open) % 2 == 0
   decreases text.size - at
 
   spec stop = endings.string_closer(text, at, string.quoting, string.interpolation.open.bytes)
@@ -265,8 +287,12 @@ proof fn stops_from(text: [u8], from: Int, at: Int, string: Interpolated, quote:
   }
 
   if at < text.size and not stops(text, from, at, string) {
-    next = if text[at] == '\\' { endings.character_end(text, at + 1) } else { at + 1 }
-    stops_from(text, from, next, string, quote)
+    if is_bare(text, from, at, string.interpolation.open) {
+      stops_from(text, from, at + 2, string, quote)
+    } else {
+      next = if text[at] == '\\' { endings.character_end(text, at + 1) } else { at + 1 }
+      stops_from(text, from, next, string, quote)
+    }
   }
 }
 

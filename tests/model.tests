@@ -303,6 +303,10 @@ fn string_end(row: Row, text: [Char], at: Int) -> (Int, Bool)? {
   if row.shape is :quoted | :multiline
       and row.embedding is some(code)
       and sees(text, at, code.open) {
+    if row.escapes.has(code.open) and sees(text, at, code.open + code.open) {
+      return string_end(row, text, at + 2 * code.open.char_count())
+    }
+
     return (at + code.open.char_count(), true)
   }
 

@@ -120,7 +120,7 @@ fn pieces_of(edit rng: random.Rng, row: Row) -> List<Text> {
   if row.shape is :apostrophe | :digit_separator { return plain + ["7'", "x'", "7", "x", ".", `\`] }
   if row.shape is :regex { return plain + row.keywords + near_slashes }
   if row.shape is :quoted | :multiline and row.embedding is some(code) {
-    return plain + row.escapes + [code.open, code.close, code.bracket]
+    return plain + row.escapes + [code.open, code.open + code.open, code.close, code.bracket]
   }
 
   if row.shape is not :tagged_comment | :tagged_string { return plain + row.escapes }
@@ -152,6 +152,7 @@ fn nested_text(edit rng: random.Rng, rows: [Row], depth: Int) -> Text {
       text.add(row.open)
       for _ in 0..1 + rng.below(2) {
         inner = nested_text(edit rng, rows, depth - 1)
+        if row.escapes.has(code.open) { text.add(code.open.repeat(2 * rng.below(3))) }
         text.add(code.open + pick(edit rng, [inner, code.bracket + inner + code.close]))
         text.add(code.close + pick(edit rng, ["", "x", stray]))
       }
@@ -326,7 +327,12 @@ test "every call agrees with the model on strings with code in them" (seed: u64)
     var rows = List.filled_by(2 + rng.below(3), _ => random_row(edit rng))
     edit string = rows[rng.below(rows.size)]
     string.shape = pick(edit rng, [Shape.quoted, Shape.multiline])
-    string.embedding = random_embedding(edit rng)
+    code = random_embedding(edit rng)
+    if rng.below(3) == 0 {
+      string.escapes.insert(rng.below(string.escapes.size + 1), code.open)
+    }
+
+    string.embedding = code
     text = nested_text(edit rng, rows, depth: 2)
     if check_calls(edit rng, rows, text) { with_comments += 1 }
   }
