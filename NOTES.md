@@ -6,7 +6,8 @@
 
 ## Rules that must always hold
 1. A comment marker inside a string's own text, a character constant or a regular expression is
-   never treated as a comment. Those come back exactly as they were, at any depth.
+   never treated as a comment. Those come back exactly as they were, at any depth, and with doubled
+   openers too.
 2. Blanking keeps every other character on its original line and column.
 3. Deleting a comment never joins the tokens on either side into one.
 4. Nothing but comments is ever removed, apart from the spaces, tabs and line breaks that trimming
@@ -29,7 +30,7 @@
 - Interpolated code is read by the whole table, and may span lines even if its string may not. Each
   bracket in it needs its own closer, and neither counts inside a comment or a literal.
 - In a string's own text, its closer is looked for first, then its interpolation's opener, then an
-  escape. Splices split none of an interpolation's delimiters.
+  escape. Splices split none of an interpolation's delimiters, nor a doubled opener.
 - In interpolated code, the closer counts unless a rule with a longer opener opens there. The bracket
   counts only where neither does, so `{-` may open a comment. Like an opener, neither may begin with
   whitespace.

@@ -85,6 +85,7 @@ For any other language, list its rules. The longest opener wins, and then the ru
 | `'it\'s'` | `Rule.string("'", "'", escapes: ["\\"])`, and `is_multiline: true` if it may span lines |
 | `'it''s'` | `Rule.string("'", "'", escapes: ["'"])` |
 | `"a\(f(b))c"`, with code in it | `interpolation: Interpolation { open: "\\(", close: ")", bracket: "(" }` on `Rule.string` |
+| `$"{{a}} {b}"`, where only `b` is code | `Interpolation { open: "\{", close: "}", bracket: "\{" }`, and `"\{"` among the string's `escapes` |
 | `/[/*]/`, but not `a / b` | `Rule.regular_expression(keywords: ["return", "typeof"])` |
 | `<![CDATA[ … ]]>` | `Rule.raw_string("<![CDATA[", "]]>")` |
 | `r##"…"##` | `Rule.tagged_string("r", Tag { chars: ascii_set("#"), open_end: "\"", close: "\"" })` |
@@ -112,6 +113,9 @@ hold comments, regular expressions and more strings to any depth, and may span l
 may not. Each `bracket` in it needs its own `close`, and neither counts in a comment or a literal. In
 the string's own text, the string's closer is looked for first, then `open`, and then an escape. So
 JavaScript's `\${` opens nothing, and Swift's `\(` does. In a quoted Stet string, write `${` as `"$\{"`.
+
+If you list `open` among the string's escapes, two in a row are its own text, paired from the left, and
+a single one opens code. That's how C# and Python write a brace. In code, `{{` is still two brackets.
 
 A failure reports the innermost comment or string that's open. For an interpolation that never closes,
 that's its string.
@@ -187,7 +191,8 @@ A definition could share a mistake with the code, so these are proved too, in ot
   on its first line.
 - If such a string has no splices, and an interpolation that begins with a visible ASCII character,
   each stretch of its own text stops at the first quote or interpolation that follows an even number
-  of backslashes.
+  of backslashes. The opener may also be listed as an escape, if it's one character and isn't the
+  quote. Then just the last of an odd number in a row begins code.
 - A regular expression holds no line break, and ends at its first `/` that's neither escaped nor in a
   class. It's only refused if its line has none.
 - `Rule.apostrophe` never refuses a quote. The literal that it opens ends in that same way, or else

@@ -131,7 +131,10 @@ pub inline fn string_closer(
       if not is_doubled { return at }
       at = after + quoting.close.size
     } else if code_opener is some(opener) and has_at(text, at, opener) {
-      return at
+      after = at + opener.size
+      is_doubled = quoting.escapes.any(each => each.bytes == opener) and has_at(text, after, opener)
+      if not is_doubled { return at }
+      at = after + opener.size
     } else if quoting.escapes.first_where(each => has_at(text, at, each)) is some(escape) {
       at = after_character(text, after_splices(text, at + escape.size, quoting.is_spliced))
     } else if is_line_break(text[at]) and not quoting.is_multiline {

@@ -86,7 +86,8 @@ pub fn Rule.block_comment(
 // A string. Each escape hides the character after it, which may be a line break. To say that a
 // doubled closer doesn't end the string, as in SQL, list the closer as an escape. If it
 // `is_spliced`, splices in its body are passed over, even between an escape and what that hides.
-// The code in an `interpolation` is read by the whole table, and may always span lines.
+// The code in an `interpolation` is read by the whole table, and may always span lines. To say that
+// its opener is text when it's doubled, as in C#, list that as an escape too.
 pub fn Rule.string(
   take open: Opener,
   take close: Delimiter,

@@ -108,7 +108,7 @@ pub spec fn nested_closer(text: [u8], at: Int, open: [u8], block: Block) -> Int?
 }
 
 // A string ends at its first closer that's neither doubled, where that's an escape, nor hidden. Its
-// own text also stops at its interpolation's opener, if it has one.
+// own text also stops at its interpolation's opener, if it has one, on the same terms.
 pub spec fn string_closer(text: [u8], at: Int, quoting: Quoting, code_opener: [u8]?) -> Int? {
   require 0 <= at <= text.size
   decreases text.size - at
@@ -131,7 +131,12 @@ pub spec fn string_closer(text: [u8], at: Int, quoting: Quoting, code_opener: [u
     return string_closer(text, after + quoting.close.size, quoting, code_opener)
   }
 
-  if opens_code(text, at, code_opener) { return at }
+  if code_opener is some(opener) and appears_at(text, opener, at) {
+    is_listed = any escape in quoting.escapes { escape.bytes == opener }
+    if not (is_listed and appears_at(text, opener, at + opener.size)) { return at }
+    return string_closer(text, at + 2 * opener.size, quoting, code_opener)
+  }
+
   if quoting.escapes.find_where(escape => appears_at(text, escape, at)) is some(index) {
     hidden = splices_end(text, at + quoting.escapes[index].size, quoting.is_spliced)
     return string_closer(text, character_end(text, hidden), quoting, code_opener)

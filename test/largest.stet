@@ -1,6 +1,6 @@
 // Runs large and hostile texts through each call. One that took quadratic time would never finish.
 
-import uncomment { Rule, Syntax, Tag }
+import uncomment { Interpolation, Rule, Syntax, Tag }
 import uncomment/languages
 
 const count = 2_000_000
@@ -38,6 +38,13 @@ fn javascript() {
   check("a long regular expression", js, classes + "//", classes, 1)
 }
 
+fn doubled_openers() {
+  code = Interpolation { open: `{`, close: "}", bracket: `{` }
+  string = Rule.string(`"`, `"`, escapes: [`{`], interpolation: code)
+  text = `"` + `{{`.repeat(count) + `{{{a}//`.repeat(count) + `"`
+  check("doubled openers", Syntax([string, Rule.line_comment("//")]), text + "//", text, 1)
+}
+
 fn check_trimmed(name: Str, text: Str, trimmed: Str) {
   start = Clock.monotonic()
   if languages.c().delete(text, trim: true) != trimmed { panic("the wrong text was trimmed") }
@@ -62,6 +69,7 @@ fn trimming() {
 
 fn main() {
   javascript()
+  doubled_openers()
   trimming()
 
   c = languages.c()

@@ -81,6 +81,10 @@ fn code_in_strings_and_regular_expressions() {
   string = Rule.string(`"`, `"`, escapes: [`\`], interpolation: code)
   check(deleted(string, `"/*a*/\(f("/*")/*b*/)"`), `"/*a*/\(f("/*") )"`)
 
+  braces = Interpolation { open: `{`, close: "}", bracket: `{` }
+  doubling = Rule.string(`$"`, `"`, escapes: [`\`, `{`], interpolation: braces)
+  check(deleted(doubling, `$"{{/*a*/}}{b/*c*/}"`), `$"{{/*a*/}}{b }"`)
+
   regex = Rule.regular_expression(keywords: ["return"])
   check(deleted(regex, "return /[/*]/ / a/*b*/"), "return /[/*]/ / a")
 }
