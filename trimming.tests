@@ -63,8 +63,33 @@ test "an emptied line stays if a splice would take in the next one" {
   code = each("c", "  int c;")
   expect trimmed(before + comments + code) == before + line_break + code
 
-  harmless = each("", " \t", line_break + "c", " {line_break}c")
+  harmless = each(" \t", line_break + "c", " {line_break}c")
   expect trimmed(before + comments + harmless) == before + harmless
+  expect trimmed(before + comments) == before + line_break
+}
+
+fn after_macro(rest: Str) -> Text {
+  macro = "#define A 1 \\\n"
+  trimmed(macro + rest).strip_prefix(macro) else panic("the macro was changed")
+}
+
+// One line break has to stay between a splice and the end of the text, if there was one.
+test after_macro {
+  "// c\n"           => "\n"
+  "// c\n // d\n"    => "\n"
+  "// c\n// d"       => "\n"
+  "// c\n\n"         => "\n"
+  "// c"             => ""
+  "// c\n  int b;"   => "\n  int b;"
+  "// c\n// d\r\n"   => "\r\n"
+  "// c\n//\r /**/ " => "\r"
+  "/* c\n*/"         => ""
+}
+
+test "a splice isn't left last, whatever its line break and its table" {
+  expect trimmed("a\\\r// b\n") == "a\\\r \n"
+  expect trimmed("a\\\r\n// b\r\n") == "a\\\r\n\r\n"
+  expect Syntax([Rule.line_comment("#")]).delete("a\\\n#b\n", trim: true) == "a\\\n\n"
 }
 
 test "an emptied line stays if an escaped line break would take in the next one" {
