@@ -6,7 +6,10 @@ import ./meaning/deletion {
   cuts_after_token, deleted, deleted_so_far, deleted_up_to, joined, last_cut, would_join,
 }
 import ./meaning/spacing { deleting_is_harmless, have_same_words, reads_alike, spaced }
-import ./meaning/sparing { is_left_of, trimming_keeps_words, trimming_spares_the_rest }
+import ./meaning/sparing {
+  exposes_no_splice, is_left_of, trimming_exposes_no_splice, trimming_keeps_words,
+  trimming_spares_the_rest,
+}
 import ./meaning/trims { spans_fit, spans_of, trimmed }
 import ./position { first_offset, skip_byte_order_mark }
 import ./scanner { Region, are_apart, are_whole }
@@ -23,6 +26,8 @@ pub fn delete(text: Str, regions: [Region], keep: [Text], trim: Bool) -> Text {
   claim if trim {
     is_left_of(result.bytes[first..], left, spans_of(text, regions, keep), left.size)
   }
+
+  claim if trim { exposes_no_splice(result.bytes[first..], left) }
 
   proof deleting_is_harmless(text, regions, keep)
 
@@ -77,6 +82,7 @@ pub fn delete(text: Str, regions: [Region], keep: [Text], trim: Bool) -> Text {
     prove out.bytes == trimmed(left, spans_of(text, regions, keep))
     proof trimming_keeps_words(left, spans)
     proof trimming_spares_the_rest(left, spans)
+    proof trimming_exposes_no_splice(left, spans)
     out.insert(0, mark)
   }
 

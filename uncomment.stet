@@ -10,7 +10,7 @@ import ./extracting
 import ./meaning/deletion
 import ./meaning/reading { regions_of, reports }
 import ./meaning/spacing { have_same_words, reads_alike, spaced }
-import ./meaning/sparing { is_left_of }
+import ./meaning/sparing { exposes_no_splice, is_left_of }
 import ./meaning/trims { spans_of, trimmed }
 import ./position
 import ./rules
@@ -87,6 +87,10 @@ pub fn Syntax.delete(self, text: Str, keep: [Text] = [], trim: Bool = false) -> 
   claim if succeeds and trim {
     left = deletion.deleted(text, regions, keep)
     is_left_of(result.bytes[first..], left, spans_of(text, regions, keep), left.size)
+  }
+
+  claim if succeeds and trim {
+    exposes_no_splice(result.bytes[first..], deletion.deleted(text, regions, keep))
   }
 
   deleting.delete(text, @scanner.scan(text), keep, trim)

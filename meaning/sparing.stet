@@ -2,10 +2,11 @@
 
 import ../position { ends_line }
 import ../trimming { Span }
+import ./deletion { splice_size }
 import ./spacing { have_same_words, like_a_space }
 import ./trims {
-  gap, has_cut, has_kept, is_break, line_at, line_goes, lost_comment, trimmed, trimmed_from,
-  with_line,
+  gap, has_cut, has_kept, is_blank, is_break, line_at, line_goes, lost_comment, trimmed,
+  trimmed_from, with_line,
 }
 
 // No word is joined, split or lost, whether or not a backslash joins a line to the next.
@@ -148,4 +149,51 @@ proof fn leaves_out(left: [u8], text: [u8], spans: [Span], from: Int, to: Int) {
   claim is_left_of(left, text, spans, to)
 
   if from < to { leaves_out(left, text, spans, from, to - 1) }
+}
+
+// `left` only ends in a splice if the text did, but for spaces and tabs.
+pub spec fn exposes_no_splice(left: [u8], text: [u8]) -> Bool {
+  splice_size(left) == 0 or any end in 0..=text.size { is_last_splice(text, end) }
+}
+
+// A splice ends here, with only spaces and tabs after it.
+spec fn is_last_splice(text: [u8], end: Int) -> Bool {
+  0 <= end <= text.size and splice_size(text[..end]) > 0 and is_blank_from(text, end)
+}
+
+spec fn is_blank_from(text: [u8], at: Int) -> Bool {
+  require at >= 0
+
+  every i in at..text.size { is_blank(text[i]) }
+}
+
+pub proof fn trimming_exposes_no_splice(text: [u8], spans: [Span]) {
+  claim exposes_no_splice(trimmed(text, spans), text)
+
+  unexposed_from(text, spans, 0, [], false)
+}
+
+proof fn unexposed_from(text: [u8], spans: [Span], at: Int, before: [u8], is_token: Bool) {
+  require 0 <= at <= text.size
+  require at == text.size or before.size == 0 or is_break(before[before.size - 1])
+  require if is_blank_from(text, at) and (at == text.size or lost_comment(text, spans, at)) {
+    exposes_no_splice(before, text)
+  }
+
+  decreases text.size - at
+  claim exposes_no_splice(trimmed_from(text, spans, at, before, is_token), text)
+
+  if at < text.size {
+    (stop, end, next) = line_at(text, spans, at)
+    if line_goes(text, spans, at, before, is_token) {
+      unexposed_from(text, spans, next, before, is_token)
+    } else {
+      written = with_line(before, text[at..stop], text[stop..end], text[end..next])
+      prove if end < next and splice_size(written) > 0 and is_blank_from(text, next) {
+        is_last_splice(text, next)
+      }
+
+      unexposed_from(text, spans, next, written, has_kept(spans, next - 1, next))
+    }
+  }
 }
