@@ -1,9 +1,5 @@
 # Notes
 
-## Open questions
-- Should trimming remove an emptied line that follows a splice, where no two words would join? In
-  `#define A 1 \⏎// c⏎  int b;` that would pull `int b;` into the macro. For now the line stays.
-
 ## Rules that must always hold
 1. A comment marker inside a string's own text, a character constant or a regular expression is
    never treated as a comment. Those come back exactly as they were, at any depth, and with doubled
@@ -24,6 +20,8 @@
 10. Deleting only trims if I ask it to, and is no slower for having the option.
 11. A line from which no comment was deleted comes back exactly as it was, even if it's blank or
     ends in whitespace.
+12. Trimming never leaves a splice last in a text, if the untrimmed result has a line break after that
+    splice.
 
 ## Other rules
 - A text with an unclosed comment or string gives no partial result. The call fails at the first one.
@@ -62,6 +60,8 @@
   - Of a run of emptied lines, it leaves the last if the next line isn't blank, and the line break
     before the run ends a splice, a literal or a kept comment (3).
   - It also leaves the last if the run is between a lone CR and an empty line that ends in LF (11).
+  - Where a splice would be last in the text, it leaves the last emptied line after it that has a line
+    break (12).
 - Deleting leaves a space where a token would touch anything but whitespace. A literal or a kept
   comment is a token even if it ends in whitespace, and so is a line splice (a backslash and a line
   break). So are an interpolation's opener and closer. It also leaves one between a backslash and

@@ -69,6 +69,8 @@ In any table, trimming leaves what it would do harm to take:
 - One space or tab between a backslash and a line break, which would otherwise splice two lines.
 - One emptied line between a splice and a line that isn't blank, so a `#define` doesn't take in that
   line. The same goes after a literal or a kept comment that ends with a line break.
+- One emptied line after a splice that would otherwise end the text, which C forbids. It's the last of
+  them that has a line break, if any has.
 - One emptied line between a lone CR and an empty line that ends in LF, which would otherwise become one
   CR LF. If its own break is an LF, it holds a space.
 
@@ -211,6 +213,7 @@ A definition could share a mistake with the code, so these are proved too, in ot
   joined their lines, but only a backslash directly before a line break counts as a splice.
 - Trimming takes only spaces, tabs and line breaks, only from lines that lost a comment, and none from
   a literal or a kept comment. All that it may add is a space between a CR and such a line's LF.
+- A trimmed text only ends in a splice if the untrimmed result has no line break after that splice.
 
 ## What's only tested
 - That the definitions say what this page and NOTES.md do, and that `Rule.line_comment` and the like

@@ -30,7 +30,10 @@ pub fn trim(text: Str, spans: [Span]) -> Text {
     stop = if is_cut { blanks_start(text, passed.kept_end.clamp(at, end), end) } else { end }
     is_emptied = is_cut and stop == at and passed.kept_end <= at
     next_is_cut = spans.get(passed.count)?.end == next
-    if not is_emptied or would_meet(out, ends_in_token, text[next..], next_is_cut) {
+    stays = not is_emptied
+      or would_meet(out, ends_in_token, text[next..], next_is_cut)
+      or (ends_in_splice(out) and is_nothing_left(text, next, spans[passed.count..]))
+    if stays {
       add_line(edit out, text[at..stop], text[stop..end], text[end..next])
       ends_in_token = passed.kept_end >= next
     }
@@ -101,6 +104,14 @@ fn would_meet(before: [u8], follows_token: Bool, rest: [u8], next_is_cut: Bool) 
   (follows_token or ends_in_splice(before))
     and rest.get(rest.skip(0, blanks)) is some(byte)
     and not is_line_break(byte)
+}
+
+// Whether the text ends here, or will once its last line is trimmed.
+fn is_nothing_left(text: [u8], at: Size, later_spans: [Span]) -> Bool {
+  require at <= text.size
+
+  at == text.size
+    or (text.skip(at, blanks) == text.size and later_spans.any(span => span.start == span.end))
 }
 
 // Adds a line without its trailing whitespace, unless that would make a splice or a CR LF.

@@ -82,6 +82,15 @@ pub spec fn line_goes(text: [u8], spans: [Span], at: Int, before: [u8], is_token
     and stop == at
     and not has_kept(spans, at, next)
     and not is_needed(before, is_token, text[next..], has_cut(spans, next, next + 1))
+    and not (splice_size(before) > 0 and is_last_line(text, spans, next))
+}
+
+// All that follows the line that ends here is an emptied one with no line break, if even that.
+spec fn is_last_line(text: [u8], spans: [Span], next: Int) -> Bool {
+  require 0 <= next <= text.size
+
+  next == text.size
+    or (has_cut(spans, next, text.size + 1) and every i in next..text.size { is_blank(text[i]) })
 }
 
 pub spec fn is_blank(byte: u8) -> Bool { byte == ' ' or byte == '\t' }

@@ -54,6 +54,7 @@ fn check_trimmed(name: Str, text: Str, trimmed: Str) {
 fn trimming() {
   check_trimmed("emptied lines", " // a\n".repeat(1_000_000) + "x", "x")
   check_trimmed("emptied lines after a splice", "a\\\n" + " //\n".repeat(count) + "b", "a\\\n\nb")
+  check_trimmed("a splice near the end", "a\\\n" + " //\n".repeat(count) + " //", "a\\\n\n")
   check_trimmed("emptied lines after a CR", "a\r" + "//\n".repeat(count) + "b", "a\rb")
   check_trimmed("one long trimmed line", "a" + " /**/".repeat(count), "a")
 

@@ -424,7 +424,9 @@ pub fn trimmed(text: [Char], spans: [Span], going: [Span]) -> Text {
     if is_emptied(line) {
       before = lines[..index].last_where(each => not is_emptied(each)) else continue
       after = lines.get(index + 1) else continue
-      if not need_a_line(before, after) { continue }
+      is_last = after.line_break == "" and (is_emptied(after) or after.body == "")
+      would_end_in_splice = is_last and before.body.ends_with(`\`)
+      if not need_a_line(before, after) and not would_end_in_splice { continue }
     }
 
     written = trimmed_body(line) + line.line_break
