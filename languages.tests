@@ -12,6 +12,21 @@ test in_c {
   "// a \\\nb\nc"                    => ["a \\\nb"]
 }
 
+test "a star that touches its wording is kept, if the last line has no star below it" {
+  expect in_c("/* Stores it in\n   *out and returns.\n   Never blocks. */")
+    == ["Stores it in\n*out and returns.\nNever blocks."]
+  expect in_c("/*\n  *p = 0;\n  *q = 1;\n*/") == ["*p = 0;\n*q = 1;"]
+  expect in_c("/* Stores the result in\n   *out and returns 0. */")
+    == ["Stores the result in\n*out and returns 0."]
+}
+
+test "a column of stars goes, even if it touches the wording" {
+  expect in_c("/**\n *a\n *b\n */") == ["a\nb"]
+  expect in_c("/*\n *---\n * a\n */") == ["---\n a"]
+  expect in_c("/* a\n * b */") == ["a\nb"]
+  expect in_c("/*\n *a\n *\\\n/") == ["a"]
+}
+
 fn in_go(text: Str) -> List<Text> { go().extract(text).map(comment => comment.text) }
 
 test in_go {
