@@ -99,6 +99,39 @@ test "a decorated comment gives back the lines that were written in it" (middle:
   expect of_block(rows.join(each("\n", "\r\n", "\r"))) == lines.join("\n")
 }
 
+// Words that begin with a star are common where a comment is about C.
+table Word | spelling: Str {
+  plain    | "é"
+  pointer  | "*out"
+  handle   | "**argv"
+  stress   | "*not*"
+  product  | "a*b"
+}
+
+fn said_in(lines: [List<Word>]) -> List<Text> {
+  lines.map(words => (words.map(word => "{word.spelling}") + ["end"]).join(" "))
+}
+
+test "prose with no column keeps its stars, wherever it wraps" (lines: List<List<Word>>) {
+  said = ["First"] + said_in(lines)
+  margin = each("   ", "\t")
+  line_break = each("\n", "\r\n", "\r")
+  body = " " + said.join(line_break + margin)
+  (open, close) = each(("/*", "*/"), ("(*", "*)"), ("<!--", "-->"))
+  ending = each(" ", line_break, "{line_break} ")
+  expect undecorated(open, body + ending, close) == said.join("\n")
+}
+
+test "a column goes, whether or not it touches the wording" (lines: List<List<Word>>) {
+  said = said_in(lines).map(line => "- {line}")
+  column = each("", " ", "\t ") + each("*", "**")
+  gap = each("", " ")
+  line_break = each("\n", "\r\n", "\r")
+  body = said.map(line => line_break + column + gap + line).join("") + line_break
+  expect undecorated("/*", body + column[..column.size - 1], "*/") == said.join("\n")
+  expect undecorated("<!--", body + column + " ", "-->") == said.join("\n")
+}
+
 fn boxed(lines: [Text], side: Str, width: Size) -> Text {
   lines.map(line => " {side} {line.pad_end(width)} {side}\n").join("")
 }
