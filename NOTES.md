@@ -22,6 +22,7 @@
     ends in whitespace.
 12. Trimming never leaves a splice last in a text, if the untrimmed result has a line break after that
     splice.
+13. Extracting removes only stars and whitespace, and a real column of stars still goes.
 
 ## Other rules
 - A text with an unclosed comment or string gives no partial result. The call fails at the first one.
@@ -90,6 +91,9 @@
 - Stars are decorative if they lengthen a delimiter, fill a line, surround a one-line title, or form
   the right side of a box. So are those that begin a comment's later lines, if the first of those
   lines with any text begins with one.
+- If that line's leading stars touch the text after them, there's only a column if the comment's last
+  line, closer included, has no wording and begins with a star at the same indentation. That means the
+  same spaces and tabs. A splice in the closer doesn't begin a new last line.
 - A box is the lines under a row of three or more stars, up to the next, if each is between stars. On
   one of them, the last star has to follow a tab or several spaces, or else be set apart from the
   wording if the first star is. In that case a lone line must also be about as wide as the row.

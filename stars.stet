@@ -3,19 +3,20 @@
 
 const star = ascii_set("*")
 const indentation = ascii_set(" \t")
+const line_breaks = ascii_set("\r\n")
 const decoration = ascii_set("* \t\u{c}")
 
 // Returns the body's lines, joined by LF, without decorative stars, shared indentation, trailing
 // whitespace, or blank lines at either end.
 pub fn undecorated(opener: Str, body: Str, closer: Str) -> Text {
-  if body.bytes.find_in(ascii_set("\r\n")) is none { return one_line(opener, body, closer) }
+  if body.bytes.find_in(line_breaks) is none { return one_line(opener, body, closer) }
 
   inner = without_delimiter_stars(opener, body, closer).replace("\r\n", "\n").replace("\r", "\n")
   (first, rest) = inner.cut('\n')
   var lines = (rest else panic("only stars were trimmed")).split('\n').list()
 
   // The first line of text decides, so that a list further down keeps its bullets.
-  if lines.first_where(has_text) is some(line) and line.trim_start().starts_with("*") {
+  if lines.first_where(has_text) is some(line) and begins_column(line, body, closer) {
     top_width = row_width(top_row(opener, body))
     lines = without_right_sides(lines, top_width).map(without_left_side)
   }
@@ -50,6 +51,25 @@ fn without_delimiter_stars(opener: Str, body: Str, closer: Str) -> Str {
 }
 
 fn has_text(line: Str) -> Bool { not line.trim_chars(decoration).is_empty() }
+
+// A star that touches the text may be part of it, as in `*out`. So then it's only a column's if the
+// comment's last line has one below it, and no wording.
+fn begins_column(line: Str, body: Str, closer: Str) -> Bool {
+  rest = line.trim_start()
+  if not rest.starts_with("*") { return false }
+
+  touches_text = rest.trim_start_chars(star).get(0) is some(next) and not next.is_space()
+  margin = line[..line.size - rest.size]
+  not touches_text or (bottom_row(body, closer) is some(row) and row.starts_with("{margin}*"))
+}
+
+// The comment's last line, with its closer, if it has no wording.
+fn bottom_row(body: Str, closer: Str) -> Text? {
+  if closer.bytes.find_in(line_breaks) == 0 { return closer.trim_start_chars(line_breaks) }
+  tail = body.cut_last('\n').1 else body
+  line = tail.cut_last('\r').1 else tail
+  if has_text(line) { none } else { line + closer }
+}
 
 // Empties a line that's only a row of stars, and trims the end of any other.
 fn without_rule(line: Str) -> Str {

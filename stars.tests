@@ -18,6 +18,17 @@ test of_block {
   "/*\n * a\n ******\n * b\n */"     => "a\n\nb"
   "/*\n *   a\n * b\n */"            => "  a\nb"
   "/*\n\n*/"                         => ""
+  "/*\n *a\n *b */"                  => "*a\n*b"
+  "/*\n *a\n  */"                    => "*a"
+  "/*\n\t*a\n */"                    => "*a"
+  "/*\n *a\n * */"                   => "a"
+  "/*\n *a\n *\n*/"                  => "*a"
+  "/****\n *a  *\n ****/"            => "a"
+}
+
+test "a closer that begins with a line break is a last line of its own" {
+  expect undecorated("=begin", "\n*a\n*", "\n=end") == "*a"
+  expect undecorated("/*", "\n *a\n *b", "\n */") == "a\nb"
 }
 
 test "a box loses all four sides" {
