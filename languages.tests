@@ -35,6 +35,12 @@ test in_go {
   "// a \\\nb"          => [`a \`]
 }
 
+test "a comment may say just * or **" {
+  expect in_go(each("MUL // *", "/* * */")) == ["*"]
+  expect in_go("// **") == ["**"]
+  expect in_go(each("//*", "// ***", "/***/", "/** */", "/* * * */")) == [""]
+}
+
 fn in_rust(text: Str) -> List<Text> { rust().extract(text).map(comment => comment.text) }
 
 test in_rust {
