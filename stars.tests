@@ -87,6 +87,29 @@ test "only stars and whitespace are ever dropped" (pieces: List<Piece>) {
   expect wording(undecorated("#", body, "")) == wording(body)
 }
 
+// The opener, what sets the wording apart from the closer, and the closer.
+fn some_delimiters() -> (Str, Str, Str) {
+  each(("//", "", ""), ("#", " \t", ""), ("/*", " ", "*/"), ("<!--", "\t", "-->"))
+}
+
+test "a comment that names an operator gives it back" {
+  signs = "*+-/=<>&|!.".char_list()
+  operator = "{signs[each(0..signs.size)]}" + each("", "*", "=", "*=")
+  (open, padding, close) = some_delimiters()
+  expect undecorated(open, each(" ", "\t ") + operator + padding, close) == operator
+}
+
+test "stars that make a row, touch a delimiter or have a line of their own say nothing" {
+  (open, padding, close) = some_delimiters()
+  stars = each("***", "* *", "** **", "*".repeat(40))
+  expect undecorated(open, each("", " ") + stars + padding, close) == ""
+
+  few = each("*", "**")
+  expect undecorated(open, few + padding, close) == ""
+  expect close.is_empty() or undecorated(open, " {few}", close) == ""
+  expect undecorated(open, "\n {few}\n", close) == ""
+}
+
 // What a writer might put on a later line, including stars that are part of what it says.
 table Line | wording: Str {
   blank    | ""
