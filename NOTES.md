@@ -94,6 +94,8 @@
 - If that line's leading stars touch the text after them, there's only a column if the comment's last
   line, closer included, has no wording and begins with a star at the same indentation. That means the
   same spaces and tabs. A splice in the closer doesn't begin a new last line.
+- A one-line comment that holds only `*` or `**` keeps it, if whitespace that isn't part of a delimiter
+  sets it apart from them. Any other comment of nothing but stars has an empty text.
 - A box is the lines under a row of three or more stars, up to the next, if each is between stars. On
   one of them, the last star has to follow a tab or several spaces, or else be set apart from the
   wording if the first star is. In that case a lone line must also be about as wide as the row.

@@ -28,9 +28,18 @@ pub fn undecorated(opener: Str, body: Str, closer: Str) -> Text {
 }
 
 fn one_line(opener: Str, body: Str, closer: Str) -> Str {
+  if is_star_operator(body, closer) { return body.trim() }
+
   line = without_rule(body).trim_start()
   if is_title(line) { return line.trim_chars(star).trim() }
   without_rule(without_delimiter_stars(opener, body, closer)).trim_start()
+}
+
+// Whether all that a comment says is `*` or `**`, which touches neither delimiter.
+fn is_star_operator(body: Str, closer: Str) -> Bool {
+  body.trim() is "*" | "**"
+    and not body.starts_with("*")
+    and (closer.is_empty() or not body.ends_with("*"))
 }
 
 // Whether a line looks like `** Title **`.
