@@ -136,12 +136,25 @@ character but a line break. One that isn't closed on its line is refused as an u
 - A text with an unclosed comment or string gives no partial result. The call fails at the first one.
 - A table can't describe here documents. Only `Rule.string` takes an interpolation, and just one kind.
   Without it, a string ends at its first unescaped closer, even in `"${f("a")}"`.
+- All of an interpolation is read as code, even a format. So in Python's `f"{n:#x}"` the `#` opens a
+  comment, and the call may fail or remove text.
+- A marker keeps only the line comment that it's in, so `Copyright` keeps just one line of a license
+  that's written in `//` comments. Go's directives, such as `//go:build`, are comments, and go unless
+  they're marked.
+- Trimming spares a backslash even where the language has no splices. So in an INI file, an emptied
+  line may stay after `dir = C:\tmp\`.
+- Extracting may still take a star that's wording from a comment's `text`, though never from its
+  `source`: a bullet on the first later line, the star of a nested closer that begins a line, and a star
+  that ends a line or makes up a whole one. It leaves a column that touches the wording, unless the
+  comment's last line has no wording and begins with a star at the same indentation.
 - Deleting removes a block comment's line breaks, in JavaScript too. Where one ends a statement, as
   after `return`, that changes the program, so blank it instead.
 - Only a parser can always tell a regular expression from a division. The rule above misreads a
   regular expression after `)`, as in `if (a) /b/.test(c)`, or after `...`, and a division after `}`
   or after a name that's spelled like a keyword, as in `of / 2` or `a. default / 2`. It also misreads a
-  regular expression after a space beyond ASCII. A call may then fail, remove code or leave a comment.
+  regular expression after a space beyond ASCII, and may misread one that begins a statement with no
+  semicolon before it, as on the line after `let a`. A call may then fail, remove code or leave a
+  comment.
 - `javascript()` doesn't cover JSX, HTML-style comments, or U+2028 and U+2029 as line breaks. It reads
   a `#!` line as code.
 - A result may read differently if it's scanned again, where an opener has a placement or ends in a
@@ -159,6 +172,7 @@ character but a line break. One that isn't closed on its line is refused as an u
   - Trigraphs, such as `??/` for a backslash.
   - A backslash with spaces before its line break, which GCC and C++23 take for a splice. Deleting or
     blanking a comment that ends the line after a backslash, as in `a \ // b`, makes one.
+  - A name with a `$` in it, which isn't part of a name here. So `A$R"("` opens a raw string.
   - A marker in a header's name, as in `#include <a//b.h>`.
 
 ## What's proved
@@ -181,7 +195,7 @@ is lost. For every table and text:
 - **Trimming** gives that same text, with each line trimmed, removed or left as "Trimming" above says.
 - **Extracting** lists every comment, in order, with the right `source`, `is_block`, `start` and `end`.
   What its `text` keeps of that comment is only tested, and it can lose a star that's part of the
-  wording (REVIEWS.md).
+  wording (see "Limits").
 - Each of the three calls ends, and never panics or cuts a character in two, however deep the nesting.
   Running out of memory isn't covered.
 
@@ -194,7 +208,7 @@ A definition could share a mistake with the code, so these are proved too, in ot
 - If such a string has no splices, and an interpolation that begins with a visible ASCII character,
   each stretch of its own text stops at the first quote or interpolation that follows an even number
   of backslashes. The opener may also be listed as an escape, if it's one character and isn't the
-  quote. Then just the last of an odd number in a row begins code.
+  quote. Then code begins just at the last of an odd number in a row, not counting one that's escaped.
 - A regular expression holds no line break, and ends at its first `/` that's neither escaped nor in a
   class. It's only refused if its line has none.
 - `Rule.apostrophe` never refuses a quote. The literal that it opens ends in that same way, or else
