@@ -144,7 +144,6 @@ pub proof fn like_a_space(a: [u8], gap: [u8], b: [u8]) {
     same_words(a + gap, a + [' '], b)
     spliced_join(a, gap)
     spliced_join(a + [' '], b)
-    whitespace_has_no_words(spliced(a), gap)
     same_words(spliced(a) + gap, spliced(a) + [' '], spliced(b))
   }
 }

@@ -114,6 +114,8 @@ proof fn spared_from(text: [u8], spans: [Span], at: Int, before: [u8], is_token:
       } else {
         kept = stop + gap(before + text[at..stop], text[stop..end], text[end..next]).size
         copies(before, text, spans, at, kept)
+
+        // The rest of the trailing whitespace goes.
         leaves_out(before + text[at..kept], text, spans, kept, end)
 
         // The line break stays.
@@ -189,6 +191,8 @@ proof fn unexposed_from(text: [u8], spans: [Span], at: Int, before: [u8], is_tok
       unexposed_from(text, spans, next, before, is_token)
     } else {
       written = with_line(before, text[at..stop], text[stop..end], text[end..next])
+
+      // A line that stays only ends in a splice if it already did.
       prove if end < next and splice_size(written) > 0 and is_blank_from(text, next) {
         is_last_splice(text, next)
       }
