@@ -1,5 +1,5 @@
-// Where a slash divides, and so opens no regular expression, as NOTES.md says it. This is only for
-// claims.
+// Where a slash divides, and so opens no regular expression, as README.md says it. This is only
+// for claims.
 
 import ../position { first_offset }
 import ../scanner { Region }

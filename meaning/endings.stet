@@ -1,5 +1,5 @@
-// Where each kind of comment and string ends, as NOTES.md says it. This is only for claims, and
-// calls none of the code that it judges.
+// Where each kind of comment and string ends, as README.md and NOTES.md say it. This is only for
+// claims, and calls none of the code that it judges.
 
 import ../rules { Block, Line, Quoting }
 import ./splices { delimiter_end, has_delimiter, is_in_splice, splices_end }

@@ -1,4 +1,4 @@
-// Exactly what trimming makes of what deleting leaves, as NOTES.md says it. This is only for
+// Exactly what trimming makes of what deleting leaves, as README.md says it. This is only for
 // claims.
 
 import ../keeping { goes }

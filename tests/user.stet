@@ -109,7 +109,7 @@ fn placements() {
   check(deleted(hash.only(:line_start), text), "\n \nc #d\n$#e\nf#g")
   check(deleted(hash.only(:first_column), text), "\n #b\nc #d\n$#e\nf#g")
 
-  // A second scan would find a comment here, which NOTES.md allows.
+  // A second scan would find a comment here, as README.md's limits say.
   check(deleted(hash.only(:after_space), "a/**/#b"), "a #b")
 }
 
