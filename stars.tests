@@ -1,3 +1,7 @@
+import ./languages
+
+fn of_c(text: Str) -> List<Text> { languages.c().extract(text).map(comment => comment.text) }
+
 fn of_block(comment: Str) -> Text { undecorated("/*", comment[2..comment.size - 2], "*/") }
 
 test of_block {
@@ -26,6 +30,11 @@ test of_block {
   "/****\n *a  *\n ****/"            => "a"
 }
 
+test "a lone CR begins the last line, which shows whether there's a column" {
+  expect of_c("/*\r *a\r *b\r */") == ["a\nb"]
+  expect of_c("/*\r *a\r *b\r*/") == ["*a\n*b"]
+}
+
 test "a closer that begins with a line break is a last line of its own" {
   expect undecorated("=begin", "\n*a\n*", "\n=end") == "*a"
   expect undecorated("/*", "\n *a\n *b", "\n */") == "a\nb"
@@ -52,6 +61,12 @@ test "a box loses its right side wherever its top is" {
 test "a row of stars above a line doesn't make its last star a box's side" {
   expect of_block("/***\n * returns char *\n */") == "returns char *"
   expect of_block("/**********\n * **bold**\n **********/") == "**bold**"
+}
+
+test "a lone line is only a box if it's about as wide as the row above it" {
+  expect of_c("/*******\n * a b *\n */") == ["a b"]
+  expect of_c("/*********\n * a b *\n */") == ["a b"]
+  expect of_c("/**********\n * a b *\n */") == ["a b *"]
 }
 
 fn of_line(comment: Str) -> Text { undecorated("//", comment[2..], "") }

@@ -29,6 +29,21 @@ test "interpolated code is trimmed" {
   expect languages.javascript().delete("`$\{\n  // a\n  x // b\n}`", trim: true) == "`$\{\n  x\n}`"
 }
 
+test "Go's directives stay if they're marked" {
+  text = "//go:build linux\n\n// Doc.\npackage a // b\n"
+  expect languages.go().delete(text, ["//go:"], trim: true) == "//go:build linux\n\npackage a\n"
+}
+
+test "a Rust comment goes whole, with a lone CR or another comment in it" {
+  expect languages.rust().delete("a // x\rb\n  /* c /* d */ */\ne", trim: true) == "a\ne"
+}
+
+test "a kept comment doesn't change what a slash begins" {
+  text = "x = /*! a */ /[//]/ // b\ny /*! c */ / 2 // d/e\n"
+  expect languages.javascript().delete(text, keep: ["!"], trim: true)
+    == "x = /*! a */ /[//]/\ny /*! c */ / 2\n"
+}
+
 test "trimming doesn't move a failure" {
   expect trimmed("// a\n/* b") fails Unclosed {
     construct: :comment,

@@ -1,3 +1,5 @@
+import ./languages
+
 fn c_like() -> Syntax {
   Syntax([
     Rule.line_comment("//"),
@@ -74,6 +76,12 @@ test "a marker only counts if all of it is inside the comment" {
   expect c_like().delete(`KEEP /* keep */ "KEEP" /**/x`, keep: ["KEEP", "*/x"]) == `KEEP  "KEEP" x`
 }
 
+test "the empty marker keeps every comment, so no line is trimmed" {
+  (c, text) = (languages.c(), "a/* b */c // d \n")
+  expect c.delete(text, keep: [""], trim: each(false, true)) == text
+  expect c.blank(text, keep: [""]) == text
+}
+
 test "a kept comment isn't joined to the token beyond a deleted one" {
   expect c_like().delete("a//**/\nb/*x*//*!*//*y*/c", keep: ["!"]) == "a\nb /*!*/ c"
 }
@@ -95,6 +103,26 @@ test "extracting gives each comment's wording, source and place" {
       end: Position { offset: 25, line: 3, column: 14 },
     },
   ]
+}
+
+test "a byte order mark takes no column, and a character takes one however long it is" {
+  text = "\u{feff}😀/* é */"
+  expect languages.c().blank(text) == "\u{feff}😀       "
+  expect languages.c().extract(text) == [
+    Comment {
+      text: "é",
+      source: "/* é */",
+      is_block: true,
+      start: Position { offset: 7, line: 1, column: 2 },
+      end: Position { offset: 15, line: 1, column: 9 },
+    },
+  ]
+}
+
+test "a space that's part of an opener doesn't set a lone star apart" {
+  syntax = Syntax([Rule.line_comment("REM ")])
+  expect syntax.extract("REM *").map(comment => comment.text) == [""]
+  expect syntax.extract("REM  *").map(comment => comment.text) == ["*"]
 }
 
 test "a tag isn't part of a comment's wording" {
@@ -152,6 +180,14 @@ test deleted_c_sharp {
   `$"{{" // c`                    => `$"{{" `
   `$"{f({{/* b */}})}"`           => `$"{f({{ }})}"`
   `$"{a}{{/* b */\{{c/* d */}"`   => `$"{a}{{/* b */\{{c }"`
+}
+
+test "a doubled opener is text for blanking, extracting and trimming too" {
+  syntax = like_c_sharp([`\`, `{`])
+  text = `$"{{/* a */}}{b/* c */}"`
+  expect syntax.blank(text) == `$"{{/* a */}}{b       }"`
+  expect syntax.extract(text).map(c => (c.text, c.start.line, c.start.column)) == [("c", 1, 16)]
+  expect syntax.delete("$\"\{\{ \{a // b\n  // c\n} }}\"", trim: true) == "$\"\{\{ \{a\n} }}\""
 }
 
 test "a third opener begins code, which has to be closed" {
