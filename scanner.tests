@@ -22,9 +22,9 @@ fn c_rules() -> List<Rule> {
   ]
 }
 
-fn in_c(text: Str) -> Text { marked(c_rules(), text) }
+fn with_c_rules(text: Str) -> Text { marked(c_rules(), text) }
 
-test in_c {
+test with_c_rules {
   ""                   => ""
   "a / b // c\nd"      => "a / b ‹// c›\nd"
   "// a\r\nb // c\rd"  => "‹// a›\r\nb ‹// c›\rd"
@@ -70,7 +70,7 @@ test "delimiters needn't be ASCII" {
 }
 
 fn report(text: Str) -> Text {
-  in_c(text) catch e { "{e}" }
+  with_c_rules(text) catch e { "{e}" }
 }
 
 test report {
@@ -133,11 +133,11 @@ test "an escape in code hides a marker or a quote" {
   expect marked(rules, `a\`) == `a«\»`
 }
 
-fn placed(placement: Placement, text: Str) -> Text {
+fn with_placement(placement: Placement, text: Str) -> Text {
   marked([Rule.line_comment("#").only(placement), Rule.escape(`\`)], text)
 }
 
-test placed {
+test with_placement {
   :word_start, "a#b _#c é#d +#e"   => "a#b _#c é#d +‹#e›"
   :after_space, "$# a#b\t#c\n#d"   => "$# a#b\t‹#c›\n‹#d›"
   :after_space, `a\ #b #c`         => `a«\ »#b ‹#c›`
@@ -146,7 +146,7 @@ test placed {
 }
 
 test "a byte order mark doesn't hide a comment on the first line" {
-  expect placed(each(Placement.all), "\u{feff}#a") == "\u{feff}‹#a›"
+  expect with_placement(each(Placement.all), "\u{feff}#a") == "\u{feff}‹#a›"
 }
 
 test "an opener that's made of tag characters counts after one" {

@@ -30,6 +30,21 @@ test of_block {
   "/****\n *a  *\n ****/"            => "a"
 }
 
+test "a star that touches its wording is kept, if the last line has no star below it" {
+  expect of_c("/* Stores it in\n   *out and returns.\n   Never blocks. */")
+    == ["Stores it in\n*out and returns.\nNever blocks."]
+  expect of_c("/*\n  *p = 0;\n  *q = 1;\n*/") == ["*p = 0;\n*q = 1;"]
+  expect of_c("/* Stores the result in\n   *out and returns 0. */")
+    == ["Stores the result in\n*out and returns 0."]
+}
+
+test "a column of stars goes, even if it touches the wording" {
+  expect of_c("/**\n *a\n *b\n */") == ["a\nb"]
+  expect of_c("/*\n *---\n * a\n */") == ["---\n a"]
+  expect of_c("/* a\n * b */") == ["a\nb"]
+  expect of_c("/*\n *a\n *\\\n/") == ["a"]
+}
+
 test "a lone CR begins the last line, which shows whether there's a column" {
   expect of_c("/*\r *a\r *b\r */") == ["a\nb"]
   expect of_c("/*\r *a\r *b\r*/") == ["*a\n*b"]
@@ -80,6 +95,14 @@ test of_line {
   "// * bullet"     => "* bullet"
   "//*p = 0"        => "*p = 0"
   "// char **"      => "char **"
+}
+
+fn of_go(text: Str) -> List<Text> { languages.go().extract(text).map(comment => comment.text) }
+
+test "a comment may say just * or **" {
+  expect of_go(each("MUL // *", "/* * */")) == ["*"]
+  expect of_go("// **") == ["**"]
+  expect of_go(each("//*", "// ***", "/***/", "/** */", "/* * * */")) == [""]
 }
 
 type Piece = star | space | tab | line_feed | carriage_return | letter | accent
