@@ -3,6 +3,7 @@
 
 import random
 import uncomment/languages
+import ./picking { pick }
 
 type Writer { rng: random.Rng, program: Text = "", comments: List<Text> = [] }
 
@@ -38,11 +39,9 @@ const statements: List<Text> = [
   "debugger\n%",
 ]
 
-fn Writer.pick(edit self, choices: [Text]) -> Text { choices[@rng.below(choices.size)] }
-
 fn Writer.run_of(edit self, choices: [Text]) -> Text {
   var run = ""
-  for _ in 0..@rng.below(4) { run.add(@pick(choices)) }
+  for _ in 0..@rng.below(4) { run.add(pick(edit @rng, choices)) }
   run
 }
 
@@ -51,21 +50,25 @@ fn Writer.token(edit self, token: Str) {
   @program.add(token)
   while @rng.below(2) == 0 {
     wording = @run_of(in_comments)
-    comment = @pick(["", "/*{wording}*/", "/*\n{wording}*/", "//{wording}"])
+    comment = pick(edit @rng, ["", "/*{wording}*/", "/*\n{wording}*/", "//{wording}"])
     if not comment.is_empty() { @comments.push(comment) }
 
     // A division directly before a comment would open one itself.
     if token == "/" { @program.add(" ") }
     @program.add(comment)
-    ending = @pick(if comment.starts_with("//") { ["\n", "\r", "\r\n"] } else { ["", " ", "\n"] })
+    ending = pick(
+      edit @rng,
+      if comment.starts_with("//") { ["\n", "\r", "\r\n"] } else { ["", " ", "\n"] },
+    )
     @program.add(ending)
   }
 }
 
 fn Writer.regex(edit self) -> Text {
   class = "[{@run_of(in_classes)}]"
-  body = @pick(["a", class, `\/`]) + @run_of(markers + quotes + [class, `\/`, `\/*`, `\[`, "]"])
-  "/{body}/{@pick(["", "g"])}"
+  body = pick(edit @rng, ["a", class, `\/`])
+    + @run_of(markers + quotes + [class, `\/`, `\/*`, `\[`, "]"])
+  "/{body}/{pick(edit @rng, ["", "g"])}"
 }
 
 fn Writer.template(edit self, depth: Int) {
@@ -82,19 +85,21 @@ fn Writer.template(edit self, depth: Int) {
 
 // Any word may be a property's name, or part of a longer one.
 fn Writer.name(edit self) -> Text {
-  word = @pick(special_words.words().map(each => "{each}"))
-  @pick(["a.{word}", "a?.{word}", "this.#{word}", "a?.#{word}", "${word}", "{word}_"])
+  word = pick(edit @rng, special_words.words().map(each => "{each}"))
+  pick(edit @rng, ["a.{word}", "a?.{word}", "this.#{word}", "a?.#{word}", "${word}", "{word}_"])
 }
 
 fn Writer.operand(edit self, depth: Int) {
   match @rng.below(if depth > 0 { 9 } else { 5 }) {
-    0 => @token(@pick(["a", "é", "$", "1", "1.", "i++", "i--", "a.in", "a?.of", "$do", "news"]))
+    0 => @token(pick(edit @rng, [
+      "a", "é", "$", "1", "1.", "i++", "i--", "a.in", "a?.of", "$do", "news",
+    ]))
     1 => @token(@regex())
     2 => @token("'{@run_of(in_strings + [`"`, "`", `${`])}'")
     3 => @token("\"{@run_of(in_strings + ["'", "`", `${`])}\"")
     4 => {
       name = @name()
-      @token(@pick([name, name, name, "this", "null", "true", "false"]))
+      @token(pick(edit @rng, [name, name, name, "this", "null", "true", "false"]))
     }
     5 => {
       // README.md gives a division straight after } as a limit, so the object is in parentheses.
@@ -104,7 +109,7 @@ fn Writer.operand(edit self, depth: Int) {
       @token(close)
     }
     6 => {
-      @token(@pick(["typeof ", "void ", "await ", "delete ", "new ", "!"]))
+      @token(pick(edit @rng, ["typeof ", "void ", "await ", "delete ", "new ", "!"]))
       @operand(depth - 1)
     }
     else => @template(depth - 1)
@@ -114,7 +119,7 @@ fn Writer.operand(edit self, depth: Int) {
 fn Writer.expression(edit self, depth: Int) {
   @operand(depth)
   while @rng.below(3) == 0 {
-    operator = @pick(["/", "/", "/=", " + ", " - ", ",", "<", " in ", " instanceof "])
+    operator = pick(edit @rng, ["/", "/", "/=", " + ", " - ", ",", "<", " in ", " instanceof "])
     @token(operator)
     if operator == "/" { @program.add(" ") }
     @operand(depth)
@@ -122,7 +127,7 @@ fn Writer.expression(edit self, depth: Int) {
 }
 
 fn Writer.statement(edit self) {
-  form = @pick(statements)
+  form = pick(edit @rng, statements)
   (before, after) = form.cut('%')
   @token(before)
   @expression(depth: 3)

@@ -4,6 +4,7 @@
 import random
 import uncomment { Syntax }
 import uncomment/languages
+import ./picking { pick }
 
 // A way to write a literal or a comment. Any run of its pieces may lie between its delimiters.
 // After its prefix, any run of its splices may come between any two characters.
@@ -35,8 +36,6 @@ const lone_crs: List<Text> = ["\ra", "\r\r ", "\\\ra"]
 fn form(take open: Text, take pieces: List<Text>, take close: Text) -> Form {
   Form { open, pieces, close }
 }
-
-fn pick<T: Copy>(edit rng: random.Rng, choices: [T]) -> T { choices[rng.below(choices.size)] }
 
 fn written(edit rng: random.Rng, forms: [Form]) -> Text {
   chosen = pick(edit rng, forms)

@@ -3,6 +3,7 @@
 import random
 import uncomment { Delimiter, Interpolation, Placement, Position, Rule, Syntax, Tag, Unclosed }
 import ./model { Embedding, NeverEnds, Place, Row, Shape, Span }
+import ./picking { pick }
 
 // There are few delimiters, and they overlap, so that they often collide.
 const delimiters: List<Text> = [
@@ -72,8 +73,6 @@ const fillers: List<Text> = splices + [
   "\u{a0}",
   "\u{feff}",
 ]
-
-fn pick<T: Copy>(edit rng: random.Rng, choices: [T]) -> T { choices[rng.below(choices.size)] }
 
 fn random_embedding(edit rng: random.Rng) -> Embedding {
   if rng.below(2) == 0 { return Embedding { open: "$(", close: ")", bracket: "(" } }
@@ -246,39 +245,49 @@ fn check_extracted(syntax: Syntax, text: Str, comments: [Span]) {
 
 fn has_marker(source: Str, keep: [Text]) -> Bool { keep.any(marker => source.contains(marker)) }
 
-fn check_removed(syntax: Syntax, text: Str, keep: [Text], spans: [Span]) {
-  chars = text.char_list()
-  going = spans.filter(span => span.is_comment and not has_marker(source_of(chars, span), keep))
-  var blanked = copy chars, pieces = List<Text>(), at = 0
+// The text on either side of each comment that goes.
+fn pieces_between(chars: [Char], going: [Span]) -> List<Text> {
+  var pieces = List<Text>(), at = 0
   for span in going {
-    for i in span.start..span.end {
-      if span.is_spliced and model.is_in_splice(chars[..span.end], i) { continue }
-      if chars[i] is not '\n' | '\r' | '\t' { blanked[i] = ' ' }
-    }
-
     pieces.push(Text.from_chars(chars[at..span.start]))
     at = span.end
   }
 
-  pieces.push(Text.from_chars(chars[at..]))
-  expect syntax.blank(text, keep) == Text.from_chars(blanked)
+  pieces + [Text.from_chars(chars[at..])]
+}
 
-  deleted = syntax.delete(text, keep)
+fn byte_order_mark(chars: [Char]) -> Text { Text.from_chars(chars[..model.mark_size(chars)]) }
+
+fn check_blanked(blanked: Str, chars: [Char], going: [Span]) {
+  var expected = copy chars
+  for span in going {
+    for i in span.start..span.end {
+      if span.is_spliced and model.is_in_splice(chars[..span.end], i) { continue }
+      if chars[i] is not '\n' | '\r' | '\t' { expected[i] = ' ' }
+    }
+  }
+
+  expect blanked == Text.from_chars(expected)
+}
+
+fn check_deleted(deleted: Str, chars: [Char], spans: [Span], going: [Span]) {
   expect deleted == model.deleted(chars, spans, going)
 
   // The same words are left, and nothing but spaces was added.
-  mark = Text.from_chars(chars[..model.mark_size(chars)])
+  pieces = pieces_between(chars, going)
+  mark = byte_order_mark(chars)
   expect deleted.strip_prefix(mark)?.words().list()
     == pieces.join(" ").strip_prefix(mark)?.words().list()
   expect deleted.replace(" ", "") == pieces.join("").replace(" ", "")
   expect pieces.all(piece => deleted.contains(piece))
+}
 
-  trimmed = syntax.delete(text, keep, trim: true)
+fn check_trimmed(trimmed: Str, chars: [Char], spans: [Span], going: [Span]) {
   expect trimmed == model.trimmed(chars, spans, going)
 
   // Whatever the rules for trimming say, it loses no literal, kept comment or line of the author's.
   expect spans.all(span => going.has(span) or trimmed.contains(source_of(chars, span)))
-  var rest = trimmed[mark.size..]
+  var rest = trimmed[byte_order_mark(chars).size..]
   for line in model.untouched_lines(chars, spans, going) {
     while first_line(rest) != line {
       expect not rest.is_empty()
@@ -297,85 +306,101 @@ fn first_line(text: Str) -> Str {
 // Returns whether the text was accepted, and had a comment.
 fn check_calls(edit rng: random.Rng, rows: [Row], text: Str) -> Bool {
   syntax = Syntax(rows.map(rule_for))
-  keep = random_markers(edit rng, text.char_list())
-  spans = model.spans(rows, text.char_list()) catch e {
-    check_unclosed(syntax, text, keep, e)
+  chars = text.char_list()
+  markers = random_markers(edit rng, chars)
+  spans = model.spans(rows, chars) catch e {
+    check_unclosed(syntax, text, markers, e)
     return false
   }
 
   comments = spans.filter(span => span.is_comment)
   check_extracted(syntax, text, comments)
-  check_removed(syntax, text, keep, spans)
-  check_removed(syntax, text, [], spans)
+  for keep in [markers, []] {
+    going = comments.filter(span => not has_marker(source_of(chars, span), keep))
+    check_blanked(syntax.blank(text, keep), chars, going)
+    check_deleted(syntax.delete(text, keep), chars, spans, going)
+    check_trimmed(syntax.delete(text, keep, trim: true), chars, spans, going)
+  }
+
   not comments.is_empty()
 }
 
-test "every call agrees with the model" (seed: u64) {
-  var rng = random.new(seed), with_comments = 0
+data Case { rows: List<Row>, text: Text }
 
-  // Many random texts are unclosed or have no comment, so go on until enough have had one.
-  while with_comments < 50 {
-    rows = List.filled_by(1 + rng.below(5), _ => random_row(edit rng))
-    text = random_text(edit rng, rows)
-    if check_calls(edit rng, rows, text) { with_comments += 1 }
+// Many random texts are unclosed or have no comment, so this goes on until enough have had one.
+fn check_cases(seed: u64, with_comments: Int, random_case: fn(edit random.Rng) -> Case) {
+  var rng = random.new(seed), count = 0
+  while count < with_comments {
+    case = random_case(edit rng)
+    if check_calls(edit rng, case.rows, case.text) { count += 1 }
   }
+}
+
+fn any_case(edit rng: random.Rng) -> Case {
+  rows = List.filled_by(1 + rng.below(5), _ => random_row(edit rng))
+  Case { rows, text: random_text(edit rng, rows) }
+}
+
+test "every call agrees with the model" (seed: u64) {
+  check_cases(seed, with_comments: 50, any_case)
+}
+
+fn interpolated_case(edit rng: random.Rng) -> Case {
+  var rows = List.filled_by(2 + rng.below(3), _ => random_row(edit rng))
+  edit string = rows[rng.below(rows.size)]
+  string.shape = pick(edit rng, [Shape.quoted, Shape.multiline])
+  code = random_embedding(edit rng)
+  if rng.below(3) == 0 {
+    string.escapes.insert(rng.below(string.escapes.size + 1), code.open)
+  }
+
+  string.embedding = code
+  Case { rows, text: nested_text(edit rng, rows, depth: 2) }
 }
 
 test "every call agrees with the model on strings with code in them" (seed: u64) {
-  var rng = random.new(seed), with_comments = 0
-  while with_comments < 10 {
-    var rows = List.filled_by(2 + rng.below(3), _ => random_row(edit rng))
-    edit string = rows[rng.below(rows.size)]
-    string.shape = pick(edit rng, [Shape.quoted, Shape.multiline])
-    code = random_embedding(edit rng)
-    if rng.below(3) == 0 {
-      string.escapes.insert(rng.below(string.escapes.size + 1), code.open)
-    }
+  check_cases(seed, with_comments: 10, interpolated_case)
+}
 
-    string.embedding = code
-    text = nested_text(edit rng, rows, depth: 2)
-    if check_calls(edit rng, rows, text) { with_comments += 1 }
-  }
+fn slash_case(edit rng: random.Rng) -> Case {
+  base = Row { ..random_row(edit rng), place: :anywhere }
+  embedding = Embedding { open: pick(edit rng, ["$(", "$x", "."]), close: ")", bracket: "(" }
+  rows: List<Row> = [
+    Row { ..base, shape: :regex, open: "/" },
+    Row { ..base, shape: :block, open: "/*", close: "." },
+    Row { ..base, shape: :multiline, open: "'", close: "'", embedding },
+    random_row(edit rng),
+  ]
+
+  pieces = near_slashes + words + [" ", "\n", "/", "/", "/*.", "/*.", "''"]
+  code = List.filled_by(rng.below(12), _ => pick(edit rng, pieces)).join("")
+  Case { rows, text: pick(edit rng, [code, "'{embedding.open}{code})'/"]) + "/*." }
 }
 
 test "every call agrees with the model on what a slash begins" (seed: u64) {
-  var rng = random.new(seed), with_comments = 0
-  while with_comments < 20 {
-    base = Row { ..random_row(edit rng), place: :anywhere }
-    embedding = Embedding { open: pick(edit rng, ["$(", "$x", "."]), close: ")", bracket: "(" }
-    rows: List<Row> = [
-      Row { ..base, shape: :regex, open: "/" },
-      Row { ..base, shape: :block, open: "/*", close: "." },
-      Row { ..base, shape: :multiline, open: "'", close: "'", embedding },
-      random_row(edit rng),
-    ]
-
-    pieces = near_slashes + words + [" ", "\n", "/", "/", "/*.", "/*.", "''"]
-    code = List.filled_by(rng.below(12), _ => pick(edit rng, pieces)).join("")
-    text = pick(edit rng, [code, "'{embedding.open}{code})'/"]) + "/*."
-    if check_calls(edit rng, rows, text) { with_comments += 1 }
-  }
+  check_cases(seed, with_comments: 20, slash_case)
 }
 
 // Runs of emptied lines, and all that trimming has to keep apart, are rare in the texts above.
-test "every call agrees with the model on texts of many short lines" (seed: u64) {
-  var rng = random.new(seed), with_comments = 0
-  while with_comments < 20 {
-    base = Row { ..random_row(edit rng), place: :anywhere }
-    rows: List<Row> = [
-      Row { ..base, shape: :line, open: "#" },
-      Row { ..base, shape: :block, open: "<", close: ">" },
-      Row { ..base, shape: :multiline, open: "'", close: pick(edit rng, ["'", " ", "\n", "\r"]) },
-      Row { ..base, shape: :escape, open: "^" },
-    ]
+fn short_lines_case(edit rng: random.Rng) -> Case {
+  base = Row { ..random_row(edit rng), place: :anywhere }
+  rows: List<Row> = [
+    Row { ..base, shape: :line, open: "#" },
+    Row { ..base, shape: :block, open: "<", close: ">" },
+    Row { ..base, shape: :multiline, open: "'", close: pick(edit rng, ["'", " ", "\n", "\r"]) },
+    Row { ..base, shape: :escape, open: "^" },
+  ]
 
-    pieces: List<Text> = ["#", "<>", "<>", "<\n>", " ", " ", "\t", "x", "'", "^", `\`]
-    var text = ""
-    for _ in 0..rng.below(8) {
-      for _ in 0..rng.below(4) { text.add(pick(edit rng, pieces)) }
-      text.add(pick(edit rng, ["\n", "\r", "\r\n", ""]))
-    }
-
-    if check_calls(edit rng, rows, text) { with_comments += 1 }
+  pieces: List<Text> = ["#", "<>", "<>", "<\n>", " ", " ", "\t", "x", "'", "^", `\`]
+  var text = ""
+  for _ in 0..rng.below(8) {
+    for _ in 0..rng.below(4) { text.add(pick(edit rng, pieces)) }
+    text.add(pick(edit rng, ["\n", "\r", "\r\n", ""]))
   }
+
+  Case { rows, text }
+}
+
+test "every call agrees with the model on texts of many short lines" (seed: u64) {
+  check_cases(seed, with_comments: 20, short_lines_case)
 }
