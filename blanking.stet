@@ -4,7 +4,7 @@ import ./keeping { goes, is_removed }
 import ./matching { is_in_splice }
 import ./meaning/endings { next_boundary }
 import ./position { is_continuation }
-import ./scanner { Region, are_apart, are_whole }
+import ./regions { Region, are_apart, are_whole }
 
 pub fn blank(text: Str, regions: [Region], keep: [Text]) -> Text {
   proved require are_apart(regions, text), are_whole(regions, text)

@@ -12,7 +12,7 @@ import ./meaning/sparing {
 }
 import ./meaning/trims { spans_fit, spans_of, trimmed }
 import ./position { first_offset, skip_byte_order_mark }
-import ./scanner { Region, are_apart, are_whole }
+import ./regions { Region, are_apart, are_whole }
 import ./trimming { Span }
 
 pub fn delete(text: Str, regions: [Region], keep: [Text], trim: Bool) -> Text {

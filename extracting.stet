@@ -2,7 +2,7 @@
 
 import ./keeping { goes }
 import ./position { Position, is_position_of }
-import ./scanner { Region, are_apart, are_whole, is_whole }
+import ./regions { Region, are_apart, are_whole, is_whole }
 import ./stars { undecorated }
 
 pub data Comment {

@@ -1,6 +1,6 @@
 // Decides which regions go, for both blanking and deleting.
 
-import ./scanner { Region }
+import ./regions { Region }
 
 // A marker may be anywhere in a comment, and may take in its delimiters, as `/*!` does.
 pub fn is_removed(region: Region, text: [u8], keep: [Text]) -> Bool {

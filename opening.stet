@@ -5,12 +5,11 @@ import ./matching { after_delimiter, has_at, is_word_byte }
 import ./meaning/openings {
   begins, counts_at, has_opener, opens_at, opens_regex, regex_winner, winner,
 }
-import ./meaning/reading
 import ./numbers { follows_number, is_inner_quote }
 import ./operands { follows_operand }
 import ./position { is_line_break, skip_byte_order_mark }
+import ./regions { Region, are_apart, are_whole, last_end }
 import ./rules { Placement, Rule }
-import ./scanner { Region, are_apart, are_whole }
 
 const indentation = ascii_set(" \t")
 
@@ -56,7 +55,7 @@ pub fn opening_rule(
 // The first rule for regular expressions that opens here, given that no other rule does.
 pub fn regex_rule(rules: [Rule], text: Str, regions: [Region], at: Size) -> Size? {
   proved require are_apart(regions, text), are_whole(regions, text)
-  proved require reading.last_end(text, regions) <= at <= text.size
+  proved require last_end(text, regions) <= at <= text.size
   claim result == regex_winner(rules, text, regions, at)
 
   code_start = regions.last()?.end else skip_byte_order_mark(text)

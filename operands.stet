@@ -2,9 +2,8 @@
 
 import ./matching { is_word_byte }
 import ./meaning/division
-import ./meaning/reading { last_end }
 import ./position { skip_byte_order_mark }
-import ./scanner { Region, are_apart, are_whole }
+import ./regions { Region, are_apart, are_whole, last_end }
 
 // Whether the last thing before this offset, passing over whitespace and comments, ends an operand.
 // `regions` has all the comments and literals before it.

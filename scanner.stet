@@ -9,33 +9,9 @@ import ./nesting { Nest, is_nest }
 import ./numbers { number_end }
 import ./opening { opening_rule, regex_rule, remembers, surely_opens }
 import ./position { Position, first_offset, skip_byte_order_mark }
+import ./regions { Kind, Region, are_apart, are_whole, is_whole, last_end }
 import ./rules { Interpolated, Rule, Tag }
-
-pub type Kind = line_comment | block_comment | literal
-
-// A comment or a literal, by its offsets. Its body is what lies between its delimiters. A string
-// with code in it is several literals, which take in the openers and closers of its interpolations.
-pub data Region {
-  kind: Kind,
-  start: Size,
-  body_start: Size,
-  body_end: Size,
-  end: Size,
-  is_spliced: Bool = false,  // It's a comment whose splices stay when it's blanked.
-  opens_code: Bool = false,  // It's a piece of a string, and ends with an interpolation's opener.
-} where start < body_start <= body_end <= end
-
-pub type Construct = comment | string
-
-// A comment or a string that never ends. The position is that of its opener.
-pub data Unclosed { construct: Construct, opener: Text, position: Position }
-
-Unclosed is Shown {
-  fn text(self) -> Text {
-    place = "line {@position.line}, column {@position.column}"
-    "{place}: the {@construct.name} that begins with {@opener} isn't closed"
-  }
-}
+import ./unclosed { Construct, Unclosed }
 
 // `may_open` says which bytes begin an opener, or an interpolation's closer or bracket, so that
 // most code is passed over without trying any rule.
@@ -90,7 +66,7 @@ pub fn Scanner.scan(self, text: Str) -> List<Region> fails Unclosed {
   while at < text.size {
     spec rest = regions_from(@rules, text, regions, nests, at)
 
-    invariant code_start == reading.last_end(text, regions)
+    invariant code_start == last_end(text, regions)
     invariant every nest in nests {
       is_nest(nest, @rules)
         and begins(@rules[nest.rule], text, nest.start)
@@ -262,13 +238,6 @@ fn unclosed_nest(nest: Nest, rules: [Rule], text: Str) -> Unclosed {
   unclosed(:string, text, nest.start, nest.start + rules[nest.rule].open.size)
 }
 
-// The regions are inside the text and in order, and no two of them share a byte.
-pub spec fn are_apart(regions: [Region], text: [u8]) -> Bool {
-  every i, region in regions {
-    region.end <= text.size and every j in 0..i { regions[j].end <= region.start }
-  }
-}
-
 // The region begins with the rule's opener, and is a comment only if the rule is for comments.
 spec fn is_made_by(region: Region, rule: Rule, text: [u8]) -> Bool {
   is_comment = rule.form is :line_comment(_) | :block_comment(_) | :tagged_comment(_)
@@ -301,17 +270,4 @@ spec fn is_in_bracket(rule: Rule, text: [u8], at: Int) -> Bool {
 
 spec fn covers(text: [u8], part: [u8], at: Int, skipped: Int) -> Bool {
   any start in at + 1 - part.size..at + 1 - skipped { appears_at(text, part, start) }
-}
-
-// No region splits a character, or takes in the byte order mark.
-pub spec fn are_whole(regions: [Region], text: Str) -> Bool {
-  every region in regions { is_whole(region, text) }
-}
-
-pub spec fn is_whole(region: Region, text: Str) -> Bool {
-  first_offset(text) <= region.start
-    and text.is_boundary(region.start)
-    and text.is_boundary(region.body_start)
-    and text.is_boundary(region.body_end)
-    and text.is_boundary(region.end)
 }

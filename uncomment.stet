@@ -15,6 +15,7 @@ import ./meaning/trims { spans_of, trimmed }
 import ./position
 import ./rules
 import ./scanner { Scanner }
+import ./unclosed
 
 // A row of the table. Make one with `Rule.line_comment`, `Rule.block_comment`, `Rule.string` and so
 // on.
@@ -27,8 +28,8 @@ pub type Opener = rules.Opener
 pub type Delimiter = rules.Delimiter
 pub type Comment = extracting.Comment
 pub type Position = position.Position
-pub type Unclosed = scanner.Unclosed
-pub type Construct = scanner.Construct
+pub type Unclosed = unclosed.Unclosed
+pub type Construct = unclosed.Construct
 
 // How one language writes its comments and strings. Make it once, and use it for many texts.
 pub type Syntax { scanner: Scanner }

@@ -3,7 +3,7 @@
 
 import ../keeping { goes }
 import ../position { first_offset }
-import ../scanner { Region, are_apart, are_whole }
+import ../regions { Region, are_apart, are_whole }
 
 // All that lies between the comments that go, byte for byte, with a space where one is needed.
 pub spec fn deleted(text: Str, regions: [Region], keep: [Text]) -> [u8] {

@@ -2,7 +2,7 @@
 // for claims.
 
 import ../position { first_offset }
-import ../scanner { Region }
+import ../regions { Region }
 import ./words { is_in_word }
 
 // A slash at this offset would divide. `found` has the comments and literals before it.

@@ -1,11 +1,10 @@
 // Which rule opens at an offset, as README.md says it. This is only for claims.
 
 import ../position { first_offset }
+import ../regions { Region, last_end }
 import ../rules { Placement, Rule, Tag }
-import ../scanner { Region }
 import ./division { divides }
 import ./endings { character_closer, starts_escape }
-import ./reading { last_end }
 import ./splices { delimiter_end, has_delimiter }
 import ./words { is_in_word, is_inner_quote, token_before, touches_word }
 

@@ -3,8 +3,9 @@
 
 import ../nesting { Nest, is_nest }
 import ../position { first_offset, is_position_of }
+import ../regions { Kind, Region, last_end }
 import ../rules { Interpolated, Rule, Tag }
-import ../scanner { Construct, Kind, Region, Unclosed }
+import ../unclosed { Construct, Unclosed }
 import ./endings
 import ./openings { begins, has_tag, is_spliced_comment, opener_end, regex_winner, winner }
 import ./words { number_end }
@@ -61,11 +62,6 @@ pub spec fn regions_from(
   region = region_at(rules[index], text, at)
   now_open = if region.opens_code { nests + [Nest { rule: index, start: at }] } else { nests }
   regions_from(rules, text, found + [region], now_open, region.end)
-}
-
-// Where the last comment or literal ended.
-pub spec fn last_end(text: [u8], found: [Region]) -> Int {
-  found.last()?.end else first_offset(text)
 }
 
 // Whatever part of a string is left open, it's reported where the string began.

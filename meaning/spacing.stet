@@ -2,7 +2,7 @@
 // That's said without the rule for where a space is needed, and so it's a check on that rule.
 
 import ../keeping { goes }
-import ../scanner { Region, are_apart, are_whole }
+import ../regions { Region, are_apart, are_whole }
 import ./deletion {
   cuts_after_token, deleted, deleted_so_far, joined, last_cut, splice_size, would_join,
 }

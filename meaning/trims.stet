@@ -3,7 +3,7 @@
 
 import ../keeping { goes }
 import ../position { first_offset }
-import ../scanner { Region, are_apart, are_whole }
+import ../regions { Region, are_apart, are_whole }
 import ../trimming { Span }
 import ./deletion { deleted, deleted_up_to, splice_size }
 
