@@ -2,7 +2,7 @@
 
 import ./keeping { goes, is_removed }
 import ./matching { is_in_splice }
-import ./meaning/endings { next_boundary }
+import ./meaning/closing_spec { next_boundary }
 import ./position { is_continuation }
 import ./regions { Region, are_apart, are_whole }
 

@@ -4,7 +4,7 @@
 // start of a character.
 
 import ./matching { after_delimiter, after_splices, has_at, is_in_splice }
-import ./meaning/endings { closer_end, closes, opens_code }
+import ./meaning/closing_spec { closer_end, closes, opens_code }
 import ./position { is_continuation, is_line_break }
 import ./rules { Block, Line, Quoting, Tag }
 
@@ -15,7 +15,7 @@ pub fn after_character(text: [u8], at: Size) -> Size {
   require at <= text.size
   claim if at == text.size { result == at } else { at < result <= text.size }
   claim result == text.size or not is_continuation(text[result])
-  claim result == endings.character_end(text, at)
+  claim result == closing_spec.character_end(text, at)
 
   if at == text.size { return at }
 
@@ -30,14 +30,15 @@ pub fn line_comment_end(text: [u8], from: Size, line: Line) -> Size {
   claim from <= result <= text.size
   claim result == text.size or text[result] is '\n' | '\r'
   claim if line.continuation is none {
-    every i in from..result { not endings.breaks_line(text, i, line.ends_at_lone_cr) }
+    every i in from..result { not closing_spec.breaks_line(text, i, line.ends_at_lone_cr) }
   }
 
-  claim result == endings.line_comment_end(text, from, line)
+  claim result == closing_spec.line_comment_end(text, from, line)
 
   var at = from
   loop {
-    invariant endings.line_comment_end(text, at, line) == endings.line_comment_end(text, from, line)
+    invariant closing_spec.line_comment_end(text, at, line)
+      == closing_spec.line_comment_end(text, from, line)
 
     end = line_end(text, at, line.ends_at_lone_cr)
     is_continued = line.continuation is some(mark) and text[at..end].ends_with(mark)
@@ -49,7 +50,7 @@ pub fn line_comment_end(text: [u8], from: Size, line: Line) -> Size {
 fn line_end(text: [u8], from: Size, ends_at_lone_cr: Bool) -> Size {
   require from <= text.size
   claim from <= result <= text.size
-  claim result == endings.line_end(text, from, ends_at_lone_cr)
+  claim result == closing_spec.line_end(text, from, ends_at_lone_cr)
 
   if ends_at_lone_cr { return from + text[from..].find_in_or_end(line_breaks) }
   line_feed = from + (text[from..].find('\n') else return text.size)
@@ -67,13 +68,14 @@ pub fn block_closer(text: [u8], from: Size, open: [u8], block: Block) -> (Size, 
     every i in from..(result?.0 else text.size) { not closes(text, i, block) }
   }
 
-  claim result?.0 == endings.block_closer(text, from, open, block)
+  claim result?.0 == closing_spec.block_closer(text, from, open, block)
 
   var at = from, depth = 0
   while at < text.size {
     invariant depth >= 0
       and if block.nests {
-        outer_closer(text, at, open, block, depth) == endings.nested_closer(text, from, open, block)
+        outer_closer(text, at, open, block, depth)
+          == closing_spec.nested_closer(text, from, open, block)
       } else {
         depth == 0 and every i in from..at { not closes(text, i, block) }
       }
@@ -116,12 +118,12 @@ pub inline fn string_closer(
       and (appears_at(text, quoting.close, closer) or opens_code(text, closer, code_opener))
   }
 
-  claim result == endings.string_closer(text, from, quoting, code_opener)
+  claim result == closing_spec.string_closer(text, from, quoting, code_opener)
 
   var at = from
   while at < text.size {
-    invariant endings.string_closer(text, at, quoting, code_opener)
-      == endings.string_closer(text, from, quoting, code_opener)
+    invariant closing_spec.string_closer(text, at, quoting, code_opener)
+      == closing_spec.string_closer(text, from, quoting, code_opener)
 
     if quoting.is_spliced and is_in_splice(text, at) {
       at += 1
@@ -151,12 +153,12 @@ pub inline fn string_closer(
 pub fn regex_closer(text: [u8], from: Size) -> Size? {
   require from <= text.size
   claim if result is some(closer) { from <= closer and text.get(closer) == '/' }
-  claim result == endings.regex_closer(text, from)
+  claim result == closing_spec.regex_closer(text, from)
 
   var at = from, is_in_class = false
   while at < text.size {
     invariant at <= text.size
-      and regex_rest(text, at, is_in_class) == endings.regex_closer(text, from)
+      and regex_rest(text, at, is_in_class) == closing_spec.regex_closer(text, from)
 
     match text[at] {
       '\n' | '\r' => return none
@@ -182,7 +184,8 @@ pub fn tagged_closer(text: [u8], from: Size, tag: Tag, label: [u8]) -> (Size, Si
       and end == start + tag.close.size + label.size + tag.close_end.size
   }
 
-  claim result?.0 == endings.first_match(text, from, tag.close.bytes + label + tag.close_end.bytes)
+  claim result?.0
+    == closing_spec.first_match(text, from, tag.close.bytes + label + tag.close_end.bytes)
 
   closer = concat([tag.close, label, tag.close_end])
   at = from + try text[from..].find_bytes(closer)
@@ -193,7 +196,7 @@ pub fn tagged_closer(text: [u8], from: Size, tag: Tag, label: [u8]) -> (Size, Si
 pub fn character_closer(text: [u8], from: Size, quoting: Quoting) -> Size? {
   require from <= text.size
   claim if result is some(closer) { from <= closer and appears_at(text, quoting.close, closer) }
-  claim result == endings.character_closer(text, from, quoting)
+  claim result == closing_spec.character_closer(text, from, quoting)
 
   // An escape sequence may be of any length, as in '\u{e9}'.
   if starts_escape(text, from, quoting) { return string_closer(text, from, quoting) }
@@ -204,7 +207,7 @@ pub fn character_closer(text: [u8], from: Size, quoting: Quoting) -> Size? {
 
 pub fn starts_escape(text: [u8], at: Size, quoting: Quoting) -> Bool {
   require at <= text.size
-  claim result == endings.starts_escape(text, at, quoting)
+  claim result == closing_spec.starts_escape(text, at, quoting)
 
   quoting.escapes.any(escape => has_at(text, at, escape))
 }
@@ -214,7 +217,7 @@ spec fn outer_closer(text: [u8], at: Int, open: [u8], block: Block, depth: Int) 
   require 0 <= at <= text.size, open.size > 0
   decreases depth
 
-  closer = try endings.nested_closer(text, at, open, block)
+  closer = try closing_spec.nested_closer(text, at, open, block)
   if depth <= 0 {
     closer
   } else {
@@ -226,5 +229,8 @@ spec fn outer_closer(text: [u8], at: Int, open: [u8], block: Block, depth: Int) 
 spec fn regex_rest(text: [u8], at: Int, is_in_class: Bool) -> Int? {
   require 0 <= at <= text.size
 
-  endings.regex_closer(text, if is_in_class { try endings.class_end(text, at) } else { at })
+  closing_spec.regex_closer(
+    text,
+    if is_in_class { try closing_spec.class_end(text, at) } else { at },
+  )
 }

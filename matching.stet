@@ -1,6 +1,6 @@
 // Says what lies at an offset: a delimiter, a splice or part of a word.
 
-import ./meaning/splices
+import ./meaning/matching_spec
 
 pub fn has_at(text: [u8], at: Size, part: [u8]) -> Bool {
   require at <= text.size
@@ -12,8 +12,10 @@ pub fn has_at(text: [u8], at: Size, part: [u8]) -> Bool {
 // Where the delimiter ends, if it begins here.
 pub fn after_delimiter(text: [u8], at: Size, part: [u8], is_spliced: Bool) -> Size? {
   require at <= text.size
-  claim (result is not none) == splices.has_delimiter(text, at, part, is_spliced)
-  claim if result is some(end) { end == splices.delimiter_end(text, at, part, is_spliced) }
+  claim (result is not none) == matching_spec.has_delimiter(text, at, part, is_spliced)
+  claim if result is some(end) {
+    end == matching_spec.delimiter_end(text, at, part, is_spliced)
+  }
 
   if not is_spliced {
     return if has_at(text, at, part) { at + part.size } else { none }
@@ -25,7 +27,8 @@ pub fn after_delimiter(text: [u8], at: Size, part: [u8], is_spliced: Bool) -> Si
   var end = at
   for index, byte in part {
     invariant end <= text.size
-      and splices.split_end(text, end, part[index..]) == splices.split_end(text, at, part)
+      and matching_spec.split_end(text, end, part[index..])
+        == matching_spec.split_end(text, at, part)
 
     end = after_splices(text, end, is_spliced)
     if text.get(end) != byte { return none }
@@ -39,7 +42,7 @@ pub fn after_delimiter(text: [u8], at: Size, part: [u8], is_spliced: Bool) -> Si
 pub fn after_splices(text: [u8], from: Size, is_spliced: Bool) -> Size {
   require from <= text.size
   claim from <= result <= text.size
-  claim result == splices.splices_end(text, from, is_spliced)
+  claim result == matching_spec.splices_end(text, from, is_spliced)
 
   var at = from
   while is_spliced and is_in_splice(text, at) { at += 1 }
@@ -47,7 +50,7 @@ pub fn after_splices(text: [u8], from: Size, is_spliced: Bool) -> Size {
 }
 
 pub fn is_in_splice(text: [u8], at: Size) -> Bool {
-  claim result == splices.is_in_splice(text, at)
+  claim result == matching_spec.is_in_splice(text, at)
 
   match text.get(at) else return false {
     '\\' => text.get(at + 1) is some('\n' | '\r')

@@ -2,7 +2,7 @@
 
 import ./closing { character_closer, starts_escape }
 import ./matching { after_delimiter, has_at, is_word_byte }
-import ./meaning/openings {
+import ./meaning/opening_spec {
   begins, counts_at, has_opener, opens_at, opens_regex, regex_winner, winner,
 }
 import ./numbers { follows_number, is_inner_quote }

@@ -1,7 +1,7 @@
 // Tells a division, which follows an operand, from the start of a regular expression.
 
 import ./matching { is_word_byte }
-import ./meaning/division
+import ./meaning/operands_spec
 import ./position { skip_byte_order_mark }
 import ./regions { Region, are_apart, are_whole, last_end }
 
@@ -13,12 +13,12 @@ import ./regions { Region, are_apart, are_whole, last_end }
 pub fn follows_operand(text: Str, regions: [Region], at: Size, keywords: [Text]) -> Bool {
   proved require are_apart(regions, text), are_whole(regions, text)
   proved require last_end(text, regions) <= at <= text.size
-  spec expected = division.divides(text, regions, at, keywords)
+  spec expected = operands_spec.divides(text, regions, at, keywords)
   claim result == expected
 
   var end = at
   for index, region in reverse regions {
-    invariant expected == division.divides(text, regions[..index], end, keywords)
+    invariant expected == operands_spec.divides(text, regions[..index], end, keywords)
 
     code = text.bytes[region.end..end].trim_end()
     if not code.is_empty() { return ends_in_operand(code, keywords) }
@@ -30,7 +30,7 @@ pub fn follows_operand(text: Str, regions: [Region], at: Size, keywords: [Text])
 }
 
 fn ends_in_operand(code: [u8], keywords: [Text]) -> Bool {
-  claim result == division.ends_operand(code, keywords)
+  claim result == operands_spec.ends_operand(code, keywords)
 
   var start = code.size
   while start > 0 and (is_word_byte(code[start - 1]) or code[start - 1] == '$') { start -= 1 }

@@ -2,10 +2,10 @@
 // rules were wrong in the same way as the code, the code would still be proved to match it, but
 // these would fail.
 
-import ./meaning/endings { closes }
-import ./meaning/openings { begins, opener_end }
-import ./meaning/reading { piece_at, region_at }
-import ./meaning/splices { delimiter_end, has_delimiter, is_in_splice, splices_end }
+import ./meaning/closing_spec { closes }
+import ./meaning/matching_spec { delimiter_end, has_delimiter, is_in_splice, splices_end }
+import ./meaning/opening_spec { begins, opener_end }
+import ./meaning/scanner_spec { piece_at, region_at }
 import ./rules { Block, Delimiter, Interpolated, Line, Quoting, Rule }
 
 // In a string like C's, a quote is escaped if an odd number of backslashes comes before it. The
@@ -62,7 +62,11 @@ spec fn is_like_c(quoting: Quoting, quote: u8) -> Bool {
 spec fn reach(text: [u8], from: Int, quoting: Quoting) -> Int {
   require 0 <= from <= text.size
 
-  if quoting.is_multiline { text.size } else { endings.line_end(text, from, ends_at_lone_cr: true) }
+  if quoting.is_multiline {
+    text.size
+  } else {
+    closing_spec.line_end(text, from, ends_at_lone_cr: true)
+  }
 }
 
 spec fn is_unescaped(text: [u8], from: Int, at: Int, quoting: Quoting) -> Bool {
@@ -86,7 +90,7 @@ proof fn quotes_from(text: [u8], from: Int, at: Int, quoting: Quoting, quote: u8
   require at == text.size or backslashes_before(text, from, at, quoting.is_spliced) % 2 == 0
   decreases text.size - at
 
-  spec closer = endings.string_closer(text, at, quoting, none)
+  spec closer = closing_spec.string_closer(text, at, quoting, none)
   claim if closer is some(end) { is_unescaped(text, from, end, quoting) }
   claim every i in at..(closer else reach(text, at, quoting)) {
     not is_unescaped(text, from, i, quoting)
@@ -96,7 +100,7 @@ proof fn quotes_from(text: [u8], from: Int, at: Int, quoting: Quoting, quote: u8
     if text[at] == '\\' and not (quoting.is_spliced and is_in_splice(text, at)) {
       hidden = splices_end(text, at + 1, quoting.is_spliced)
       splices_keep_count(text, from, at + 1, quoting.is_spliced)
-      quotes_from(text, from, endings.character_end(text, hidden), quoting, quote)
+      quotes_from(text, from, closing_spec.character_end(text, hidden), quoting, quote)
     } else {
       quotes_from(text, from, at + 1, quoting, quote)
     }
@@ -143,12 +147,14 @@ spec fn is_continued(text: [u8], at: Int, continuation: Delimiter?) -> Bool {
 proof fn lines_from(text: [u8], from: Int, line: Line) {
   require 0 <= from <= text.size
   decreases text.size - from
-  claim every at in from..endings.line_comment_end(text, from, line) {
+  claim every at in from..closing_spec.line_comment_end(text, from, line) {
     if is_break_for(line, text, at) { is_continued(text, at, line.continuation) }
   }
 
-  end = endings.line_end(text, from, line.ends_at_lone_cr)
-  if end < text.size { lines_from(text, endings.character_end(text, end), line) }
+  end = closing_spec.line_end(text, from, line.ends_at_lone_cr)
+  if end < text.size {
+    lines_from(text, closing_spec.character_end(text, end), line)
+  }
 }
 
 // A block comment never runs past a closer, and is never refused if there's one, unless the rule
@@ -172,7 +178,7 @@ proof fn unnested_from(text: [u8], from: Int, closer: Int, open: [u8], block: Bl
   claim if from <= closer
       and closes(text, closer, block)
       and every at in from..closer { not has_delimiter(text, at, open, block.is_spliced) } {
-    endings.nested_closer(text, from, open, block) is some(end) and end <= closer
+    closing_spec.nested_closer(text, from, open, block) is some(end) and end <= closer
   }
 
   if from < text.size { unnested_from(text, from + 1, closer, open, block) }
@@ -280,7 +286,7 @@ proof fn stops_from(text: [u8], from: Int, at: Int, string: Interpolated, quote:
   require at == text.size or openers_before(text, from, at, string.interpolation.open) % 2 == 0
   decreases text.size - at
 
-  spec stop = endings.string_closer(text, at, string.quoting, string.interpolation.open.bytes)
+  spec stop = closing_spec.string_closer(text, at, string.quoting, string.interpolation.open.bytes)
   claim if stop is some(end) { stops(text, from, end, string) }
   claim every i in at..(stop else reach(text, at, string.quoting)) {
     not stops(text, from, i, string)
@@ -290,7 +296,7 @@ proof fn stops_from(text: [u8], from: Int, at: Int, string: Interpolated, quote:
     if is_bare(text, from, at, string.interpolation.open) {
       stops_from(text, from, at + 2, string, quote)
     } else {
-      next = if text[at] == '\\' { endings.character_end(text, at + 1) } else { at + 1 }
+      next = if text[at] == '\\' { closing_spec.character_end(text, at + 1) } else { at + 1 }
       stops_from(text, from, next, string, quote)
     }
   }
@@ -302,7 +308,7 @@ pub proof fn regex_ends_at_free_slash(rule: Rule, text: Str, start: Size) {
   require begins(rule, text, start)
 
   spec from = start + rule.open.size
-  spec line_end = endings.line_end(text, from, ends_at_lone_cr: true)
+  spec line_end = closing_spec.line_end(text, from, ends_at_lone_cr: true)
   claim if rule.form is :regular_expression(_) {
     if region_at(rule, text, start) returns region {
       region.kind is :literal
@@ -335,9 +341,14 @@ proof fn slashes_from(text: [u8], from: Int, at: Int) {
     backslashes_before(text, from, at, is_spliced: false) % 2 == 0
   decreases text.size - at
 
-  spec outside = if is_in_class(text, from, at) { endings.class_end(text, at) } else { some(at) }
-  spec closer = if outside is some(next) { endings.regex_closer(text, next) } else { none }
-  spec line_end = endings.line_end(text, at, ends_at_lone_cr: true)
+  spec outside = if is_in_class(text, from, at) {
+    closing_spec.class_end(text, at)
+  } else {
+    some(at)
+  }
+
+  spec closer = if outside is some(next) { closing_spec.regex_closer(text, next) } else { none }
+  spec line_end = closing_spec.line_end(text, at, ends_at_lone_cr: true)
   claim if closer is some(end) { end < line_end and is_free_slash(text, from, end) }
   claim every i in at..(closer else line_end) { not is_free_slash(text, from, i) }
 

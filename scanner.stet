@@ -2,9 +2,9 @@
 
 import ./closing
 import ./matching { after_delimiter, has_at }
-import ./meaning/openings { begins, has_opener, has_tag }
-import ./meaning/reading { NeverEnds, region_at, regions_from, regions_of, reports }
-import ./meaning/splices { delimiter_is_whole }
+import ./meaning/matching_spec { delimiter_is_whole }
+import ./meaning/opening_spec { begins, has_opener, has_tag }
+import ./meaning/scanner_spec { NeverEnds, region_at, regions_from, regions_of, reports }
 import ./nesting { Nest, is_nest }
 import ./numbers { number_end }
 import ./opening { opening_rule, regex_rule, remembers, surely_opens }
@@ -179,7 +179,7 @@ fn read_piece(string: Interpolated, text: Str, start: Size, body_start: Size) ->
   proved require first_offset(text) <= start < body_start <= text.size
   proved require text.is_boundary(start), text.is_boundary(body_start)
   claim if result is some(piece) { piece.end <= text.size and is_whole(piece, text) }
-  claim result == reading.piece_at(string, text, start, body_start)
+  claim result == scanner_spec.piece_at(string, text, start, body_start)
 
   code_opener = string.interpolation.open.bytes
   body_end = try closing.string_closer(text, body_start, string.quoting, code_opener)
@@ -206,7 +206,7 @@ fn read_tagged(construct: Construct, tag: Tag, text: Str, start: Size, label_sta
   }
 
   claim if succeeds { (construct is :comment) == (result.kind is not :literal) }
-  spec expected = reading.tagged(construct, tag, text, start, label_start)
+  spec expected = scanner_spec.tagged(construct, tag, text, start, label_start)
   claim if expected succeeds { succeeds and result == expected }
   claim if expected fails problem { fails failure and reports(failure, problem, text) }
 
@@ -232,7 +232,7 @@ fn unclosed(construct: Construct, text: Str, start: Size, body_start: Size) -> U
 fn unclosed_nest(nest: Nest, rules: [Rule], text: Str) -> Unclosed {
   proved require is_nest(nest, rules), first_offset(text) <= nest.start
   proved require begins(rules[nest.rule], text, nest.start)
-  claim reports(result, reading.never_ends(nest, rules), text)
+  claim reports(result, scanner_spec.never_ends(nest, rules), text)
 
   proof utf8_match(text, rules[nest.rule].open, nest.start)
   unclosed(:string, text, nest.start, nest.start + rules[nest.rule].open.size)

@@ -1,7 +1,7 @@
 // Clears away the trailing whitespace and the empty lines that deleting leaves.
 
 import ./matching { ends_in_splice }
-import ./meaning/trims {
+import ./meaning/trimming_spec {
   are_in_order, break_end, has_cut, is_blank, is_needed, line_end, trimmed_from, with_line,
 }
 import ./position { is_line_break }
@@ -15,13 +15,14 @@ pub data Span { start: Size, end: Size } where start <= end
 // The text has no byte order mark.
 pub fn trim(text: Str, spans: [Span]) -> Text {
   proved require are_in_order(spans, text.size)
-  claim result.bytes == trims.trimmed(text, spans)
+  claim result.bytes == trimming_spec.trimmed(text, spans)
 
   var out = "", at = 0, passed = Passed {}, ends_in_token = false
   out.reserve(text.size)
   while at < text.size {
     invariant at == text.size or passed.is_at(spans, at)
-    invariant trimmed_from(text, spans, at, out, ends_in_token) == trims.trimmed(text, spans)
+    invariant trimmed_from(text, spans, at, out, ends_in_token)
+      == trimming_spec.trimmed(text, spans)
 
     (end, next) = line_break_from(text, at)
     is_cut = passed.move(spans, at, to: if end == text.size { end + 1 } else { next })

@@ -7,11 +7,11 @@ must only panic explicitly
 import ./blanking
 import ./deleting
 import ./extracting
-import ./meaning/deletion
-import ./meaning/reading { regions_of, reports }
+import ./meaning/deleting_spec
+import ./meaning/scanner_spec { regions_of, reports }
 import ./meaning/spacing { have_same_words, reads_alike, spaced }
 import ./meaning/sparing { exposes_no_splice, is_left_of }
-import ./meaning/trims { spans_of, trimmed }
+import ./meaning/trimming_spec { spans_of, trimmed }
 import ./position
 import ./rules
 import ./scanner { Scanner }
@@ -71,7 +71,7 @@ pub fn Syntax.delete(self, text: Str, keep: [Text] = [], trim: Bool = false) -> 
   claim if regions fails problem { fails failure and reports(failure, problem, text) }
   spec first = position.first_offset(text)
   claim if succeeds {
-    left = deletion.deleted(text, regions, keep)
+    left = deleting_spec.deleted(text, regions, keep)
     result.bytes
       == text.bytes[..first]
         + if trim { trimmed(left, spans_of(text, regions, keep)) } else { left }
@@ -86,12 +86,12 @@ pub fn Syntax.delete(self, text: Str, keep: [Text] = [], trim: Bool = false) -> 
   }
 
   claim if succeeds and trim {
-    left = deletion.deleted(text, regions, keep)
+    left = deleting_spec.deleted(text, regions, keep)
     is_left_of(result.bytes[first..], left, spans_of(text, regions, keep), left.size)
   }
 
   claim if succeeds and trim {
-    exposes_no_splice(result.bytes[first..], deletion.deleted(text, regions, keep))
+    exposes_no_splice(result.bytes[first..], deleting_spec.deleted(text, regions, keep))
   }
 
   deleting.delete(text, @scanner.scan(text), keep, trim)

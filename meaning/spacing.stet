@@ -3,7 +3,7 @@
 
 import ../keeping { goes }
 import ../regions { Region, are_apart, are_whole }
-import ./deletion {
+import ./deleting_spec {
   cuts_after_token, deleted, deleted_so_far, joined, last_cut, splice_size, would_join,
 }
 

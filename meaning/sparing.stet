@@ -2,9 +2,9 @@
 
 import ../position { ends_line }
 import ../trimming { Span }
-import ./deletion { splice_size }
+import ./deleting_spec { splice_size }
 import ./spacing { have_same_words, like_a_space }
-import ./trims {
+import ./trimming_spec {
   gap, has_cut, has_kept, is_blank, is_break, line_at, line_goes, lost_comment, trimmed,
   trimmed_from, with_line,
 }

@@ -1,4 +1,4 @@
-// What a splice is, and how splices may split a delimiter. This is only for claims.
+// What a splice and a word are, and how splices may split a delimiter. This is only for claims.
 
 // This byte is part of a backslash and a line break.
 pub spec fn is_in_splice(text: [u8], at: Int) -> Bool {
@@ -43,6 +43,10 @@ pub spec fn split_end(text: [u8], at: Int, part: [u8]) -> Int? {
   if part.size == 0 { return at }
   next = splices_end(text, at, is_spliced: true)
   if text.get(next) == part[0] { split_end(text, next + 1, part[1..]) } else { none }
+}
+
+pub spec fn is_in_word(byte: u8) -> Bool {
+  byte.is_letter() or byte.is_digit() or byte == '_' or byte >= 128
 }
 
 // A delimiter begins and ends between characters, even if it's split.

@@ -1,16 +1,6 @@
-// What a word and a number are, as NOTES.md says it. This is only for claims.
+// What a number is, as NOTES.md says it. This is only for claims.
 
-import ../position { first_offset }
-import ./splices { is_in_splice }
-
-pub spec fn is_in_word(byte: u8) -> Bool {
-  byte.is_letter() or byte.is_digit() or byte == '_' or byte >= 128
-}
-
-// A byte order mark isn't a word.
-pub spec fn touches_word(text: [u8], at: Int) -> Bool {
-  first_offset(text) < at <= text.size and is_in_word(text[at - 1])
-}
+import ./matching_spec { is_in_splice, is_in_word }
 
 pub spec fn is_inner_quote(text: [u8], at: Int) -> Bool {
   text.get(at) == '\''

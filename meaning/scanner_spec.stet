@@ -6,9 +6,9 @@ import ../position { first_offset, is_position_of }
 import ../regions { Kind, Region, last_end }
 import ../rules { Interpolated, Rule, Tag }
 import ../unclosed { Construct, Unclosed }
-import ./endings
-import ./openings { begins, has_tag, is_spliced_comment, opener_end, regex_winner, winner }
-import ./words { number_end }
+import ./closing_spec
+import ./numbers_spec { number_end }
+import ./opening_spec { begins, has_tag, is_spliced_comment, opener_end, regex_winner, winner }
 
 // The opener, with any tag, lies between the two offsets.
 pub spec data NeverEnds { construct: Construct, start: Int, body_start: Int }
@@ -77,8 +77,9 @@ pub spec fn never_ends(nest: Nest, rules: [Rule]) -> NeverEnds {
 pub spec fn piece_at(string: Interpolated, text: [u8], start: Int, body_start: Int) -> Region? {
   require 0 <= start < body_start <= text.size <= Size.max_items()
 
-  body_end =
-    try endings.string_closer(text, body_start, string.quoting, string.interpolation.open.bytes)
+  body_end = try closing_spec.string_closer(
+    text, body_start, string.quoting, string.interpolation.open.bytes,
+  )
   opens_code = not appears_at(text, string.quoting.close, body_end)
   size = if opens_code { string.interpolation.open.size } else { string.quoting.close.size }
   Region { kind: :literal, start, body_start, body_end, end: body_end + size, opens_code }
@@ -94,25 +95,25 @@ pub spec fn region_at(rule: Rule, text: [u8], start: Int) -> Region fails NeverE
   is_spliced = is_spliced_comment(rule)
   match rule.form {
     :line_comment(line) => {
-      end = endings.line_comment_end(text, after, line)
+      end = closing_spec.line_comment_end(text, after, line)
       Region { kind: :line_comment, start, body_start: after, body_end: end, end, is_spliced }
     }
     :escape => {
-      end = endings.character_end(text, after)
+      end = closing_spec.character_end(text, after)
       Region { kind: :literal, start, body_start: after, body_end: end, end }
     }
     :block_comment(block) => {
-      body_end = endings.block_closer(text, after, rule.open, block)
+      body_end = closing_spec.block_closer(text, after, rule.open, block)
         else fail NeverEnds { construct: :comment, start, body_start: after }
 
-      end = endings.closer_end(text, body_end, block)
+      end = closing_spec.closer_end(text, body_end, block)
       Region { kind: :block_comment, start, body_start: after, body_end, end, is_spliced }
     }
     :string(quoting) => closed(
       :string,
       start,
       after,
-      endings.string_closer(text, after, quoting, none),
+      closing_spec.string_closer(text, after, quoting, none),
       quoting.close.size,
     )
     :interpolated(string) => piece_at(string, text, start, after)
@@ -121,10 +122,11 @@ pub spec fn region_at(rule: Rule, text: [u8], start: Int) -> Region fails NeverE
       :string,
       start,
       after,
-      endings.character_closer(text, after, quoting),
+      closing_spec.character_closer(text, after, quoting),
       quoting.close.size,
     )
-    :apostrophe(quoting) => if endings.string_closer(text, after, quoting, none) is some(closer) {
+    :apostrophe(quoting) => if closing_spec.string_closer(text, after, quoting, none)
+        is some(closer) {
       closed(:string, start, after, closer, quoting.close.size)
     } else {
       Region { kind: :literal, start, body_start: after, body_end: after, end: after }
@@ -133,7 +135,8 @@ pub spec fn region_at(rule: Rule, text: [u8], start: Int) -> Region fails NeverE
       end = number_end(text, after, number.is_spliced)
       Region { kind: :literal, start, body_start: after, body_end: end, end }
     }
-    :regular_expression(_) => closed(:string, start, after, endings.regex_closer(text, after), 1)
+    :regular_expression(_) =>
+      closed(:string, start, after, closing_spec.regex_closer(text, after), 1)
     :tagged_comment(tag) => tagged(:comment, tag, text, start, after)
     :tagged_string(tag) => tagged(:string, tag, text, start, after)
   }
@@ -151,7 +154,13 @@ pub spec fn tagged(
   label_end = text.skip(label_start, tag.chars)
   body_start = label_end + tag.open_end.size
   close = tag.close.bytes + text[label_start..label_end] + tag.close_end.bytes
-  closed(construct, start, body_start, endings.first_match(text, body_start, close), close.size)
+  closed(
+    construct,
+    start,
+    body_start,
+    closing_spec.first_match(text, body_start, close),
+    close.size,
+  )
 }
 
 spec fn closed(

@@ -2,7 +2,7 @@
 // claims, and calls none of the code that it judges.
 
 import ../rules { Block, Line, Quoting }
-import ./splices { delimiter_end, has_delimiter, is_in_splice, splices_end }
+import ./matching_spec { delimiter_end, has_delimiter, is_in_splice, splices_end }
 
 // Where the character at this offset ends, if there is one. CR LF counts as one.
 pub spec fn character_end(text: [u8], at: Int) -> Int {

@@ -3,10 +3,10 @@
 import ../position { first_offset }
 import ../regions { Region, last_end }
 import ../rules { Placement, Rule, Tag }
-import ./division { divides }
-import ./endings { character_closer, starts_escape }
-import ./splices { delimiter_end, has_delimiter }
-import ./words { is_in_word, is_inner_quote, token_before, touches_word }
+import ./closing_spec { character_closer, starts_escape }
+import ./matching_spec { delimiter_end, has_delimiter, is_in_word }
+import ./numbers_spec { is_inner_quote, token_before }
+import ./operands_spec { divides }
 
 // Of the rules that open here, the one with the longest opener, and the first of them in a tie.
 // `code_start` is where the last comment or literal ended.
@@ -107,6 +107,11 @@ pub spec fn counts_at(placement: Placement, text: [u8], code_start: Int, at: Int
     :line_start => begins_line(text, indentation_start(text, at))
     :first_column => begins_line(text, at)
   }
+}
+
+// A byte order mark isn't a word.
+spec fn touches_word(text: [u8], at: Int) -> Bool {
+  first_offset(text) < at <= text.size and is_in_word(text[at - 1])
 }
 
 spec fn begins_line(text: [u8], at: Int) -> Bool {

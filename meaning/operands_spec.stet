@@ -3,7 +3,7 @@
 
 import ../position { first_offset }
 import ../regions { Region }
-import ./words { is_in_word }
+import ./matching_spec { is_in_word }
 
 // A slash at this offset would divide. `found` has the comments and literals before it.
 pub spec fn divides(text: [u8], found: [Region], at: Int, keywords: [Text]) -> Bool {

@@ -5,7 +5,7 @@ import ../keeping { goes }
 import ../position { first_offset }
 import ../regions { Region, are_apart, are_whole }
 import ../trimming { Span }
-import ./deletion { deleted, deleted_up_to, splice_size }
+import ./deleting_spec { deleted, deleted_up_to, splice_size }
 
 // Where each region lies in what deleting leaves.
 pub spec fn spans_of(text: Str, regions: [Region], keep: [Text]) -> [Span] {
