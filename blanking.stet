@@ -1,7 +1,8 @@
 // Overwrites comments with spaces.
 
-import ./keeping { goes, is_removed }
+import ./keeping { is_removed }
 import ./matching { is_in_splice }
+import ./meaning/blanking_spec { blanked, blanked_so_far, blanks_for, end_of, first_blank }
 import ./meaning/closing_spec { next_boundary }
 import ./position { is_continuation }
 import ./regions { Region, are_apart, are_whole }
@@ -66,48 +67,6 @@ pub spec fn keeps_places(before: [Int], after: [Int]) -> Bool {
     after[i] == before[i]
       or (after[i] == ' ' and before[i] != '\n' and before[i] != '\r' and before[i] != '\t')
   }
-}
-
-spec fn blanks_for(comment: [u8], is_spliced: Bool) -> [u8] {
-  chars = utf8_chars(comment)
-  range_list(0, chars.size).map(i => blank_for(chars.get(i), chars.get(i + 1), is_spliced))
-}
-
-spec fn blank_for(character: Int?, next: Int?, is_spliced: Bool) -> u8 {
-  if character == '\n' { return '\n' }
-  if character == '\r' { return '\r' }
-  if character == '\t' { return '\t' }
-  if is_spliced and character == '\\' and (next == '\n' or next == '\r') { '\\' } else { ' ' }
-}
-
-spec fn end_of(regions: [Region]) -> Int { regions.last()?.end else 0 }
-
-// The text with blanks for each comment that goes.
-pub spec fn blanked(text: [u8], regions: [Region], keep: [Text]) -> [u8] {
-  require are_apart(regions, text)
-
-  blanked_so_far(text, regions, keep) + text[end_of(regions)..]
-}
-
-// The same, up to the end of the last region.
-spec fn blanked_so_far(text: [u8], regions: [Region], keep: [Text]) -> [u8] {
-  require are_apart(regions, text)
-
-  last = regions.last() else return []
-  earlier = regions[..regions.size - 1]
-  source = text[last.start..last.end]
-  blanked_so_far(text, earlier, keep)
-    + text[end_of(earlier)..last.start]
-    + if goes(last, text, keep) { blanks_for(source, last.is_spliced) } else { source }
-}
-
-// The blank for a character can be told from its first byte and the byte after that.
-proof fn first_blank(comment: Str, at: Int, is_spliced: Bool) {
-  require 0 <= at < comment.size, comment.is_boundary(at)
-
-  spec rest = comment.bytes[next_boundary(comment, at + 1)..]
-  spec first = blank_for(Int(comment[at]), comment.get(at + 1).map(next => Int(next)), is_spliced)
-  claim blanks_for(comment.bytes[at..], is_spliced) == [first] + blanks_for(rest, is_spliced)
 }
 
 proof fn extend_places(before: [u8], after: [u8], source: [u8], added: [u8]) {

@@ -5,13 +5,14 @@ import ./matching { ends_in_splice }
 import ./meaning/deleting_spec {
   cuts_after_token, deleted, deleted_so_far, deleted_up_to, joined, last_cut, would_join,
 }
+import ./meaning/position_spec { first_offset }
 import ./meaning/spacing { deleting_is_harmless, have_same_words, reads_alike, spaced }
 import ./meaning/sparing {
   exposes_no_splice, is_left_of, trimming_exposes_no_splice, trimming_keeps_words,
   trimming_spares_the_rest,
 }
 import ./meaning/trimming_spec { spans_fit, spans_of, trimmed }
-import ./position { first_offset, skip_byte_order_mark }
+import ./position { skip_byte_order_mark }
 import ./regions { Region, are_apart, are_whole }
 import ./trimming { Span }
 

@@ -1,17 +1,10 @@
 // Lists the comments, with their places and their wording.
 
-import ./keeping { goes }
+import ./comment { Comment }
+import ./meaning/extracting_spec { lists }
 import ./position { Position, is_position_of }
-import ./regions { Region, are_apart, are_whole, is_whole }
+import ./regions { Region, are_apart, are_whole }
 import ./stars { undecorated }
-
-pub data Comment {
-  text: Text,    // What it says, without delimiters, decorative stars or shared indentation.
-  source: Text,  // Exactly what was written, with its delimiters.
-  is_block: Bool,
-  start: Position,
-  end: Position,  // Just after its last character.
-}
 
 pub fn extract(text: Str, regions: [Region]) -> List<Comment> {
   proved require are_apart(regions, text), are_whole(regions, text)
@@ -38,25 +31,4 @@ pub fn extract(text: Str, regions: [Region]) -> List<Comment> {
   }
 
   comments
-}
-
-// There's one comment, in order, for each region that blanking and deleting remove if no marker
-// keeps it.
-pub spec fn lists(comments: [Comment], regions: [Region], text: Str) -> Bool {
-  removed = regions.filter(region => region.end <= text.size and goes(region, text, []))
-  comments.size == removed.size
-    and every i, comment in comments { describes(comment, removed[i], text) }
-}
-
-spec fn describes(comment: Comment, region: Region, text: Str) -> Bool {
-  is_position_of(comment.start, text, region.start)
-    and is_position_of(comment.end, text, region.end)
-    and comment.source.bytes == text.bytes[region.start..region.end]
-    and comment.is_block == (region.kind is :block_comment)
-    and is_whole(region, text)
-    and comment.text == undecorated(
-      text[region.start..region.body_start],
-      text[region.body_start..region.body_end],
-      text[region.body_end..region.end],
-    )
 }

@@ -1,5 +1,7 @@
 // Lines and columns. A line ends at LF, CR LF or a lone CR, and a column is one Unicode code point.
 
+import ./meaning/position_spec { column_at, first_offset, line_at }
+
 const byte_order_mark = "\u{feff}"
 
 // The offset counts bytes from 0. The line and the column count from 1.
@@ -9,11 +11,6 @@ pub fn is_line_break(byte: u8) -> Bool { byte is '\n' | '\r' }
 
 // Whether this is the second or a later byte of a character.
 pub fn is_continuation(byte: u8) -> Bool { byte is 0x80..=0xbf }
-
-// Where the first line begins. Editors don't show a byte order mark, so it takes no column.
-pub spec fn first_offset(text: [u8]) -> Int {
-  if appears_at(text, [0xef, 0xbb, 0xbf], 0) { 3 } else { 0 }
-}
 
 pub fn skip_byte_order_mark(text: [u8]) -> Size {
   claim result == first_offset(text)
@@ -56,29 +53,4 @@ pub spec fn is_position_of(position: Position, text: [u8], offset: Int) -> Bool 
     and position.offset == offset
     and position.line == line_at(text, offset)
     and position.column == column_at(text, offset)
-}
-
-spec fn line_at(text: [u8], offset: Int) -> Int { 1 + breaks_before(text, offset) }
-
-spec fn breaks_before(text: [u8], offset: Int) -> Int {
-  range_list(0, offset).count(at => ends_line(text, at))
-}
-
-spec fn column_at(text: [u8], offset: Int) -> Int {
-  require first_offset(text) <= offset <= text.size
-
-  1 + text[line_start(text, offset)..offset].count(byte => byte < 0x80 or byte >= 0xc0)
-}
-
-spec fn line_start(text: [u8], offset: Int) -> Int {
-  require first_offset(text) <= offset <= text.size
-  claim 0 <= result <= offset
-
-  if offset == first_offset(text) or ends_line(text, offset - 1) { return offset }
-  line_start(text, offset - 1)
-}
-
-// This byte is the last of a line break.
-pub spec fn ends_line(text: [u8], at: Int) -> Bool {
-  appears_at(text, "\n", at) or (appears_at(text, "\r", at) and not appears_at(text, "\r\n", at))
 }

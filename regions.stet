@@ -1,6 +1,6 @@
 // What a scan finds, and what the code that uses it may rely on.
 
-import ./position { first_offset }
+import ./meaning/position_spec { first_offset }
 
 pub type Kind = line_comment | block_comment | literal
 

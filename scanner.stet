@@ -4,11 +4,12 @@ import ./closing
 import ./matching { after_delimiter, has_at }
 import ./meaning/matching_spec { delimiter_is_whole }
 import ./meaning/opening_spec { begins, has_opener, has_tag }
+import ./meaning/position_spec { first_offset }
 import ./meaning/scanner_spec { NeverEnds, region_at, regions_from, regions_of, reports }
 import ./nesting { Nest, is_nest }
 import ./numbers { number_end }
 import ./opening { opening_rule, regex_rule, remembers, surely_opens }
-import ./position { Position, first_offset, skip_byte_order_mark }
+import ./position { Position, skip_byte_order_mark }
 import ./regions { Kind, Region, are_apart, are_whole, is_whole, last_end }
 import ./rules { Interpolated, Rule, Tag }
 import ./unclosed { Construct, Unclosed }

@@ -5,9 +5,13 @@ pub module
 must only panic explicitly
 
 import ./blanking
+import ./comment
 import ./deleting
 import ./extracting
+import ./meaning/blanking_spec
 import ./meaning/deleting_spec
+import ./meaning/extracting_spec
+import ./meaning/position_spec { first_offset }
 import ./meaning/scanner_spec { regions_of, reports }
 import ./meaning/spacing { have_same_words, reads_alike, spaced }
 import ./meaning/sparing { exposes_no_splice, is_left_of }
@@ -26,7 +30,7 @@ pub type Interpolation = rules.Interpolation
 pub type Placement = rules.Placement
 pub type Opener = rules.Opener
 pub type Delimiter = rules.Delimiter
-pub type Comment = extracting.Comment
+pub type Comment = comment.Comment
 pub type Position = position.Position
 pub type Unclosed = unclosed.Unclosed
 pub type Construct = unclosed.Construct
@@ -51,7 +55,7 @@ pub fn Syntax.blank(self, text: Str, keep: [Text] = []) -> Text fails Unclosed {
   claim succeeds == (regions succeeds)
   claim if regions fails problem { fails failure and reports(failure, problem, text) }
   claim if succeeds { blanking.keeps_places(utf8_chars(text), utf8_chars(result)) }
-  claim if succeeds { result.bytes == blanking.blanked(text, regions, keep) }
+  claim if succeeds { result.bytes == blanking_spec.blanked(text, regions, keep) }
 
   blanking.blank(text, @scanner.scan(text), keep)
 }
@@ -69,7 +73,7 @@ pub fn Syntax.delete(self, text: Str, keep: [Text] = [], trim: Bool = false) -> 
   spec regions = regions_of(@scanner.rules, text)
   claim succeeds == (regions succeeds)
   claim if regions fails problem { fails failure and reports(failure, problem, text) }
-  spec first = position.first_offset(text)
+  spec first = first_offset(text)
   claim if succeeds {
     left = deleting_spec.deleted(text, regions, keep)
     result.bytes
@@ -104,7 +108,7 @@ pub fn Syntax.extract(self, text: Str) -> List<Comment> fails Unclosed {
   spec regions = regions_of(@scanner.rules, text)
   claim succeeds == (regions succeeds)
   claim if regions fails problem { fails failure and reports(failure, problem, text) }
-  claim if succeeds { extracting.lists(result, regions, text) }
+  claim if succeeds { extracting_spec.lists(result, regions, text) }
 
   extracting.extract(text, @scanner.scan(text))
 }

@@ -1,9 +1,9 @@
 // Exactly what deleting leaves, as NOTES.md says it. This is only for claims. Every text that's
 // built here leaves out the byte order mark.
 
-import ../keeping { goes }
-import ../position { first_offset }
 import ../regions { Region, are_apart, are_whole }
+import ./keeping_spec { goes }
+import ./position_spec { first_offset }
 
 // All that lies between the comments that go, byte for byte, with a space where one is needed.
 pub spec fn deleted(text: Str, regions: [Region], keep: [Text]) -> [u8] {

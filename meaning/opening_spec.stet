@@ -1,12 +1,12 @@
 // Which rule opens at an offset, as README.md says it. This is only for claims.
 
-import ../position { first_offset }
 import ../regions { Region, last_end }
 import ../rules { Placement, Rule, Tag }
 import ./closing_spec { character_closer, starts_escape }
 import ./matching_spec { delimiter_end, has_delimiter, is_in_word }
 import ./numbers_spec { is_inner_quote, token_before }
 import ./operands_spec { divides }
+import ./position_spec { first_offset }
 
 // Of the rules that open here, the one with the longest opener, and the first of them in a tie.
 // `code_start` is where the last comment or literal ended.

@@ -1,9 +1,9 @@
 // Where a slash divides, and so opens no regular expression, as README.md says it. This is only
 // for claims.
 
-import ../position { first_offset }
 import ../regions { Region }
 import ./matching_spec { is_in_word }
+import ./position_spec { first_offset }
 
 // A slash at this offset would divide. `found` has the comments and literals before it.
 pub spec fn divides(text: [u8], found: [Region], at: Int, keywords: [Text]) -> Bool {

@@ -2,13 +2,14 @@
 // This is only for claims, and the scan is proved to give exactly this.
 
 import ../nesting { Nest, is_nest }
-import ../position { first_offset, is_position_of }
+import ../position { is_position_of }
 import ../regions { Kind, Region, last_end }
 import ../rules { Interpolated, Rule, Tag }
 import ../unclosed { Construct, Unclosed }
 import ./closing_spec
 import ./numbers_spec { number_end }
 import ./opening_spec { begins, has_tag, is_spliced_comment, opener_end, regex_winner, winner }
+import ./position_spec { first_offset }
 
 // The opener, with any tag, lies between the two offsets.
 pub spec data NeverEnds { construct: Construct, start: Int, body_start: Int }

@@ -1,11 +1,11 @@
 // Deleting does no harm: what it leaves reads like the text with a space in place of each comment.
 // That's said without the rule for where a space is needed, and so it's a check on that rule.
 
-import ../keeping { goes }
 import ../regions { Region, are_apart, are_whole }
 import ./deleting_spec {
   cuts_after_token, deleted, deleted_so_far, joined, last_cut, splice_size, would_join,
 }
+import ./keeping_spec { goes }
 
 // The two texts differ only in their spaces. They have the same number of lines, and the same words
 // whether or not a backslash joins a line to the next.

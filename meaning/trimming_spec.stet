@@ -1,11 +1,11 @@
 // Exactly what trimming makes of what deleting leaves, as README.md says it. This is only for
 // claims.
 
-import ../keeping { goes }
-import ../position { first_offset }
 import ../regions { Region, are_apart, are_whole }
 import ../trimming { Span }
 import ./deleting_spec { deleted, deleted_up_to, splice_size }
+import ./keeping_spec { goes }
+import ./position_spec { first_offset }
 
 // Where each region lies in what deleting leaves.
 pub spec fn spans_of(text: Str, regions: [Region], keep: [Text]) -> [Span] {
