@@ -2,6 +2,7 @@
 
 import ./keeping { is_removed }
 import ./matching { is_in_splice }
+import ./meaning/blanking_checks { extend_places, keeps_places }
 import ./meaning/blanking_spec { blanked, blanked_so_far, blanks_for, end_of, first_blank }
 import ./meaning/closing_spec { next_boundary }
 import ./position { is_continuation }
@@ -59,28 +60,4 @@ fn add_blanks(edit out: Text, comment: Str, is_spliced: Bool) {
       byte is '\n' | '\r' | '\t' or (byte == '\\' and is_spliced and is_in_splice(comment, at))
     out.push(if stays { byte } else { ' ' })
   }
-}
-
-// Each character is where it was, or has become a space. No line break or tab has.
-pub spec fn keeps_places(before: [Int], after: [Int]) -> Bool {
-  after.size == before.size and every i in 0..before.size {
-    after[i] == before[i]
-      or (after[i] == ' ' and before[i] != '\n' and before[i] != '\r' and before[i] != '\t')
-  }
-}
-
-proof fn extend_places(before: [u8], after: [u8], source: [u8], added: [u8]) {
-  require is_utf8(before), is_utf8(after), keeps_places(utf8_chars(before), utf8_chars(after))
-  require added == source or added == blanks_for(source, true) or added == blanks_for(source, false)
-  claim keeps_places(utf8_chars(before + source), utf8_chars(after + added))
-
-  if added != source { ascii_chars(added) }
-}
-
-proof fn ascii_chars(bytes: [u8]) {
-  require every byte in bytes { byte < 128 }
-  claim utf8_chars(bytes).size == bytes.size
-  claim every i in 0..bytes.size { utf8_chars(bytes)[i] == bytes[i] }
-
-  if bytes.size > 0 { ascii_chars(bytes[1..]) }
 }

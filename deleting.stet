@@ -2,12 +2,12 @@
 
 import ./keeping { is_removed }
 import ./matching { ends_in_splice }
+import ./meaning/deleting_checks { deleting_is_harmless, have_same_words, reads_alike, spaced }
 import ./meaning/deleting_spec {
   cuts_after_token, deleted, deleted_so_far, deleted_up_to, joined, last_cut, would_join,
 }
 import ./meaning/position_spec { first_offset }
-import ./meaning/spacing { deleting_is_harmless, have_same_words, reads_alike, spaced }
-import ./meaning/sparing {
+import ./meaning/trimming_checks {
   exposes_no_splice, is_left_of, trimming_exposes_no_splice, trimming_keeps_words,
   trimming_spares_the_rest,
 }

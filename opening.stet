@@ -2,9 +2,8 @@
 
 import ./closing { character_closer, starts_escape }
 import ./matching { after_delimiter, has_at, is_word_byte }
-import ./meaning/opening_spec {
-  begins, counts_at, has_opener, opens_at, opens_regex, regex_winner, winner,
-}
+import ./meaning/opening_spec { begins, counts_at, opens_at, opens_regex, regex_winner, winner }
+import ./meaning/scanner_checks { surely_opens }
 import ./numbers { follows_number, is_inner_quote }
 import ./operands { follows_operand }
 import ./position { is_line_break, skip_byte_order_mark }
@@ -118,13 +117,6 @@ fn is_first_column(text: [u8], at: Size) -> Bool {
   require at <= text.size
 
   at <= skip_byte_order_mark(text) or is_line_break(text[at - 1])
-}
-
-// The rule's opener is here, and the rule asks for nothing more.
-pub spec fn surely_opens(rule: Rule, text: [u8], at: Int) -> Bool {
-  has_opener(rule, text, at)
-    and rule.placement is :anywhere
-    and rule.form is :line_comment(_) | :block_comment(_) | :string(_) | :interpolated(_) | :escape
 }
 
 // If the rule's tag began here and reached as far as `tag_end`, it would end there.

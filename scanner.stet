@@ -3,12 +3,13 @@
 import ./closing
 import ./matching { after_delimiter, has_at }
 import ./meaning/matching_spec { delimiter_is_whole }
-import ./meaning/opening_spec { begins, has_opener, has_tag }
+import ./meaning/opening_spec { begins, has_tag }
 import ./meaning/position_spec { first_offset }
+import ./meaning/scanner_checks { is_made_by, misses_nothing, resumes }
 import ./meaning/scanner_spec { NeverEnds, region_at, regions_from, regions_of, reports }
 import ./nesting { Nest, is_nest }
 import ./numbers { number_end }
-import ./opening { opening_rule, regex_rule, remembers, surely_opens }
+import ./opening { opening_rule, regex_rule, remembers }
 import ./position { Position, skip_byte_order_mark }
 import ./regions { Kind, Region, are_apart, are_whole, is_whole, last_end }
 import ./rules { Interpolated, Rule, Tag }
@@ -237,38 +238,4 @@ fn unclosed_nest(nest: Nest, rules: [Rule], text: Str) -> Unclosed {
 
   proof utf8_match(text, rules[nest.rule].open, nest.start)
   unclosed(:string, text, nest.start, nest.start + rules[nest.rule].open.size)
-}
-
-// The region begins with the rule's opener, and is a comment only if the rule is for comments.
-spec fn is_made_by(region: Region, rule: Rule, text: [u8]) -> Bool {
-  is_comment = rule.form is :line_comment(_) | :block_comment(_) | :tagged_comment(_)
-  has_opener(rule, text, region.start) and is_comment == (region.kind is not :literal)
-}
-
-// The region is more of a string's own text, and begins with its interpolation's closer.
-spec fn resumes(region: Region, rule: Rule, text: [u8]) -> Bool {
-  rule.form is :interpolated(string)
-    and region.kind is :literal
-    and appears_at(text, string.interpolation.close, region.start)
-}
-
-// Each opener before `end` either begins a region or is inside one, unless a bracket or its closer
-// takes in its first byte. In JavaScript or Swift, none can.
-spec fn misses_nothing(regions: [Region], rules: [Rule], text: Str, end: Int) -> Bool {
-  every at in first_offset(text)..end {
-    (every rule in rules { not surely_opens(rule, text, at) })
-      or any region in regions { region.start <= at < region.end }
-      or any rule in rules { is_in_bracket(rule, text, at) }
-  }
-}
-
-// This byte is part of an interpolation's closer, or of its bracket but not the first.
-spec fn is_in_bracket(rule: Rule, text: [u8], at: Int) -> Bool {
-  rule.form is :interpolated(string)
-    and (covers(text, string.interpolation.close, at, skipped: 0)
-      or covers(text, string.interpolation.bracket, at, skipped: 1))
-}
-
-spec fn covers(text: [u8], part: [u8], at: Int, skipped: Int) -> Bool {
-  any start in at + 1 - part.size..at + 1 - skipped { appears_at(text, part, start) }
 }

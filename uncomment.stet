@@ -8,13 +8,14 @@ import ./blanking
 import ./comment
 import ./deleting
 import ./extracting
+import ./meaning/blanking_checks { keeps_places }
 import ./meaning/blanking_spec
+import ./meaning/deleting_checks { have_same_words, reads_alike, spaced }
 import ./meaning/deleting_spec
 import ./meaning/extracting_spec
 import ./meaning/position_spec { first_offset }
 import ./meaning/scanner_spec { regions_of, reports }
-import ./meaning/spacing { have_same_words, reads_alike, spaced }
-import ./meaning/sparing { exposes_no_splice, is_left_of }
+import ./meaning/trimming_checks { exposes_no_splice, is_left_of }
 import ./meaning/trimming_spec { spans_of, trimmed }
 import ./position
 import ./rules
@@ -54,7 +55,7 @@ pub fn Syntax.blank(self, text: Str, keep: [Text] = []) -> Text fails Unclosed {
   spec regions = regions_of(@scanner.rules, text)
   claim succeeds == (regions succeeds)
   claim if regions fails problem { fails failure and reports(failure, problem, text) }
-  claim if succeeds { blanking.keeps_places(utf8_chars(text), utf8_chars(result)) }
+  claim if succeeds { keeps_places(utf8_chars(text), utf8_chars(result)) }
   claim if succeeds { result.bytes == blanking_spec.blanked(text, regions, keep) }
 
   blanking.blank(text, @scanner.scan(text), keep)

@@ -1,9 +1,9 @@
 // Trimming does no harm. That's said without the rules for what goes, and so it's a check on them.
 
 import ../trimming { Span }
+import ./deleting_checks { have_same_words, like_a_space }
 import ./deleting_spec { splice_size }
 import ./position_spec { ends_line }
-import ./spacing { have_same_words, like_a_space }
 import ./trimming_spec {
   gap, has_cut, has_kept, is_blank, is_break, line_at, line_goes, lost_comment, trimmed,
   trimmed_from, with_line,
