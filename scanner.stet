@@ -1,19 +1,18 @@
 // Finds the comments and literals of a text, in one pass from left to right.
 
-import ./closing
-import ./matching { after_delimiter, has_at }
-import ./meaning/matching_spec { delimiter_is_whole }
-import ./meaning/opening_spec { begins, has_tag }
+import ./matching { has_at }
+import ./meaning/opening_spec { begins }
 import ./meaning/position_spec { first_offset }
+import ./meaning/reading_spec { reports }
 import ./meaning/scanner_checks { is_made_by, misses_nothing, resumes }
-import ./meaning/scanner_spec { NeverEnds, region_at, regions_from, regions_of, reports }
+import ./meaning/scanner_spec { never_ends, regions_from, regions_of }
 import ./nesting { Nest, is_nest }
-import ./numbers { number_end }
 import ./opening { opening_rule, regex_rule, remembers }
-import ./position { Position, skip_byte_order_mark }
-import ./regions { Kind, Region, are_apart, are_whole, is_whole, last_end }
-import ./rules { Interpolated, Rule, Tag }
-import ./unclosed { Construct, Unclosed }
+import ./position { skip_byte_order_mark }
+import ./reading { read_piece, read_region, unclosed_at }
+import ./regions { Region, are_apart, are_whole, last_end }
+import ./rules { Rule }
+import ./unclosed { Unclosed }
 
 // `may_open` says which bytes begin an opener, or an interpolation's closer or bracket, so that
 // most code is passed over without trying any rule.
@@ -119,123 +118,11 @@ pub fn Scanner.scan(self, text: Str) -> List<Region> fails Unclosed {
   regions
 }
 
-fn read_region(rule: Rule, text: Str, start: Size) -> Region fails Unclosed {
-  proved require first_offset(text) <= start, begins(rule, text, start)
-  claim if succeeds { result.start == start and result.end <= text.size }
-  claim if succeeds { is_made_by(result, rule, text) and is_whole(result, text) }
-  spec expected = region_at(rule, text, start)
-  claim if expected succeeds { succeeds and result == expected }
-  claim if expected fails problem { fails failure and reports(failure, problem, text) }
-
-  is_spliced = rule.is_spliced_comment()
-  proof delimiter_is_whole(text, start, rule.open, is_spliced)
-  body_start = after_delimiter(text, start, rule.open, is_spliced) else panic("the rule opens here")
-  match rule.form {
-    :line_comment(line) => {
-      end = closing.line_comment_end(text, body_start, line)
-      Region { kind: :line_comment, start, body_start, body_end: end, end, is_spliced }
-    }
-    :block_comment(block) => {
-      (body_end, end) = closing.block_closer(text, body_start, rule.open, block)
-        else fail unclosed(:comment, text, start, body_start)
-
-      Region { kind: :block_comment, start, body_start, body_end, end, is_spliced }
-    }
-    :string(quoting) => {
-      body_end = closing.string_closer(text, body_start, quoting)
-        else fail unclosed(:string, text, start, body_start)
-
-      Region { kind: :literal, start, body_start, body_end, end: body_end + quoting.close.size }
-    }
-    :interpolated(string) => read_piece(string, text, start, body_start)
-      else fail unclosed(:string, text, start, body_start)
-    :character(quoting) => {
-      body_end = closing.character_closer(text, body_start, quoting)
-        else fail unclosed(:string, text, start, body_start)
-
-      Region { kind: :literal, start, body_start, body_end, end: body_end + quoting.close.size }
-    }
-    :apostrophe(quoting) => {
-      // One that isn't closed is a literal by itself, so that no later rule can refuse it.
-      body_end = closing.string_closer(text, body_start, quoting)
-        else return unquoted_literal(start, body_start, end: body_start)
-
-      Region { kind: :literal, start, body_start, body_end, end: body_end + quoting.close.size }
-    }
-    :digit_separator(number) =>
-      unquoted_literal(start, body_start, number_end(text, body_start, number.is_spliced))
-    :regular_expression(_) => {
-      body_end =
-        closing.regex_closer(text, body_start) else fail unclosed(:string, text, start, body_start)
-
-      Region { kind: :literal, start, body_start, body_end, end: body_end + 1 }
-    }
-    :escape => unquoted_literal(start, body_start, closing.after_character(text, body_start))
-    :tagged_comment(tag) => read_tagged(:comment, tag, text, start, body_start)
-    :tagged_string(tag) => read_tagged(:string, tag, text, start, body_start)
-  }
-}
-
-// Reads a string's own text, as far as its closer or its next interpolation.
-fn read_piece(string: Interpolated, text: Str, start: Size, body_start: Size) -> Region? {
-  proved require first_offset(text) <= start < body_start <= text.size
-  proved require text.is_boundary(start), text.is_boundary(body_start)
-  claim if result is some(piece) { piece.end <= text.size and is_whole(piece, text) }
-  claim result == scanner_spec.piece_at(string, text, start, body_start)
-
-  code_opener = string.interpolation.open.bytes
-  body_end = try closing.string_closer(text, body_start, string.quoting, code_opener)
-  proof utf8_match(text, string.quoting.close, body_end)
-  opens_code = not has_at(text, body_end, string.quoting.close)
-  end = body_end + if opens_code { code_opener.size } else { string.quoting.close.size }
-  Region { kind: :literal, start, body_start, body_end, end, opens_code }
-}
-
-fn unquoted_literal(start: Size, body_start: Size, end: Size) -> Region {
-  require start < body_start <= end
-
-  Region { kind: :literal, start, body_start, body_end: end, end }
-}
-
-fn read_tagged(construct: Construct, tag: Tag, text: Str, start: Size, label_start: Size) -> Region
-    fails Unclosed {
-  proved require first_offset(text) <= start < label_start <= text.size
-  proved require text.is_boundary(start),
-    text.is_boundary(label_start),
-    has_tag(tag, text, label_start)
-  claim if succeeds {
-    result.start == start and result.end <= text.size and is_whole(result, text)
-  }
-
-  claim if succeeds { (construct is :comment) == (result.kind is not :literal) }
-  spec expected = scanner_spec.tagged(construct, tag, text, start, label_start)
-  claim if expected succeeds { succeeds and result == expected }
-  claim if expected fails problem { fails failure and reports(failure, problem, text) }
-
-  label_end = text.bytes.skip(label_start, tag.chars)
-  proof utf8_match(text, tag.open_end, label_end)
-  body_start = label_end + tag.open_end.size
-  (body_end, end) = closing.tagged_closer(text, body_start, tag, text.bytes[label_start..label_end])
-    else fail unclosed(construct, text, start, body_start)
-
-  kind: Kind = if construct is :comment { :block_comment } else { :literal }
-  Region { kind, start, body_start, body_end, end }
-}
-
-fn unclosed(construct: Construct, text: Str, start: Size, body_start: Size) -> Unclosed {
-  proved require first_offset(text) <= start <= body_start
-  proved require text.is_boundary(start), text.is_boundary(body_start)
-  claim reports(result, NeverEnds { construct, start, body_start }, text)
-
-  position = Position.start_of(text).moved_to(text, start)
-  Unclosed { construct, opener: text[start..body_start], position }
-}
-
 fn unclosed_nest(nest: Nest, rules: [Rule], text: Str) -> Unclosed {
   proved require is_nest(nest, rules), first_offset(text) <= nest.start
   proved require begins(rules[nest.rule], text, nest.start)
-  claim reports(result, scanner_spec.never_ends(nest, rules), text)
+  claim reports(result, never_ends(nest, rules), text)
 
   proof utf8_match(text, rules[nest.rule].open, nest.start)
-  unclosed(:string, text, nest.start, nest.start + rules[nest.rule].open.size)
+  unclosed_at(:string, text, nest.start, nest.start + rules[nest.rule].open.size)
 }

@@ -14,7 +14,8 @@ import ./meaning/deleting_checks { have_same_words, reads_alike, spaced }
 import ./meaning/deleting_spec
 import ./meaning/extracting_spec
 import ./meaning/position_spec { first_offset }
-import ./meaning/scanner_spec { regions_of, reports }
+import ./meaning/reading_spec { reports }
+import ./meaning/scanner_spec { regions_of }
 import ./meaning/trimming_checks { exposes_no_splice, is_left_of }
 import ./meaning/trimming_spec { spans_of, trimmed }
 import ./position

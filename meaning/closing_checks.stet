@@ -5,7 +5,7 @@ import ../rules { Block, Delimiter, Interpolated, Line, Quoting, Rule }
 import ./closing_spec { closes }
 import ./matching_spec { has_delimiter, is_in_splice, splices_end }
 import ./opening_spec { begins, opener_end }
-import ./scanner_spec { piece_at, region_at }
+import ./reading_spec { piece_at, region_at }
 
 // In a string like C's, a quote is escaped if an odd number of backslashes comes before it. The
 // string never ends at one that is, or runs past one that isn't. It's only refused when every quote
