@@ -1,12 +1,11 @@
 // Finds the comments and literals of a text, in one pass from left to right.
 
-import ./matching { has_at }
 import ./meaning/opening_spec { begins }
 import ./meaning/position_spec { first_offset }
 import ./meaning/reading_spec { reports }
 import ./meaning/scanner_checks { is_made_by, misses_nothing, resumes }
 import ./meaning/scanner_spec { never_ends, regions_from, regions_of }
-import ./nesting { Nest, is_nest }
+import ./nesting { Nest, is_nest, pass_bracket }
 import ./opening { opening_rule, regex_rule, remembers }
 import ./position { skip_byte_order_mark }
 import ./reading { read_piece, read_region, unclosed_at }
@@ -68,12 +67,7 @@ pub fn Scanner.scan(self, text: Str) -> List<Region> fails Unclosed {
     spec rest = regions_from(@rules, text, regions, nests, at)
 
     invariant code_start == last_end(text, regions)
-    invariant every nest in nests {
-      is_nest(nest, @rules)
-        and begins(@rules[nest.rule], text, nest.start)
-        and first_offset(text) <= nest.start
-    }
-
+    invariant have_openers(nests, @rules, text)
     invariant if whole succeeds { rest succeeds and whole == rest }
     invariant if whole fails problem { rest fails problem }
 
@@ -84,31 +78,12 @@ pub fn Scanner.scan(self, text: Str) -> List<Region> fails Unclosed {
 
     var opening = opening_rule(@rules, text, code_start, at, edit tag_ends)
     if @has_regexes and opening is none { opening = regex_rule(@rules, text, regions, at) }
-    if nests.last() is some(nest) and nest.closes_at(@rules, text, at, rival: opening) {
-      string = nest.string(@rules)
-      after = at + string.interpolation.close.size
-      if nest.is_bracket {
-        _ = nests.pop()
-        at = after
-        continue
-      }
-
-      proof utf8_match(text, string.interpolation.close, at)
-      piece = read_piece(string, text, at, after) else fail unclosed_nest(nest, @rules, text)
-      if not piece.opens_code { _ = nests.pop() }
-      regions.push(piece)
-      code_start = piece.end
-      at = piece.end
-    } else if opening is some(index) {
-      region = read_region(@rules[index], text, at)
-      if region.opens_code { nests.push(Nest { rule: index, start: at }) }
+    if pass_bracket(edit nests, @rules, text, at, rival: opening) is some(after) {
+      at = after
+    } else if read_next(edit nests, @rules, text, at, opening) is some(region) {
       regions.push(region)
       code_start = region.end
       at = region.end
-    } else if nests.last() is some(nest)
-        and has_at(text, at, nest.string(@rules).interpolation.bracket) {
-      at += nest.string(@rules).interpolation.bracket.size
-      nests.push(Nest { ..nest, is_bracket: true })
     } else {
       at += 1
     }
@@ -118,6 +93,36 @@ pub fn Scanner.scan(self, text: Str) -> List<Region> fails Unclosed {
   regions
 }
 
+// Reads the region that begins here, if one does. That's more of a string where its interpolation
+// closes, and otherwise whatever the `opening` rule opens. It's inline for the scan's speed.
+inline fn read_next(
+  edit nests: List<Nest>,
+  rules: [Rule],
+  text: Str,
+  at: Size,
+  opening: Size?,
+) -> Region? fails Unclosed {
+  proved require first_offset(text) <= at <= text.size, have_openers(nests, rules, text)
+  proved require if opening is some(index) { index < rules.size and begins(rules[index], text, at) }
+
+  if nests.last() is some(nest)
+      and not nest.is_bracket
+      and nest.closes_at(rules, text, at, rival: opening) {
+    string = nest.string(rules)
+    proof utf8_match(text, string.interpolation.close, at)
+    piece = read_piece(string, text, at, at + string.interpolation.close.size)
+      else fail unclosed_nest(nest, rules, text)
+
+    if not piece.opens_code { _ = nests.pop() }
+    return piece
+  }
+
+  index = try opening
+  region = read_region(rules[index], text, at)
+  if region.opens_code { nests.push(Nest { rule: index, start: at }) }
+  region
+}
+
 fn unclosed_nest(nest: Nest, rules: [Rule], text: Str) -> Unclosed {
   proved require is_nest(nest, rules), first_offset(text) <= nest.start
   proved require begins(rules[nest.rule], text, nest.start)
@@ -125,4 +130,13 @@ fn unclosed_nest(nest: Nest, rules: [Rule], text: Str) -> Unclosed {
 
   proof utf8_match(text, rules[nest.rule].open, nest.start)
   unclosed_at(:string, text, nest.start, nest.start + rules[nest.rule].open.size)
+}
+
+// Each nest's string opens where the nest says, so it can be reported there.
+spec fn have_openers(nests: [Nest], rules: [Rule], text: Str) -> Bool {
+  every nest in nests {
+    is_nest(nest, rules)
+      and begins(rules[nest.rule], text, nest.start)
+      and first_offset(text) <= nest.start
+  }
 }
