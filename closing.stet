@@ -5,10 +5,9 @@
 
 import ./matching { after_delimiter, after_splices, has_at, is_in_splice }
 import ./meaning/closing_spec { closer_end, closes, opens_code }
-import ./position { is_continuation, is_line_break }
+import ./position { is_continuation }
 import ./rules { Block, Line, Quoting, Tag }
-
-const line_breaks = ascii_set("\r\n")
+import ./whitespace { is_line_break, line_breaks }
 
 // Passes over one character, if there is one. CR LF counts as one.
 pub fn after_character(text: [u8], at: Size) -> Size {

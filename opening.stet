@@ -6,11 +6,10 @@ import ./meaning/opening_spec { begins, counts_at, opens_at, opens_regex, regex_
 import ./meaning/scanner_checks { surely_opens }
 import ./numbers { follows_number, is_inner_quote }
 import ./operands { follows_operand }
-import ./position { is_line_break, skip_byte_order_mark }
+import ./position { skip_byte_order_mark }
 import ./regions { Region, are_apart, are_whole, last_end }
 import ./rules { Placement, Rule }
-
-const indentation = ascii_set(" \t")
+import ./whitespace { is_line_break, spaces_and_tabs }
 
 // Of the rules that open here, the one with the longest opener, and the first of them in a tie.
 // `code_start` is where the last comment or literal ended.
@@ -108,7 +107,7 @@ fn is_placed(placement: Placement, text: [u8], code_start: Size, at: Size) -> Bo
     :word_start => at == code_start or not is_word_byte(text[at - 1])
     // A space that's escaped is part of a word, so only one in the code counts.
     :after_space => is_first_column(text, at) or (at > code_start and text[at - 1].is_space())
-    :line_start => is_first_column(text, text[..at].trim_end_chars(indentation).size)
+    :line_start => is_first_column(text, text[..at].trim_end_chars(spaces_and_tabs).size)
     :first_column => is_first_column(text, at)
   }
 }

@@ -7,8 +7,6 @@ const byte_order_mark = "\u{feff}"
 // The offset counts bytes from 0. The line and the column count from 1.
 pub data Position { offset: Size, line: Int, column: Int }
 
-pub fn is_line_break(byte: u8) -> Bool { byte is '\n' | '\r' }
-
 // Whether this is the second or a later byte of a character.
 pub fn is_continuation(byte: u8) -> Bool { byte is 0x80..=0xbf }
 

@@ -1,9 +1,9 @@
 // Takes the decoration off a comment. A star that may be part of what it says, such as a bullet or
 // the one in `char *`, is left alone.
 
+import ./whitespace { line_breaks, spaces_and_tabs }
+
 const star = ascii_set("*")
-const indentation = ascii_set(" \t")
-const line_breaks = ascii_set("\r\n")
 const decoration = ascii_set("* \t\u{c}")
 
 // Returns the body's lines, joined by LF, without decorative stars, shared indentation, trailing
@@ -138,7 +138,7 @@ fn shared_indentation(lines: [Str]) -> Text {
   var margin: Str? = none
   for line in lines {
     if line.is_empty() { continue }
-    own = line[..line.bytes.skip(0, indentation)]
+    own = line[..line.bytes.skip(0, spaces_and_tabs)]
     margin = if margin is some(so_far) { so_far.common_prefix(own) } else { own }
   }
 

@@ -2,12 +2,9 @@
 
 import ./matching { ends_in_splice }
 import ./meaning/trimming_spec {
-  are_in_order, break_end, has_cut, is_blank, is_needed, line_end, trimmed_from, with_line,
+  are_in_order, break_end, has_cut, is_space_or_tab, is_needed, line_end, trimmed_from, with_line,
 }
-import ./position { is_line_break }
-
-const blanks = ascii_set(" \t")
-const line_breaks = ascii_set("\r\n")
+import ./whitespace { is_line_break, line_breaks, spaces_and_tabs }
 
 // Where a comment or a literal lies in what deleting leaves. A deleted comment's span is empty.
 pub data Span { start: Size, end: Size } where start <= end
@@ -28,7 +25,7 @@ pub fn trim(text: Str, spans: [Span]) -> Text {
     is_cut = passed.move(spans, at, to: if end == text.size { end + 1 } else { next })
 
     // Whitespace in a literal or a kept comment has to stay, even at the end of a line.
-    stop = if is_cut { blanks_start(text, passed.kept_end.clamp(at, end), end) } else { end }
+    stop = if is_cut { trailing_start(text, passed.kept_end.clamp(at, end), end) } else { end }
     is_emptied = is_cut and stop == at and passed.kept_end <= at
     next_is_cut = spans.get(passed.count)?.end == next
     stays = not is_emptied
@@ -77,12 +74,12 @@ fn Passed.move(edit self, spans: [Span], from: Int, to: Int) -> Bool {
 }
 
 // Where the spaces and tabs before `end` begin.
-fn blanks_start(text: [u8], from: Size, end: Size) -> Size {
+fn trailing_start(text: [u8], from: Size, end: Size) -> Size {
   require from <= end <= text.size
-  claim from <= result <= end and every i in result..end { is_blank(text[i]) }
-  claim result == from or not is_blank(text[result - 1])
+  claim from <= result <= end and every i in result..end { is_space_or_tab(text[i]) }
+  claim result == from or not is_space_or_tab(text[result - 1])
 
-  from + text[from..end].trim_end_chars(blanks).size
+  from + text[from..end].trim_end_chars(spaces_and_tabs).size
 }
 
 // Where the next line break begins and ends. The last line's is empty.
@@ -103,7 +100,7 @@ fn would_meet(before: [u8], follows_token: Bool, rest: [u8], next_is_cut: Bool) 
 
   // A line break that's part of a token may be escaped, as a splice's is.
   (follows_token or ends_in_splice(before))
-    and rest.get(rest.skip(0, blanks)) is some(byte)
+    and rest.get(rest.skip(0, spaces_and_tabs)) is some(byte)
     and not is_line_break(byte)
 }
 
@@ -112,12 +109,13 @@ fn is_nothing_left(text: [u8], at: Size, later_spans: [Span]) -> Bool {
   require at <= text.size
 
   at == text.size
-    or (text.skip(at, blanks) == text.size and later_spans.any(span => span.start == span.end))
+    or (text.skip(at, spaces_and_tabs) == text.size
+      and later_spans.any(span => span.start == span.end))
 }
 
 // Adds a line without its trailing whitespace, unless that would make a splice or a CR LF.
 fn add_line(edit out: Text, code: Str, trailing: Str, line_break: Str) {
-  proved require every byte in trailing.bytes { is_blank(byte) }
+  proved require every byte in trailing.bytes { is_space_or_tab(byte) }
   claim out.bytes == with_line(old out, code, trailing, line_break)
 
   out.add(code)

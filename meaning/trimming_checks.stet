@@ -5,7 +5,7 @@ import ./deleting_checks { have_same_words, like_a_space }
 import ./deleting_spec { splice_size }
 import ./position_spec { ends_line }
 import ./trimming_spec {
-  gap, has_cut, has_kept, is_blank, is_break, line_at, line_goes, lost_comment, trimmed,
+  gap, has_cut, has_kept, is_space_or_tab, is_break, line_at, line_goes, lost_comment, trimmed,
   trimmed_from, with_line,
 }
 
@@ -166,7 +166,7 @@ spec fn is_last_splice(text: [u8], end: Int) -> Bool {
 spec fn is_blank_from(text: [u8], at: Int) -> Bool {
   require at >= 0
 
-  every i in at..text.size { is_blank(text[i]) }
+  every i in at..text.size { is_space_or_tab(text[i]) }
 }
 
 pub proof fn trimming_exposes_no_splice(text: [u8], spans: [Span]) {

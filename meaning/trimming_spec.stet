@@ -90,10 +90,11 @@ spec fn is_last_line(text: [u8], spans: [Span], next: Int) -> Bool {
   require 0 <= next <= text.size
 
   next == text.size
-    or (has_cut(spans, next, text.size + 1) and every i in next..text.size { is_blank(text[i]) })
+    or (has_cut(spans, next, text.size + 1)
+      and every i in next..text.size { is_space_or_tab(text[i]) })
 }
 
-pub spec fn is_blank(byte: u8) -> Bool { byte == ' ' or byte == '\t' }
+pub spec fn is_space_or_tab(byte: u8) -> Bool { byte == ' ' or byte == '\t' }
 pub spec fn is_break(byte: u8) -> Bool { byte == '\r' or byte == '\n' }
 
 // Where the line's break begins, or else the end of the text.
@@ -115,11 +116,16 @@ pub spec fn break_end(text: [u8], end: Int) -> Int {
 pub spec fn code_end(text: [u8], spans: [Span], start: Int, end: Int, next: Int) -> Int {
   require 0 <= start <= end <= text.size
   decreases end
-  claim start <= result <= end and every i in result..end { is_blank(text[i]) }
+  claim start <= result <= end and every i in result..end { is_space_or_tab(text[i]) }
   claim result == end or not has_kept(spans, result, next)
-  claim result == start or not is_blank(text[result - 1]) or has_kept(spans, result - 1, next)
+  claim result == start
+    or not is_space_or_tab(text[result - 1])
+    or has_kept(spans, result - 1, next)
 
-  if end == start or not is_blank(text[end - 1]) or has_kept(spans, end - 1, next) { return end }
+  if end == start or not is_space_or_tab(text[end - 1]) or has_kept(spans, end - 1, next) {
+    return end
+  }
+
   code_end(text, spans, start, end - 1, next)
 }
 
@@ -127,7 +133,8 @@ pub spec fn code_end(text: [u8], spans: [Span], start: Int, end: Int, next: Int)
 // run on into a line that isn't blank.
 pub spec fn is_needed(before: [u8], is_token: Bool, rest: [u8], is_rest_cut: Bool) -> Bool {
   if before.last() == '\r' and rest.first() == '\n' { return not is_rest_cut }
-  (is_token or splice_size(before) > 0) and any i in 0..line_end(rest, 0) { not is_blank(rest[i]) }
+  (is_token or splice_size(before) > 0)
+    and any i in 0..line_end(rest, 0) { not is_space_or_tab(rest[i]) }
 }
 
 // The trailing whitespace goes, but a backslash or a CR is kept apart from the line break.
