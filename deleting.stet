@@ -2,109 +2,95 @@
 
 import ./keeping { is_removed }
 import ./matching { ends_in_splice }
-import ./meaning/deleting_checks { deleting_is_harmless, have_same_words, reads_alike, spaced }
-import ./meaning/deleting_spec {
-  cuts_after_token, deleted, deleted_so_far, deleted_up_to, joined, last_cut, would_join,
-}
+import ./meaning/deleting_checks { deleting_is_harmless, reads_alike, spaced }
+import ./meaning/deleting_spec { cuts_after_token, deleted, deleted_up_to, last_cut, would_join }
 import ./meaning/position_spec { first_offset }
-import ./meaning/trimming_checks {
-  exposes_no_splice, is_left_of, trimming_exposes_no_splice, trimming_keeps_words,
-  trimming_spares_the_rest,
-}
-import ./meaning/trimming_spec { spans_fit, spans_of, trimmed }
-import ./position { skip_byte_order_mark }
-import ./regions { Region, are_apart, are_whole }
-import ./trimming { Span }
+import ./meaning/trimming_spec { spans_of }
+import ./position { byte_order_mark_of }
+import ./regions { Region, are_apart, are_whole, last_end }
+import ./spans { Span }
 
-pub fn delete(text: Str, regions: [Region], keep: [Text], trim: Bool) -> Text {
+pub fn delete(text: Str, regions: [Region], keep: [Text]) -> Text {
   proved require are_apart(regions, text), are_whole(regions, text)
   spec first = first_offset(text)
-  spec left = deleted(text, regions, keep)
-  claim result.bytes
-    == text.bytes[..first] + if trim { trimmed(left, spans_of(text, regions, keep)) } else { left }
-  claim trim or reads_alike(result.bytes[first..], spaced(text, regions, keep))
-  claim have_same_words(result.bytes[first..], spaced(text, regions, keep))
-  claim if trim {
-    is_left_of(result.bytes[first..], left, spans_of(text, regions, keep), left.size)
-  }
-
-  claim if trim { exposes_no_splice(result.bytes[first..], left) }
+  claim result.bytes == text.bytes[..first] + deleted(text, regions, keep)
+  claim reads_alike(result.bytes[first..], spaced(text, regions, keep))
 
   proof deleting_is_harmless(text, regions, keep)
-
-  // A byte order mark isn't a token, so it needs no space after it.
-  proof utf8_match(text, "\u{feff}", 0)
-  mark = text[..skip_byte_order_mark(text)]
-  var at = mark.size, out: Text = mark, ends_in_token = false, spans = List<Span>()
-  out.reserve(text.size)
+  mark = byte_order_mark_of(text)
+  var draft = Draft(text, mark)
   for index, region in regions {
-    invariant at == last_cut(text, regions[..index], keep) and text.is_boundary(at)
-    invariant out.bytes == text.bytes[..first] + deleted_so_far(text, regions[..index], keep)
-    invariant ends_in_token == cuts_after_token(text, regions[..index], keep)
-    invariant if trim { spans == spans_of(text, regions[..index], keep) }
+    invariant draft.has_passed(text, regions[..index], keep, mark)
 
-    spec done = regions[..index + 1]
-    if not is_removed(region, text, keep) {
-      if trim {
-        end = size_with(out.bytes[mark.size..], text.bytes[at..region.end], ends_in_token)
-        prove end == deleted_up_to(text, done, keep, region.end).size
-        spans.push(Span { start: end - (region.end - region.start), end })
-        prove spans == spans_of(text, done, keep)
-      }
-
-      continue
-    }
-
-    if at < region.start {
-      add_piece(edit out, text[at..region.start], ends_in_token)
-
-      // A literal may end with a space, which is then part of a token.
-      follows_region = index > 0 and regions[index - 1].end == region.start
-      ends_in_token = follows_region or not text[region.start - 1].is_space()
-    }
-
-    if trim {
-      end = out.size - mark.size
-      prove out.bytes == text.bytes[..first] + deleted_so_far(text, done, keep)
-      prove last_cut(text, done, keep) == region.end
-      prove deleted_up_to(text, done, keep, region.end) == deleted_so_far(text, done, keep)
-      spans.push(Span { start: end, end })
-      prove spans == spans_of(text, done, keep)
-    }
-
-    at = region.end
+    if is_removed(region, text, keep) { draft.cut(text, regions[..index], region) }
   }
 
-  if at < text.size { add_piece(edit out, text[at..], ends_in_token) }
-  if trim {
-    proof spans_fit(text, regions, keep, text.size)
-    prove out.bytes[first..] == left and spans == spans_of(text, regions, keep)
-    out = trimming.trim(out[mark.size..], spans)
-    prove out.bytes == trimmed(left, spans_of(text, regions, keep))
-    proof trimming_keeps_words(left, spans)
-    proof trimming_spares_the_rest(left, spans)
-    proof trimming_exposes_no_splice(left, spans)
-    out.insert(0, mark)
+  draft.copy_to(text, text.size)
+  draft.out
+}
+
+// Deletes in the same way, but leaves out the byte order mark, and says where each region ends up.
+// That takes a copy for each literal, where `delete` only needs one for each comment.
+pub fn delete_with_spans(text: Str, regions: [Region], keep: [Text]) -> (Text, List<Span>) {
+  proved require are_apart(regions, text), are_whole(regions, text)
+  claim result.0.bytes == deleted(text, regions, keep) and result.1 == spans_of(text, regions, keep)
+
+  var draft = Draft(text, mark: ""), spans = List<Span>()
+  for index, region in regions {
+    invariant draft.has_passed(text, regions[..index], keep, mark: "")
+    invariant spans == spans_of(text, regions[..index], keep)
+
+    if is_removed(region, text, keep) {
+      draft.cut(text, regions[..index], region)
+      spans.push(Span { start: draft.out.size, end: draft.out.size })
+    } else {
+      draft.copy_to(text, region.end)
+      spans.push(Span { start: draft.out.size - (region.end - region.start), end: draft.out.size })
+    }
   }
 
-  out
+  draft.copy_to(text, text.size)
+  (draft.out, spans)
 }
 
-// Adds the text that follows a deleted comment, after a space if it needs one.
-fn add_piece(edit out: Text, piece: Str, follows_token: Bool) {
-  require piece.size > 0
-  claim out.bytes == joined(old out, follows_token, piece)
-
-  if needs_space(out, follows_token, piece[0]) { out.push(' ') }
-  out.add(piece)
+// The result so far. The offsets are in the text that's being read.
+type Draft {
+  out: Text,
+  at: Size,             // All that's before this has been copied or cut.
+  cut_end: Size,        // Where the last deleted comment ended.
+  follows_token: Bool,  // What's left before that comment ends in a token.
 }
 
-// The size that the text will have once the piece is added.
-fn size_with(before: [u8], piece: [u8], follows_token: Bool) -> Size {
-  require piece.size > 0
-  claim result == joined(before, follows_token, piece).size
+// A byte order mark isn't a token, so it needs no space after it.
+fn Draft.new(text: Str, mark: Str) -> Draft {
+  var out: Text = mark
+  out.reserve(text.size)
+  first = byte_order_mark_of(text).size
+  Draft { out, at: first, cut_end: first, follows_token: false }
+}
 
-  before.size + Int(needs_space(before, follows_token, piece[0])) + piece.size
+// Copies the text as far as `end`, after a space if the last cut needs one.
+fn Draft.copy_to(edit self, text: Str, end: Size) {
+  proved require @at <= end, text.is_boundary(@at), text.is_boundary(end)
+
+  if @at == end { return }
+  if @at == @cut_end and needs_space(@out, @follows_token, text[@at]) { @out.push(' ') }
+  @out.add(text[@at..end])
+  @at = end
+}
+
+// Copies the text as far as a comment, and passes over it. `earlier` has the regions before it.
+fn Draft.cut(edit self, text: Str, earlier: [Region], comment: Region) {
+  proved require @at <= comment.start, text.is_boundary(@at), text.is_boundary(comment.start)
+
+  @copy_to(text, comment.start)
+  if @cut_end < comment.start {
+    // A literal may end with a space, which is then part of a token.
+    @follows_token = earlier.last()?.end == comment.start or not text[comment.start - 1].is_space()
+  }
+
+  @at = comment.end
+  @cut_end = comment.end
 }
 
 fn needs_space(before: [u8], follows_token: Bool, next: u8) -> Bool {
@@ -116,4 +102,15 @@ fn needs_space(before: [u8], follows_token: Bool, next: u8) -> Bool {
   // In many languages, a backslash would escape the whitespace and join the next token after all.
   if next.is_space() { return before.ends_with(`\`) }
   follows_token or ends_in_splice(before)
+}
+
+// The draft has dealt with these regions, and has copied nothing that comes after them.
+spec fn Draft.has_passed(self, text: Str, regions: [Region], keep: [Text], mark: Str) -> Bool {
+  require are_apart(regions, text), are_whole(regions, text)
+
+  @cut_end == last_cut(text, regions, keep)
+    and @cut_end <= @at <= last_end(text, regions)
+    and text.is_boundary(@at)
+    and @follows_token == cuts_after_token(text, regions, keep)
+    and @out.bytes == mark.bytes + deleted_up_to(text, regions, keep, @at)
 }

@@ -16,6 +16,14 @@ pub fn skip_byte_order_mark(text: [u8]) -> Size {
   if text.starts_with(byte_order_mark) { byte_order_mark.size } else { 0 }
 }
 
+// The text's byte order mark, or else an empty text.
+pub fn byte_order_mark_of(text: Str) -> Str {
+  claim result.bytes == text.bytes[..first_offset(text)] and text.is_boundary(result.size)
+
+  proof utf8_match(text, byte_order_mark, 0)
+  text[..skip_byte_order_mark(text)]
+}
+
 pub fn Position.start_of(text: [u8]) -> Position {
   claim is_position_of(result, text, first_offset(text))
 

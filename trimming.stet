@@ -1,16 +1,47 @@
 // Clears away the trailing whitespace and the empty lines that deleting leaves.
 
+import ./deleting { delete_with_spans }
 import ./matching { ends_in_splice }
-import ./meaning/trimming_spec {
-  are_in_order, break_end, has_cut, is_space_or_tab, is_needed, line_end, trimmed_from, with_line,
+import ./meaning/deleting_checks { deleting_is_harmless, have_same_words, spaced }
+import ./meaning/deleting_spec { deleted }
+import ./meaning/position_spec { first_offset }
+import ./meaning/trimming_checks {
+  exposes_no_splice, is_left_of, trimming_exposes_no_splice, trimming_keeps_words,
+  trimming_spares_the_rest,
 }
+import ./meaning/trimming_spec {
+  are_in_order, break_end, has_cut, is_space_or_tab, is_needed, line_end, spans_fit, spans_of,
+  trimmed_from, with_line,
+}
+import ./position { byte_order_mark_of }
+import ./regions { Region, are_apart, are_whole }
+import ./spans { Span }
 import ./whitespace { is_line_break, line_breaks, spaces_and_tabs }
 
-// Where a comment or a literal lies in what deleting leaves. A deleted comment's span is empty.
-pub data Span { start: Size, end: Size } where start <= end
+pub fn delete_and_trim(text: Str, regions: [Region], keep: [Text]) -> Text {
+  proved require are_apart(regions, text), are_whole(regions, text)
+  spec first = first_offset(text)
+  spec untrimmed = deleted(text, regions, keep)
+  spec expected = spans_of(text, regions, keep)
+  claim result.bytes == text.bytes[..first] + trimming_spec.trimmed(untrimmed, expected)
+  claim have_same_words(result.bytes[first..], spaced(text, regions, keep))
+  claim is_left_of(result.bytes[first..], untrimmed, expected, untrimmed.size)
+  claim exposes_no_splice(result.bytes[first..], untrimmed)
+
+  proof spans_fit(text, regions, keep, text.size)
+  proof deleting_is_harmless(text, regions, keep)
+  proof trimming_keeps_words(untrimmed, expected)
+  proof trimming_spares_the_rest(untrimmed, expected)
+  proof trimming_exposes_no_splice(untrimmed, expected)
+
+  (left, spans) = delete_with_spans(text, regions, keep)
+  var out = trim(left, spans)
+  out.insert(0, byte_order_mark_of(text))
+  out
+}
 
 // The text has no byte order mark.
-pub fn trim(text: Str, spans: [Span]) -> Text {
+fn trim(text: Str, spans: [Span]) -> Text {
   proved require are_in_order(spans, text.size)
   claim result.bytes == trimming_spec.trimmed(text, spans)
 

@@ -21,6 +21,7 @@ import ./meaning/trimming_spec { spans_of, trimmed }
 import ./position
 import ./rules
 import ./scanner { Scanner }
+import ./trimming
 import ./unclosed
 
 // A row of the table. Make one with `Rule.line_comment`, `Rule.block_comment`, `Rule.string` and so
@@ -100,7 +101,12 @@ pub fn Syntax.delete(self, text: Str, keep: [Text] = [], trim: Bool = false) -> 
     exposes_no_splice(result.bytes[first..], deleting_spec.deleted(text, regions, keep))
   }
 
-  deleting.delete(text, @scanner.scan(text), keep, trim)
+  found = @scanner.scan(text)
+  if trim {
+    trimming.delete_and_trim(text, found, keep)
+  } else {
+    deleting.delete(text, found, keep)
+  }
 }
 
 // Returns every comment, in order. Each line comment is one of its own.

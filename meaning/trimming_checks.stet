@@ -1,6 +1,6 @@
 // Trimming does no harm. That's said without the rules for what goes, and so it's a check on them.
 
-import ../trimming { Span }
+import ../spans { Span }
 import ./deleting_checks { have_same_words, like_a_space }
 import ./deleting_spec { splice_size }
 import ./position_spec { ends_line }

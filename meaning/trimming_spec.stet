@@ -2,7 +2,7 @@
 // claims.
 
 import ../regions { Region, are_apart, are_whole }
-import ../trimming { Span }
+import ../spans { Span }
 import ./deleting_spec { deleted, deleted_up_to, splice_size }
 import ./keeping_spec { goes }
 import ./position_spec { first_offset }
