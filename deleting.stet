@@ -1,14 +1,14 @@
 // Cuts comments out, without letting the tokens on either side run together.
 
 import ./keeping { is_removed }
+import ./landmarks { Landmarks, Span }
 import ./matching { ends_in_splice }
 import ./meaning/deleting_checks { deleting_is_harmless, reads_alike, spaced }
 import ./meaning/deleting_spec { cuts_after_token, deleted, deleted_up_to, last_cut, would_join }
 import ./meaning/position_spec { first_offset }
-import ./meaning/trimming_spec { spans_of }
+import ./meaning/trimming_spec { landmarks_of }
 import ./position { byte_order_mark_of }
 import ./regions { Region, are_apart, are_whole, last_end }
-import ./spans { Span }
 
 pub fn delete(text: Str, regions: [Region], keep: [Text]) -> Text {
   proved require are_apart(regions, text), are_whole(regions, text)
@@ -31,26 +31,28 @@ pub fn delete(text: Str, regions: [Region], keep: [Text]) -> Text {
 
 // Deletes in the same way, but leaves out the byte order mark, and says where each region ends up.
 // That takes a copy for each literal, where `delete` only needs one for each comment.
-pub fn delete_with_spans(text: Str, regions: [Region], keep: [Text]) -> (Text, List<Span>) {
+pub fn delete_with_landmarks(text: Str, regions: [Region], keep: [Text]) -> (Text, Landmarks) {
   proved require are_apart(regions, text), are_whole(regions, text)
-  claim result.0.bytes == deleted(text, regions, keep) and result.1 == spans_of(text, regions, keep)
+  claim result.0.bytes == deleted(text, regions, keep)
+  claim result.1 == landmarks_of(text, regions, keep)
 
-  var draft = Draft(text, mark: ""), spans = List<Span>()
+  var draft = Draft(text, mark: ""), landmarks = Landmarks {}
   for index, region in regions {
     invariant draft.has_passed(text, regions[..index], keep, mark: "")
-    invariant spans == spans_of(text, regions[..index], keep)
+    invariant landmarks == landmarks_of(text, regions[..index], keep)
 
     if is_removed(region, text, keep) {
       draft.cut(text, regions[..index], region)
-      spans.push(Span { start: draft.out.size, end: draft.out.size })
+      landmarks.cuts.push(draft.out.size)
     } else {
       draft.copy_to(text, region.end)
-      spans.push(Span { start: draft.out.size - (region.end - region.start), end: draft.out.size })
+      end = draft.out.size
+      landmarks.kept.push(Span { start: end - (region.end - region.start), end })
     }
   }
 
   draft.copy_to(text, text.size)
-  (draft.out, spans)
+  (draft.out, landmarks)
 }
 
 // The result so far. The offsets are in the text that's being read.

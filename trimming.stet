@@ -1,6 +1,7 @@
 // Clears away the trailing whitespace and the empty lines that deleting leaves.
 
-import ./deleting { delete_with_spans }
+import ./deleting { delete_with_landmarks }
+import ./landmarks { Landmarks, are_in_order }
 import ./matching { ends_in_splice }
 import ./meaning/deleting_checks { deleting_is_harmless, have_same_words, spaced }
 import ./meaning/deleting_spec { deleted }
@@ -10,58 +11,57 @@ import ./meaning/trimming_checks {
   trimming_spares_the_rest,
 }
 import ./meaning/trimming_spec {
-  are_in_order, break_end, has_cut, is_space_or_tab, is_needed, line_end, spans_fit, spans_of,
-  trimmed_from, with_line,
+  break_end, is_space_or_tab, is_needed, line_end, landmarks_fit, landmarks_of, trimmed_from,
+  with_line,
 }
 import ./position { byte_order_mark_of }
 import ./regions { Region, are_apart, are_whole }
-import ./spans { Span }
 import ./whitespace { is_line_break, line_breaks, spaces_and_tabs }
 
 pub fn delete_and_trim(text: Str, regions: [Region], keep: [Text]) -> Text {
   proved require are_apart(regions, text), are_whole(regions, text)
   spec first = first_offset(text)
   spec untrimmed = deleted(text, regions, keep)
-  spec expected = spans_of(text, regions, keep)
+  spec expected = landmarks_of(text, regions, keep)
   claim result.bytes == text.bytes[..first] + trimming_spec.trimmed(untrimmed, expected)
   claim have_same_words(result.bytes[first..], spaced(text, regions, keep))
   claim is_left_of(result.bytes[first..], untrimmed, expected, untrimmed.size)
   claim exposes_no_splice(result.bytes[first..], untrimmed)
 
-  proof spans_fit(text, regions, keep, text.size)
+  proof landmarks_fit(text, regions, keep, text.size)
   proof deleting_is_harmless(text, regions, keep)
   proof trimming_keeps_words(untrimmed, expected)
   proof trimming_spares_the_rest(untrimmed, expected)
   proof trimming_exposes_no_splice(untrimmed, expected)
 
-  (left, spans) = delete_with_spans(text, regions, keep)
-  var out = trim(left, spans)
+  (left, landmarks) = delete_with_landmarks(text, regions, keep)
+  var out = trim(left, landmarks)
   out.insert(0, byte_order_mark_of(text))
   out
 }
 
 // The text has no byte order mark.
-fn trim(text: Str, spans: [Span]) -> Text {
-  proved require are_in_order(spans, text.size)
-  claim result.bytes == trimming_spec.trimmed(text, spans)
+fn trim(text: Str, landmarks: Landmarks) -> Text {
+  proved require are_in_order(landmarks, text.size)
+  claim result.bytes == trimming_spec.trimmed(text, landmarks)
 
   var out = "", at = 0, passed = Passed {}, ends_in_token = false
   out.reserve(text.size)
   while at < text.size {
-    invariant at == text.size or passed.is_at(spans, at)
-    invariant trimmed_from(text, spans, at, out, ends_in_token)
-      == trimming_spec.trimmed(text, spans)
+    invariant passed.is_at(landmarks, at)
+    invariant trimmed_from(text, landmarks, at, out, ends_in_token)
+      == trimming_spec.trimmed(text, landmarks)
 
     (end, next) = line_break_from(text, at)
-    is_cut = passed.move(spans, at, to: if end == text.size { end + 1 } else { next })
+    is_cut = passed.next_cut(landmarks) is some(cut) and cut <= end
+    passed.move(landmarks, at, to: next)
 
-    // Whitespace in a literal or a kept comment has to stay, even at the end of a line.
-    stop = if is_cut { trailing_start(text, passed.kept_end.clamp(at, end), end) } else { end }
+    stop = if is_cut { trailing_start(text, at, end, passed.kept_end) } else { end }
     is_emptied = is_cut and stop == at and passed.kept_end <= at
-    next_is_cut = spans.get(passed.count)?.end == next
+    next_cut = passed.next_cut(landmarks)
     stays = not is_emptied
-      or would_meet(out, ends_in_token, text[next..], next_is_cut)
-      or (ends_in_splice(out) and is_nothing_left(text, next, spans[passed.count..]))
+      or would_meet(out, ends_in_token, text[next..], next_cut == next)
+      or (ends_in_splice(out) and is_nothing_left(text, next, next_cut))
     if stays {
       add_line(edit out, text[at..stop], text[stop..end], text[end..next])
       ends_in_token = passed.kept_end >= next
@@ -73,43 +73,42 @@ fn trim(text: Str, spans: [Span]) -> Text {
   out
 }
 
-// The spans that begin before some offset: how many there are, and where the last literal or kept
-// comment among them ends.
-type Passed { count: Size = 0, kept_end: Size = 0 }
+// How many cuts and spans begin before some offset, and where the last of those spans ends. It only
+// moves forward, so no landmark is searched for.
+type Passed { cuts: Size = 0, kept: Size = 0, kept_end: Size = 0 }
 
-spec fn Passed.is_at(self, spans: [Span], at: Int) -> Bool {
-  @count <= spans.size
-    and (every i, span in spans { (i < @count) == (span.start < at) })
-    and is_kept_end(spans, @count, @kept_end)
+spec fn Passed.is_at(self, landmarks: Landmarks, at: Int) -> Bool {
+  @cuts <= landmarks.cuts.size
+    and @kept <= landmarks.kept.size
+    and (every i, cut in landmarks.cuts { (i < @cuts) == (cut < at) })
+    and (every i, span in landmarks.kept { (i < @kept) == (span.start < at) })
+    and @kept_end == (landmarks.kept.get(@kept - 1)?.end else 0)
 }
 
-spec fn is_kept_end(spans: [Span], count: Int, end: Int) -> Bool {
-  require count <= spans.size
+fn Passed.next_cut(self, landmarks: Landmarks) -> Size? { landmarks.cuts.get(@cuts) }
 
-  (every i in 0..count { spans[i].start == spans[i].end or spans[i].end <= end })
-    and (end == 0 or any i in 0..count { spans[i].start < spans[i].end and spans[i].end == end })
-}
+fn Passed.move(edit self, landmarks: Landmarks, from: Int, to: Int) {
+  proved require are_in_order(landmarks, Size.max_items()), @is_at(landmarks, from), from <= to
+  claim @is_at(landmarks, to)
 
-// Moves from one offset to a later one, and returns whether a comment was deleted between them.
-fn Passed.move(edit self, spans: [Span], from: Int, to: Int) -> Bool {
-  proved require are_in_order(spans, Size.max_items()), @is_at(spans, from), from <= to
-  claim @is_at(spans, to) and result == has_cut(spans, from, to)
-
-  var is_cut = false
-  while spans.get(@count) is some(span) and span.start < to {
-    if span.start == span.end { is_cut = true } else { @kept_end = span.end }
-    @count += 1
+  while @next_cut(landmarks) is some(cut) and cut < to { @cuts += 1 }
+  while landmarks.kept.get(@kept) is some(span) and span.start < to {
+    @kept_end = span.end
+    @kept += 1
   }
-
-  is_cut
 }
 
-// Where the spaces and tabs before `end` begin.
-fn trailing_start(text: [u8], from: Size, end: Size) -> Size {
-  require from <= end <= text.size
-  claim from <= result <= end and every i in result..end { is_space_or_tab(text[i]) }
-  claim result == from or not is_space_or_tab(text[result - 1])
+// Where the spaces and tabs that end a line begin. Those before `kept_end` are in a literal or a
+// kept comment, and don't count.
+fn trailing_start(text: [u8], start: Size, end: Size, kept_end: Size) -> Size {
+  require start <= end <= text.size
+  claim start <= result <= end and every i in result..end { is_space_or_tab(text[i]) }
+  claim result == end or kept_end <= result
+  claim result == start or result <= kept_end or not is_space_or_tab(text[result - 1])
 
+  // The line may end inside one, as in a string of several lines.
+  if kept_end >= end { return end }
+  from = max(start, kept_end)
   from + text[from..end].trim_end_chars(spaces_and_tabs).size
 }
 
@@ -136,12 +135,10 @@ fn would_meet(before: [u8], follows_token: Bool, rest: [u8], next_is_cut: Bool) 
 }
 
 // Whether the text ends here, or will once its last line is trimmed.
-fn is_nothing_left(text: [u8], at: Size, later_spans: [Span]) -> Bool {
+fn is_nothing_left(text: [u8], at: Size, next_cut: Size?) -> Bool {
   require at <= text.size
 
-  at == text.size
-    or (text.skip(at, spaces_and_tabs) == text.size
-      and later_spans.any(span => span.start == span.end))
+  at == text.size or (text.skip(at, spaces_and_tabs) == text.size and next_cut is not none)
 }
 
 // Adds a line without its trailing whitespace, unless that would make a splice or a CR LF.

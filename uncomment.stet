@@ -17,7 +17,7 @@ import ./meaning/position_spec { first_offset }
 import ./meaning/reading_spec { reports }
 import ./meaning/scanner_spec { regions_of }
 import ./meaning/trimming_checks { exposes_no_splice, is_left_of }
-import ./meaning/trimming_spec { spans_of, trimmed }
+import ./meaning/trimming_spec { landmarks_of, trimmed }
 import ./position
 import ./rules
 import ./scanner { Scanner }
@@ -81,7 +81,7 @@ pub fn Syntax.delete(self, text: Str, keep: [Text] = [], trim: Bool = false) -> 
     left = deleting_spec.deleted(text, regions, keep)
     result.bytes
       == text.bytes[..first]
-        + if trim { trimmed(left, spans_of(text, regions, keep)) } else { left }
+        + if trim { trimmed(left, landmarks_of(text, regions, keep)) } else { left }
   }
 
   claim if succeeds and not trim {
@@ -94,7 +94,7 @@ pub fn Syntax.delete(self, text: Str, keep: [Text] = [], trim: Bool = false) -> 
 
   claim if succeeds and trim {
     left = deleting_spec.deleted(text, regions, keep)
-    is_left_of(result.bytes[first..], left, spans_of(text, regions, keep), left.size)
+    is_left_of(result.bytes[first..], left, landmarks_of(text, regions, keep), left.size)
   }
 
   claim if succeeds and trim {

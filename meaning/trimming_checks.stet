@@ -1,19 +1,19 @@
 // Trimming does no harm. That's said without the rules for what goes, and so it's a check on them.
 
-import ../spans { Span }
+import ../landmarks { Landmarks }
 import ./deleting_checks { have_same_words, like_a_space }
 import ./deleting_spec { splice_size }
 import ./position_spec { ends_line }
 import ./trimming_spec {
-  gap, has_cut, has_kept, is_space_or_tab, is_break, line_at, line_goes, lost_comment, trimmed,
-  trimmed_from, with_line,
+  gap, has_kept, is_space_or_tab, is_break, line_at, line_goes, lost_comment, trimmed, trimmed_from,
+  with_line,
 }
 
 // No word is joined, split or lost, whether or not a backslash joins a line to the next.
-pub proof fn trimming_keeps_words(text: [u8], spans: [Span]) {
-  claim have_same_words(trimmed(text, spans), text)
+pub proof fn trimming_keeps_words(text: [u8], landmarks: Landmarks) {
+  claim have_same_words(trimmed(text, landmarks), text)
 
-  words_from(text, spans, 0, [], false)
+  words_from(text, landmarks, 0, [], false)
 }
 
 // The space that keeps a CR and an LF apart, where lines between them have gone.
@@ -21,23 +21,23 @@ spec fn parting(before: [u8], rest: [u8]) -> [u8] {
   if before.last() == '\r' and rest.first() == '\n' { [' '] } else { [] }
 }
 
-proof fn words_from(text: [u8], spans: [Span], at: Int, before: [u8], is_token: Bool) {
+proof fn words_from(text: [u8], landmarks: Landmarks, at: Int, before: [u8], is_token: Bool) {
   require 0 <= at <= text.size
   require at == text.size or before.size == 0 or is_break(before[before.size - 1])
   decreases text.size - at
   claim have_same_words(
-    trimmed_from(text, spans, at, before, is_token),
+    trimmed_from(text, landmarks, at, before, is_token),
     before + parting(before, text[at..]) + text[at..],
   )
 
   if at < text.size {
-    (stop, end, next) = line_at(text, spans, at)
+    (stop, end, next) = line_at(text, landmarks, at)
     space = parting(before, text[at..])
     rest = text[next..]
-    if line_goes(text, spans, at, before, is_token) {
+    if line_goes(text, landmarks, at, before, is_token) {
       like_a_space(before, space + text[at..next], rest)
       like_a_space(before, parting(before, rest), rest)
-      words_from(text, spans, next, before, is_token)
+      words_from(text, landmarks, next, before, is_token)
     } else {
       code = before + text[at..stop]
       old_gap = space + text[stop..end]
@@ -50,107 +50,105 @@ proof fn words_from(text: [u8], spans: [Span], at: Int, before: [u8], is_token: 
       written = with_line(before, text[at..stop], text[stop..end], text[end..next])
       prove before + space + text[at..] == code + old_gap + text[end..]
       prove written + parting(written, rest) + rest == code + new_gap + text[end..]
-      words_from(text, spans, next, written, has_kept(spans, next - 1, next))
+      words_from(text, landmarks, next, written, has_kept(landmarks, next - 1, next))
     }
   }
 }
 
 // `left` is the text up to `end`, in order, less some bytes that may go. All that it may gain is a
 // space between a CR and the LF of a line that lost a comment.
-pub spec fn is_left_of(left: [u8], text: [u8], spans: [Span], end: Int) -> Bool {
+pub spec fn is_left_of(left: [u8], text: [u8], landmarks: Landmarks, end: Int) -> Bool {
   require 0 <= end <= text.size
   decreases end
 
   if end == 0 { return left.size == 0 }
   at = end - 1
-  (left.last() == text[at] and is_left_of(left[..left.size - 1], text, spans, at))
-    or (may_go(text, spans, at) and is_left_of(left, text, spans, at))
-    or (is_on_cut_line(text, spans, at)
+  (left.last() == text[at] and is_left_of(left[..left.size - 1], text, landmarks, at))
+    or (may_go(text, landmarks, at) and is_left_of(left, text, landmarks, at))
+    or (is_on_cut_line(text, landmarks, at)
       and text[at] == '\n'
       and appears_at(left, "\r \n", left.size - 3)
-      and is_left_of(left[..left.size - 2], text, spans, at))
+      and is_left_of(left[..left.size - 2], text, landmarks, at))
 }
 
 // It's whitespace outside any literal or kept comment, on a line from which a comment was deleted.
-spec fn may_go(text: [u8], spans: [Span], at: Int) -> Bool {
+spec fn may_go(text: [u8], landmarks: Landmarks, at: Int) -> Bool {
   text.get(at) is some(' ' | '\t' | '\r' | '\n')
-    and (every span in spans { not (span.start <= at < span.end) })
-    and is_on_cut_line(text, spans, at)
+    and (every span in landmarks.kept { not (span.start <= at < span.end) })
+    and is_on_cut_line(text, landmarks, at)
 }
 
-spec fn is_on_cut_line(text: [u8], spans: [Span], at: Int) -> Bool {
-  any span in spans {
-    span.start == span.end and are_on_one_line(text, span.start, at)
-  }
+spec fn is_on_cut_line(text: [u8], landmarks: Landmarks, at: Int) -> Bool {
+  any cut in landmarks.cuts { are_on_one_line(text, cut, at) }
 }
 
 spec fn are_on_one_line(text: [u8], a: Int, b: Int) -> Bool {
   every at in min(a, b)..max(a, b) { not ends_line(text, at) }
 }
 
-pub proof fn trimming_spares_the_rest(text: [u8], spans: [Span]) {
-  claim is_left_of(trimmed(text, spans), text, spans, text.size)
+pub proof fn trimming_spares_the_rest(text: [u8], landmarks: Landmarks) {
+  claim is_left_of(trimmed(text, landmarks), text, landmarks, text.size)
 
-  spared_from(text, spans, 0, [], false)
+  spared_from(text, landmarks, 0, [], false)
 }
 
-proof fn spared_from(text: [u8], spans: [Span], at: Int, before: [u8], is_token: Bool) {
-  require 0 <= at <= text.size, is_left_of(before, text, spans, at)
-  require parting(before, text[at..]) == [] or has_cut(spans, at, at + 1)
+proof fn spared_from(text: [u8], landmarks: Landmarks, at: Int, before: [u8], is_token: Bool) {
+  require 0 <= at <= text.size, is_left_of(before, text, landmarks, at)
+  require parting(before, text[at..]) == [] or lost_comment(text, landmarks, at)
   decreases text.size - at
-  claim is_left_of(trimmed_from(text, spans, at, before, is_token), text, spans, text.size)
+  claim is_left_of(trimmed_from(text, landmarks, at, before, is_token), text, landmarks, text.size)
 
   if at < text.size {
-    (stop, end, next) = line_at(text, spans, at)
-    whole_line_is_cut(text, spans, at)
-    if line_goes(text, spans, at, before, is_token) {
+    (stop, end, next) = line_at(text, landmarks, at)
+    whole_line_is_cut(text, landmarks, at)
+    if line_goes(text, landmarks, at, before, is_token) {
       // Every byte of an emptied line may go.
-      leaves_out(before, text, spans, at, next)
-      spared_from(text, spans, next, before, is_token)
+      leaves_out(before, text, landmarks, at, next)
+      spared_from(text, landmarks, next, before, is_token)
     } else {
       written = with_line(before, text[at..stop], text[stop..end], text[end..next])
       if before.last() == '\r' and stop == at and text.get(end) == '\n' {
-        leaves_out(before, text, spans, at, end)
+        leaves_out(before, text, landmarks, at, end)
       } else {
         kept = stop + gap(before + text[at..stop], text[stop..end], text[end..next]).size
-        copies(before, text, spans, at, kept)
+        copies(before, text, landmarks, at, kept)
 
         // The rest of the trailing whitespace goes.
-        leaves_out(before + text[at..kept], text, spans, kept, end)
+        leaves_out(before + text[at..kept], text, landmarks, kept, end)
 
         // The line break stays.
-        copies(before + text[at..kept], text, spans, end, next)
+        copies(before + text[at..kept], text, landmarks, end, next)
       }
 
-      spared_from(text, spans, next, written, has_kept(spans, next - 1, next))
+      spared_from(text, landmarks, next, written, has_kept(landmarks, next - 1, next))
     }
   }
 }
 
-proof fn whole_line_is_cut(text: [u8], spans: [Span], at: Int) {
+proof fn whole_line_is_cut(text: [u8], landmarks: Landmarks, at: Int) {
   require 0 <= at < text.size
 
-  spec next = line_at(text, spans, at).2
-  claim if lost_comment(text, spans, at) {
-    every i in at..next { is_on_cut_line(text, spans, i) }
+  spec next = line_at(text, landmarks, at).2
+  claim if lost_comment(text, landmarks, at) {
+    every i in at..next { is_on_cut_line(text, landmarks, i) }
   }
 }
 
-proof fn copies(left: [u8], text: [u8], spans: [Span], from: Int, to: Int) {
-  require 0 <= from <= to <= text.size, is_left_of(left, text, spans, from)
+proof fn copies(left: [u8], text: [u8], landmarks: Landmarks, from: Int, to: Int) {
+  require 0 <= from <= to <= text.size, is_left_of(left, text, landmarks, from)
   decreases to
-  claim is_left_of(left + text[from..to], text, spans, to)
+  claim is_left_of(left + text[from..to], text, landmarks, to)
 
-  if from < to { copies(left, text, spans, from, to - 1) }
+  if from < to { copies(left, text, landmarks, from, to - 1) }
 }
 
-proof fn leaves_out(left: [u8], text: [u8], spans: [Span], from: Int, to: Int) {
-  require 0 <= from <= to <= text.size, is_left_of(left, text, spans, from)
-  require every at in from..to { may_go(text, spans, at) }
+proof fn leaves_out(left: [u8], text: [u8], landmarks: Landmarks, from: Int, to: Int) {
+  require 0 <= from <= to <= text.size, is_left_of(left, text, landmarks, from)
+  require every at in from..to { may_go(text, landmarks, at) }
   decreases to
-  claim is_left_of(left, text, spans, to)
+  claim is_left_of(left, text, landmarks, to)
 
-  if from < to { leaves_out(left, text, spans, from, to - 1) }
+  if from < to { leaves_out(left, text, landmarks, from, to - 1) }
 }
 
 // `left` only ends in a splice if the text did, but for spaces and tabs.
@@ -169,26 +167,26 @@ spec fn is_blank_from(text: [u8], at: Int) -> Bool {
   every i in at..text.size { is_space_or_tab(text[i]) }
 }
 
-pub proof fn trimming_exposes_no_splice(text: [u8], spans: [Span]) {
-  claim exposes_no_splice(trimmed(text, spans), text)
+pub proof fn trimming_exposes_no_splice(text: [u8], landmarks: Landmarks) {
+  claim exposes_no_splice(trimmed(text, landmarks), text)
 
-  unexposed_from(text, spans, 0, [], false)
+  unexposed_from(text, landmarks, 0, [], false)
 }
 
-proof fn unexposed_from(text: [u8], spans: [Span], at: Int, before: [u8], is_token: Bool) {
+proof fn unexposed_from(text: [u8], landmarks: Landmarks, at: Int, before: [u8], is_token: Bool) {
   require 0 <= at <= text.size
   require at == text.size or before.size == 0 or is_break(before[before.size - 1])
-  require if is_blank_from(text, at) and (at == text.size or lost_comment(text, spans, at)) {
+  require if is_blank_from(text, at) and (at == text.size or lost_comment(text, landmarks, at)) {
     exposes_no_splice(before, text)
   }
 
   decreases text.size - at
-  claim exposes_no_splice(trimmed_from(text, spans, at, before, is_token), text)
+  claim exposes_no_splice(trimmed_from(text, landmarks, at, before, is_token), text)
 
   if at < text.size {
-    (stop, end, next) = line_at(text, spans, at)
-    if line_goes(text, spans, at, before, is_token) {
-      unexposed_from(text, spans, next, before, is_token)
+    (stop, end, next) = line_at(text, landmarks, at)
+    if line_goes(text, landmarks, at, before, is_token) {
+      unexposed_from(text, landmarks, next, before, is_token)
     } else {
       written = with_line(before, text[at..stop], text[stop..end], text[end..next])
 
@@ -197,7 +195,7 @@ proof fn unexposed_from(text: [u8], spans: [Span], at: Int, before: [u8], is_tok
         is_last_splice(text, next)
       }
 
-      unexposed_from(text, spans, next, written, has_kept(spans, next - 1, next))
+      unexposed_from(text, landmarks, next, written, has_kept(landmarks, next - 1, next))
     }
   }
 }

@@ -1,96 +1,99 @@
 // Exactly what trimming makes of what deleting leaves, as README.md says it. This is only for
 // claims.
 
+import ../landmarks { Landmarks, Span, are_in_order }
 import ../regions { Region, are_apart, are_whole }
-import ../spans { Span }
 import ./deleting_spec { deleted, deleted_up_to, splice_size }
 import ./keeping_spec { goes }
 import ./position_spec { first_offset }
 
-// Where each region lies in what deleting leaves.
-pub spec fn spans_of(text: Str, regions: [Region], keep: [Text]) -> [Span] {
-  require are_apart(regions, text), are_whole(regions, text), text.size <= Size.max_items()
-  claim result.size == regions.size
+// Where the regions lie in what deleting leaves.
+pub spec fn landmarks_of(text: Str, regions: [Region], keep: [Text]) -> Landmarks {
+  require are_apart(regions, text), are_whole(regions, text)
+  require text.size <= Size.max_items(), regions.size <= Size.max_items()
+  claim result.cuts.size + result.kept.size == regions.size
 
-  last = regions.last() else return []
+  last = regions.last() else return Landmarks {}
+  earlier = landmarks_of(text, regions[..regions.size - 1], keep)
   end = deleted_up_to(text, regions, keep, last.end).size
-  size = if goes(last, text, keep) { 0 } else { last.end - last.start }
-  spans_of(text, regions[..regions.size - 1], keep) + [Span { start: end - size, end }]
-}
-
-pub spec fn are_in_order(spans: [Span], size: Int) -> Bool {
-  every i, span in spans {
-    span.end <= size and every j in 0..i { spans[j].end <= span.start }
-  }
-}
-
-// A comment was deleted at one of these offsets.
-pub spec fn has_cut(spans: [Span], from: Int, to: Int) -> Bool {
-  any span in spans { span.start == span.end and from <= span.start < to }
+  if goes(last, text, keep) { return Landmarks { ..earlier, cuts: earlier.cuts + [end] } }
+  Landmarks { ..earlier, kept: earlier.kept + [Span { start: end - (last.end - last.start), end }] }
 }
 
 // One of these bytes is in a literal or a kept comment.
-pub spec fn has_kept(spans: [Span], from: Int, to: Int) -> Bool {
-  any span in spans {
-    span.start < span.end and span.start < to and from < span.end
-  }
+pub spec fn has_kept(landmarks: Landmarks, from: Int, to: Int) -> Bool {
+  any span in landmarks.kept { span.start < to and from < span.end }
 }
 
-pub spec fn trimmed(text: [u8], spans: [Span]) -> [u8] { trimmed_from(text, spans, 0, [], false) }
+pub spec fn trimmed(text: [u8], landmarks: Landmarks) -> [u8] {
+  trimmed_from(text, landmarks, 0, [], false)
+}
 
 // A line begins at this offset, and `before` is what's left of the earlier ones. If `is_token`, the
 // last byte of that is in a literal or a kept comment.
-pub spec fn trimmed_from(text: [u8], spans: [Span], at: Int, before: [u8], is_token: Bool) -> [u8] {
+pub spec fn trimmed_from(
+  text: [u8],
+  landmarks: Landmarks,
+  at: Int,
+  before: [u8],
+  is_token: Bool,
+) -> [u8] {
   require 0 <= at <= text.size
   decreases text.size - at
 
   if at == text.size { return before }
-  (stop, end, next) = line_at(text, spans, at)
-  if line_goes(text, spans, at, before, is_token) {
-    return trimmed_from(text, spans, next, before, is_token)
+  (stop, end, next) = line_at(text, landmarks, at)
+  if line_goes(text, landmarks, at, before, is_token) {
+    return trimmed_from(text, landmarks, next, before, is_token)
   }
 
   written = with_line(before, text[at..stop], text[stop..end], text[end..next])
-  trimmed_from(text, spans, next, written, has_kept(spans, next - 1, next))
+  trimmed_from(text, landmarks, next, written, has_kept(landmarks, next - 1, next))
 }
 
 // Where the whitespace that this line loses begins, and where its line break begins and ends.
-pub spec fn line_at(text: [u8], spans: [Span], at: Int) -> (Int, Int, Int) {
+pub spec fn line_at(text: [u8], landmarks: Landmarks, at: Int) -> (Int, Int, Int) {
   require 0 <= at < text.size
 
   end = line_end(text, at)
   next = break_end(text, end)
   (
-    if lost_comment(text, spans, at) { code_end(text, spans, at, end, next) } else { end },
+    if lost_comment(text, landmarks, at) { code_end(text, landmarks, at, end, next) } else { end },
     end,
     next,
   )
 }
 
-pub spec fn lost_comment(text: [u8], spans: [Span], at: Int) -> Bool {
-  require 0 <= at < text.size
+// A comment was deleted from the line that begins here, which may have been at its very end.
+pub spec fn lost_comment(text: [u8], landmarks: Landmarks, at: Int) -> Bool {
+  require 0 <= at <= text.size
 
-  end = line_end(text, at)
-  has_cut(spans, at, if end == text.size { end + 1 } else { break_end(text, end) })
+  any cut in landmarks.cuts { at <= cut <= line_end(text, at) }
 }
 
-pub spec fn line_goes(text: [u8], spans: [Span], at: Int, before: [u8], is_token: Bool) -> Bool {
+pub spec fn line_goes(
+  text: [u8],
+  landmarks: Landmarks,
+  at: Int,
+  before: [u8],
+  is_token: Bool,
+) -> Bool {
   require 0 <= at < text.size
 
-  (stop, _, next) = line_at(text, spans, at)
-  lost_comment(text, spans, at)
+  (stop, _, next) = line_at(text, landmarks, at)
+  lost_comment(text, landmarks, at)
     and stop == at
-    and not has_kept(spans, at, next)
-    and not is_needed(before, is_token, text[next..], has_cut(spans, next, next + 1))
-    and not (splice_size(before) > 0 and is_last_line(text, spans, next))
+    and not has_kept(landmarks, at, next)
+    and not is_needed(before, is_token, text[next..], lost_comment(text, landmarks, next))
+    and not (splice_size(before) > 0 and is_last_line(text, landmarks, next))
 }
 
 // All that follows the line that ends here is an emptied one with no line break, if even that.
-spec fn is_last_line(text: [u8], spans: [Span], next: Int) -> Bool {
+spec fn is_last_line(text: [u8], landmarks: Landmarks, next: Int) -> Bool {
   require 0 <= next <= text.size
 
   next == text.size
-    or (has_cut(spans, next, text.size + 1)
+    or (lost_comment(text, landmarks, next)
       and every i in next..text.size { is_space_or_tab(text[i]) })
 }
 
@@ -113,20 +116,20 @@ pub spec fn break_end(text: [u8], end: Int) -> Int {
 
 // Where the spaces and tabs before `end` begin, as far back as the line's last literal or kept
 // comment.
-pub spec fn code_end(text: [u8], spans: [Span], start: Int, end: Int, next: Int) -> Int {
+pub spec fn code_end(text: [u8], landmarks: Landmarks, start: Int, end: Int, next: Int) -> Int {
   require 0 <= start <= end <= text.size
   decreases end
   claim start <= result <= end and every i in result..end { is_space_or_tab(text[i]) }
-  claim result == end or not has_kept(spans, result, next)
+  claim result == end or not has_kept(landmarks, result, next)
   claim result == start
     or not is_space_or_tab(text[result - 1])
-    or has_kept(spans, result - 1, next)
+    or has_kept(landmarks, result - 1, next)
 
-  if end == start or not is_space_or_tab(text[end - 1]) or has_kept(spans, end - 1, next) {
+  if end == start or not is_space_or_tab(text[end - 1]) or has_kept(landmarks, end - 1, next) {
     return end
   }
 
-  code_end(text, spans, start, end - 1, next)
+  code_end(text, landmarks, start, end - 1, next)
 }
 
 // Without the emptied line between them, these would make a CR LF, or a token's line break would
@@ -151,22 +154,23 @@ pub spec fn gap(before: [u8], trailing: [u8], line_break: [u8]) -> [u8] {
   }
 }
 
-// Each literal and kept comment has a span that holds exactly its source, and no other span holds
-// anything.
-pub proof fn spans_fit(text: Str, regions: [Region], keep: [Text], end: Int) {
-  require are_apart(regions, text), are_whole(regions, text), text.size <= Size.max_items()
+// Each literal and kept comment has a span that holds exactly its source, and there's no other
+// span.
+pub proof fn landmarks_fit(text: Str, regions: [Region], keep: [Text], end: Int) {
+  require are_apart(regions, text), are_whole(regions, text)
+  require text.size <= Size.max_items(), regions.size <= Size.max_items()
   require (regions.last()?.end else first_offset(text)) <= end <= text.size
   decreases regions.size
 
-  spec spans = spans_of(text, regions, keep)
+  spec landmarks = landmarks_of(text, regions, keep)
   spec left = deleted_up_to(text, regions, keep, end)
-  claim are_in_order(spans, left.size)
-  claim every i, region in regions {
-    left[spans[i].start..spans[i].end]
-      == if goes(region, text, keep) { [] } else { text.bytes[region.start..region.end] }
+  spec staying = regions.filter(region => region.end <= text.size and not goes(region, text, keep))
+  claim are_in_order(landmarks, left.size)
+  claim landmarks.kept.size == staying.size and every i, span in landmarks.kept {
+    left[span.start..span.end] == text.bytes[staying[i].start..staying[i].end]
   }
 
   if regions.last() is some(last) {
-    spans_fit(text, regions[..regions.size - 1], keep, last.start)
+    landmarks_fit(text, regions[..regions.size - 1], keep, last.start)
   }
 }
