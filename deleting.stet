@@ -55,7 +55,8 @@ pub fn delete_with_landmarks(text: Str, regions: [Region], keep: [Text]) -> (Tex
   (draft.out, landmarks)
 }
 
-// The result so far. The offsets are in the text that's being read.
+// The result so far. The offsets are in the text that's being read. Its methods are inline, since
+// they run for each region and do little.
 type Draft {
   out: Text,
   at: Size,             // All that's before this has been copied or cut.
@@ -72,7 +73,7 @@ fn Draft.new(text: Str, mark: Str) -> Draft {
 }
 
 // Copies the text as far as `end`, after a space if the last cut needs one.
-fn Draft.copy_to(edit self, text: Str, end: Size) {
+inline fn Draft.copy_to(edit self, text: Str, end: Size) {
   proved require @at <= end, text.is_boundary(@at), text.is_boundary(end)
 
   if @at == end { return }
@@ -82,7 +83,7 @@ fn Draft.copy_to(edit self, text: Str, end: Size) {
 }
 
 // Copies the text as far as a comment, and passes over it. `earlier` has the regions before it.
-fn Draft.cut(edit self, text: Str, earlier: [Region], comment: Region) {
+inline fn Draft.cut(edit self, text: Str, earlier: [Region], comment: Region) {
   proved require @at <= comment.start, text.is_boundary(@at), text.is_boundary(comment.start)
 
   @copy_to(text, comment.start)

@@ -11,8 +11,7 @@ import ./meaning/trimming_checks {
   trimming_spares_the_rest,
 }
 import ./meaning/trimming_spec {
-  break_end, is_space_or_tab, is_needed, line_end, landmarks_fit, landmarks_of, trimmed_from,
-  with_line,
+  break_end, is_space_or_tab, line_end, landmarks_fit, landmarks_of, trimmed_from, with_line,
 }
 import ./position { byte_order_mark_of }
 import ./regions { Region, are_apart, are_whole }
@@ -58,11 +57,7 @@ fn trim(text: Str, landmarks: Landmarks) -> Text {
 
     stop = if is_cut { trailing_start(text, at, end, passed.kept_end) } else { end }
     is_emptied = is_cut and stop == at and passed.kept_end <= at
-    next_cut = passed.next_cut(landmarks)
-    stays = not is_emptied
-      or would_meet(out, ends_in_token, text[next..], next_cut == next)
-      or (ends_in_splice(out) and is_nothing_left(text, next, next_cut))
-    if stays {
+    if not is_emptied or is_needed(out, ends_in_token, text, next, passed.next_cut(landmarks)) {
       add_line(edit out, text[at..stop], text[stop..end], text[end..next])
       ends_in_token = passed.kept_end >= next
     }
@@ -121,24 +116,36 @@ fn line_break_from(text: [u8], at: Size) -> (Size, Size) {
   (end, end + if text[end..].starts_with("\r\n") { 2 } else { 1 })
 }
 
-// Whether the lines on either side of an emptied one would become one line without it. If the next
-// line is emptied too, that's left for it to decide.
-fn would_meet(before: [u8], follows_token: Bool, rest: [u8], next_is_cut: Bool) -> Bool {
-  claim result == is_needed(before, follows_token, rest, next_is_cut)
+// Whether an emptied line has to stay, for one of the three reasons that README.md gives. `before`
+// is what's left of the earlier lines, and `next_cut` is the first cut from the `next` line on.
+//
+// None of them holds if the next line is emptied too and has a line break, so only the last of a
+// run can stay.
+fn is_needed(before: [u8], follows_token: Bool, text: [u8], next: Size, next_cut: Size?) -> Bool {
+  require next <= text.size
 
-  if before.ends_with("\r") and rest.starts_with("\n") { return not next_is_cut }
+  rest = text[next..]
+  would_run_on(before, follows_token, rest)
+    or would_end_in_splice(before, rest, is_rest_cut: next_cut is not none)
+    or would_make_crlf(before, rest, is_next_cut: next_cut == next)
+}
 
-  // A line break that's part of a token may be escaped, as a splice's is.
+// A line break that's part of a token may be escaped, as a splice's is, and take in the next line.
+fn would_run_on(before: [u8], follows_token: Bool, rest: [u8]) -> Bool {
   (follows_token or ends_in_splice(before))
     and rest.get(rest.skip(0, spaces_and_tabs)) is some(byte)
     and not is_line_break(byte)
 }
 
-// Whether the text ends here, or will once its last line is trimmed.
-fn is_nothing_left(text: [u8], at: Size, next_cut: Size?) -> Bool {
-  require at <= text.size
+// C forbids a splice at the end of a text. Spaces after one are no help if they'll be trimmed too.
+fn would_end_in_splice(before: [u8], rest: [u8], is_rest_cut: Bool) -> Bool {
+  ends_in_splice(before)
+    and (rest.is_empty() or (is_rest_cut and rest.skip(0, spaces_and_tabs) == rest.size))
+}
 
-  at == text.size or (text.skip(at, spaces_and_tabs) == text.size and next_cut is not none)
+// The author's empty line would be lost, as its LF joined a lone CR.
+fn would_make_crlf(before: [u8], rest: [u8], is_next_cut: Bool) -> Bool {
+  before.ends_with("\r") and rest.starts_with("\n") and not is_next_cut
 }
 
 // Adds a line without its trailing whitespace, unless that would make a splice or a CR LF.

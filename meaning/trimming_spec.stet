@@ -84,17 +84,28 @@ pub spec fn line_goes(
   lost_comment(text, landmarks, at)
     and stop == at
     and not has_kept(landmarks, at, next)
-    and not is_needed(before, is_token, text[next..], lost_comment(text, landmarks, next))
-    and not (splice_size(before) > 0 and is_last_line(text, landmarks, next))
+    and not is_needed(text, landmarks, next, before, is_token)
 }
 
-// All that follows the line that ends here is an emptied one with no line break, if even that.
-spec fn is_last_line(text: [u8], landmarks: Landmarks, next: Int) -> Bool {
+// Every reason for keeping an emptied line that's between `before` and the line at `next`.
+spec fn is_needed(
+  text: [u8],
+  landmarks: Landmarks,
+  next: Int,
+  before: [u8],
+  is_token: Bool,
+) -> Bool {
   require 0 <= next <= text.size
 
-  next == text.size
-    or (lost_comment(text, landmarks, next)
-      and every i in next..text.size { is_space_or_tab(text[i]) })
+  end = line_end(text, next)
+  is_blank = every i in next..end { is_space_or_tab(text[i]) }
+  is_cut = lost_comment(text, landmarks, next)
+  is_spliced = splice_size(before) > 0
+
+  would_run_on = (is_token or is_spliced) and not is_blank
+  would_end_in_splice = is_spliced and end == text.size and is_blank and (next == end or is_cut)
+  would_make_crlf = before.last() == '\r' and text.get(next) == '\n' and not is_cut
+  would_run_on or would_end_in_splice or would_make_crlf
 }
 
 pub spec fn is_space_or_tab(byte: u8) -> Bool { byte == ' ' or byte == '\t' }
@@ -130,14 +141,6 @@ pub spec fn code_end(text: [u8], landmarks: Landmarks, start: Int, end: Int, nex
   }
 
   code_end(text, landmarks, start, end - 1, next)
-}
-
-// Without the emptied line between them, these would make a CR LF, or a token's line break would
-// run on into a line that isn't blank.
-pub spec fn is_needed(before: [u8], is_token: Bool, rest: [u8], is_rest_cut: Bool) -> Bool {
-  if before.last() == '\r' and rest.first() == '\n' { return not is_rest_cut }
-  (is_token or splice_size(before) > 0)
-    and any i in 0..line_end(rest, 0) { not is_space_or_tab(rest[i]) }
 }
 
 // The trailing whitespace goes, but a backslash or a CR is kept apart from the line break.
