@@ -2,7 +2,7 @@
 
 import ./closing { character_closer, starts_escape }
 import ./matching { after_delimiter, has_at, is_word_byte }
-import ./meaning/opening_spec { begins, counts_at, opens_at, opens_regex, regex_winner, winner }
+import ./meaning/opening_spec { begins, counts_at, opens_at, regex_winner, winner }
 import ./meaning/scanner_checks { surely_opens }
 import ./numbers { follows_number, is_inner_quote }
 import ./operands { follows_operand }

@@ -6,7 +6,7 @@ import ./meaning/reading_spec { reports }
 import ./meaning/scanner_checks { is_made_by, misses_nothing, resumes }
 import ./meaning/scanner_spec { never_ends, regions_from, regions_of }
 import ./nesting { Nest, is_nest, pass_bracket }
-import ./opening { opening_rule, regex_rule, remembers }
+import ./opening { opening_rule, regex_rule }
 import ./position { skip_byte_order_mark }
 import ./reading { read_piece, read_region, unclosed_at }
 import ./regions { Region, are_apart, are_whole, last_end }

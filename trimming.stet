@@ -11,7 +11,7 @@ import ./meaning/trimming_checks {
   trimming_spares_the_rest,
 }
 import ./meaning/trimming_spec {
-  break_end, is_space_or_tab, line_end, landmarks_fit, landmarks_of, trimmed_from, with_line,
+  break_end, is_space_or_tab, landmarks_fit, landmarks_of, line_end, trimmed_from, with_line,
 }
 import ./position { byte_order_mark_of }
 import ./regions { Region, are_apart, are_whole }

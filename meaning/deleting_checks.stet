@@ -3,7 +3,7 @@
 
 import ../regions { Region, are_apart, are_whole }
 import ./deleting_spec {
-  cuts_after_token, deleted, deleted_so_far, joined, last_cut, splice_size, would_join,
+  cuts_after_token, deleted, deleted_so_far, last_cut, splice_size, would_join,
 }
 import ./keeping_spec { goes }
 

@@ -3,7 +3,7 @@
 
 import ../landmarks { Landmarks, Span, are_in_order }
 import ../regions { Region, are_apart, are_whole }
-import ./deleting_spec { deleted, deleted_up_to, splice_size }
+import ./deleting_spec { deleted_so_far, deleted_up_to, splice_size }
 import ./keeping_spec { goes }
 import ./position_spec { first_offset }
 
@@ -175,5 +175,22 @@ pub proof fn landmarks_fit(text: Str, regions: [Region], keep: [Text], end: Int)
 
   if regions.last() is some(last) {
     landmarks_fit(text, regions[..regions.size - 1], keep, last.start)
+  }
+}
+
+// No cut is inside a CR LF, so `lost_comment` finds each one on some line.
+pub proof fn cuts_split_no_line_break(text: Str, regions: [Region], keep: [Text], end: Int) {
+  require are_apart(regions, text), are_whole(regions, text)
+  require text.size <= Size.max_items(), regions.size <= Size.max_items()
+  require (regions.last()?.end else first_offset(text)) <= end <= text.size
+  decreases regions.size
+
+  spec left = deleted_up_to(text, regions, keep, end)
+  claim every cut in landmarks_of(text, regions, keep).cuts {
+    cut <= deleted_so_far(text, regions, keep).size and not appears_at(left, "\r\n", cut - 1)
+  }
+
+  if regions.last() is some(last) {
+    cuts_split_no_line_break(text, regions[..regions.size - 1], keep, last.start)
   }
 }
