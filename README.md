@@ -134,29 +134,33 @@ character but a line break. One that isn't closed on its line is refused as an u
 
 ## Limits
 - A text with an unclosed comment or string gives no partial result. The call fails at the first one.
-- A table can't describe here documents. Only `Rule.string` takes an interpolation, and just one kind.
+- Where a table misreads a text, the call often succeeds, and nothing warns you of what was lost.
+- A table can't describe here documents, so in a shell script a `# title` in one is removed. Only `Rule.string` takes an interpolation, and just one kind.
   Without it, a string ends at its first unescaped closer, even in `"${f("a")}"`.
 - All of an interpolation is read as code, even a format. So in Python's `f"{n:#x}"` the `#` opens a
   comment, and the call may fail or remove text.
 - A marker keeps only the line comment that it's in, so `Copyright` keeps just one line of a license
-  that's written in `//` comments. Go's directives, such as `//go:build`, are comments, and go unless
-  they're marked.
+  that's written in `//` comments. Go's directives, such as `//go:build`, are comments, and so is the C
+  code above `import "C"`. They go unless they're marked.
 - Trimming spares a backslash even where the language has no splices. So in an INI file, an emptied
-  line may stay after `dir = C:\tmp\`.
+  line may stay after `dir = C:\tmp\`, and in TeX one that stays after `\\` begins a new paragraph.
 - Extracting may still take a star that's wording from a comment's `text`, though never from its
   `source`: a bullet on the first later line, the star of a nested closer that begins a line, and a star
-  that ends a line or makes up a whole one. It leaves a column that touches the wording, unless the
+  that ends a line or makes up a whole one. So `/*void**/` gives `void`, lines that all end like `char *`
+  under `/***` pass for a box, and cron's `* * * * *` goes. Where a bullet or a closer loses its star,
+  other lines may gain indentation. It leaves a column that touches the wording, unless the
   comment's last line has no wording and begins with a star at the same indentation.
-- Deleting removes a block comment's line breaks, in JavaScript too. Where one ends a statement, as
+- Deleting removes a block comment's line breaks, in JavaScript and Go too. Where one ends a statement, as
   after `return`, that changes the program, so blank it instead.
 - Only a parser can always tell a regular expression from a division. The rule above misreads a
   regular expression after `)`, as in `if (a) /b/.test(c)`, or after `...`, and a division after `}`
   or after a name that's spelled like a keyword, as in `of / 2` or `a. default / 2`. It also misreads a
-  regular expression after a space beyond ASCII, and may misread one that begins a statement with no
+  regular expression after `...await` or a space beyond ASCII, and may misread one that begins a statement with no
   semicolon before it, as on the line after `let a`. A call may then fail, remove code or leave a
   comment.
-- `javascript()` doesn't cover JSX, HTML-style comments, or U+2028 and U+2029 as line breaks. It reads
-  a `#!` line as code.
+- `javascript()` doesn't cover JSX, HTML-style comments, or U+2028 and U+2029 as line breaks, and may
+  cut such a text without refusing it, as it does `<p>See http://a.b</p>`. It reads a `#!` line as
+  code, so a path there can get the file refused, and a URL loses all from its `//` on.
 - A result may read differently if it's scanned again, where an opener has a placement or ends in a
   space. If `#` only counts after a space, deleting from `a/**/#b` gives `a #b`, in which it opens a
   comment. The same goes where a table has character literals, by `Rule.character` or
@@ -171,8 +175,11 @@ character but a line break. One that isn't closed on its line is refused as an u
   - A splice inside a number, next to one of its quotes, or in a literal's prefix such as `u8R"`.
   - Trigraphs, such as `??/` for a backslash.
   - A backslash with spaces before its line break, which GCC and C++23 take for a splice. Deleting or
-    blanking a comment that ends the line after a backslash, as in `a \ // b`, makes one.
+    blanking a comment that ends the line after a backslash, as in `a \ // b`, makes one. Trimming
+    may pull the next line of code into a macro that ends in one, and deleting a `//` comment that ends
+    in one brings the next line to life.
   - A name with a `$` in it, which isn't part of a name here. So `A$R"("` opens a raw string.
+  - An `R"` straight after a string, which opens a raw string here and is a suffix to GCC.
   - A marker in a header's name, as in `#include <a//b.h>`.
 
 ## What's proved
