@@ -7,12 +7,12 @@ package=$PWD
 work=$(mktemp -d)
 trap 'rm -rf "$work"' EXIT
 
-# Prints README.md's first block of code in this language.
+# Prints README.md's Nth block of code in this language.
 readme_block() {
-  awk -v opener="\`\`\`$1" '
+  awk -v opener="\`\`\`$1" -v wanted="$2" '
     is_inside && $0 == "```" { exit }
     is_inside { print }
-    $0 == opener { is_inside = 1 }
+    $0 == opener && ++seen == wanted { is_inside = 1 }
   ' "$package/README.md"
 }
 
@@ -26,7 +26,9 @@ stet new "$work/app" tool empty
 cd "$work/app"
 stet add "$package" me/uncomment
 
-readme_block stet > src/main.stet
+readme_block stet 1 > src/main.stet
+mkdir src/own_table
+readme_block stet 2 > src/own_table/main.stet
 copy_program tests/user.stet user
 copy_program demo/main.stet demo
 
@@ -34,7 +36,10 @@ copy_program demo/main.stet demo
 stet release
 
 out/main > "$work/printed"
-readme_block text | diff - "$work/printed"
+readme_block text 1 | diff - "$work/printed"
+
+out/own_table > "$work/printed"
+readme_block text 2 | diff - "$work/printed"
 
 out/user
 

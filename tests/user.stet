@@ -20,6 +20,7 @@ fn ready_made_tables() {
 
 fn calls(syntax: Syntax) {
   check(syntax.delete(`a/*b*/"/*c*/"`), `a "/*c*/"`)
+  check(syntax.delete("int a;  // x\n  // y\n\nint b;  \n"), "int a;  \n  \n\nint b;  \n")
   check(syntax.delete("int a;  // x\n  // y\n\nint b;  \n", trim: true), "int a;\n\nint b;  \n")
   check(syntax.blank(`a/*b*/"/*c*/"`), `a     "/*c*/"`)
   check(syntax.blank("/*a*//*b*/", keep: ["b"]), "     /*b*/")
@@ -119,7 +120,7 @@ fn checked_delimiters() {
 }
 
 fn main() {
-  // The table from README.md's first example.
+  // The table from README.md's "A table of your own".
   syntax = Syntax([
     Rule.line_comment("//"),
     Rule.block_comment("/*", "*/", nests: true),
