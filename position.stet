@@ -20,7 +20,6 @@ pub fn skip_byte_order_mark(text: [u8]) -> Size {
 pub fn byte_order_mark_of(text: Str) -> Str {
   claim result.bytes == text.bytes[..first_offset(text)] and text.is_boundary(result.size)
 
-  proof utf8_match(text, byte_order_mark, 0)
   text[..skip_byte_order_mark(text)]
 }
 
