@@ -284,8 +284,8 @@ A definition could share a mistake with the code, so these are proved too, in ot
   quote. Then code begins just at the last of an odd number in a row, not counting one that's escaped.
 - A regular expression holds no line break, and ends at its first `/` that's neither escaped nor in a
   class. It's only refused if its line has none.
-- `Rule.apostrophe` never refuses a quote. The literal that it opens ends in that same way, or else
-  there's no such quote on its line and it hides nothing.
+- `Rule.apostrophe` never refuses a quote. The literal that it opens ends as a string does above, or
+  else there's no such quote on its line and it hides nothing.
 - A line comment runs to a line break or the end of the text, and takes in a line break only straight
   after its continuation. With `ends_at_lone_cr: false`, a lone CR doesn't count as one.
 - A block comment without a tag stops at its first closer, unless it nests and an opener comes first.
